@@ -1,0 +1,17 @@
+# Notes
+
+## Open questions
+- **Should a change that nobody has begun hold up a finished group?** Today it does, since every open change links its sheets. So a steady flow of changes to one sheet can keep putting its issue off. Letting untouched changes wait for the next issue would cure that, but a sheet would then go out with a known correction missing.
+- **What should happen to a change that's dropped once drafting has begun?** Today it can't be withdrawn, because part of it may already be on the drawings. The engineer submits a change that undoes it, and the two go out together.
+
+## Rules that must always hold
+1. A change is issued on all of its sheets at once, or on none, and no sheet goes out while it carries part of another change.
+2. Nothing is issued until a checker has accepted every markup in it.
+3. Nobody checks their own drafting.
+4. Each sheet's revision number rises by exactly one per issue, however many markups that issue contains, and at no other time.
+5. Two drafters never hold the same sheet.
+6. An issue list never changes once it's made.
+7. Only a project's own people can see or change it.
+
+## Other rules
+- Whoever has claimed a markup counts as one of its drafters for good, even if they released the sheet, since they may have drawn part of it.
