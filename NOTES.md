@@ -15,3 +15,5 @@
 
 ## Other rules
 - Whoever has claimed a markup counts as one of its drafters for good, even if they released the sheet, since they may have drawn part of it.
+- An account's name can't be an email address. Accounts can't be renamed or deleted, since drawings record who worked on them.
+- A manager adds any account to a project by its name, without an invitation. A project always keeps at least one manager.

@@ -11,12 +11,16 @@ import server/http
 import server/members
 import server/saved_state
 import ./routes/accounts
+import ./routes/people
 import ./routes/projects
+import ./routes/sheets
 import ./state { database }
 
 fn add_routes(edit router: http.Router<Text>) {
   accounts.add_routes(edit router)
   projects.add_routes(edit router)
+  people.add_routes(edit router)
+  sheets.add_routes(edit router)
   router.health("/healthz", () => true)
 }
 

@@ -1,4 +1,5 @@
 // Helpers for the tests that run the real server on a simulated network, disk and clock.
+import json
 import server/scenarios { TestClient, anonymous, as_user }
 import ./main
 
@@ -6,4 +7,43 @@ pub fn with_server(scene: fn()) { scenarios.run(main.main, scene) }
 
 pub fn sign_up(name: Str) -> TestClient {
   as_user(name).with_login(anonymous().post("/join", "name={name}&password={name}+password", :form))
+}
+
+// A project with someone in each role. Pat has every role but manager.
+pub data Office {
+  path: Text,
+  manager: TestClient,
+  engineer: TestClient,
+  drafter: TestClient,
+  checker: TestClient,
+  pat: TestClient,
+}
+
+// Everyone's name begins with `prefix`, so that several offices can share a server.
+pub fn open_office(prefix: Str = "") -> Office {
+  manager = sign_up("{prefix}mia")
+  id = manager.post("/projects", json.object().put("name", "{prefix}Clinic").finish()).text_at("id")
+  path = "/projects/{id}"
+  Office {
+    path,
+    manager,
+    engineer: hire(manager, path, "{prefix}eve", ["engineer"]),
+    drafter: hire(manager, path, "{prefix}dan", ["drafter"]),
+    checker: hire(manager, path, "{prefix}cy", ["checker"]),
+    pat: hire(manager, path, "{prefix}pat", ["engineer", "drafter", "checker"]),
+  }
+}
+
+pub fn hire(manager: TestClient, path: Str, name: Str, roles: List<Text>) -> TestClient {
+  person = sign_up(name)
+  body = json.object().put("roles", roles).finish()
+  expect manager.put("{path}/people/{name}", body).status() == 200
+  person
+}
+
+pub fn Office.add_sheets(self, numbers: [Str]) {
+  for number in numbers {
+    body = json.object().put("number", number).put("title", "Sheet {number}").finish()
+    expect @manager.post("{@path}/sheets", body).status() == 201
+  }
 }

@@ -1,7 +1,13 @@
 // The stored data. Rows are kept in memory, and each change is synced to a log on disk before its
-// response is sent.
+// response is sent. access.stet reads and edits the tables, and rules.stet checks every edit.
+part access, rules
+
+import error
+import server/http { SignedIn }
 import server/saved_state { Tx }
 import server/store
+import ./core/roles { Action, Role, may }
+import ./core/sheet { Sheet }
 import ./core/words { Title }
 
 pub data Project { name: Title, created_by: Text }
@@ -12,9 +18,25 @@ ProjectIndexes is store.Indexes<Text, Project> {
   fn add_keys(edit self, _id: Text, project: Project) { @creator.add(project.created_by) }
 }
 
-// The tables are private, so that handlers can only reach a row through this module.
+// Someone who has left a project keeps a row with no roles, so that their work still has a name.
+pub data Person { name: Text, roles: List<Role> }
+
+data PersonIndexes { member: store.Index<Text>, managers: store.Index<Text> }
+
+PersonIndexes is store.Indexes<(Text, Text), Person> {
+  fn add_keys(edit self, key: (Text, Text), person: Person) {
+    (project, member) = key
+    if not person.roles.is_empty() { @member.add(member) }
+    if person.roles.has(:manager) { @managers.add(project) }
+  }
+}
+
+// Every key begins with a project's id. The tables are private, so a handler can only reach a row
+// through a Viewer of its project.
 pub type State {
   projects: store.Table<Text, Project, store.InMemory, ProjectIndexes> = store.Table(),
+  people: store.Table<(Text, Text), Person, store.InMemory, PersonIndexes> = store.Table(),
+  sheets: store.Table<(Text, Text), Sheet> = store.Table(),
 }
 
 pub State is store.Tables
@@ -25,18 +47,11 @@ pub State is saved_state.Stored {
   keeps_members = true
 
   // This runs after every change, whichever route made it. If a rule is broken, nothing is saved.
-  fn rules(_before: State, after: State, edit tx: Tx) {
-    tx.guard_rule(
-      "a member creates at most 100 projects",
-      after.projects.count_by(it => it.creator, tx.user_id) <= 100,
-      message: "You have created too many projects.",
-    )
-  }
-}
+  fn rules(before: State, after: State, edit tx: Tx) {
+    // A new table won't compile until it's listed here, as a reminder to give it rules.
+    State { projects: _, people: _, sheets: _ } = after
 
-// Returns the new project's id.
-pub fn State.add_project(edit self, edit tx: Tx, name: Title) -> Text {
-  id = tx.new_id()
-  @projects.insert(id, Project { name, created_by: tx.user_id })
-  id
+    guard_people(before, after, edit tx)
+    guard_quotas(before, after, edit tx)
+  }
 }

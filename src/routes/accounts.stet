@@ -1,5 +1,6 @@
 // Signing up, and logging in and out. Accounts are never deleted, since drawings record who worked
 // on them.
+import error
 import server/http { Anyone, NoLimit, Request, Response, SignedIn }
 import server/members
 import server/verbs { Verbs }
@@ -17,7 +18,11 @@ pub fn add_routes(edit router: http.Router<Text>) {
 
 // server/members limits these two itself.
 fn join(_: Anyone<NoLimit>, request: Request) -> Response {
-  members.sign_up_by_name(request, database)
+  members.sign_up_and_log_in(request, members.login_in(request, "name"), database, (_, member) => {
+    // Managers add people by name, and this server sends no mail to confirm whose an address is.
+    error.check(not member.unconfirmed, "a name can't be an email address", code: "bad_name")
+    member.to_member().to_response()
+  })
 }
 
 fn log_in(_: Anyone<NoLimit>, request: Request) -> Response {

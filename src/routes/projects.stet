@@ -2,17 +2,36 @@
 import json { Json }
 import server/http { Created, Reply, Request, Response, SignedIn }
 import server/verbs { Verbs }
+import /src/core/roles { Role }
 import /src/core/words { Title }
 import /src/state { database }
+import ./paging { Paging }
 
-pub fn add_routes(edit router: http.Router<Text>) { router.write("POST /projects", create) }
+pub fn add_routes(edit router: http.Router<Text>) {
+  router.write("POST /projects", create)
+  router.read("GET /projects", list)
+}
 
 data NewProject is Json { name: Title }
-data ProjectView is Json { id: Text, name: Text }
+data ProjectView is Json { id: Text, name: Text, your_roles: List<Role> }
+data ProjectList is Json { projects: List<ProjectView>, next: Text? }
 
 fn create(caller: SignedIn<Text>, request: Request, new: NewProject) -> Response {
   database.write(request, caller, (state, tx) => {
     id = state.add_project(edit tx, new.name)
-    Created(ProjectView { id, name: new.name }).respond()
+    Created(ProjectView { id, name: new.name, your_roles: [:manager] }).respond()
+  })
+}
+
+fn list(caller: SignedIn<Text>, request: Request, paging: Paging) -> ProjectList {
+  database.read(request, state => {
+    page = state.memberships(caller, paging.from, paging.limit)
+    projects = page.items.map(membership => ProjectView {
+      id: membership.project_id,
+      name: membership.project_name,
+      your_roles: membership.roles,
+    })
+
+    ProjectList { projects, next: page.next }
   })
 }

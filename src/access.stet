@@ -1,0 +1,86 @@
+// The only ways for a handler to read or edit the tables.
+part of state
+
+// One of a project's people. Only this module can make one.
+pub check Viewer { pub readonly id: Text, project: Text, pub readonly roles: List<Role> }
+
+// Anyone else gets 404, as if the project didn't exist.
+fn State.admit(self, member: Str, project: Str) -> Viewer {
+  claim succeeds == (@people.row((project, member)) is some(row) and not row.roles.is_empty())
+  claim if succeeds { result.id == member and result.project == project }
+
+  person = error.found(@people.get((project, member)))
+  if person.roles.is_empty() { fail error.not_found() }
+  Viewer { id: member, project, roles: person.roles }
+}
+
+pub fn State.viewer(self, caller: SignedIn<Text>, project: Str) -> Viewer {
+  @admit(caller.id, project)
+}
+
+// Whoever a change is made for, provided that one of their roles allows the action.
+pub fn State.actor(self, tx: Tx, project: Str, action: Action) -> Viewer {
+  viewer = @admit(tx.user_id, project)
+  viewer.permit(action)
+  viewer
+}
+
+pub fn Viewer.permit(self, action: Action) {
+  if not @roles.any(role => may(role, action)) {
+    fail error.forbidden("none of your roles allows this", code: "not_allowed")
+  }
+}
+
+// ## Projects
+
+// Returns the new project's id. Its creator is its first manager.
+pub fn State.add_project(edit self, edit tx: Tx, name: Title) -> Text {
+  creator = tx.members.get(tx.user_id) else panic("a signed-in caller is a member")
+  id = tx.new_id()
+  @projects.insert(id, Project { name, created_by: tx.user_id })
+  @people.insert((id, tx.user_id), Person { name: creator.name, roles: [:manager] })
+  id
+}
+
+pub data Membership { project_id: Text, project_name: Text, roles: List<Role> }
+
+pub fn State.memberships(
+  self,
+  caller: SignedIn<Text>,
+  cursor: Str,
+  limit: Int,
+) -> store.Page<Membership> {
+  @people.all_with_key(it => it.member, caller.id).page(cursor, limit, ((id, _), person) => {
+    project = @projects.get(id) else panic("projects are never removed")
+    Membership { project_id: id, project_name: project.name, roles: person.roles }
+  })
+}
+
+// ## People
+
+pub fn State.current_people(self, viewer: Viewer) -> List<Person> {
+  @people.all().under(viewer.project).values().filter(person => not person.roles.is_empty())
+}
+
+pub fn State.person(self, viewer: Viewer, id: Str) -> Person? { @people.get((viewer.project, id)) }
+
+pub fn State.put_person(edit self, viewer: Viewer, id: Str, take person: Person) {
+  @people.put((viewer.project, id), person)
+}
+
+// ## Sheets
+
+pub fn State.sheet(self, viewer: Viewer, number: Str) -> Sheet? {
+  @sheets.get((viewer.project, number))
+}
+
+pub fn State.sheets_of(self, viewer: Viewer) -> store.Iter<(Text, Text), Sheet> {
+  from self
+  claim not result.has_started
+
+  @sheets.all().under(viewer.project)
+}
+
+pub fn State.put_sheet(edit self, viewer: Viewer, number: Str, take sheet: Sheet) {
+  @sheets.put((viewer.project, number), sheet)
+}

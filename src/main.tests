@@ -1,0 +1,30 @@
+// Tests of the whole server. The first two find each route by themselves.
+import server/access_test { Customer }
+import server/request_search
+import server/scenarios
+import ./office { hire, open_office, with_server }
+
+fn set_up_customer(name: Str) -> Customer {
+  office = open_office(name)
+  spare =
+    hire(office.manager, office.path, "{name}sam", ["manager", "engineer", "drafter", "checker"])
+  office.add_sheets(["A-101", "A-102"])
+  Customer {
+    people: [office.manager, office.pat, office.engineer, office.drafter, office.checker],
+    refused: [(office.pat, "PUT DELETE /projects/:project/people/*")],
+    leavers: [(spare, office.manager.new_request("DELETE", "{office.path}/people/{name}sam", ""))],
+  }
+}
+
+test "each route keeps projects apart" with scenarios {
+  set_time_limit(5m)
+
+  // A manager may add any account to their own project, by its name.
+  anyone_may_be_added: access_test.Exception =
+    :shared_input("PUT /projects/:project/people/:name", "name")
+  access_test.run(with_server, set_up_customer, [anyone_may_be_added])
+}
+
+test "no sequence of requests breaks a rule" (seed: request_search.Seed) with scenarios {
+  request_search.run(with_server, seed, set_up_customer)
+}

@@ -1,0 +1,57 @@
+// A project's managers say who works on it, and in which roles.
+import error
+import json { Json }
+import server/http { Request, Response, SignedIn }
+import server/verbs { Verbs }
+import /src/core/roles { Role }
+import /src/state { Person, State, Viewer, database }
+
+pub fn add_routes(edit router: http.Router<Text>) {
+  router.read("GET /projects/:project/people", list)
+  router.write("PUT /projects/:project/people/:name", set_roles)
+  router.write("DELETE /projects/:project/people/:name", remove)
+}
+
+type Roles = List<Role> where not it.is_empty(), "must have at least one role"
+
+data NewRoles is Json { roles: Roles }
+data PersonView is Json { name: Text, roles: List<Role> }
+data PersonList is Json { people: List<PersonView> }
+
+fn list(caller: SignedIn<Text>, request: Request, project: Str) -> PersonList {
+  database.read(request, state => {
+    people = state.current_people(state.viewer(caller, project))
+    PersonList {
+      people: people.map(person => PersonView { name: person.name, roles: person.roles }),
+    }
+  })
+}
+
+fn set_roles(
+  caller: SignedIn<Text>,
+  request: Request,
+  project: Str,
+  name: Str,
+  new: NewRoles,
+) -> Response {
+  database.write(request, caller, (state, tx) => {
+    manager = state.actor(tx, project, :manage_people)
+    member = error.found(tx.members.by_name(name))
+    roles = Role.all.filter(role => new.roles.has(role))
+    state.put_person(manager, member.id, Person { name: member.name, roles })
+    http.json_of(200, PersonView { name: member.name, roles })
+  })
+}
+
+fn remove(caller: SignedIn<Text>, request: Request, project: Str, name: Str) -> Response {
+  database.write(request, caller, (state, tx) => {
+    manager = state.actor(tx, project, :manage_people)
+    member = error.found(tx.members.by_name(name))
+    person = error.found(state.person(manager, member.id))
+    if person.roles.is_empty() { fail error.not_found() }
+
+    state.put_person(manager, member.id, Person { ..person, roles: [] })
+    tx.withhold_stored_responses(member.id)
+    http.empty(204)
+  })
+}

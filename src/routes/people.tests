@@ -1,0 +1,52 @@
+import server/scenarios { anonymous }
+import /src/office { open_office, sign_up, with_server }
+
+with scenarios
+
+test "a manager sets someone's roles, and each role counts once" {
+  with_server(() => {
+    office = open_office()
+    reply =
+      office.manager.put("{office.path}/people/DAN", `{"roles":["checker","drafter","checker"]}`)
+    expect reply.body == `{"name":"dan","roles":["drafter","checker"]}`
+    expect office.drafter.get("/projects").json_at("projects.0.your_roles")
+      == `["drafter","checker"]`
+
+    expect office.manager.put("{office.path}/people/dan", `{"roles":[]}`).status() == 400
+    expect office.manager.put("{office.path}/people/zed", `{"roles":["drafter"]}`).status() == 404
+    expect office.pat.put("{office.path}/people/pat", `{"roles":["manager"]}`).status() == 403
+  })
+}
+
+test "a project is hidden from strangers and from those who have left" {
+  with_server(() => {
+    office = open_office()
+    expect office.drafter.get("{office.path}/people").int_at("people.size") == 5
+    expect office.manager.delete("{office.path}/people/dan").status() == 204
+    expect office.manager.delete("{office.path}/people/dan").status() == 404
+    expect office.manager.get("{office.path}/people").int_at("people.size") == 4
+
+    for outsider in [office.drafter, sign_up("bo")] {
+      expect outsider.get("{office.path}/people").status() == 404
+      expect outsider.get("/projects").int_at("projects.size") == 0
+    }
+  })
+}
+
+test "the last manager can't leave or step down" {
+  with_server(() => {
+    office = open_office()
+    expect office.manager.delete("{office.path}/people/mia").status() == 409
+    expect office.manager.put("{office.path}/people/mia", `{"roles":["drafter"]}`).status() == 409
+    expect office.manager.put("{office.path}/people/pat", `{"roles":["manager"]}`).status() == 200
+    expect office.manager.delete("{office.path}/people/mia").status() == 204
+  })
+}
+
+// The library doesn't find an unconfirmed address by name, so no manager could add such an account.
+test "an account can't be named by an email address" {
+  with_server(() => {
+    login = `{"name":"ann@example.com","password":"a long password"}`
+    expect anonymous().post("/join", login).status() == 400
+  })
+}

@@ -1,0 +1,47 @@
+// The register of a project's sheets. A change can only name sheets that are in it, since a
+// misspelled number would hide an overlap.
+import error
+import json { Json }
+import server/http { Created, Reply, Request, Response, SignedIn }
+import server/verbs { Verbs }
+import /src/core/sheet { Sheet, SheetNumber }
+import /src/core/words { Title }
+import /src/state { database }
+import ./paging { Paging }
+
+pub fn add_routes(edit router: http.Router<Text>) {
+  router.write("POST /projects/:project/sheets", add)
+  router.read("GET /projects/:project/sheets", list)
+}
+
+// A sheet that was issued before it came here begins at the revision that it had reached.
+type FirstRevision = Int where 0 <= it <= 1_000_000
+
+data NewSheet is Json { number: SheetNumber, title: Title, revision: FirstRevision = 0 }
+data SheetSummary is Json { number: Text, title: Text, revision: Int }
+data SheetList is Json { sheets: List<SheetSummary>, next: Text? }
+
+fn summarize(number: Str, sheet: Sheet) -> SheetSummary {
+  SheetSummary { number, title: sheet.title, revision: sheet.revision }
+}
+
+fn add(caller: SignedIn<Text>, request: Request, project: Str, new: NewSheet) -> Response {
+  database.write(request, caller, (state, tx) => {
+    viewer = state.actor(tx, project, :add_sheet)
+    if state.sheet(viewer, new.number) is not none {
+      fail error.conflict("there's already a sheet with that number", code: "sheet_exists")
+    }
+
+    sheet = Sheet { title: new.title, revision: new.revision }
+    state.put_sheet(viewer, new.number, sheet)
+    Created(summarize(new.number, sheet)).respond()
+  })
+}
+
+fn list(caller: SignedIn<Text>, request: Request, project: Str, paging: Paging) -> SheetList {
+  database.read(request, state => {
+    rows = state.sheets_of(state.viewer(caller, project))
+    page = rows.page(paging.from, paging.limit, ((_, number), sheet) => summarize(number, sheet))
+    SheetList { sheets: page.items, next: page.next }
+  })
+}

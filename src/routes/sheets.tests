@@ -1,0 +1,32 @@
+import server/scenarios
+import /src/office { open_office, with_server }
+
+with scenarios
+
+test "a sheet is registered once, at revision 0 unless it has been issued before" {
+  with_server(() => {
+    office = open_office()
+    path = "{office.path}/sheets"
+    plan = `{"number":"A-101","title":"Plan"}`
+    expect office.drafter.post(path, plan).status() == 403
+    expect office.engineer.post(path, plan).int_at("revision") == 0
+    expect office.manager.post(path, plan).text_at("error") == "sheet_exists"
+    expect office.manager.post(path, `{"number":"a-101","title":"Plan"}`).status() == 400
+    expect office.manager.post(path, `{"number":"B","title":"Plan","revision":-1}`).status() == 400
+    expect office.manager.post(path, `{"number":"B","title":"Plan","revision":4}`)
+        .int_at("revision")
+      == 4
+  })
+}
+
+test "sheets are listed in pages, by number" {
+  with_server(() => {
+    office = open_office()
+    office.add_sheets(["C", "A", "B"])
+    first = office.drafter.get("{office.path}/sheets?limit=2")
+    expect first.int_at("sheets.size") == 2 and first.text_at("sheets.0.number") == "A"
+
+    rest = office.drafter.get("{office.path}/sheets?from={first.text_at("next")}")
+    expect rest.body == `{"sheets":[{"number":"C","title":"Sheet C","revision":0}]}`
+  })
+}

@@ -1,0 +1,46 @@
+// The rules that every edit of the stored data has to pass. Routes refuse a bad request themselves,
+// so a rule with no message is only broken by a bug, and then the request gets 500. A rule with a
+// message gets 409 and that text.
+part of state
+
+fn State.has_role(self, project: Str, member: Str, role: Role) -> Bool {
+  @people.get((project, member)) is some(person) and person.roles.has(role)
+}
+
+fn guard_people(before: State, after: State, edit tx: Tx) {
+  set_by_manager = after.people.all_changes(before.people, ((project, _), _, _) => {
+    before.has_role(project, tx.user_id, :manager) or not before.projects.has(project)
+  })
+
+  tx.guard_rule("only a project's manager changes its people", set_by_manager)
+
+  has_manager = after.people.all_changes(before.people, ((project, _), _, _) => {
+    after.people.count_by(it => it.managers, project) > 0
+  })
+
+  tx.guard_rule("a project has a manager", has_manager, message: "A project needs a manager.")
+}
+
+fn guard_quotas(before: State, after: State, edit tx: Tx) {
+  tx.guard_rule(
+    "a member creates at most 100 projects",
+    after.projects.count_by(it => it.creator, tx.user_id) <= 100,
+    message: "You have created too many projects.",
+  )
+
+  tx.guard_rule(
+    "a project has at most 1,000 people",
+    after.people.all_changes(before.people, ((project, _), _, _) => {
+      after.people.count_under(project) <= 1_000
+    }),
+    message: "This project has too many people.",
+  )
+
+  tx.guard_rule(
+    "a project has at most 10,000 sheets",
+    after.sheets.all_changes(before.sheets, ((project, _), _, _) => {
+      after.sheets.count_under(project) <= 10_000
+    }),
+    message: "This project has too many sheets.",
+  )
+}
