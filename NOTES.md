@@ -17,3 +17,4 @@
 - Whoever has claimed a markup counts as one of its drafters for good, even if they released the sheet, since they may have drawn part of it.
 - An account's name can't be an email address. Accounts can't be renamed or deleted, since drawings record who worked on them.
 - A manager adds any account to a project by its name, without an invitation. A project always keeps at least one manager.
+- A change can only name sheets that are in the register, each once. Neither a change nor a sheet can be edited afterward.

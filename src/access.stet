@@ -64,6 +64,10 @@ pub fn State.current_people(self, viewer: Viewer) -> List<Person> {
 
 pub fn State.person(self, viewer: Viewer, id: Str) -> Person? { @people.get((viewer.project, id)) }
 
+pub fn State.name_of(self, viewer: Viewer, id: Str) -> Text {
+  @person(viewer, id)?.name else panic("those who have worked on a project keep their rows")
+}
+
 pub fn State.put_person(edit self, viewer: Viewer, id: Str, take person: Person) {
   @people.put((viewer.project, id), person)
 }
@@ -83,4 +87,48 @@ pub fn State.sheets_of(self, viewer: Viewer) -> store.Iter<(Text, Text), Sheet> 
 
 pub fn State.put_sheet(edit self, viewer: Viewer, number: Str, take sheet: Sheet) {
   @sheets.put((viewer.project, number), sheet)
+}
+
+// ## Changes
+// Ids are in the order of submission, so each of these lists has the oldest change first.
+
+pub fn State.change(self, viewer: Viewer, id: Str) -> Change? { @changes.get((viewer.project, id)) }
+
+pub fn State.changes_with(
+  self,
+  viewer: Viewer,
+  status: Status,
+) -> store.Iter<(Text, Text), Change, store.InMemory, store.ByIndex<(Text, Text)>> {
+  from self
+  claim not result.has_started
+
+  @changes.all_with_key(it => it.status, (viewer.project, status.name))
+}
+
+// The open changes that have a markup on this sheet, by id.
+pub fn State.open_changes_on(self, viewer: Viewer, sheet: Str) -> Map<Text, Change> {
+  var found = Map<Text, Change>()
+  for row in @changes.all_with_key(it => it.open_on_sheet, (viewer.project, sheet)) {
+    found[row.key().1] = row.value()
+  }
+
+  found
+}
+
+pub fn State.put_change(edit self, viewer: Viewer, id: Str, take change: Change) {
+  @changes.put((viewer.project, id), change)
+}
+
+pub fn State.wording(self, viewer: Viewer, change: Str, sheet: Str) -> Wording {
+  @wordings.get((viewer.project, change, sheet)) else panic("every markup has its wording")
+}
+
+pub fn State.put_wording(
+  edit self,
+  viewer: Viewer,
+  change: Str,
+  sheet: Str,
+  take wording: Wording,
+) {
+  @wordings.put((viewer.project, change, sheet), wording)
 }

@@ -14,6 +14,7 @@ import ./routes/accounts
 import ./routes/people
 import ./routes/projects
 import ./routes/sheets
+import ./routes/changes
 import ./state { database }
 
 fn add_routes(edit router: http.Router<Text>) {
@@ -21,6 +22,7 @@ fn add_routes(edit router: http.Router<Text>) {
   projects.add_routes(edit router)
   people.add_routes(edit router)
   sheets.add_routes(edit router)
+  changes.add_routes(edit router)
   router.health("/healthz", () => true)
 }
 

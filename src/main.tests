@@ -9,6 +9,7 @@ fn set_up_customer(name: Str) -> Customer {
   spare =
     hire(office.manager, office.path, "{name}sam", ["manager", "engineer", "drafter", "checker"])
   office.add_sheets(["A-101", "A-102"])
+  _ = office.submit(["A-101", "A-102"])
   Customer {
     people: [office.manager, office.pat, office.engineer, office.drafter, office.checker],
     refused: [(office.pat, "PUT DELETE /projects/:project/people/*")],

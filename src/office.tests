@@ -47,3 +47,16 @@ pub fn Office.add_sheets(self, numbers: [Str]) {
     expect @manager.post("{@path}/sheets", body).status() == 201
   }
 }
+
+data MarkupBody { sheet: Text, instruction: Text }
+data ChangeBody is json.Json { title: Text, markups: List<MarkupBody> }
+
+pub fn change_body(sheets: [Str]) -> Text {
+  markups = sheets.map(sheet => MarkupBody { sheet, instruction: "Redraw {sheet}" })
+  json.encode(ChangeBody { title: "Move the door", markups })
+}
+
+// Returns the new change's id.
+pub fn Office.submit(self, sheets: [Str]) -> Text {
+  @engineer.post("{@path}/changes", change_body(sheets)).text_at("id")
+}

@@ -43,4 +43,30 @@ fn guard_quotas(before: State, after: State, edit tx: Tx) {
     }),
     message: "This project has too many sheets.",
   )
+
+  // A whole group is issued in one write, and a sheet's markups are sent in one reply. These two
+  // keep those within bounds.
+  tx.guard_rule(
+    "a project has at most 10,000 open markups",
+    after.changes.all_changes(before.changes, ((project, _), _, _) => {
+      after.changes.sum_by(it => it.open_markups, project) <= 10_000
+    }),
+    message: "This project has too many open markups.",
+  )
+
+  tx.guard_rule(
+    "a sheet has at most 500 open markups",
+    after.wordings.all_changes(before.wordings, ((project, _, sheet), _, _) => {
+      after.changes.count_by(it => it.open_on_sheet, (project, sheet)) <= 500
+    }),
+    message: "One of these sheets has too many open markups.",
+  )
+
+  tx.guard_rule(
+    "a project has at most 200,000 markups",
+    after.changes.all_changes(before.changes, ((project, _), _, _) => {
+      after.wordings.count_under(project) <= 200_000
+    }),
+    message: "This project has too many markups.",
+  )
 }

@@ -6,9 +6,10 @@ import error
 import server/http { SignedIn }
 import server/saved_state { Tx }
 import server/store
+import ./core/change { Change, Status }
 import ./core/roles { Action, Role, may }
 import ./core/sheet { Sheet }
-import ./core/words { Title }
+import ./core/words { Remark, Title }
 
 pub data Project { name: Title, created_by: Text }
 
@@ -31,12 +32,36 @@ PersonIndexes is store.Indexes<(Text, Text), Person> {
   }
 }
 
+// `open_on_sheet` finds the changes that are waiting on a sheet, and `open_markups` adds up a
+// project's backlog.
+data ChangeIndexes {
+  status: store.Index<(Text, Text)>,
+  open_on_sheet: store.Index<(Text, Text)>,
+  open_markups: store.Index<Text>,
+}
+
+ChangeIndexes is store.Indexes<(Text, Text), Change> {
+  fn add_keys(edit self, key: (Text, Text), change: Change) {
+    (project, _) = key
+    @status.add((project, change.status.name))
+    if change.status is not :open { return }
+
+    @open_markups.add_amount(project, change.markups.size)
+    for sheet, _ in change.markups { @open_on_sheet.add((project, sheet)) }
+  }
+}
+
+// A markup's text. It's kept apart from its change, whose row is rewritten at each step of work.
+pub data Wording { instruction: Remark }
+
 // Every key begins with a project's id. The tables are private, so a handler can only reach a row
 // through a Viewer of its project.
 pub type State {
   projects: store.Table<Text, Project, store.InMemory, ProjectIndexes> = store.Table(),
   people: store.Table<(Text, Text), Person, store.InMemory, PersonIndexes> = store.Table(),
   sheets: store.Table<(Text, Text), Sheet> = store.Table(),
+  changes: store.Table<(Text, Text), Change, store.InMemory, ChangeIndexes> = store.Table(),
+  wordings: store.Table<(Text, Text, Text), Wording> = store.Table(),  // then by change and sheet
 }
 
 pub State is store.Tables
@@ -49,7 +74,7 @@ pub State is saved_state.Stored {
   // This runs after every change, whichever route made it. If a rule is broken, nothing is saved.
   fn rules(before: State, after: State, edit tx: Tx) {
     // A new table won't compile until it's listed here, as a reminder to give it rules.
-    State { projects: _, people: _, sheets: _ } = after
+    State { projects: _, people: _, sheets: _, changes: _, wordings: _ } = after
 
     guard_people(before, after, edit tx)
     guard_quotas(before, after, edit tx)

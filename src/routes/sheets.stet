@@ -8,10 +8,12 @@ import /src/core/sheet { Sheet, SheetNumber }
 import /src/core/words { Title }
 import /src/state { database }
 import ./paging { Paging }
+import ./views { SheetView, show_sheet }
 
 pub fn add_routes(edit router: http.Router<Text>) {
   router.write("POST /projects/:project/sheets", add)
   router.read("GET /projects/:project/sheets", list)
+  router.read("GET /projects/:project/sheets/:number", show)
 }
 
 // A sheet that was issued before it came here begins at the revision that it had reached.
@@ -43,5 +45,12 @@ fn list(caller: SignedIn<Text>, request: Request, project: Str, paging: Paging) 
     rows = state.sheets_of(state.viewer(caller, project))
     page = rows.page(paging.from, paging.limit, ((_, number), sheet) => summarize(number, sheet))
     SheetList { sheets: page.items, next: page.next }
+  })
+}
+
+fn show(caller: SignedIn<Text>, request: Request, project: Str, number: Str) -> SheetView {
+  database.read(request, state => {
+    viewer = state.viewer(caller, project)
+    show_sheet(state, viewer, number, error.found(state.sheet(viewer, number)))
   })
 }

@@ -1,0 +1,75 @@
+// Engineers submit changes, naming the sheets that each affects.
+import error
+import json { Json }
+import server/http { Created, Reply, Request, Response, SignedIn }
+import server/verbs { Verbs }
+import /src/core/change { Change, Status }
+import /src/core/markup { Markup }
+import /src/core/sheet { SheetNumber }
+import /src/core/words { Remark, Title }
+import /src/state { Wording, database }
+import ./paging { PageSize }
+import ./views { ChangeView, show_change }
+
+pub fn add_routes(edit router: http.Router<Text>) {
+  router.with(http.Options { max_body: 2_000_000 }, group => {
+    group.write("POST /projects/:project/changes", submit)
+  })
+
+  router.read("GET /projects/:project/changes", list)
+  router.read("GET /projects/:project/changes/:id", show)
+}
+
+data NewMarkup { sheet: SheetNumber, instruction: Remark }
+type NewMarkups = List<NewMarkup> where 1 <= it.size <= 500, "must have 1 to 500 markups"
+data NewChange is Json { title: Title, markups: NewMarkups }
+
+fn bad_sheet(position: Int, problem: error.Sentence, code: error.Sentence) -> error.Error {
+  error.with_field(error.bad_request(problem, code), "markups[{position}].sheet")
+}
+
+fn submit(caller: SignedIn<Text>, request: Request, project: Str, new: NewChange) -> Response {
+  database.write(request, caller, (state, tx) => {
+    engineer = state.actor(tx, project, :submit_change)
+    id = tx.new_id()
+    var markups = Map<Text, Markup>()
+    for position, NewMarkup { sheet, instruction } in new.markups {
+      if state.sheet(engineer, sheet) is none {
+        fail bad_sheet(position, "that sheet isn't in the register", "unknown_sheet")
+      }
+
+      if markups.has(sheet) {
+        fail bad_sheet(position, "that sheet is named twice", "repeated_sheet")
+      }
+
+      markups[sheet] = Markup()
+      state.put_wording(engineer, id, sheet, Wording { instruction })
+    }
+
+    change = Change { title: new.title, submitted_by: engineer.id, submitted_at: tx.now, markups }
+    state.put_change(engineer, id, change)
+    Created(show_change(state, engineer, id, change)).respond()
+  })
+}
+
+data Wanted is http.Query { status: Status = :open, from: Text = "", limit: PageSize = 50 }
+data ChangeList is Json { changes: List<ChangeView>, next: Text? }
+
+fn list(caller: SignedIn<Text>, request: Request, project: Str, wanted: Wanted) -> ChangeList {
+  database.read(request, state => {
+    viewer = state.viewer(caller, project)
+    rows = state.changes_with(viewer, wanted.status)
+    page = rows.page(wanted.from, wanted.limit, ((_, id), change) => {
+      show_change(state, viewer, id, change)
+    })
+
+    ChangeList { changes: page.items, next: page.next }
+  })
+}
+
+fn show(caller: SignedIn<Text>, request: Request, project: Str, id: Str) -> ChangeView {
+  database.read(request, state => {
+    viewer = state.viewer(caller, project)
+    show_change(state, viewer, id, error.found(state.change(viewer, id)))
+  })
+}

@@ -1,0 +1,65 @@
+// How markups, changes and sheets are shown, by whichever route.
+import json { Json }
+import /src/core/change { Change, Status }
+import /src/core/markup { Stage }
+import /src/core/sheet { Sheet }
+import /src/state { State, Viewer }
+
+pub data MarkupView is Json {
+  change: Text,
+  change_title: Text,
+  sheet: Text,
+  instruction: Text,
+  stage: Stage,
+}
+
+pub fn show_markup(
+  state: State,
+  viewer: Viewer,
+  id: Str,
+  change: Change,
+  sheet: Str,
+) -> MarkupView {
+  markup = change.markups.get(sheet) else panic("the change has no markup on that sheet")
+  wording = state.wording(viewer, id, sheet)
+  MarkupView {
+    change: id,
+    change_title: change.title,
+    sheet,
+    instruction: wording.instruction,
+    stage: markup.stage,
+  }
+}
+
+pub data ChangeView is Json {
+  id: Text,
+  title: Text,
+  status: Status,
+  submitted_by: Text,
+  submitted_at: Moment,
+  markups: List<MarkupView>,
+}
+
+pub fn show_change(state: State, viewer: Viewer, id: Str, change: Change) -> ChangeView {
+  ChangeView {
+    id,
+    title: change.title,
+    status: change.status,
+    submitted_by: state.name_of(viewer, change.submitted_by),
+    submitted_at: change.submitted_at,
+    markups: change.markups.map((sheet, _) => show_markup(state, viewer, id, change, sheet)),
+  }
+}
+
+// A sheet, with the markups of every open change that affects it.
+pub data SheetView is Json { number: Text, title: Text, revision: Int, markups: List<MarkupView> }
+
+pub fn show_sheet(state: State, viewer: Viewer, number: Str, sheet: Sheet) -> SheetView {
+  changes = state.open_changes_on(viewer, number)
+  SheetView {
+    number,
+    title: sheet.title,
+    revision: sheet.revision,
+    markups: changes.map((id, change) => show_markup(state, viewer, id, change, number)),
+  }
+}
