@@ -105,14 +105,14 @@ pub fn State.changes_with(
   @changes.all_with_key(it => it.status, (viewer.project, status.name))
 }
 
-// The open changes that have a markup on this sheet, by id.
-pub fn State.open_changes_on(self, viewer: Viewer, sheet: Str) -> Map<Text, Change> {
-  var found = Map<Text, Change>()
-  for row in @changes.all_with_key(it => it.open_on_sheet, (viewer.project, sheet)) {
-    found[row.key().1] = row.value()
-  }
+pub fn State.open_changes(self, viewer: Viewer) -> List<OpenChange> {
+  @changes_with(viewer, :open).map(row => OpenChange { id: row.key().1, change: row.value() })
+}
 
-  found
+// The open changes that have a markup on this sheet.
+pub fn State.open_changes_on(self, viewer: Viewer, sheet: Str) -> List<OpenChange> {
+  rows = @changes.all_with_key(it => it.open_on_sheet, (viewer.project, sheet))
+  rows.map(row => OpenChange { id: row.key().1, change: row.value() })
 }
 
 pub fn State.put_change(edit self, viewer: Viewer, id: Str, take change: Change) {

@@ -15,6 +15,7 @@ import ./routes/people
 import ./routes/projects
 import ./routes/sheets
 import ./routes/changes
+import ./routes/queue
 import ./state { database }
 
 fn add_routes(edit router: http.Router<Text>) {
@@ -23,6 +24,7 @@ fn add_routes(edit router: http.Router<Text>) {
   people.add_routes(edit router)
   sheets.add_routes(edit router)
   changes.add_routes(edit router)
+  queue.add_routes(edit router)
   router.health("/healthz", () => true)
 }
 

@@ -6,7 +6,7 @@ import error
 import server/http { SignedIn }
 import server/saved_state { Tx }
 import server/store
-import ./core/change { Change, Status }
+import ./core/change { Change, OpenChange, Status }
 import ./core/roles { Action, Role, may }
 import ./core/sheet { Sheet }
 import ./core/words { Remark, Title }

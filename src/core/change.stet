@@ -11,3 +11,5 @@ pub data Change {
   markups: Map<Text, Markup>,  // by sheet number
   status: Status = :open,
 }
+
+pub data OpenChange { id: Text, change: Change }

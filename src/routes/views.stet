@@ -31,6 +31,8 @@ pub fn show_markup(
   }
 }
 
+pub data ChangeName is Json { id: Text, title: Text }
+
 pub data ChangeView is Json {
   id: Text,
   title: Text,
@@ -60,6 +62,6 @@ pub fn show_sheet(state: State, viewer: Viewer, number: Str, sheet: Sheet) -> Sh
     number,
     title: sheet.title,
     revision: sheet.revision,
-    markups: changes.map((id, change) => show_markup(state, viewer, id, change, number)),
+    markups: changes.map(entry => show_markup(state, viewer, entry.id, entry.change, number)),
   }
 }
