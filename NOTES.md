@@ -18,3 +18,5 @@
 - An account's name can't be an email address. Accounts can't be renamed or deleted, since drawings record who worked on them.
 - A manager adds any account to a project by its name, without an invitation. A project always keeps at least one manager.
 - A change can only name sheets that are in the register, each once. Neither a change nor a sheet can be edited afterward.
+- A claim covers the markups that were waiting when it was made. Its holder adds later ones by claiming the sheet again.
+- A claim doesn't expire. A manager can release it, and it's released when its holder stops being one of the project's drafters.

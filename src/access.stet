@@ -85,6 +85,12 @@ pub fn State.sheets_of(self, viewer: Viewer) -> store.Iter<(Text, Text), Sheet> 
   @sheets.all().under(viewer.project)
 }
 
+// By their numbers.
+pub fn State.sheets_held_by(self, viewer: Viewer, holder: Str) -> Map<Text, Sheet> {
+  rows = @sheets.all_with_key(it => it.holder, (viewer.project, holder)).to_list()
+  Map.of(rows, (((_, number), sheet)) => (number, sheet))
+}
+
 pub fn State.put_sheet(edit self, viewer: Viewer, number: Str, take sheet: Sheet) {
   @sheets.put((viewer.project, number), sheet)
 }

@@ -16,6 +16,7 @@ import ./routes/projects
 import ./routes/sheets
 import ./routes/changes
 import ./routes/queue
+import ./routes/drafting
 import ./state { database }
 
 fn add_routes(edit router: http.Router<Text>) {
@@ -24,6 +25,7 @@ fn add_routes(edit router: http.Router<Text>) {
   people.add_routes(edit router)
   sheets.add_routes(edit router)
   changes.add_routes(edit router)
+  drafting.add_routes(edit router)
   queue.add_routes(edit router)
   router.health("/healthz", () => true)
 }

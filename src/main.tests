@@ -10,6 +10,10 @@ fn set_up_customer(name: Str) -> Customer {
     hire(office.manager, office.path, "{name}sam", ["manager", "engineer", "drafter", "checker"])
   office.add_sheets(["A-101", "A-102"])
   _ = office.submit(["A-101", "A-102"])
+  for verb in ["claim", "release", "claim", "hand-in"] {
+    expect office.on_sheet(office.drafter, verb, "A-101").status() == 200
+  }
+
   Customer {
     people: [office.manager, office.pat, office.engineer, office.drafter, office.checker],
     refused: [(office.pat, "PUT DELETE /projects/:project/people/*")],

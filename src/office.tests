@@ -1,6 +1,6 @@
 // Helpers for the tests that run the real server on a simulated network, disk and clock.
 import json
-import server/scenarios { TestClient, anonymous, as_user }
+import server/scenarios { Reply, TestClient, anonymous, as_user }
 import ./main
 
 pub fn with_server(scene: fn()) { scenarios.run(main.main, scene) }
@@ -59,4 +59,15 @@ pub fn change_body(sheets: [Str]) -> Text {
 // Returns the new change's id.
 pub fn Office.submit(self, sheets: [Str]) -> Text {
   @engineer.post("{@path}/changes", change_body(sheets)).text_at("id")
+}
+
+// `verb` is "claim", "hand-in" or "release".
+pub fn Office.on_sheet(self, person: TestClient, verb: Str, number: Str) -> Reply {
+  person.post("{@path}/sheets/{number}/{verb}", "")
+}
+
+// The stages of a sheet's open markups, oldest first.
+pub fn Office.stages(self, number: Str) -> List<Text> {
+  sheet = @manager.get("{@path}/sheets/{number}")
+  List.filled_by(sheet.int_at("markups.size"), i => sheet.text_at("markups.{i}.stage"))
 }

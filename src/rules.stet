@@ -21,6 +21,40 @@ fn guard_people(before: State, after: State, edit tx: Tx) {
   tx.guard_rule("a project has a manager", has_manager, message: "A project needs a manager.")
 }
 
+// Whether `rule` holds of each markup that has been edited. It's given the key of the markup's
+// sheet, and the markup as it was and as it is.
+inline fn all_markup_edits(
+  before: State,
+  after: State,
+  rule: fn((Text, Text), Markup, Markup) -> Bool,
+) -> Bool {
+  after.changes.all_changes(before.changes, ((project, _), old_change, new_change) => {
+    (some(was), some(now)) = (old_change, new_change) else return true
+    every sheet, markup in now.markups {
+      was.markups.get(sheet) is some(earlier)
+        and (earlier == markup or rule((project, sheet), earlier, markup))
+    }
+  })
+}
+
+fn guard_drafting(before: State, after: State, edit tx: Tx) {
+  one_holder = after.sheets.all_changes(before.sheets, (_, was, now) => {
+    now?.holder == was?.holder
+      or now?.holder is none
+      or (was?.holder is none and now?.holder == tx.user_id)
+  })
+
+  tx.guard_rule("only a free sheet can be claimed", one_holder)
+
+  by_holder = all_markup_edits(before, after, (sheet, _, now) => match now.stage {
+    :drafting => after.sheets.get(sheet)?.holder == tx.user_id and now.drafters.has(tx.user_id)
+    :drafted => before.sheets.get(sheet)?.holder == tx.user_id and now.drafters.has(tx.user_id)
+    :pending => true
+  })
+
+  tx.guard_rule("only a sheet's holder drafts on it, and they're recorded", by_holder)
+}
+
 fn guard_quotas(before: State, after: State, edit tx: Tx) {
   tx.guard_rule(
     "a member creates at most 100 projects",

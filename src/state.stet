@@ -7,6 +7,7 @@ import server/http { SignedIn }
 import server/saved_state { Tx }
 import server/store
 import ./core/change { Change, OpenChange, Status }
+import ./core/markup { Markup }
 import ./core/roles { Action, Role, may }
 import ./core/sheet { Sheet }
 import ./core/words { Remark, Title }
@@ -29,6 +30,14 @@ PersonIndexes is store.Indexes<(Text, Text), Person> {
     (project, member) = key
     if not person.roles.is_empty() { @member.add(member) }
     if person.roles.has(:manager) { @managers.add(project) }
+  }
+}
+
+data SheetIndexes { holder: store.Index<(Text, Text)> }
+
+SheetIndexes is store.Indexes<(Text, Text), Sheet> {
+  fn add_keys(edit self, key: (Text, Text), sheet: Sheet) {
+    if sheet.holder is some(holder) { @holder.add((key.0, holder)) }
   }
 }
 
@@ -59,7 +68,7 @@ pub data Wording { instruction: Remark }
 pub type State {
   projects: store.Table<Text, Project, store.InMemory, ProjectIndexes> = store.Table(),
   people: store.Table<(Text, Text), Person, store.InMemory, PersonIndexes> = store.Table(),
-  sheets: store.Table<(Text, Text), Sheet> = store.Table(),
+  sheets: store.Table<(Text, Text), Sheet, store.InMemory, SheetIndexes> = store.Table(),
   changes: store.Table<(Text, Text), Change, store.InMemory, ChangeIndexes> = store.Table(),
   wordings: store.Table<(Text, Text, Text), Wording> = store.Table(),  // then by change and sheet
 }
@@ -77,6 +86,7 @@ pub State is saved_state.Stored {
     State { projects: _, people: _, sheets: _, changes: _, wordings: _ } = after
 
     guard_people(before, after, edit tx)
+    guard_drafting(before, after, edit tx)
     guard_quotas(before, after, edit tx)
   }
 }

@@ -8,13 +8,17 @@ pub type Action =
   | submit_change
   | withdraw_change
   | draft
+  | release_sheet
+  | release_for_others
   | check
   | issue
 
 pub table may(role: Role, action: Action) -> Bool {
-  :manager  | :manage_people or :add_sheet or :withdraw_change or :issue => true
-  :engineer | :add_sheet or :submit_change or :withdraw_change => true
-  :drafter  | :draft => true
-  :checker  | :check => true
-  _         | _      => false
+  :manager              | :manage_people or :release_for_others or :issue => true
+  :manager or :engineer | :add_sheet or :withdraw_change => true
+  :manager or :drafter  | :release_sheet                 => true
+  :engineer             | :submit_change                 => true
+  :drafter              | :draft                         => true
+  :checker              | :check                         => true
+  _                     | _                              => false
 }

@@ -14,8 +14,8 @@ fn is_sheet_number(text: Str) -> Bool {
     and text.bytes.all(byte => number_bytes.has(byte))
 }
 
-// `revision` is that of the sheet's latest issue.
-pub data Sheet { title: Title, revision: Int }
+// `revision` is that of the sheet's latest issue, and `holder` is the drafter who has claimed it.
+pub data Sheet { title: Title, revision: Int, holder: Text? = none }
 
 expect ["A-101", "S2.01", "7", "M_1"].all(number => SheetNumber.of(number) is not none)
 expect ["", "a-101", "A 101", "..", "A/1", "É1"].all(number => SheetNumber.of(number) is none)

@@ -5,6 +5,7 @@ import server/http { Request, Response, SignedIn }
 import server/verbs { Verbs }
 import /src/core/roles { Role }
 import /src/state { Person, State, Viewer, database }
+import ./drafting
 
 pub fn add_routes(edit router: http.Router<Text>) {
   router.read("GET /projects/:project/people", list)
@@ -38,6 +39,7 @@ fn set_roles(
     manager = state.actor(tx, project, :manage_people)
     member = error.found(tx.members.by_name(name))
     roles = Role.all.filter(role => new.roles.has(role))
+    if not roles.has(:drafter) { drafting.release_all(edit state, manager, member.id) }
     state.put_person(manager, member.id, Person { name: member.name, roles })
     http.json_of(200, PersonView { name: member.name, roles })
   })
@@ -50,6 +52,7 @@ fn remove(caller: SignedIn<Text>, request: Request, project: Str, name: Str) -> 
     person = error.found(state.person(manager, member.id))
     if person.roles.is_empty() { fail error.not_found() }
 
+    drafting.release_all(edit state, manager, member.id)
     state.put_person(manager, member.id, Person { ..person, roles: [] })
     tx.withhold_stored_responses(member.id)
     http.empty(204)

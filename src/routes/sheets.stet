@@ -6,7 +6,7 @@ import server/http { Created, Reply, Request, Response, SignedIn }
 import server/verbs { Verbs }
 import /src/core/sheet { Sheet, SheetNumber }
 import /src/core/words { Title }
-import /src/state { database }
+import /src/state { State, Viewer, database }
 import ./paging { Paging }
 import ./views { SheetView, show_sheet }
 
@@ -20,11 +20,12 @@ pub fn add_routes(edit router: http.Router<Text>) {
 type FirstRevision = Int where 0 <= it <= 1_000_000
 
 data NewSheet is Json { number: SheetNumber, title: Title, revision: FirstRevision = 0 }
-data SheetSummary is Json { number: Text, title: Text, revision: Int }
+data SheetSummary is Json { number: Text, title: Text, revision: Int, held_by: Text? }
 data SheetList is Json { sheets: List<SheetSummary>, next: Text? }
 
-fn summarize(number: Str, sheet: Sheet) -> SheetSummary {
-  SheetSummary { number, title: sheet.title, revision: sheet.revision }
+fn summarize(state: State, viewer: Viewer, number: Str, sheet: Sheet) -> SheetSummary {
+  held_by = sheet.holder.map(holder => state.name_of(viewer, holder))
+  SheetSummary { number, title: sheet.title, revision: sheet.revision, held_by }
 }
 
 fn add(caller: SignedIn<Text>, request: Request, project: Str, new: NewSheet) -> Response {
@@ -36,14 +37,18 @@ fn add(caller: SignedIn<Text>, request: Request, project: Str, new: NewSheet) ->
 
     sheet = Sheet { title: new.title, revision: new.revision }
     state.put_sheet(viewer, new.number, sheet)
-    Created(summarize(new.number, sheet)).respond()
+    Created(summarize(state, viewer, new.number, sheet)).respond()
   })
 }
 
 fn list(caller: SignedIn<Text>, request: Request, project: Str, paging: Paging) -> SheetList {
   database.read(request, state => {
-    rows = state.sheets_of(state.viewer(caller, project))
-    page = rows.page(paging.from, paging.limit, ((_, number), sheet) => summarize(number, sheet))
+    viewer = state.viewer(caller, project)
+    rows = state.sheets_of(viewer)
+    page = rows.page(paging.from, paging.limit, ((_, number), sheet) => {
+      summarize(state, viewer, number, sheet)
+    })
+
     SheetList { sheets: page.items, next: page.next }
   })
 }

@@ -11,6 +11,7 @@ pub data MarkupView is Json {
   sheet: Text,
   instruction: Text,
   stage: Stage,
+  drafters: List<Text>,
 }
 
 pub fn show_markup(
@@ -28,6 +29,7 @@ pub fn show_markup(
     sheet,
     instruction: wording.instruction,
     stage: markup.stage,
+    drafters: markup.drafters.map(drafter => state.name_of(viewer, drafter)),
   }
 }
 
@@ -54,7 +56,13 @@ pub fn show_change(state: State, viewer: Viewer, id: Str, change: Change) -> Cha
 }
 
 // A sheet, with the markups of every open change that affects it.
-pub data SheetView is Json { number: Text, title: Text, revision: Int, markups: List<MarkupView> }
+pub data SheetView is Json {
+  number: Text,
+  title: Text,
+  revision: Int,
+  held_by: Text?,
+  markups: List<MarkupView>,
+}
 
 pub fn show_sheet(state: State, viewer: Viewer, number: Str, sheet: Sheet) -> SheetView {
   changes = state.open_changes_on(viewer, number)
@@ -62,6 +70,7 @@ pub fn show_sheet(state: State, viewer: Viewer, number: Str, sheet: Sheet) -> Sh
     number,
     title: sheet.title,
     revision: sheet.revision,
+    held_by: sheet.holder.map(holder => state.name_of(viewer, holder)),
     markups: changes.map(entry => show_markup(state, viewer, entry.id, entry.change, number)),
   }
 }

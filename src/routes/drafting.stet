@@ -1,0 +1,129 @@
+// A drafter claims a sheet with the markups that are waiting on it, and then either hands it in for
+// checking or releases it.
+import error
+import server/http { Request, Response, SignedIn }
+import server/verbs { Verbs }
+import /src/core/markup { Markup }
+import /src/core/sheet { Sheet }
+import /src/state { State, Viewer, database }
+import ./views { show_sheet }
+
+pub fn add_routes(edit router: http.Router<Text>) {
+  router.write("POST /projects/:project/sheets/:number/claim", claim_by_number)
+  router.write("POST /projects/:project/sheets/:number/hand-in", hand_in)
+  router.write("POST /projects/:project/sheets/:number/release", release)
+}
+
+// Applies `step` to each of the sheet's open markups that `is_due` for it, and returns how many
+// there were.
+fn step_markups(
+  edit state: State,
+  viewer: Viewer,
+  number: Str,
+  is_due: fn(Markup) -> Bool,
+  step: fn(edit Markup),
+) -> Int {
+  var open = state.open_changes_on(viewer, number), count = 0
+  for edit entry in open {
+    edit markup = entry.change.markups.get(number) else panic("the change was found by this sheet")
+    if not is_due(markup) { continue }
+
+    step(edit markup)
+    state.put_change(viewer, entry.id, entry.change)
+    count += 1
+  }
+
+  count
+}
+
+fn is_being_drafted(markup: Markup) -> Bool { markup.stage is :drafting }
+
+// Records who holds the sheet now, and responds with the sheet.
+fn set_holder(
+  edit state: State,
+  viewer: Viewer,
+  number: Str,
+  sheet: Sheet,
+  holder: Text?,
+) -> Response {
+  updated = Sheet { ..sheet, holder }
+  state.put_sheet(viewer, number, updated)
+  http.json_of(200, show_sheet(state, viewer, number, updated))
+}
+
+// A markup that arrives later isn't part of the claim, since its drafter hasn't seen it. They can
+// add it by claiming the sheet again.
+pub fn claim_sheet(edit state: State, drafter: Viewer, number: Str) -> Response {
+  sheet = error.found(state.sheet(drafter, number))
+  if sheet.holder is some(holder) and holder != drafter.id {
+    fail error.conflict("another drafter holds this sheet", code: "sheet_held")
+  }
+
+  begun = step_markups(
+    edit state,
+    drafter,
+    number,
+    Markup.needs_drafter,
+    markup => markup.begin(drafter.id),
+  )
+  if begun == 0 and sheet.holder is none {
+    fail error.conflict("no markup on this sheet needs a drafter", code: "nothing_to_draft")
+  }
+
+  set_holder(edit state, drafter, number, sheet, drafter.id)
+}
+
+fn claim_by_number(
+  caller: SignedIn<Text>,
+  request: Request,
+  project: Str,
+  number: Str,
+) -> Response {
+  database.write(request, caller, (state, tx) => {
+    claim_sheet(edit state, state.actor(tx, project, :draft), number)
+  })
+}
+
+fn hand_in(caller: SignedIn<Text>, request: Request, project: Str, number: Str) -> Response {
+  database.write(request, caller, (state, tx) => {
+    drafter = state.actor(tx, project, :draft)
+    sheet = error.found(state.sheet(drafter, number))
+    if sheet.holder != drafter.id {
+      fail error.conflict("you don't hold this sheet", code: "not_held")
+    }
+
+    _ = step_markups(edit state, drafter, number, is_being_drafted, markup => markup.hand_in())
+    set_holder(edit state, drafter, number, sheet, none)
+  })
+}
+
+fn release(caller: SignedIn<Text>, request: Request, project: Str, number: Str) -> Response {
+  database.write(request, caller, (state, tx) => {
+    viewer = state.actor(tx, project, :release_sheet)
+    sheet = error.found(state.sheet(viewer, number))
+    holder = sheet.holder else fail error.conflict("nobody holds this sheet", code: "not_held")
+    if holder != viewer.id { viewer.permit(:release_for_others) }
+
+    _ = step_markups(edit state, viewer, number, is_being_drafted, markup => markup.put_back())
+    set_holder(edit state, viewer, number, sheet, none)
+  })
+}
+
+// Frees the sheets of someone who is no longer a drafter. They may hold thousands, so this saves
+// each change once, and not once for each of its sheets.
+pub fn release_all(edit state: State, manager: Viewer, holder: Str) {
+  held = state.sheets_held_by(manager, holder)
+  if held.is_empty() { return }
+
+  var open = state.open_changes(manager)
+  for edit entry in open {
+    released = entry.change.markups.keys()
+      .filter(number => held.has(number) and is_being_drafted(entry.change.markups[number]))
+    for number in released { entry.change.markups[number].put_back() }
+    if not released.is_empty() { state.put_change(manager, entry.id, entry.change) }
+  }
+
+  for number, sheet in held {
+    state.put_sheet(manager, number, Sheet { ..sheet, holder: none })
+  }
+}
