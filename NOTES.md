@@ -20,3 +20,5 @@
 - A change can only name sheets that are in the register, each once. Neither a change nor a sheet can be edited afterward.
 - A claim covers the markups that were waiting when it was made. Its holder adds later ones by claiming the sheet again.
 - A claim doesn't expire. A manager can release it, and it's released when its holder stops being one of the project's drafters.
+- A checker may return an accepted markup at any time before it's issued. Only the latest return's reason is kept.
+- A checker may judge a change that they submitted, or a markup on a sheet where they drafted other markups.

@@ -17,6 +17,7 @@ import ./routes/sheets
 import ./routes/changes
 import ./routes/queue
 import ./routes/drafting
+import ./routes/checking
 import ./state { database }
 
 fn add_routes(edit router: http.Router<Text>) {
@@ -26,6 +27,7 @@ fn add_routes(edit router: http.Router<Text>) {
   sheets.add_routes(edit router)
   changes.add_routes(edit router)
   drafting.add_routes(edit router)
+  checking.add_routes(edit router)
   queue.add_routes(edit router)
   router.health("/healthz", () => true)
 }

@@ -9,10 +9,20 @@ fn set_up_customer(name: Str) -> Customer {
   spare =
     hire(office.manager, office.path, "{name}sam", ["manager", "engineer", "drafter", "checker"])
   office.add_sheets(["A-101", "A-102"])
-  _ = office.submit(["A-101", "A-102"])
+  door = office.submit(["A-101", "A-102"])
   for verb in ["claim", "release", "claim", "hand-in"] {
-    expect office.on_sheet(office.drafter, verb, "A-101").status() == 200
+    expect office.on_sheet(office.pat, verb, "A-101").status() == 200
   }
+
+  expect office.send_back(office.checker, door, "A-101").status() == 200
+  office.draft(office.pat, "A-101")
+  expect office.accept(office.checker, door, "A-101").status() == 200
+
+  // This leaves work at each stage, so that each route has something to act on.
+  _ = office.submit(["A-101", "A-102"])
+  office.draft(office.pat, "A-102")
+  _ = office.submit(["A-101", "A-102"])
+  expect office.on_sheet(office.pat, "claim", "A-101").status() == 200
 
   Customer {
     people: [office.manager, office.pat, office.engineer, office.drafter, office.checker],

@@ -71,3 +71,16 @@ pub fn Office.stages(self, number: Str) -> List<Text> {
   sheet = @manager.get("{@path}/sheets/{number}")
   List.filled_by(sheet.int_at("markups.size"), i => sheet.text_at("markups.{i}.stage"))
 }
+
+// Claims a sheet and hands it in.
+pub fn Office.draft(self, drafter: TestClient, number: Str) {
+  for verb in ["claim", "hand-in"] { expect @on_sheet(drafter, verb, number).status() == 200 }
+}
+
+pub fn Office.accept(self, checker: TestClient, change: Str, sheet: Str) -> Reply {
+  checker.post("{@path}/changes/{change}/markups/{sheet}/accept", "")
+}
+
+pub fn Office.send_back(self, checker: TestClient, change: Str, sheet: Str) -> Reply {
+  checker.post("{@path}/changes/{change}/markups/{sheet}/return", `{"reason":"Wrong swing"}`)
+}

@@ -49,10 +49,26 @@ fn guard_drafting(before: State, after: State, edit tx: Tx) {
   by_holder = all_markup_edits(before, after, (sheet, _, now) => match now.stage {
     :drafting => after.sheets.get(sheet)?.holder == tx.user_id and now.drafters.has(tx.user_id)
     :drafted => before.sheets.get(sheet)?.holder == tx.user_id and now.drafters.has(tx.user_id)
-    :pending => true
+    :pending | :returned | :accepted => true
   })
 
   tx.guard_rule("only a sheet's holder drafts on it, and they're recorded", by_holder)
+}
+
+fn guard_checking(before: State, after: State, edit tx: Tx) {
+  remembered = all_markup_edits(before, after, (_, was, now) => {
+    was.drafters.all(drafter => now.drafters.has(drafter))
+  })
+
+  tx.guard_rule("a markup's drafters are never forgotten", remembered)
+
+  by_another = all_markup_edits(before, after, (_, was, now) => match now.stage {
+    :accepted => now.accepted_by == tx.user_id and not was.drafters.has(tx.user_id)
+    :returned => not was.drafters.has(tx.user_id)
+    :pending | :drafting | :drafted => true
+  })
+
+  tx.guard_rule("nobody checks their own drafting", by_another)
 }
 
 fn guard_quotas(before: State, after: State, edit tx: Tx) {

@@ -61,7 +61,8 @@ ChangeIndexes is store.Indexes<(Text, Text), Change> {
 }
 
 // A markup's text. It's kept apart from its change, whose row is rewritten at each step of work.
-pub data Wording { instruction: Remark }
+pub data Wording { instruction: Remark, last_return: Return? = none }
+pub data Return { by: Text, reason: Remark }
 
 // Every key begins with a project's id. The tables are private, so a handler can only reach a row
 // through a Viewer of its project.
@@ -87,6 +88,7 @@ pub State is saved_state.Stored {
 
     guard_people(before, after, edit tx)
     guard_drafting(before, after, edit tx)
+    guard_checking(before, after, edit tx)
     guard_quotas(before, after, edit tx)
   }
 }

@@ -1,11 +1,22 @@
 // How far one change has got on one sheet.
 import server/store
 
-pub type Stage = pending | drafting | drafted
+pub type Stage = pending | drafting | drafted | returned | accepted
 
 // `drafters` has everyone who has ever claimed the markup, since any of them may have drawn part of
 // it.
-pub type Markup { pub readonly stage: Stage = :pending, pub readonly drafters: List<Text> = [] }
+pub type Markup {
+  pub readonly stage: Stage = :pending,
+  pub readonly drafters: List<Text> = [],
+  pub readonly accepted_by: Text? = none,
+}
+  // An accepted markup has a checker, who isn't one of its drafters.
+  claim (@stage == :accepted) == (@accepted_by is not none)
+  claim if @accepted_by is some(checker) { not @drafters.has(checker) }
+
+  // Only a markup that's pending can be without a drafter.
+  claim @stage == :pending or not @drafters.is_empty()
+
   // A drafter is never forgotten.
   claim every method {
     every drafter in old @drafters { @drafters.has(drafter) }
@@ -15,7 +26,7 @@ pub Markup is store.Row, Equal
 
 pub fn Markup.new() -> Markup { Markup {} }
 
-pub fn Markup.needs_drafter(self) -> Bool { @stage is :pending }
+pub fn Markup.needs_drafter(self) -> Bool { @stage is :pending | :returned }
 
 pub fn Markup.begin(edit self, drafter: Str) {
   require @needs_drafter()
@@ -35,4 +46,40 @@ pub fn Markup.put_back(edit self) {
   require @stage is :drafting
 
   @stage = :pending
+}
+
+pub type Verdict = accept | send_back
+pub type Refusal = own_drafting | not_drafted | already_accepted
+
+// An accepted markup can still be sent back, since a mistake may be noticed late.
+pub fn Markup.refusal(self, checker: Str, verdict: Verdict) -> Refusal? {
+  if @drafters.has(checker) { return :own_drafting }
+
+  match @stage {
+    :pending | :drafting | :returned => :not_drafted
+    :drafted => none
+    :accepted => if verdict is :accept { :already_accepted } else { none }
+  }
+}
+
+pub fn Markup.judge(edit self, checker: Str, verdict: Verdict) {
+  claim succeeds
+    == (not (old @drafters).has(checker)
+      and (old @stage == :drafted or (old @stage == :accepted and verdict == :send_back)))
+  claim if succeeds and verdict == :accept { @accepted_by == checker }
+  claim if succeeds and verdict == :send_back { @stage == :returned }
+  claim if fails { self == old self }
+
+  if @refusal(checker, verdict) is some(refusal) { fail refusal }
+
+  match verdict {
+    :accept => {
+      @stage = :accepted
+      @accepted_by = checker
+    }
+    :send_back => {
+      @stage = :returned
+      @accepted_by = none
+    }
+  }
 }

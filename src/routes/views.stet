@@ -5,6 +5,8 @@ import /src/core/markup { Stage }
 import /src/core/sheet { Sheet }
 import /src/state { State, Viewer }
 
+pub data ReturnView { by: Text, reason: Text }
+
 pub data MarkupView is Json {
   change: Text,
   change_title: Text,
@@ -12,6 +14,8 @@ pub data MarkupView is Json {
   instruction: Text,
   stage: Stage,
   drafters: List<Text>,
+  accepted_by: Text?,
+  last_return: ReturnView?,
 }
 
 pub fn show_markup(
@@ -30,6 +34,11 @@ pub fn show_markup(
     instruction: wording.instruction,
     stage: markup.stage,
     drafters: markup.drafters.map(drafter => state.name_of(viewer, drafter)),
+    accepted_by: markup.accepted_by.map(checker => state.name_of(viewer, checker)),
+    last_return: wording.last_return.map(last => ReturnView {
+      by: state.name_of(viewer, last.by),
+      reason: last.reason,
+    }),
   }
 }
 

@@ -1,0 +1,63 @@
+// A checker accepts or returns each markup that has been handed in.
+import error
+import json { Json }
+import server/http { Request, Response, SignedIn }
+import server/verbs { Verbs }
+import /src/core/change { Change }
+import /src/core/markup { Verdict }
+import /src/core/words { Remark }
+import /src/state { Return, State, Viewer, Wording, database }
+import ./views { show_markup }
+
+pub fn add_routes(edit router: http.Router<Text>) {
+  router.write("POST /projects/:project/changes/:id/markups/:sheet/accept", accept)
+  router.write("POST /projects/:project/changes/:id/markups/:sheet/return", send_back)
+}
+
+// Saves the verdict, and returns the change as it now is.
+fn judge(edit state: State, checker: Viewer, id: Str, sheet: Str, verdict: Verdict) -> Change {
+  var change = error.found(state.change(checker, id))
+  edit markup = change.markups.get(sheet) else fail error.not_found()
+  markup.judge(checker.id, verdict) catch refusal {
+    fail match refusal {
+      :own_drafting => error.forbidden("nobody checks their own drafting", code: "own_drafting")
+      :not_drafted => error.conflict("this markup hasn't been handed in", code: "not_drafted")
+      :already_accepted =>
+        error.conflict("this markup is already accepted", code: "already_accepted")
+    }
+  }
+
+  state.put_change(checker, id, change)
+  change
+}
+
+fn accept(caller: SignedIn<Text>, request: Request, project: Str, id: Str, sheet: Str) -> Response {
+  database.write(request, caller, (state, tx) => {
+    checker = state.actor(tx, project, :check)
+    change = judge(edit state, checker, id, sheet, :accept)
+    http.json_of(200, show_markup(state, checker, id, change, sheet))
+  })
+}
+
+data NewReturn is Json { reason: Remark }
+
+fn send_back(
+  caller: SignedIn<Text>,
+  request: Request,
+  project: Str,
+  id: Str,
+  sheet: Str,
+  new: NewReturn,
+) -> Response {
+  database.write(request, caller, (state, tx) => {
+    checker = state.actor(tx, project, :check)
+    change = judge(edit state, checker, id, sheet, :send_back)
+    last_return = Return { by: checker.id, reason: new.reason }
+    state.put_wording(checker, id, sheet, Wording {
+      ..state.wording(checker, id, sheet),
+      last_return,
+    })
+
+    http.json_of(200, show_markup(state, checker, id, change, sheet))
+  })
+}

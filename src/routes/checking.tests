@@ -1,0 +1,65 @@
+import server/scenarios
+import /src/office { open_office, with_server }
+
+with scenarios
+
+test "each markup on a sheet is judged by itself, and only a returned one is drafted again" {
+  with_server(() => {
+    office = open_office()
+    office.add_sheets(["A"])
+    (door, duct) = (office.submit(["A"]), office.submit(["A"]))
+    expect office.accept(office.checker, door, "A").text_at("error") == "not_drafted"
+
+    office.draft(office.drafter, "A")
+    expect office.accept(office.engineer, door, "A").text_at("error") == "not_allowed"
+    expect office.accept(office.checker, door, "B").status() == 404
+    expect office.accept(office.checker, door, "A").text_at("accepted_by") == "cy"
+    expect office.accept(office.pat, door, "A").text_at("error") == "already_accepted"
+    expect office.send_back(office.checker, duct, "A").status() == 200
+    expect office.stages("A") == ["accepted", "returned"]
+
+    claimed = office.on_sheet(office.drafter, "claim", "A")
+    expect claimed.json_at("markups.1.last_return") == `{"by":"cy","reason":"Wrong swing"}`
+    expect office.stages("A") == ["accepted", "drafting"]
+  })
+}
+
+test "an accepted markup can still be returned" {
+  with_server(() => {
+    office = open_office()
+    office.add_sheets(["A"])
+    door = office.submit(["A"])
+    office.draft(office.drafter, "A")
+    expect office.accept(office.checker, door, "A").status() == 200
+    returned = office.send_back(office.pat, door, "A")
+    expect returned.text_at("stage") == "returned" and not returned.contains("accepted_by")
+  })
+}
+
+test "nobody checks a markup that they've worked on, even if someone else finished it" {
+  with_server(() => {
+    office = open_office()
+    office.add_sheets(["A", "B"])
+    door = office.submit(["A", "B"])
+    expect office.on_sheet(office.pat, "claim", "A").status() == 200
+    match each(0..3) {
+      0 => expect office.on_sheet(office.pat, "hand-in", "A").status() == 200
+      1 => {
+        expect office.on_sheet(office.pat, "release", "A").status() == 200
+        office.draft(office.drafter, "A")
+      }
+      else => {
+        expect office.on_sheet(office.pat, "hand-in", "A").status() == 200
+        expect office.send_back(office.checker, door, "A").status() == 200
+        office.draft(office.drafter, "A")
+      }
+    }
+
+    expect office.accept(office.pat, door, "A").text_at("error") == "own_drafting"
+    expect office.send_back(office.pat, door, "A").text_at("error") == "own_drafting"
+
+    // The same change's other sheet is someone else's drafting.
+    office.draft(office.drafter, "B")
+    expect office.accept(office.pat, door, "B").status() == 200
+  })
+}
