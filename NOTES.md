@@ -22,3 +22,4 @@
 - A claim doesn't expire. A manager can release it, and it's released when its holder stops being one of the project's drafters.
 - A checker may return an accepted markup at any time before it's issued. Only the latest return's reason is kept.
 - A checker may judge a change that they submitted, or a markup on a sheet where they drafted other markups.
+- Nothing is issued by itself. A manager names one or more sheets, and their whole groups go out as one issue, or none of them does.

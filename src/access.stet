@@ -121,6 +121,10 @@ pub fn State.open_changes_on(self, viewer: Viewer, sheet: Str) -> List<OpenChang
   rows.map(row => OpenChange { id: row.key().1, change: row.value() })
 }
 
+pub fn State.has_open_changes_on(self, viewer: Viewer, sheet: Str) -> Bool {
+  @changes.count_by(it => it.open_on_sheet, (viewer.project, sheet)) > 0
+}
+
 pub fn State.put_change(edit self, viewer: Viewer, id: Str, take change: Change) {
   @changes.put((viewer.project, id), change)
 }
@@ -137,4 +141,24 @@ pub fn State.put_wording(
   take wording: Wording,
 ) {
   @wordings.put((viewer.project, change, sheet), wording)
+}
+
+// ## Issues
+// A project's issues are numbered from 1.
+
+pub fn State.issue_count(self, viewer: Viewer) -> Int { @issues.count_under(viewer.project) }
+
+pub fn State.issue(self, viewer: Viewer, number: Int) -> Issue? {
+  @issues.get((viewer.project, number))
+}
+
+pub fn State.issues_of(self, viewer: Viewer) -> store.Iter<(Text, Int), Issue> {
+  from self
+  claim not result.has_started
+
+  @issues.all().under(viewer.project)
+}
+
+pub fn State.add_issue(edit self, viewer: Viewer, number: Int, take issue: Issue) {
+  @issues.insert((viewer.project, number), issue)
 }

@@ -18,6 +18,7 @@ import ./routes/changes
 import ./routes/queue
 import ./routes/drafting
 import ./routes/checking
+import ./routes/issues
 import ./state { database }
 
 fn add_routes(edit router: http.Router<Text>) {
@@ -29,6 +30,7 @@ fn add_routes(edit router: http.Router<Text>) {
   drafting.add_routes(edit router)
   checking.add_routes(edit router)
   queue.add_routes(edit router)
+  issues.add_routes(edit router)
   router.health("/healthz", () => true)
 }
 

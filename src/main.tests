@@ -8,21 +8,26 @@ fn set_up_customer(name: Str) -> Customer {
   office = open_office(name)
   spare =
     hire(office.manager, office.path, "{name}sam", ["manager", "engineer", "drafter", "checker"])
-  office.add_sheets(["A-101", "A-102"])
-  door = office.submit(["A-101", "A-102"])
+  office.add_sheets(["A", "B", "C", "D"])
+
+  // Each request is sent once, and the project is left where it would work again.
+  door = office.submit(["A", "B"])
   for verb in ["claim", "release", "claim", "hand-in"] {
-    expect office.on_sheet(office.pat, verb, "A-101").status() == 200
+    expect office.on_sheet(office.drafter, verb, "A").status() == 200
   }
 
-  expect office.send_back(office.checker, door, "A-101").status() == 200
-  office.draft(office.pat, "A-101")
-  expect office.accept(office.checker, door, "A-101").status() == 200
+  expect office.accept(office.checker, door, "A").status() == 200
+  expect office.send_back(office.checker, door, "A").status() == 200
+  office.draft(office.drafter, "A")
 
-  // This leaves work at each stage, so that each route has something to act on.
-  _ = office.submit(["A-101", "A-102"])
-  office.draft(office.pat, "A-102")
-  _ = office.submit(["A-101", "A-102"])
-  expect office.on_sheet(office.pat, "claim", "A-101").status() == 200
+  for round in 0..2 {
+    _ = office.submit(["C", "D"])
+    for sheet in ["C", "D"] { office.finish(sheet) }
+    if round == 0 { expect office.issue(["C", "D"]).status() == 201 }
+  }
+
+  _ = office.submit(["A", "B"])
+  expect office.on_sheet(office.drafter, "claim", "A").status() == 200
 
   Customer {
     people: [office.manager, office.pat, office.engineer, office.drafter, office.checker],

@@ -84,3 +84,22 @@ pub fn Office.accept(self, checker: TestClient, change: Str, sheet: Str) -> Repl
 pub fn Office.send_back(self, checker: TestClient, change: Str, sheet: Str) -> Reply {
   checker.post("{@path}/changes/{change}/markups/{sheet}/return", `{"reason":"Wrong swing"}`)
 }
+
+// Drafts a sheet, and accepts every markup on it.
+pub fn Office.finish(self, number: Str) {
+  @draft(@drafter, number)
+  sheet = @checker.get("{@path}/sheets/{number}")
+  for i in 0..sheet.int_at("markups.size") {
+    expect @accept(@checker, sheet.text_at("markups.{i}.change"), number).status() == 200
+  }
+}
+
+pub fn Office.issue(self, sheets: List<Text>) -> Reply {
+  @manager.post("{@path}/issues", json.object().put("sheets", sheets).finish())
+}
+
+// Each sheet's revision, in order of their numbers.
+pub fn Office.revisions(self) -> List<Int> {
+  register = @manager.get("{@path}/sheets")
+  List.filled_by(register.int_at("sheets.size"), i => register.int_at("sheets.{i}.revision"))
+}

@@ -7,6 +7,7 @@ import server/http { SignedIn }
 import server/saved_state { Tx }
 import server/store
 import ./core/change { Change, OpenChange, Status }
+import ./core/issue { Issue }
 import ./core/markup { Markup }
 import ./core/roles { Action, Role, may }
 import ./core/sheet { Sheet }
@@ -72,6 +73,7 @@ pub type State {
   sheets: store.Table<(Text, Text), Sheet, store.InMemory, SheetIndexes> = store.Table(),
   changes: store.Table<(Text, Text), Change, store.InMemory, ChangeIndexes> = store.Table(),
   wordings: store.Table<(Text, Text, Text), Wording> = store.Table(),  // then by change and sheet
+  issues: store.Table<(Text, Int), Issue> = store.Table(),
 }
 
 pub State is store.Tables
@@ -84,7 +86,7 @@ pub State is saved_state.Stored {
   // This runs after every change, whichever route made it. If a rule is broken, nothing is saved.
   fn rules(before: State, after: State, edit tx: Tx) {
     // A new table won't compile until it's listed here, as a reminder to give it rules.
-    State { projects: _, people: _, sheets: _, changes: _, wordings: _ } = after
+    State { projects: _, people: _, sheets: _, changes: _, wordings: _, issues: _ } = after
 
     guard_people(before, after, edit tx)
     guard_drafting(before, after, edit tx)

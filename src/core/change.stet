@@ -2,7 +2,7 @@
 import ./markup { Markup }
 import ./words { Title }
 
-pub type Status = open
+pub type Status = open | issued
 
 pub data Change {
   title: Title,
@@ -10,6 +10,7 @@ pub data Change {
   submitted_at: Moment,
   markups: Map<Text, Markup>,  // by sheet number
   status: Status = :open,
-}
+  issue: Int? = none,  // the number of the issue that it went out in
+} where (status == :issued) == (issue is not none)
 
 pub data OpenChange { id: Text, change: Change }

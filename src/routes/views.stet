@@ -48,6 +48,7 @@ pub data ChangeView is Json {
   id: Text,
   title: Text,
   status: Status,
+  issue: Int?,
   submitted_by: Text,
   submitted_at: Moment,
   markups: List<MarkupView>,
@@ -58,6 +59,7 @@ pub fn show_change(state: State, viewer: Viewer, id: Str, change: Change) -> Cha
     id,
     title: change.title,
     status: change.status,
+    issue: change.issue,
     submitted_by: state.name_of(viewer, change.submitted_by),
     submitted_at: change.submitted_at,
     markups: change.markups.map((sheet, _) => show_markup(state, viewer, id, change, sheet)),

@@ -1,0 +1,109 @@
+// A manager issues finished groups, and everyone can read the issue lists.
+import error
+import json { Json }
+import server/http { Created, Reply, Request, Response, SignedIn }
+import server/verbs { Verbs }
+import /src/core/change { Change }
+import /src/core/groups { Group }
+import /src/core/issue { Issue, changes_to_issue }
+import /src/core/sheet { Sheet, SheetNumber }
+import /src/state { State, Viewer, database }
+import ./paging { Paging }
+import ./views { ChangeName }
+
+pub fn add_routes(edit router: http.Router<Text>) {
+  router.write("POST /projects/:project/issues", create)
+  router.read("GET /projects/:project/issues", list)
+  router.read("GET /projects/:project/issues/:number", show)
+}
+
+type SheetNumbers = List<SheetNumber> where not it.is_empty(), "must name at least one sheet"
+
+// Each sheet brings its whole group.
+data NewIssue is Json { sheets: SheetNumbers }
+
+fn create(caller: SignedIn<Text>, request: Request, project: Str, new: NewIssue) -> Response {
+  database.write(request, caller, (state, tx) => {
+    manager = state.actor(tx, project, :issue)
+    if new.sheets.find_where(sheet => not state.has_open_changes_on(manager, sheet))
+        is some(position) {
+      problem = error.conflict("no open change affects that sheet", code: "nothing_to_issue")
+      fail error.with_field(problem, "sheets[{position}]")
+    }
+
+    changes = changes_to_issue(
+      state.open_changes(manager),
+      new.sheets.map(sheet => Text(sheet)),
+    ) catch waiting {
+      fail error.conflict("markups that are not yet accepted: {waiting.markups}", code: "not_ready")
+    }
+
+    number = state.issue_count(manager) + 1
+    for entry in changes {
+      state.put_change(manager, entry.id, Change { ..entry.change, status: :issued, issue: number })
+    }
+
+    var revisions = Map<Text, Int>()
+    for sheet_number in (Group { changes }).sheets() {
+      sheet = state.sheet(manager, sheet_number) else panic("changes only name registered sheets")
+      revisions[sheet_number] = sheet.revision + 1
+      state.put_sheet(manager, sheet_number, Sheet { ..sheet, revision: sheet.revision + 1 })
+    }
+
+    ids = changes.map(entry => entry.id)
+    issue = Issue { issued_by: manager.id, issued_at: tx.now, changes: ids, revisions }
+    state.add_issue(manager, number, issue)
+    Created(show_issue(state, manager, number, issue)).respond()
+  })
+}
+
+// `changes` has the ids of those that are new in this revision.
+data IssuedSheet { number: Text, title: Text, revision: Int, changes: List<Text> }
+
+data IssueView is Json {
+  number: Int,
+  issued_by: Text,
+  issued_at: Moment,
+  sheets: List<IssuedSheet>,
+  changes: List<ChangeName>,
+}
+
+fn show_issue(state: State, viewer: Viewer, number: Int, issue: Issue) -> IssueView {
+  var changes = List<ChangeName>(), ids_by_sheet = Map<Text, List<Text>>()
+  for id in issue.changes {
+    change = state.change(viewer, id) else panic("changes are never removed")
+    changes.push(ChangeName { id, title: change.title })
+    for sheet, _ in change.markups { ids_by_sheet.get_or_insert(sheet, []).push(id) }
+  }
+
+  sheets = issue.revisions.map((sheet, revision) => IssuedSheet {
+    number: sheet,
+    title: state.sheet(viewer, sheet)?.title else panic("sheets are never removed"),
+    revision,
+    changes: ids_by_sheet.get(sheet) else panic("a sheet is only issued for a change"),
+  })
+
+  issued_by = state.name_of(viewer, issue.issued_by)
+  IssueView { number, issued_by, issued_at: issue.issued_at, sheets, changes }
+}
+
+data IssueList is Json { issues: List<IssueView>, next: Text? }
+
+fn list(caller: SignedIn<Text>, request: Request, project: Str, paging: Paging) -> IssueList {
+  database.read(request, state => {
+    viewer = state.viewer(caller, project)
+    newest_first = state.issues_of(viewer).reversed()
+    page = newest_first.page(paging.from, paging.limit, ((_, number), issue) => {
+      show_issue(state, viewer, number, issue)
+    })
+
+    IssueList { issues: page.items, next: page.next }
+  })
+}
+
+fn show(caller: SignedIn<Text>, request: Request, project: Str, number: Int) -> IssueView {
+  database.read(request, state => {
+    viewer = state.viewer(caller, project)
+    show_issue(state, viewer, number, error.found(state.issue(viewer, number)))
+  })
+}

@@ -1,0 +1,63 @@
+import server/scenarios
+import /src/office { open_office, with_server }
+
+with scenarios
+
+test "a finished sheet waits for its whole group, and then each sheet rises by one" {
+  with_server(() => {
+    office = open_office()
+    office.add_sheets(["A", "B", "C", "D"])
+    (door, duct) = (office.submit(["B", "A"]), office.submit(["B", "C"]))
+    _ = office.submit(["D"])
+    for sheet in ["A", "B"] { office.finish(sheet) }
+    expect office.issue(["A"]).text_at("message") == "markups that are not yet accepted: 1"
+
+    office.finish("C")
+    expect office.pat.post("{office.path}/issues", `{"sheets":["A"]}`).status() == 403
+    issued = office.issue(["A"])
+    expect issued.status() == 201 and issued.int_at("number") == 1
+    expect issued.int_at("sheets.size") == 3 and issued.text_at("sheets.1.number") == "B"
+    expect issued.int_at("sheets.1.revision") == 1
+    expect issued.json_at("sheets.1.changes") == json.encode([door, duct])
+    expect office.revisions() == [1, 1, 1, 0]
+    expect office.drafter.get("{office.path}/changes/{duct}").int_at("issue") == 1
+    expect office.drafter.get("{office.path}/changes?status=issued").int_at("changes.size") == 2
+    expect office.issue(["A"]).text_at("error") == "nothing_to_issue"
+    expect office.send_back(office.checker, door, "A").text_at("error") == "not_open"
+  })
+}
+
+test "several groups go out in one issue, or none does" {
+  with_server(() => {
+    office = open_office()
+    office.add_sheets(["A", "B", "C"])
+    for sheet in ["A", "B", "C"] { _ = office.submit([sheet]) }
+    for sheet in ["A", "B"] { office.finish(sheet) }
+    expect office.issue(["A", "C"]).text_at("error") == "not_ready"
+    expect office.issue(["A", "Z"]).text_at("field") == "sheets[1]"
+    expect office.issue([]).status() == 400
+    expect office.revisions() == [0, 0, 0]
+    expect office.issue(["A", "B", "A"]).int_at("sheets.size") == 2
+    expect office.revisions() == [1, 1, 0]
+  })
+}
+
+test "an issue list keeps its revisions after the sheet is issued again" {
+  with_server(() => {
+    office = open_office()
+    old_sheet = `{"number":"A","title":"Plan","revision":4}`
+    expect office.manager.post("{office.path}/sheets", old_sheet).status() == 201
+    var lists = List<Text>()
+    for revision in [5, 6] {
+      _ = office.submit(["A"])
+      office.finish("A")
+      issued = office.issue(["A"])
+      expect issued.int_at("sheets.0.revision") == revision
+      lists.push(issued.body)
+    }
+
+    expect office.drafter.get("{office.path}/issues/1").body == lists[0]
+    expect office.drafter.get("{office.path}/issues").json_at("issues.0") == lists[1]
+    expect office.drafter.get("{office.path}/issues/3").status() == 404
+  })
+}
