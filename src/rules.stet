@@ -30,10 +30,10 @@ inline fn all_markup_edits(
 ) -> Bool {
   after.changes.all_changes(before.changes, ((project, _), old_change, new_change) => {
     (some(was), some(now)) = (old_change, new_change) else return true
-    every sheet, markup in now.markups {
-      was.markups.get(sheet) is some(earlier)
-        and (earlier == markup or rule((project, sheet), earlier, markup))
-    }
+    now.markups.all((sheet, markup) => {
+      earlier = was.markups.get(sheet) else return true  // guard_changes refuses a new sheet.
+      earlier == markup or rule((project, sheet), earlier, markup)
+    })
   })
 }
 
@@ -69,6 +69,98 @@ fn guard_checking(before: State, after: State, edit tx: Tx) {
   })
 
   tx.guard_rule("nobody checks their own drafting", by_another)
+}
+
+fn guard_changes(before: State, after: State, edit tx: Tx) {
+  keeps_sheets = after.changes.all_changes(
+    before.changes,
+    ((project, _), old_change, new_change) => {
+      now = new_change else return false
+      match old_change {
+        some(was) => was.status is :open and was.markups.keys() == now.markups.keys()
+        none => now.status is :open and now.markups.all((sheet, markup) => {
+          markup.stage is :pending and after.sheets.has((project, sheet))
+        })
+      }
+    },
+  )
+
+  tx.guard_rule(
+    "a change begins undrafted, keeps its sheets, and is final once closed",
+    keeps_sheets,
+  )
+}
+
+// Whether `rule` holds of each issue that's being made. It's given the issue's project too.
+inline fn all_new_issues(before: State, after: State, rule: fn(Text, Issue) -> Bool) -> Bool {
+  after.issues.all_changes(before.issues, ((project, _), _, now) => {
+    now is some(issue) and rule(project, issue)
+  })
+}
+
+// Whether the issue that's being made in this project passes `test`, or false if there's none.
+inline fn new_issue_has(
+  before: State,
+  after: State,
+  project: Str,
+  test: fn(Issue) -> Bool,
+) -> Bool {
+  after.issues.read((project, before.issues.count_under(project) + 1), test) else false
+}
+
+fn guard_issues(before: State, after: State, edit tx: Tx) {
+  only_added = after.issues.all_changes(before.issues, ((project, number), was, _) => {
+    was is none and number == before.issues.count_under(project) + 1
+  })
+
+  tx.guard_rule("an issue takes the next number, and never changes", only_added)
+
+  on_all_sheets = after.changes.all_changes(before.changes, ((project, _), _, now) => {
+    change = now else return true
+    number = change.issue else return true
+    number == before.issues.count_under(project) + 1
+      and new_issue_has(
+        before,
+        after,
+        project,
+        issue => change.markups.all((sheet, _) => issue.revisions.has(sheet)),
+      )
+  })
+
+  tx.guard_rule("a change is issued on all of its sheets at once", on_all_sheets)
+
+  none_left_behind = all_new_issues(before, after, (project, issue) => {
+    issue.revisions.all(
+      (sheet, _) => after.changes.count_by(it => it.open_on_sheet, (project, sheet)) == 0
+    )
+  })
+
+  tx.guard_rule("no sheet is issued without one of its open changes", none_left_behind)
+
+  all_accepted = after.changes.all_changes(before.changes, (_, _, now) => {
+    change = now else return true
+    change.status is not :issued or change.markups.all((_, markup) => markup.stage is :accepted)
+  })
+
+  tx.guard_rule("only accepted markups are issued", all_accepted)
+
+  // A revision takes two rules, since either table could be edited without the other.
+  rises_by_one = all_new_issues(before, after, (project, issue) => {
+    issue.revisions.all((sheet, revision) => {
+      before.sheets.get((project, sheet))?.revision == revision - 1
+        and after.sheets.get((project, sheet))?.revision == revision
+    })
+  })
+
+  tx.guard_rule("an issue raises each of its sheets' revisions by one", rises_by_one)
+
+  only_by_issue = after.sheets.all_changes(before.sheets, ((project, sheet), was, now) => {
+    was is none
+      or now?.revision == was?.revision
+      or new_issue_has(before, after, project, issue => issue.revisions.has(sheet))
+  })
+
+  tx.guard_rule("only an issue changes a sheet's revision", only_by_issue)
 }
 
 fn guard_quotas(before: State, after: State, edit tx: Tx) {

@@ -91,6 +91,8 @@ pub State is saved_state.Stored {
     guard_people(before, after, edit tx)
     guard_drafting(before, after, edit tx)
     guard_checking(before, after, edit tx)
+    guard_changes(before, after, edit tx)
+    guard_issues(before, after, edit tx)
     guard_quotas(before, after, edit tx)
   }
 }

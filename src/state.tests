@@ -1,0 +1,138 @@
+// These tests break each rule in rules.stet on purpose. The routes never do, so nothing else would
+// notice if a rule were weakened.
+
+fn accepted_markup() -> Markup {
+  var markup = Markup()
+  markup.begin("dan")
+  markup.hand_in()
+  markup.judge("cy", :accept) catch _ { panic("cy didn't draft it") }
+  markup
+}
+
+fn change_on(sheets: [Str], markup: Markup) -> Change {
+  markups = Map.of(sheets, sheet => (Text(sheet), markup))
+  Change { title: "Door", submitted_by: "eve", submitted_at: Moment.epoch(), markups }
+}
+
+// In project "p", the door is accepted on A and B, and the duct on B. Dan holds C, and is drafting
+// the vent there. Nobody has begun the sign, on D.
+fn sample_state() -> State {
+  var state = State {}, begun = Markup()
+  begun.begin("dan")
+  state.projects.put("p", Project { name: "Clinic", created_by: "mia" })
+  state.people.put(("p", "mia"), Person { name: "mia", roles: [:manager] })
+  for sheet in ["A", "B", "D"] {
+    state.sheets.put(("p", sheet), Sheet { title: "Plan", revision: 3 })
+  }
+
+  state.sheets.put(("p", "C"), Sheet { title: "Plan", revision: 3, holder: "dan" })
+  state.changes.put(("p", "door"), change_on(["A", "B"], accepted_markup()))
+  state.changes.put(("p", "duct"), change_on(["B"], accepted_markup()))
+  state.changes.put(("p", "vent"), change_on(["C"], begun))
+  state.changes.put(("p", "sign"), change_on(["D"], Markup()))
+  state
+}
+
+// Returns the first rule that this edit by `user_id` breaks, or "" if there's none.
+fn broken_by(user_id: Str, make_edit: fn(edit State), before: State = sample_state()) -> Text {
+  var after = copy before, tx = saved_state.fake_tx(user_id, Moment.epoch())
+  make_edit(edit after)
+  saved_state.run_rules(before, after, edit tx)
+  tx.broken_rule.map(failure => "{failure.text()}") else ""
+}
+
+fn State.set_markup(edit self, id: Str, sheet: Str, markup: Markup) {
+  expect @changes.update(("p", id), change => { change.markups[sheet] = markup })
+}
+
+fn State.set_revision(edit self, sheet: Str, revision: Int) {
+  expect @sheets.update(("p", sheet), row => { row.revision = revision })
+}
+
+// Makes issue 1 of exactly these changes and sheets, whether or not they belong together.
+fn State.force_issue(edit self, ids: List<Text>, sheets: [Str], revision: Int = 4) {
+  for id in ids {
+    expect @changes.update(("p", id), change => {
+      change = Change { ..change, status: :issued, issue: 1 }
+    })
+  }
+
+  for sheet in sheets { @set_revision(sheet, revision) }
+  revisions = Map.of(sheets, sheet => (Text(sheet), revision))
+  @issues.put(("p", 1), Issue {
+    issued_by: "mia",
+    issued_at: Moment.epoch(),
+    changes: ids,
+    revisions,
+  })
+}
+
+test "a group is issued whole, and only once it's accepted" {
+  expect broken_by("mia", state => state.force_issue(["door", "duct"], ["A", "B"])) == ""
+  expect broken_by("mia", state => state.force_issue(["door"], ["A"]))
+    == "a change is issued on all of its sheets at once"
+  expect broken_by("mia", state => state.force_issue(["door"], ["A", "B"]))
+    == "no sheet is issued without one of its open changes"
+  expect broken_by("mia", state => state.force_issue(["sign"], ["D"]))
+    == "only accepted markups are issued"
+}
+
+test "a revision rises by one for an issue, and for nothing else" {
+  expect broken_by("mia", state => state.force_issue(["door", "duct"], ["A", "B"], each(3, 5)))
+    == "an issue raises each of its sheets' revisions by one"
+  expect broken_by("mia", state => state.set_revision("A", 4))
+    == "only an issue changes a sheet's revision"
+}
+
+test "what has been issued is final" {
+  var issued = sample_state()
+  issued.force_issue(["door", "duct"], ["A", "B"])
+  expect broken_by("mia", state => state.issues.remove(("p", 1)), issued)
+    == "an issue takes the next number, and never changes"
+  expect broken_by(
+    "mia",
+    state => state.changes.put(("p", "duct"), change_on(["B"], accepted_markup())),
+    issued,
+  ).contains("is final once closed")
+}
+
+test "a change can't gain a sheet, or arrive already accepted" {
+  expect broken_by("eve", state => state.changes.put(("p", "new"), change_on(["A"], Markup())))
+    == ""
+  for change in [change_on(["A"], accepted_markup()), change_on(["Z"], Markup())] {
+    expect broken_by("eve", state => state.changes.put(("p", "new"), change))
+      .contains("begins undrafted")
+  }
+
+  expect broken_by("eve", state => state.set_markup("sign", "A", Markup()))
+    .contains("keeps its sheets")
+}
+
+test "a drafter can't check their work under another name, or be forgotten" {
+  expect broken_by("cy", state => state.set_markup("vent", "C", accepted_markup())) == ""
+  expect broken_by("dan", state => state.set_markup("vent", "C", accepted_markup()))
+    == "nobody checks their own drafting"
+  expect broken_by("dan", state => state.set_markup("vent", "C", Markup()))
+    == "a markup's drafters are never forgotten"
+}
+
+test "a held sheet is its holder's alone" {
+  var handed_in = Markup()
+  handed_in.begin("dan")
+  handed_in.hand_in()
+  expect broken_by("dan", state => state.set_markup("vent", "C", handed_in)) == ""
+  expect broken_by("pat", state => state.set_markup("vent", "C", handed_in))
+    .contains("holder drafts")
+
+  taken = Sheet { title: "Plan", revision: 3, holder: "pat" }
+  expect broken_by("pat", state => state.sheets.put(("p", "D"), taken)) == ""
+  expect broken_by("pat", state => state.sheets.put(("p", "C"), taken))
+    == "only a free sheet can be claimed"
+}
+
+test "only a manager changes a project's people" {
+  checker = Person { name: "dan", roles: [:checker] }
+  expect broken_by("mia", state => state.people.put(("p", "dan"), checker)) == ""
+  expect broken_by("dan", state => state.people.put(("p", "dan"), checker))
+    == "only a project's manager changes its people"
+}
