@@ -23,3 +23,4 @@
 - A checker may return an accepted markup at any time before it's issued. Only the latest return's reason is kept.
 - A checker may judge a change that they submitted, or a markup on a sheet where they drafted other markups.
 - Nothing is issued by itself. A manager names one or more sheets, and their whole groups go out as one issue, or none of them does.
+- Any engineer or manager of a project may withdraw any of its changes, until one of that change's markups is first claimed.

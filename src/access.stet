@@ -100,6 +100,16 @@ pub fn State.put_sheet(edit self, viewer: Viewer, number: Str, take sheet: Sheet
 
 pub fn State.change(self, viewer: Viewer, id: Str) -> Change? { @changes.get((viewer.project, id)) }
 
+// Fails with 404 if there's no such change, or 409 if it has been issued or withdrawn.
+pub fn State.open_change(self, viewer: Viewer, id: Str) -> Change {
+  change = error.found(@change(viewer, id))
+  if change.status is not :open {
+    fail error.conflict("this change is no longer open", code: "not_open")
+  }
+
+  change
+}
+
 pub fn State.changes_with(
   self,
   viewer: Viewer,

@@ -28,6 +28,7 @@ fn set_up_customer(name: Str) -> Customer {
 
   _ = office.submit(["A", "B"])
   expect office.on_sheet(office.drafter, "claim", "A").status() == 200
+  expect office.withdraw(office.submit(["B"])).status() == 200
 
   Customer {
     people: [office.manager, office.pat, office.engineer, office.drafter, office.checker],

@@ -103,3 +103,7 @@ pub fn Office.revisions(self) -> List<Int> {
   register = @manager.get("{@path}/sheets")
   List.filled_by(register.int_at("sheets.size"), i => register.int_at("sheets.{i}.revision"))
 }
+
+pub fn Office.withdraw(self, change: Str) -> Reply {
+  @engineer.post("{@path}/changes/{change}/withdraw", "")
+}

@@ -89,6 +89,13 @@ fn guard_changes(before: State, after: State, edit tx: Tx) {
     "a change begins undrafted, keeps its sheets, and is final once closed",
     keeps_sheets,
   )
+
+  not_begun = after.changes.all_changes(before.changes, (_, _, now) => {
+    change = now else return true
+    change.status is not :withdrawn or change.markups.all((_, markup) => markup.drafters.is_empty())
+  })
+
+  tx.guard_rule("a change that has been begun can't be withdrawn", not_begun)
 }
 
 // Whether `rule` holds of each issue that's being made. It's given the issue's project too.

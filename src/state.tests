@@ -136,3 +136,12 @@ test "only a manager changes a project's people" {
   expect broken_by("dan", state => state.people.put(("p", "dan"), checker))
     == "only a project's manager changes its people"
 }
+
+fn State.force_withdrawal(edit self, id: Str) {
+  expect @changes.update(("p", id), change => { change = Change { ..change, status: :withdrawn } })
+}
+
+test "only a change that nobody has begun is withdrawn" {
+  expect broken_by("eve", state => state.force_withdrawal("sign")) == ""
+  expect broken_by("eve", state => state.force_withdrawal("vent")).contains("can't be withdrawn")
+}

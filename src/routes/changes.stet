@@ -18,6 +18,7 @@ pub fn add_routes(edit router: http.Router<Text>) {
 
   router.read("GET /projects/:project/changes", list)
   router.read("GET /projects/:project/changes/:id", show)
+  router.write("POST /projects/:project/changes/:id/withdraw", withdraw)
 }
 
 data NewMarkup { sheet: SheetNumber, instruction: Remark }
@@ -71,5 +72,24 @@ fn show(caller: SignedIn<Text>, request: Request, project: Str, id: Str) -> Chan
   database.read(request, state => {
     viewer = state.viewer(caller, project)
     show_change(state, viewer, id, error.found(state.change(viewer, id)))
+  })
+}
+
+fn withdraw(caller: SignedIn<Text>, request: Request, project: Str, id: Str) -> Response {
+  database.write(request, caller, (state, tx) => {
+    viewer = state.actor(tx, project, :withdraw_change)
+    change = state.open_change(viewer, id)
+
+    // Its sheets would go out with their other changes, and show this one half made.
+    if change.is_begun() {
+      fail error.conflict(
+        "drafting has begun, so submit a change that undoes this one",
+        code: "begun",
+      )
+    }
+
+    withdrawn = Change { ..change, status: :withdrawn }
+    state.put_change(viewer, id, withdrawn)
+    http.json_of(200, show_change(state, viewer, id, withdrawn))
   })
 }

@@ -43,3 +43,32 @@ test "a change that's refused leaves nothing on any sheet" {
     expect office.drafter.get("{office.path}/sheets/A").int_at("markups.size") == 0
   })
 }
+
+test "withdrawing a change frees the sheets that it linked" {
+  with_server(() => {
+    office = open_office()
+    office.add_sheets(["A", "B"])
+    _ = office.submit(["A"])
+    office.finish("A")
+    link = office.submit(["A", "B"])
+    expect office.issue(["A"]).text_at("error") == "not_ready"
+
+    expect office.drafter.post("{office.path}/changes/{link}/withdraw", "").status() == 403
+    expect office.withdraw(link).text_at("status") == "withdrawn"
+    expect office.withdraw(link).text_at("error") == "not_open"
+    expect office.issue(["A"]).status() == 201
+    expect office.revisions() == [1, 0]
+  })
+}
+
+test "a change can't be withdrawn once one of its sheets has been claimed, even if it's released" {
+  with_server(() => {
+    office = open_office()
+    office.add_sheets(["A", "B"])
+    door = office.submit(["A", "B"])
+    for verb in ["claim", "release"] {
+      expect office.on_sheet(office.drafter, verb, "B").status() == 200
+      expect office.withdraw(door).text_at("error") == "begun"
+    }
+  })
+}

@@ -16,11 +16,7 @@ pub fn add_routes(edit router: http.Router<Text>) {
 
 // Saves the verdict, and returns the change as it now is.
 fn judge(edit state: State, checker: Viewer, id: Str, sheet: Str, verdict: Verdict) -> Change {
-  var change = error.found(state.change(checker, id))
-  if change.status is not :open {
-    fail error.conflict("this change is no longer open", code: "not_open")
-  }
-
+  var change = state.open_change(checker, id)
   edit markup = change.markups.get(sheet) else fail error.not_found()
   markup.judge(checker.id, verdict) catch refusal {
     fail match refusal {
