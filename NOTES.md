@@ -24,3 +24,4 @@
 - A checker may judge a change that they submitted, or a markup on a sheet where they drafted other markups.
 - Nothing is issued by itself. A manager names one or more sheets, and their whole groups go out as one issue, or none of them does.
 - Any engineer or manager of a project may withdraw any of its changes, until one of that change's markups is first claimed.
+- The group with the fewest markups not yet accepted comes first. A tie goes to the one with fewer that need a drafter, and then to the one with the oldest change. Within a group, sheets go by number. The order is only advice, so a drafter may claim any free sheet, as they'll need to if small groups keep passing a large one.

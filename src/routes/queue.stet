@@ -1,28 +1,100 @@
-// The groups of sheets that must go out together.
+// The groups of sheets that must go out together, and what each drafter and checker should take up
+// next.
+import error
 import json { Json }
-import server/http { Request, SignedIn }
+import server/http { Request, Response, SignedIn }
 import server/verbs { Verbs }
-import /src/core/groups { Group, find_groups }
-import /src/state { database }
-import ./views { ChangeName }
+import /src/core/steering { Progress, Ranked, rank_groups, waiting_sheets }
+import /src/state { State, Viewer, database }
+import ./drafting
+import ./paging { PageSize }
+import ./views { ChangeName, MarkupView, show_markup }
 
 pub fn add_routes(edit router: http.Router<Text>) {
   router.read("GET /projects/:project/groups", list_groups)
+  router.read("GET /projects/:project/queue", list_queue)
+  router.write("POST /projects/:project/queue/claim", claim_next)
+  router.read("GET /projects/:project/checks", list_checks)
 }
 
-data GroupView is Json { sheets: List<Text>, changes: List<ChangeName> }
+data GroupView { ready: Bool, sheets: List<Text>, changes: List<ChangeName>, markups: Progress }
 data GroupList is Json { groups: List<GroupView> }
 
-fn show_group(group: Group) -> GroupView {
+fn show_group(ranked: Ranked) -> GroupView {
+  Ranked { group, progress } = ranked
   GroupView {
+    ready: progress.unaccepted() == 0,
     sheets: group.sheets(),
     changes: group.changes.map(entry => ChangeName { id: entry.id, title: entry.change.title }),
+    markups: progress,
   }
 }
 
 fn list_groups(caller: SignedIn<Text>, request: Request, project: Str) -> GroupList {
   database.read(request, state => {
     open = state.open_changes(state.viewer(caller, project))
-    GroupList { groups: find_groups(open).map(show_group) }
+    GroupList { groups: rank_groups(open).map(show_group) }
+  })
+}
+
+// The next two lists are reordered by each step of work, so they have a top and no later pages.
+data Top is http.Query { limit: PageSize = 50 }
+
+data QueuedSheet { number: Text, title: Text, markups: Int, left_in_group: Int }
+data Queue is Json { sheets: List<QueuedSheet>, total: Int }
+
+// The sheets that are free to claim, best first.
+fn free_sheets(state: State, viewer: Viewer) -> List<QueuedSheet> {
+  waiting_sheets(state.open_changes(viewer)).filter_map(waiting => {
+    sheet = state.sheet(viewer, waiting.number) else panic("changes only name registered sheets")
+    if sheet.holder is not none { return none }
+
+    QueuedSheet {
+      number: waiting.number,
+      title: sheet.title,
+      markups: waiting.markups,
+      left_in_group: waiting.left_in_group,
+    }
+  })
+}
+
+fn list_queue(caller: SignedIn<Text>, request: Request, project: Str, top: Top) -> Queue {
+  database.read(request, state => {
+    sheets = free_sheets(state, state.viewer(caller, project))
+    Queue { sheets: sheets.first_items(top.limit), total: sheets.size }
+  })
+}
+
+fn claim_next(caller: SignedIn<Text>, request: Request, project: Str) -> Response {
+  database.write(request, caller, (state, tx) => {
+    drafter = state.actor(tx, project, :draft)
+    sheets = free_sheets(state, drafter)
+    best = sheets.first() else fail error.conflict("the queue is empty", code: "nothing_to_draft")
+    drafting.claim_sheet(edit state, drafter, best.number)
+  })
+}
+
+data Checks is Json { markups: List<MarkupView>, total: Int }
+
+// The markups that the caller could accept now, which leaves out their own drafting.
+fn list_checks(caller: SignedIn<Text>, request: Request, project: Str, top: Top) -> Checks {
+  database.read(request, state => {
+    checker = state.viewer(caller, project)
+    checker.permit(:check)
+    var checks = Checks { markups: [], total: 0 }
+    for ranked in rank_groups(state.open_changes(checker)) {
+      for entry in ranked.group.changes {
+        for sheet, markup in entry.change.markups {
+          if markup.refusal(checker.id, :accept) is not none { continue }
+
+          checks.total += 1
+          if checks.total <= top.limit {
+            checks.markups.push(show_markup(state, checker, entry.id, entry.change, sheet))
+          }
+        }
+      }
+    }
+
+    checks
   })
 }

@@ -1,5 +1,6 @@
+import tasks
 import server/scenarios
-import /src/office { open_office, with_server }
+import /src/office { Office, open_office, with_server }
 
 with scenarios
 
@@ -14,5 +15,79 @@ test "sheets are grouped by following the overlaps" {
     joined = office.drafter.get("{office.path}/groups")
     expect joined.int_at("groups.size") == 1 and joined.int_at("groups.0.changes.size") == 3
     expect joined.json_at("groups.0.sheets") == `["A","B","C","D"]`
+  })
+}
+
+fn queued(office: Office) -> List<Text> {
+  queue = office.drafter.get("{office.path}/queue")
+  List.filled_by(queue.int_at("sheets.size"), i => queue.text_at("sheets.{i}.number"))
+}
+
+test "drafters are steered to the group with the least left to do" {
+  with_server(() => {
+    office = open_office()
+    office.add_sheets(["A", "B", "C", "D", "E", "F", "G"])
+    for sheets in [["C", "B", "A"][..], ["F", "G"], ["D", "E"]] { _ = office.submit(sheets) }
+    expect queued(office) == ["F", "G", "D", "E", "A", "B", "C"]  // A tie goes to the older.
+
+    office.draft(office.drafter, "D")
+    expect queued(office) == ["E", "F", "G", "A", "B", "C"]
+
+    for sheet in ["A", "B"] { office.finish(sheet) }
+    expect queued(office) == ["C", "E", "F", "G"]
+    top = office.drafter.get("{office.path}/queue?limit=1")
+    expect top.body
+      == `{"sheets":[{"number":"C","title":"Sheet C","markups":1,"left_in_group":1}],"total":4}`
+
+    office.finish("C")
+    groups = office.drafter.get("{office.path}/groups")
+    expect groups.json_at("groups.0.ready") == "true"
+      and groups.json_at("groups.1.ready") == "false"
+    expect groups.json_at("groups.1.markups")
+      == `{"to_draft":1,"being_drafted":0,"to_check":1,"accepted":0}`
+  })
+}
+
+test "a held sheet isn't offered, even once it has a new markup" {
+  with_server(() => {
+    office = open_office()
+    office.add_sheets(["A"])
+    _ = office.submit(["A"])
+    expect office.drafter.post("{office.path}/queue/claim", "").text_at("number") == "A"
+    _ = office.submit(["A"])
+    expect queued(office).is_empty()
+    expect office.pat.post("{office.path}/queue/claim", "").text_at("error") == "nothing_to_draft"
+  })
+}
+
+test "two drafters who take the next sheet at once get different ones" {
+  with_server(() => {
+    office = open_office()
+    office.add_sheets(["A", "B"])
+    _ = office.submit(["A", "B"])
+    drafters = [office.drafter, office.pat]
+    taken = simulate(only: [], () => {
+      tasks.map_index(2, i => drafters[i].post("{office.path}/queue/claim", "").text_at("number"))
+    })
+
+    expect taken.sorted() == ["A", "B"]
+  })
+}
+
+test "a checker is offered others' drafting, with the nearly finished group first" {
+  with_server(() => {
+    office = open_office()
+    office.add_sheets(["A", "B", "C"])
+    _ = (office.submit(["A", "B"]), office.submit(["C"]))
+    office.draft(office.drafter, "A")
+    office.draft(office.pat, "C")
+
+    for_cy = office.checker.get("{office.path}/checks?limit=1")
+    expect for_cy.int_at("total") == 2 and for_cy.int_at("markups.size") == 1
+    expect for_cy.text_at("markups.0.sheet") == "C"
+
+    for_pat = office.pat.get("{office.path}/checks")
+    expect for_pat.int_at("total") == 1 and for_pat.text_at("markups.0.sheet") == "A"
+    expect office.drafter.get("{office.path}/checks").status() == 403
   })
 }
