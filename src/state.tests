@@ -145,3 +145,35 @@ test "only a change that nobody has begun is withdrawn" {
   expect broken_by("eve", state => state.force_withdrawal("sign")) == ""
   expect broken_by("eve", state => state.force_withdrawal("vent")).contains("can't be withdrawn")
 }
+
+fn State.add_markups(edit self, sheet: Str, count: Int) {
+  for n in 0..count {
+    @changes.put(("p", "{n}"), change_on([sheet], Markup()))
+    @wordings.put(("p", "{n}", sheet), Wording { instruction: "Redraw" })
+  }
+}
+
+// The counts allow for what the sample already has. test/run.stet reaches the limit on a project's
+// open markups.
+test "a project can fill each quota, and no more" {
+  over = each(0, 1)
+  (person, sheet) =
+    (Person { name: "dan", roles: [:drafter] }, Sheet { title: "Plan", revision: 0 })
+  var long_lived = sample_state()
+  for n in 0..199_999 {
+    long_lived.wordings.put(("p", "old", "{n}"), Wording { instruction: "Redraw" })
+  }
+
+  refusals = [
+    broken_by("mia", state => for n in 0..999 + over { state.people.put(("p", "{n}"), person) }),
+    broken_by("mia", state => for n in 0..9_996 + over { state.sheets.put(("p", "{n}"), sheet) }),
+    broken_by("eve", state => state.add_markups("A", 499 + over)),
+    broken_by("eve", state => state.add_markups("A", 1 + over), long_lived),
+  ]
+
+  expect refusals.all(refusal => if over == 0 {
+    refusal == ""
+  } else {
+    refusal.contains("too many")
+  })
+}

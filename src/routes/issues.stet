@@ -12,7 +12,11 @@ import ./paging { Paging }
 import ./views { ChangeName }
 
 pub fn add_routes(edit router: http.Router<Text>) {
-  router.write("POST /projects/:project/issues", create)
+  // These are enough to issue every sheet of a project at once.
+  router.with(http.Options { max_body: 500_000, cpu: 10s }, group => {
+    group.write("POST /projects/:project/issues", create)
+  })
+
   router.read("GET /projects/:project/issues", list)
   router.read("GET /projects/:project/issues/:number", show)
 }

@@ -9,8 +9,12 @@ import ./drafting
 
 pub fn add_routes(edit router: http.Router<Text>) {
   router.read("GET /projects/:project/people", list)
-  router.write("PUT /projects/:project/people/:name", set_roles)
-  router.write("DELETE /projects/:project/people/:name", remove)
+
+  // These may have to release every sheet of a project.
+  router.with(http.Options { cpu: 10s }, group => {
+    group.write("PUT /projects/:project/people/:name", set_roles)
+    group.write("DELETE /projects/:project/people/:name", remove)
+  })
 }
 
 type Roles = List<Role> where not it.is_empty(), "must have at least one role"
