@@ -85,14 +85,46 @@ pub fn State.sheets_of(self, viewer: Viewer) -> store.Iter<(Text, Text), Sheet> 
   @sheets.all().under(viewer.project)
 }
 
-// By their numbers.
-pub fn State.sheets_held_by(self, viewer: Viewer, holder: Str) -> Map<Text, Sheet> {
-  rows = @sheets.all_with_key(it => it.holder, (viewer.project, holder)).to_list()
-  Map.of(rows, (((_, number), sheet)) => (number, sheet))
+pub fn State.sheets_held_by(self, viewer: Viewer, holder: Str) -> List<Text> {
+  @sheets.all_with_key(it => it.holder, (viewer.project, holder)).map(row => row.key().1)
+}
+
+// For a number that came from the stored data, and not from a request.
+pub fn State.known_sheet(self, viewer: Viewer, number: Str) -> Sheet {
+  @sheet(viewer, number) else panic("sheets are never removed")
 }
 
 pub fn State.put_sheet(edit self, viewer: Viewer, number: Str, take sheet: Sheet) {
   @sheets.put((viewer.project, number), sheet)
+}
+
+// Adds one to the revision of each of these sheets, and returns the new ones.
+pub fn State.raise_revisions(edit self, viewer: Viewer, numbers: [Text]) -> Map<Text, Int> {
+  var revisions = Map<Text, Int>()
+  spec before = self
+  for done, number in numbers {
+    invariant every i in 0..done { revisions.has(numbers[i]) }
+    invariant every key: (Text, Text) {
+      if key.0 == viewer.project and revisions.get(key.1) is some(revision) {
+        before.sheets.row(key) is some(was)
+          and @sheets.row(key) is some(now)
+          and now.revision == revision
+          and was.revision + 1 == revision
+          and now.holder == was.holder
+      } else {
+        identical(@sheets.row(key), before.sheets.row(key))
+      }
+    }
+
+    if revisions.has(number) { continue }
+
+    var sheet = @known_sheet(viewer, number)
+    sheet.revision += 1
+    revisions[number] = sheet.revision
+    @put_sheet(viewer, number, sheet)
+  }
+
+  revisions
 }
 
 // ## Changes
@@ -122,17 +154,24 @@ pub fn State.changes_with(
 }
 
 pub fn State.open_changes(self, viewer: Viewer) -> List<OpenChange> {
+  claim every entry in result {
+    @changes.row((viewer.project, entry.id)) is some(row) and identical(row, entry.change)
+  }
+
   @changes_with(viewer, :open).map(row => OpenChange { id: row.key().1, change: row.value() })
 }
 
-// The open changes that have a markup on this sheet.
-pub fn State.open_changes_on(self, viewer: Viewer, sheet: Str) -> List<OpenChange> {
-  rows = @changes.all_with_key(it => it.open_on_sheet, (viewer.project, sheet))
-  rows.map(row => OpenChange { id: row.key().1, change: row.value() })
+// The ids of the open changes that have a markup on this sheet.
+pub fn State.open_ids_on(self, viewer: Viewer, sheet: Str) -> List<Text> {
+  @changes.all_with_key(it => it.open_on_sheet, (viewer.project, sheet)).map(row => row.key().1)
 }
 
 pub fn State.has_open_changes_on(self, viewer: Viewer, sheet: Str) -> Bool {
   @changes.count_by(it => it.open_on_sheet, (viewer.project, sheet)) > 0
+}
+
+pub fn State.add_change(edit self, viewer: Viewer, id: Str, take change: Change) {
+  @changes.insert((viewer.project, id), change)
 }
 
 pub fn State.put_change(edit self, viewer: Viewer, id: Str, take change: Change) {

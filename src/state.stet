@@ -52,6 +52,11 @@ data ChangeIndexes {
 
 ChangeIndexes is store.Indexes<(Text, Text), Change> {
   fn add_keys(edit self, key: (Text, Text), change: Change) {
+    // A change is only found under its own project.
+    claim every found: (Text, Text) {
+      if @status.has(found) { (old @status).has(found) or found.0 == key.0 }
+    }
+
     (project, _) = key
     @status.add((project, change.status.name))
     if change.status is not :open { return }
@@ -84,15 +89,89 @@ pub State is saved_state.Stored {
   keeps_members = true
 
   // This runs after every change, whichever route made it. If a rule is broken, nothing is saved.
+  // Routes refuse a bad request themselves, so a rule with no message is only broken by a bug, and
+  // then the request gets 500. A rule with a message gets 409 and that text.
   fn rules(before: State, after: State, edit tx: Tx) {
     // A new table won't compile until it's listed here, as a reminder to give it rules.
     State { projects: _, people: _, sheets: _, changes: _, wordings: _, issues: _ } = after
 
-    guard_people(before, after, edit tx)
-    guard_drafting(before, after, edit tx)
-    guard_checking(before, after, edit tx)
-    guard_changes(before, after, edit tx)
-    guard_issues(before, after, edit tx)
+    kept_set_by_manager = tx.keeps_rule(
+      "only a project's manager changes its people",
+      people_set_by_manager(before, after, tx.user_id),
+    )
+    proved require kept_set_by_manager
+
+    tx.guard_rule(
+      "a project has a manager",
+      keeps_a_manager(before, after),
+      message: "A project needs a manager.",
+    )
+
+    kept_one_holder = tx.keeps_rule(
+      "only a free sheet can be claimed",
+      claims_only_free_sheets(before, after, tx.user_id),
+    )
+    proved require kept_one_holder
+
+    tx.guard_rule(
+      "only a sheet's holder drafts on it, and they're recorded",
+      drafted_by_holder(before, after, tx.user_id),
+    )
+
+    kept_remembered =
+      tx.keeps_rule("a markup's drafters are never forgotten", remembers_drafters(before, after))
+    proved require kept_remembered
+
+    kept_by_another = tx.keeps_rule(
+      "nobody checks their own drafting",
+      checked_by_another(before, after, tx.user_id),
+    )
+    proved require kept_by_another
+
+    tx.guard_rule(
+      "a change begins undrafted, keeps its sheets, and is final once closed",
+      keeps_changes_whole(before, after),
+    )
+
+    kept_not_begun = tx.keeps_rule(
+      "a change that has been begun can't be withdrawn",
+      withdraws_only_untouched(before, after),
+    )
+    proved require kept_not_begun
+
+    kept_only_added = tx.keeps_rule(
+      "an issue takes the next number, and never changes",
+      only_adds_issues(before, after),
+    )
+    proved require kept_only_added
+
+    kept_on_all_sheets = tx.keeps_rule(
+      "a change is issued on all of its sheets at once",
+      issued_on_all_sheets(before, after),
+    )
+    proved require kept_on_all_sheets
+
+    tx.guard_rule(
+      "no sheet is issued without one of its open changes",
+      leaves_no_change_behind(before, after),
+    )
+
+    kept_all_accepted =
+      tx.keeps_rule("only accepted markups are issued", issues_only_accepted(before, after))
+    proved require kept_all_accepted
+
+    kept_rises_by_one = tx.keeps_rule(
+      "an issue raises each of its sheets' revisions by one",
+      raises_revisions_by_one(before, after),
+    )
+    proved require kept_rises_by_one
+
+    kept_only_by_issue = tx.keeps_rule(
+      "only an issue changes a sheet's revision",
+      revises_only_by_issue(before, after),
+    )
+    proved require kept_only_by_issue
+
     guard_quotas(before, after, edit tx)
   }
 }

@@ -70,6 +70,11 @@ pub fn find_groups(open: [OpenChange]) -> List<Group> {
 
 // In order of their numbers.
 pub fn Group.sheets(self) -> List<Text> {
+  // No change's sheet is left out.
+  claim every entry in @changes {
+    every sheet, _ in entry.change.markups { result.has(sheet) }
+  }
+
   Set.of(@changes.flat_map(entry => entry.change.markups.keys())).keys().sorted()
 }
 

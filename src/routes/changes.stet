@@ -48,7 +48,7 @@ fn submit(caller: SignedIn<Text>, request: Request, project: Str, new: NewChange
     }
 
     change = Change { title: new.title, submitted_by: engineer.id, submitted_at: tx.now, markups }
-    state.put_change(engineer, id, change)
+    state.add_change(engineer, id, change)
     Created(show_change(state, engineer, id, change)).respond()
   })
 }

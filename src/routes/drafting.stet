@@ -23,13 +23,14 @@ fn step_markups(
   is_due: fn(Markup) -> Bool,
   step: fn(edit Markup),
 ) -> Int {
-  var open = state.open_changes_on(viewer, number), count = 0
-  for edit entry in open {
-    edit markup = entry.change.markups.get(number) else panic("the change was found by this sheet")
+  var count = 0
+  for id in state.open_ids_on(viewer, number) {
+    var change = state.open_change(viewer, id)
+    edit markup = change.markups.get(number) else panic("the change was found by this sheet")
     if not is_due(markup) { continue }
 
     step(edit markup)
-    state.put_change(viewer, entry.id, entry.change)
+    state.put_change(viewer, id, change)
     count += 1
   }
 
@@ -113,17 +114,17 @@ fn release(caller: SignedIn<Text>, request: Request, project: Str, number: Str) 
 // each change once, and not once for each of its sheets.
 pub fn release_all(edit state: State, manager: Viewer, holder: Str) {
   held = state.sheets_held_by(manager, holder)
-  if held.is_empty() { return }
+  is_held = Set.of(held)
+  for id in Set.of(held.flat_map(number => state.open_ids_on(manager, number))) {
+    var change = state.open_change(manager, id)
+    for number, edit markup in change.markups {
+      if is_held.has(number) and is_being_drafted(markup) { markup.put_back() }
+    }
 
-  var open = state.open_changes(manager)
-  for edit entry in open {
-    released = entry.change.markups.keys()
-      .filter(number => held.has(number) and is_being_drafted(entry.change.markups[number]))
-    for number in released { entry.change.markups[number].put_back() }
-    if not released.is_empty() { state.put_change(manager, entry.id, entry.change) }
+    state.put_change(manager, id, change)
   }
 
-  for number, sheet in held {
-    state.put_sheet(manager, number, Sheet { ..sheet, holder: none })
+  for number in held {
+    state.put_sheet(manager, number, Sheet { ..state.known_sheet(manager, number), holder: none })
   }
 }

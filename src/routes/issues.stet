@@ -43,15 +43,11 @@ fn create(caller: SignedIn<Text>, request: Request, project: Str, new: NewIssue)
     }
 
     number = state.issue_count(manager) + 1
+    revisions = state.raise_revisions(manager, Group { changes }.sheets())
+    prove every entry in changes { entry.change.markups.all((sheet, _) => revisions.has(sheet)) }
     for entry in changes {
+      prove entry.change.markups.all((sheet, _) => revisions.has(sheet))
       state.put_change(manager, entry.id, Change { ..entry.change, status: :issued, issue: number })
-    }
-
-    var revisions = Map<Text, Int>()
-    for sheet_number in (Group { changes }).sheets() {
-      sheet = state.sheet(manager, sheet_number) else panic("changes only name registered sheets")
-      revisions[sheet_number] = sheet.revision + 1
-      state.put_sheet(manager, sheet_number, Sheet { ..sheet, revision: sheet.revision + 1 })
     }
 
     ids = changes.map(entry => entry.id)
@@ -82,7 +78,7 @@ fn show_issue(state: State, viewer: Viewer, number: Int, issue: Issue) -> IssueV
 
   sheets = issue.revisions.map((sheet, revision) => IssuedSheet {
     number: sheet,
-    title: state.sheet(viewer, sheet)?.title else panic("sheets are never removed"),
+    title: state.known_sheet(viewer, sheet).title,
     revision,
     changes: ids_by_sheet.get(sheet) else panic("a sheet is only issued for a change"),
   })

@@ -46,7 +46,7 @@ data Queue is Json { sheets: List<QueuedSheet>, total: Int }
 // The sheets that are free to claim, best first.
 fn free_sheets(state: State, viewer: Viewer) -> List<QueuedSheet> {
   waiting_sheets(state.open_changes(viewer)).filter_map(waiting => {
-    sheet = state.sheet(viewer, waiting.number) else panic("changes only name registered sheets")
+    sheet = state.known_sheet(viewer, waiting.number)
     if sheet.holder is not none { return none }
 
     QueuedSheet {

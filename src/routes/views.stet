@@ -76,12 +76,15 @@ pub data SheetView is Json {
 }
 
 pub fn show_sheet(state: State, viewer: Viewer, number: Str, sheet: Sheet) -> SheetView {
-  changes = state.open_changes_on(viewer, number)
+  markups = state.open_ids_on(viewer, number).map(id => {
+    show_markup(state, viewer, id, state.open_change(viewer, id), number)
+  })
+
   SheetView {
     number,
     title: sheet.title,
     revision: sheet.revision,
     held_by: sheet.holder.map(holder => state.name_of(viewer, holder)),
-    markups: changes.map(entry => show_markup(state, viewer, entry.id, entry.change, number)),
+    markups,
   }
 }
