@@ -33,7 +33,15 @@ fn set_up_customer(name: Str) -> Customer {
 
   Customer {
     people: [office.manager, office.pat, office.engineer, office.drafter, office.checker],
-    refused: [(office.pat, "PUT DELETE /projects/:project/people/*")],
+    refused: [
+      (office.pat, "PUT DELETE /projects/:project/people/*"),
+      (office.pat, "POST /projects/:project/issues"),
+      (office.engineer, "POST /projects/:project/sheets/:number/*"),
+      (office.engineer, "POST /projects/:project/queue/claim"),
+      (office.drafter, "POST /projects/:project/changes/*"),
+      (office.checker, "POST /projects/:project/sheets/*"),
+      (office.manager, "POST /projects/:project/changes/:id/markups/*"),
+    ],
     leavers: [(spare, office.manager.new_request("DELETE", "{office.path}/people/{name}sam", ""))],
   }
 }
