@@ -17,7 +17,7 @@
 - Whoever has claimed a markup counts as one of its drafters for good, even if they released the sheet, since they may have drawn part of it.
 - An account's name can't be an email address. Accounts can't be renamed or deleted, since drawings record who worked on them.
 - A manager adds any account to a project by its name, without an invitation. A project always keeps at least one manager.
-- A change can only name sheets that are in the register, each once. Neither a change nor a sheet can be edited afterward.
+- A change can only name sheets that are in the register, each once. Titles and instructions can't be edited, and sheets can't be removed.
 - A claim covers the markups that were waiting when it was made. Its holder adds later ones by claiming the sheet again.
 - A claim doesn't expire. A manager can release it, and it's released when its holder stops being one of the project's drafters.
 - A checker may return an accepted markup at any time before it's issued. Only the latest return's reason is kept.
@@ -25,3 +25,4 @@
 - Nothing is issued by itself. A manager names one or more sheets, and their whole groups go out as one issue, or none of them does.
 - Any engineer or manager of a project may withdraw any of its changes, until one of that change's markups is first claimed.
 - The group with the fewest markups not yet accepted comes first. A tie goes to the one with fewer that need a drafter, and then to the one with the oldest change. Within a group, sheets go by number. The order is only advice, so a drafter may claim any free sheet, as they'll need to if small groups keep passing a large one.
+- If every checker has drafted a markup, it waits until a manager adds another checker. People are told apart by their accounts, so a manager mustn't give one person two.
