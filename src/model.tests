@@ -1,6 +1,6 @@
 // Runs generated work on both the server and a plain list of markups, which shares no code with it.
 import json
-import server/scenarios { TestClient, kill, start }
+import server/scenarios { Reply, TestClient, kill, start }
 import ./office { Office, hire, open_office, with_server }
 
 type Drawing = a | b | c | d
@@ -11,12 +11,16 @@ type Worker = pat | sam
 type Step =
   | submit(Drawing, Drawing)
   | claim(Worker, Drawing)
+  | claim_next(Worker)
   | hand_in(Worker, Drawing)
   | release(Worker, Drawing)
+  | stand_down(Worker)            // stops being a drafter, and is then made one again
   | judge(Worker, Drawing, Bool)  // accepts, or returns, each open markup on the sheet
   | work_through(Worker)          // drafts every sheet, and has the other worker accept it all
+  | accept_the_rest               // by a checker who never drafts
   | withdraw_newest
   | issue(Drawing)
+  | issue_both(Drawing, Drawing)
   | crash
 
 type Steps = List<Step> where it.size <= 24
@@ -24,12 +28,15 @@ type Steps = List<Step> where it.size <= 24
 // `stage` is the server's word for it.
 data Row { change: Text, sheet: Drawing, stage: Text = "pending", drafters: List<Worker> = [] }
 
+fn Row.is_waiting(self) -> Bool { ["pending", "returned"].has(@stage) }
+
 type Model {
   office: Office,
   workers: List<TestClient>,
   rows: List<Row> = [],
   holders: Map<Drawing, Worker> = Map(),
   revisions: List<Int> = [0, 0, 0, 0],
+  issue_lists: List<Text> = [],  // as each was sent when it was made
 }
 
 fn Drawing.number(self) -> Text { @name.upper_ascii() }
@@ -40,17 +47,29 @@ fn Model.submit(edit self, sheets: [Drawing]) {
 }
 
 fn Model.claim(edit self, worker: Worker, sheet: Drawing) {
-  is_waiting = @rows.any(row => row.sheet == sheet and ["pending", "returned"].has(row.stage))
+  is_waiting = @rows.any(row => row.sheet == sheet and row.is_waiting())
   works = if @holders.get(sheet) is some(holder) { holder == worker } else { is_waiting }
   reply = @office.on_sheet(@workers[Int(worker)], "claim", sheet.number())
   expect reply.status() == if works { 200 } else { 409 }
-  if not works { return }
+  if works { @give_to(worker, sheet) }
+}
 
+fn Model.claim_next(edit self, worker: Worker) {
+  reply = @workers[Int(worker)].post("{@office.path}/queue/claim", "")
+  queue = @queue()
+  expect reply.status() == if queue.is_empty() { 409 } else { 200 }
+  if queue.first() is some(sheet) {
+    expect reply.text_at("number") == sheet.number()
+    @give_to(worker, sheet)
+  }
+}
+
+fn Model.give_to(edit self, worker: Worker, sheet: Drawing) {
   @holders[sheet] = worker
   for edit row in @rows {
-    if row.sheet == sheet and ["pending", "returned"].has(row.stage) {
+    if row.sheet == sheet and row.is_waiting() {
       row.stage = "drafting"
-      row.drafters.push(worker)
+      row.drafters.push_unique(worker)
     }
   }
 }
@@ -63,6 +82,20 @@ fn Model.give_up(edit self, worker: Worker, sheet: Drawing, verb: Str, next_stag
   }
 
   expect reply.status() == 200
+  @free(sheet, next_stage)
+}
+
+fn Model.stand_down(edit self, worker: Worker) {
+  for roles in [`{"roles":["checker"]}`, `{"roles":["drafter","checker"]}`] {
+    expect @office.manager.put("{@office.path}/people/{worker.name}", roles).status() == 200
+  }
+
+  for sheet in Drawing.all {
+    if @holders.get(sheet) == worker { @free(sheet, "pending") }
+  }
+}
+
+fn Model.free(edit self, sheet: Drawing, next_stage: Str) {
   _ = @holders.swap_remove(sheet)
   for edit row in @rows {
     if row.sheet == sheet and row.stage == "drafting" { row.stage = next_stage }
@@ -117,13 +150,42 @@ fn Model.left_in_group(self, sheet: Drawing) -> Int {
   @rows.count(row => sheets.has(row.sheet) and row.stage != "accepted")
 }
 
-fn Model.issue(edit self, first: Drawing) {
-  works = @rows.any(row => row.sheet == first) and @left_in_group(first) == 0
-  reply = @office.issue([first.number()])
+// The rows of each group, in the order that NOTES.md gives. `rows` has the oldest change first.
+fn Model.groups(self) -> List<List<Row>> {
+  groups = @rows.group_by(row => @group_of(row.sheet)).values()
+  groups.sorted_by(
+    rows => (
+      rows.count(row => row.stage != "accepted"),
+      rows.count(row => row.is_waiting()),
+      @rows.find(rows[0]) else panic("a group is made of the model's rows"),
+    )
+  )
+}
+
+fn Model.queue(self) -> List<Drawing> {
+  @groups().flat_map(rows => Drawing.all.filter(sheet => {
+    not @holders.has(sheet) and rows.any(row => row.sheet == sheet and row.is_waiting())
+  }))
+}
+
+fn changes_in(rows: [Row]) -> List<Text> { Set.of(rows.map(row => row.change)).keys() }
+
+// One field of each item in a reply's list.
+fn column(reply: Reply, list: Str, field: Str) -> List<Text> {
+  List.filled_by(reply.int_at("{list}.size"), i => reply.text_at("{list}.{i}.{field}"))
+}
+
+fn Model.issue(edit self, named: [Drawing]) {
+  works = named.all(sheet => @rows.any(row => row.sheet == sheet) and @left_in_group(sheet) == 0)
+  reply = @office.issue(named.map(sheet => sheet.number()))
   expect reply.status() == if works { 201 } else { 409 }
   if not works { return }
 
-  sheets = @group_of(first)
+  @issue_lists.push(reply.body)
+  expect reply.int_at("number") == @issue_lists.size
+
+  sheets = Drawing.all.filter(sheet => named.any(first => @group_of(first).has(sheet)))
+  expect column(reply, "changes", "id") == changes_in(@rows.filter(row => sheets.has(row.sheet)))
   expect reply.int_at("sheets.size") == sheets.size
   for i, sheet in sheets {
     @revisions[Int(sheet)] += 1
@@ -140,16 +202,25 @@ fn Model.take_step(edit self, step: Step) {
   match step {
     :submit(one, other) => if one == other { @submit([one]) } else { @submit([one, other]) }
     :claim(worker, sheet) => @claim(worker, sheet)
+    :claim_next(worker) => @claim_next(worker)
     :hand_in(worker, sheet) => @give_up(worker, sheet, "hand-in", "drafted")
     :release(worker, sheet) => @give_up(worker, sheet, "release", "pending")
+    :stand_down(worker) => @stand_down(worker)
     :judge(worker, sheet, accepts) => @judge(worker, sheet, accepts)
     :work_through(worker) => for sheet in Drawing.all {
       @claim(worker, sheet)
       @give_up(worker, sheet, "hand-in", "drafted")
       @judge(if worker is :pat { :sam } else { :pat }, sheet, true)
     }
+    :accept_the_rest => for edit row in @rows {
+      if row.stage != "drafted" { continue }
+
+      expect @office.accept(@office.checker, row.change, row.sheet.number()).status() == 200
+      row.stage = "accepted"
+    }
     :withdraw_newest => @withdraw_newest()
-    :issue(sheet) => @issue(sheet)
+    :issue(sheet) => @issue([sheet])
+    :issue_both(one, other) => @issue([one, other])
     :crash => {
       kill()
       start([])
@@ -157,30 +228,74 @@ fn Model.take_step(edit self, step: Step) {
   }
 }
 
-fn Model.compare(self) {
-  expect @office.revisions() == @revisions
-  for sheet in Drawing.all {
-    stages = @rows.filter(row => row.sheet == sheet).map(row => row.stage)
-    expect @office.stages(sheet.number()) == stages
+fn Model.get(self, route: Str) -> Reply { @office.drafter.get("{@office.path}/{route}") }
+
+fn Model.compare_sheet(self, sheet: Drawing) {
+  reply = @get("sheets/{sheet.number()}")
+  match @holders.get(sheet) {
+    some(holder) => expect reply.text_at("held_by") == holder.name
+    none => expect not reply.contains("held_by")
   }
 
-  free = Drawing.all.filter(
-    sheet => not @holders.has(sheet) and @rows.any(row => {
-      row.sheet == sheet and ["pending", "returned"].has(row.stage)
-    })
-  )
-
-  queue = @office.drafter.get("{@office.path}/queue")
-  expect queue.int_at("total") == free.size
-  for i, left in free.map(sheet => @left_in_group(sheet)).sorted() {
-    sheet = free.first_where(sheet => sheet.number() == queue.text_at("sheets.{i}.number"))
-    expect sheet is some(found) and @left_in_group(found) == left
-    expect queue.int_at("sheets.{i}.left_in_group") == left
+  rows = @rows.filter(row => row.sheet == sheet)
+  expect column(reply, "markups", "change") == rows.map(row => row.change)
+  expect column(reply, "markups", "stage") == rows.map(row => row.stage)
+  for i, row in rows {
+    names = row.drafters.map(drafter => Text(drafter.name))
+    expect reply.json_at("markups.{i}.drafters") == json.encode(names)
   }
 }
 
-test "the server agrees with a plain list of markups" (steps: Steps) with scenarios {
-  set_time_limit(120s)
+fn Model.compare_groups(self) {
+  (reply, groups) = (@get("groups"), @groups())
+  expect reply.int_at("groups.size") == groups.size
+  for i, rows in groups {
+    sheets = @group_of(rows[0].sheet).map(sheet => sheet.number())
+    expect reply.json_at("groups.{i}.sheets") == json.encode(sheets)
+    expect column(reply, "groups.{i}.changes", "id") == changes_in(rows)
+    expect reply.json_at("groups.{i}.ready") == "{rows.all(row => row.stage == "accepted")}"
+    expect reply.json_at("groups.{i}.markups")
+      == json.object()
+        .put("to_draft", rows.count(row => row.is_waiting()))
+        .put("being_drafted", rows.count(row => row.stage == "drafting"))
+        .put("to_check", rows.count(row => row.stage == "drafted"))
+        .put("accepted", rows.count(row => row.stage == "accepted"))
+        .finish()
+  }
+}
+
+fn Model.compare_queue(self) {
+  (reply, queue) = (@get("queue"), @queue())
+  expect reply.int_at("total") == queue.size
+  expect column(reply, "sheets", "number") == queue.map(sheet => sheet.number())
+  for i, sheet in queue {
+    expect reply.int_at("sheets.{i}.left_in_group") == @left_in_group(sheet)
+    expect reply.int_at("sheets.{i}.markups")
+      == @rows.count(row => row.sheet == sheet and row.is_waiting())
+  }
+}
+
+fn Model.compare_checks(self, worker: Worker) {
+  reply = @workers[Int(worker)].get("{@office.path}/checks")
+  offered = @groups().flat_map(rows => {
+    rows.filter(row => row.stage == "drafted" and not row.drafters.has(worker))
+  })
+
+  expect reply.int_at("total") == offered.size
+  expect column(reply, "markups", "change") == offered.map(row => row.change)
+  expect column(reply, "markups", "sheet") == offered.map(row => row.sheet.number())
+}
+
+fn Model.compare(self) {
+  expect @office.revisions() == @revisions
+  for sheet in Drawing.all { @compare_sheet(sheet) }
+  @compare_groups()
+  @compare_queue()
+  for worker in Worker.all { @compare_checks(worker) }
+  for i, list in @issue_lists { expect @get("issues/{i + 1}").body == list }
+}
+
+fn compare_after_each(steps: [Step], check_end: fn(Model)) {
   with_server(() => {
     office = open_office()
     office.add_sheets(["A", "B", "C", "D"])
@@ -192,7 +307,44 @@ test "the server agrees with a plain list of markups" (steps: Steps) with scenar
     }
 
     // Whatever is finished by now has to be able to go out.
-    for sheet in Drawing.all { model.issue(sheet) }
+    for sheet in Drawing.all { model.issue([sheet]) }
     model.compare()
+    check_end(model)
+  })
+}
+
+test "the server agrees with a plain list of markups" (steps: Steps) with scenarios {
+  set_time_limit(120s)
+  compare_after_each(steps, _ => {})
+}
+
+// Generated work is short, and seldom gets as far as this.
+test "it agrees as groups tie, pass each other, merge and go out together" with scenarios {
+  set_time_limit(120s)
+
+  // Two groups tie, and the older one has the later sheets.
+  var steps: List<Step> = [:submit(:d, :c), :submit(:b, :a)]
+
+  // The newer has fewer for a drafter, and then they tie again.
+  steps.append([:claim(:pat, :b), :claim(:sam, :d), :hand_in(:pat, :b), :hand_in(:sam, :d)])
+
+  // The older has more left in all, though fewer for a drafter.
+  steps.append([:submit(:d, :d), :claim(:sam, :d), :hand_in(:sam, :d), :judge(:sam, :b, false)])
+
+  // Pat holds a sheet in each group, and loses them. Sam keeps the one that he holds.
+  steps.append([:claim(:pat, :c), :claim(:pat, :a), :claim_next(:sam), :stand_down(:pat)])
+
+  // Only one of the groups is finished, and then both are.
+  steps.append([:work_through(:sam), :accept_the_rest, :submit(:a, :a), :issue_both(:c, :a)])
+  steps.push(:work_through(:sam))
+
+  // A new change joins them, and holds them up until it's withdrawn.
+  steps.append([:submit(:b, :c), :issue(:d), :withdraw_newest, :issue_both(:d, :b)])
+
+  // A second issue leaves the first one's list alone.
+  steps.append([:submit(:c, :a), :work_through(:pat), :issue(:a), :crash])
+
+  compare_after_each(steps, model => {
+    expect model.issue_lists.size == 2 and model.revisions == [2, 1, 2, 1]
   })
 }
