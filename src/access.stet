@@ -154,19 +154,39 @@ pub fn State.changes_with(
 }
 
 pub fn State.open_changes(self, viewer: Viewer) -> List<OpenChange> {
+  // These are open changes of the viewer's project, as they're stored.
   claim every entry in result {
-    @changes.row((viewer.project, entry.id)) is some(row) and identical(row, entry.change)
+    @changes.row((viewer.project, entry.id)) is some(row)
+      and identical(row, entry.change)
+      and row.status == :open
+  }
+
+  // None is left out.
+  claim every id: Text {
+    if @changes.row((viewer.project, id))?.status == :open {
+      any entry in result { entry.id == id }
+    }
   }
 
   @changes_with(viewer, :open).map(row => OpenChange { id: row.key().1, change: row.value() })
 }
 
+spec fn State.is_open_on(self, project: Text, id: Text, sheet: Text) -> Bool {
+  @changes.row((project, id)) is some(change)
+    and change.status == :open
+    and change.markups.has(sheet)
+}
+
 // The ids of the open changes that have a markup on this sheet.
 pub fn State.open_ids_on(self, viewer: Viewer, sheet: Str) -> List<Text> {
-  @changes.all_with_key(it => it.open_on_sheet, (viewer.project, sheet)).map(row => row.key().1)
+  claim every id: Text { result.has(id) == @is_open_on(viewer.project, id, sheet) }
+
+  @changes.all_with_key(it => it.open_on_sheet, (viewer.project, sheet)).keys().map(key => key.1)
 }
 
 pub fn State.has_open_changes_on(self, viewer: Viewer, sheet: Str) -> Bool {
+  claim result == any id: Text { @is_open_on(viewer.project, id, sheet) }
+
   @changes.count_by(it => it.open_on_sheet, (viewer.project, sheet)) > 0
 }
 

@@ -52,9 +52,17 @@ data ChangeIndexes {
 
 ChangeIndexes is store.Indexes<(Text, Text), Change> {
   fn add_keys(edit self, key: (Text, Text), change: Change) {
-    // A change is only found under its own project.
+    // A change is found under its own project and status, and no other.
     claim every found: (Text, Text) {
-      if @status.has(found) { (old @status).has(found) or found.0 == key.0 }
+      @status.has(found)
+        == ((old @status).has(found) or (found.0 == key.0 and found.1 == change.status.name))
+    }
+
+    // While it's open, it's found on each of its sheets, and no others.
+    claim every found: (Text, Text) {
+      @open_on_sheet.has(found)
+        == ((old @open_on_sheet).has(found)
+          or (found.0 == key.0 and change.status == :open and change.markups.has(found.1)))
     }
 
     (project, _) = key
