@@ -100,10 +100,13 @@ pub fn State.put_sheet(edit self, viewer: Viewer, number: Str, take sheet: Sheet
 
 // Adds one to the revision of each of these sheets, and returns the new ones.
 pub fn State.raise_revisions(edit self, viewer: Viewer, numbers: [Text]) -> Map<Text, Int> {
+  claim every number: Text { result.has(number) == numbers.has(number) }
+
   var revisions = Map<Text, Int>()
   spec before = self
   for done, number in numbers {
     invariant every i in 0..done { revisions.has(numbers[i]) }
+    invariant every raised, _ in revisions { numbers.has(raised) }
     invariant every key: (Text, Text) {
       if key.0 == viewer.project and revisions.get(key.1) is some(revision) {
         before.sheets.row(key) is some(was)
@@ -171,7 +174,7 @@ pub fn State.open_changes(self, viewer: Viewer) -> List<OpenChange> {
   @changes_with(viewer, :open).map(row => OpenChange { id: row.key().1, change: row.value() })
 }
 
-spec fn State.is_open_on(self, project: Text, id: Text, sheet: Text) -> Bool {
+pub spec fn State.is_open_on(self, project: Text, id: Text, sheet: Text) -> Bool {
   @changes.row((project, id)) is some(change)
     and change.status == :open
     and change.markups.has(sheet)
@@ -196,6 +199,34 @@ pub fn State.add_change(edit self, viewer: Viewer, id: Str, take change: Change)
 
 pub fn State.put_change(edit self, viewer: Viewer, id: Str, take change: Change) {
   @changes.put((viewer.project, id), change)
+}
+
+pub fn State.mark_issued(edit self, viewer: Viewer, changes: [OpenChange], number: Int) {
+  claim every project: Text, id: Text, sheet: Text {
+    @is_open_on(project, id, sheet)
+      == ((old self).is_open_on(project, id, sheet)
+        and not (project == viewer.project and any entry in changes { entry.id == id }))
+  }
+
+  spec before = self
+  for done, entry in changes {
+    invariant every i in 0..done {
+      @changes.row((viewer.project, changes[i].id))?.status == :issued
+    }
+
+    invariant every key: (Text, Text) {
+      identical(@changes.row(key), before.changes.row(key))
+        or (key.0 == viewer.project and any i in 0..done {
+          changes[i].id == key.1
+            and identical(
+              @changes.row(key),
+              some(Change { ..changes[i].change, status: :issued, issue: number }),
+            )
+        })
+    }
+
+    @put_change(viewer, entry.id, Change { ..entry.change, status: :issued, issue: number })
+  }
 }
 
 pub fn State.wording(self, viewer: Viewer, change: Str, sheet: Str) -> Wording {

@@ -159,10 +159,11 @@ pub State is saved_state.Stored {
     )
     proved require kept_on_all_sheets
 
-    tx.guard_rule(
+    kept_none_behind = tx.keeps_rule(
       "no sheet is issued without one of its open changes",
       leaves_no_change_behind(before, after),
     )
+    proved require kept_none_behind
 
     kept_all_accepted =
       tx.keeps_rule("only accepted markups are issued", issues_only_accepted(before, after))

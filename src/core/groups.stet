@@ -75,6 +75,11 @@ pub fn Group.sheets(self) -> List<Text> {
     every sheet, _ in entry.change.markups { result.has(sheet) }
   }
 
+  // There are no others.
+  claim every sheet in result {
+    any entry in @changes { entry.change.markups.has(sheet) }
+  }
+
   Set.of(@changes.flat_map(entry => entry.change.markups.keys())).keys().sorted()
 }
 

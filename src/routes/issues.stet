@@ -3,7 +3,6 @@ import error
 import json { Json }
 import server/http { Created, Reply, Request, Response, SignedIn }
 import server/verbs { Verbs }
-import /src/core/change { Change }
 import /src/core/groups { Group }
 import /src/core/issue { Issue, changes_to_issue }
 import /src/core/sheet { Sheet, SheetNumber }
@@ -45,10 +44,8 @@ fn create(caller: SignedIn<Text>, request: Request, project: Str, new: NewIssue)
     number = state.issue_count(manager) + 1
     revisions = state.raise_revisions(manager, Group { changes }.sheets())
     prove every entry in changes { entry.change.markups.all((sheet, _) => revisions.has(sheet)) }
-    for entry in changes {
-      prove entry.change.markups.all((sheet, _) => revisions.has(sheet))
-      state.put_change(manager, entry.id, Change { ..entry.change, status: :issued, issue: number })
-    }
+    state.mark_issued(manager, changes, number)
+    prove every sheet, _ in revisions { not state.has_open_changes_on(manager, sheet) }
 
     ids = changes.map(entry => entry.id)
     issue = Issue { issued_by: manager.id, issued_at: tx.now, changes: ids, revisions }
