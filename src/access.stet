@@ -86,7 +86,11 @@ pub fn State.sheets_of(self, viewer: Viewer) -> store.Iter<(Text, Text), Sheet> 
 }
 
 pub fn State.sheets_held_by(self, viewer: Viewer, holder: Str) -> List<Text> {
-  @sheets.all_with_key(it => it.holder, (viewer.project, holder)).map(row => row.key().1)
+  claim every number: Text {
+    result.has(number) == (@sheets.row((viewer.project, number))?.holder == holder)
+  }
+
+  @sheets.all_with_key(it => it.holder, (viewer.project, holder)).keys().map(key => key.1)
 }
 
 // For a number that came from the stored data, and not from a request.
@@ -199,6 +203,50 @@ pub fn State.add_change(edit self, viewer: Viewer, id: Str, take change: Change)
 
 pub fn State.put_change(edit self, viewer: Viewer, id: Str, take change: Change) {
   @changes.put((viewer.project, id), change)
+}
+
+// The same for several sheets, with each id once.
+fn State.open_ids_on_any(self, viewer: Viewer, sheets: [Text]) -> Set<Text> {
+  claim every id: Text {
+    result.has(id) == any sheet in sheets { @is_open_on(viewer.project, id, sheet) }
+  }
+
+  Set.of(sheets.flat_map(sheet => @open_ids_on(viewer, sheet)))
+}
+
+// Takes a step on each open markup of these sheets that's due for it, and returns whether there
+// were any. There may be thousands of sheets, so it saves each change once, and not once for each.
+pub fn State.step_markups(edit self, viewer: Viewer, step: Step, sheets: Set<Text>) -> Bool {
+  claim identical(self, State { ..old self, changes: @changes })
+  claim every key: (Text, Text) {
+    if key.0 == viewer.project and (old @changes).row(key) is some(was) and was.status == :open {
+      @changes.row(key) is some(now) and now.is_after(was, step, sheets)
+    } else {
+      identical(@changes.row(key), (old @changes).row(key))
+    }
+  }
+
+  ids = @open_ids_on_any(viewer, sheets.keys())
+  var were_due = false
+  for id in ids {
+    invariant every key: (Text, Text) {
+      if key.0 == viewer.project and ids.has(key.1) and not _rest.has(key.1) {
+        (old @changes).row(key) is some(was)
+          and @changes.row(key) is some(now)
+          and now.is_after(was, step, sheets)
+      } else {
+        identical(@changes.row(key), (old @changes).row(key))
+      }
+    }
+
+    var change = @change(viewer, id) else panic("the index has just found it")
+    if not change.take_step(step, sheets) { continue }
+
+    @put_change(viewer, id, change)
+    were_due = true
+  }
+
+  were_due
 }
 
 pub fn State.mark_issued(edit self, viewer: Viewer, changes: [OpenChange], number: Int) {

@@ -50,6 +50,20 @@ inline fn drafted_by_holder(before: State, after: State, user: Str) -> Bool {
   })
 }
 
+// While a markup is being drafted, its sheet is held by one of its recorded drafters.
+spec fn State.drafts_are_held(self) -> Bool {
+  every project: Text, id: Text, sheet: Text {
+    if @changes.row((project, id)) is some(change)
+        and change.status == :open
+        and change.markups.get(sheet) is some(markup)
+        and markup.stage == :drafting {
+      @sheets.row((project, sheet))?.holder is some(holder) and markup.drafters.has(holder)
+    }
+  }
+}
+
+pub proof fn drafts_begin_held() { claim State {}.drafts_are_held() }
+
 inline fn remembers_drafters(before: State, after: State) -> Bool {
   all_markup_edits(before, after, (_, was, now) => {
     was.drafters.all(drafter => now.drafters.has(drafter))

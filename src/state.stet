@@ -8,7 +8,7 @@ import server/saved_state { Tx }
 import server/store
 import ./core/change { Change, OpenChange, Status }
 import ./core/issue { Issue }
-import ./core/markup { Markup }
+import ./core/markup { Markup, Step }
 import ./core/roles { Action, Role, may }
 import ./core/sheet { Sheet }
 import ./core/words { Remark, Title }
@@ -121,10 +121,14 @@ pub State is saved_state.Stored {
     )
     proved require kept_one_holder
 
-    tx.guard_rule(
-      "only a sheet's holder drafts on it, and they're recorded",
-      drafted_by_holder(before, after, tx.user_id),
-    )
+    // Whoever hands a markup in was recorded by an earlier write, so this proof needs a fact about
+    // what was stored before.
+    is_by_holder = drafted_by_holder(before, after, tx.user_id)
+    tx.guard_rule("only a sheet's holder drafts on it, and they're recorded", is_by_holder)
+    if not tx.skips_proof {
+      proved require if before.drafts_are_held() { after.drafts_are_held() }
+      proved require if before.drafts_are_held() { is_by_holder }
+    }
 
     kept_remembered =
       tx.keeps_rule("a markup's drafters are never forgotten", remembers_drafters(before, after))

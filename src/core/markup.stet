@@ -48,6 +48,36 @@ pub fn Markup.put_back(edit self) {
   @stage = :pending
 }
 
+// What happens to a sheet's markups as it's claimed by this drafter, handed in or released.
+pub type Step = begin(Text) | hand_in | put_back
+
+// Whether this is `was` after a step, which leaves it alone unless it was due.
+pub spec fn Markup.is_after(self, was: Markup, step: Step) -> Bool {
+  match (step, was.stage) {
+    (:begin(drafter), :pending | :returned) => @stage == :drafting
+      and @drafters.has(drafter)
+      and every earlier in was.drafters { @drafters.has(earlier) }
+    (:hand_in, :drafting) => @stage == :drafted and @drafters == was.drafters
+    (:put_back, :drafting) => @stage == :pending and @drafters == was.drafters
+    else => identical(self, was)
+  }
+}
+
+// Returns whether the markup was due for the step.
+pub fn Markup.take_step(edit self, step: Step) -> Bool {
+  claim @is_after(old self, step)
+  claim result == (self != old self)
+
+  match (step, @stage) {
+    (:begin(drafter), :pending | :returned) => @begin(drafter)
+    (:hand_in, :drafting) => @hand_in()
+    (:put_back, :drafting) => @put_back()
+    else => return false
+  }
+
+  true
+}
+
 pub type Verdict = accept | send_back
 pub type Refusal = own_drafting | not_drafted | already_accepted
 

@@ -3,7 +3,6 @@
 import error
 import server/http { Request, Response, SignedIn }
 import server/verbs { Verbs }
-import /src/core/markup { Markup }
 import /src/core/sheet { Sheet }
 import /src/state { State, Viewer, database }
 import ./views { show_sheet }
@@ -14,30 +13,11 @@ pub fn add_routes(edit router: http.Router<Text>) {
   router.write("POST /projects/:project/sheets/:number/release", release)
 }
 
-// Applies `step` to each of the sheet's open markups that `is_due` for it, and returns how many
-// there were.
-fn step_markups(
-  edit state: State,
-  viewer: Viewer,
-  number: Str,
-  is_due: fn(Markup) -> Bool,
-  step: fn(edit Markup),
-) -> Int {
-  var count = 0
-  for id in state.open_ids_on(viewer, number) {
-    var change = state.open_change(viewer, id)
-    edit markup = change.markups.get(number) else panic("the change was found by this sheet")
-    if not is_due(markup) { continue }
+fn just(number: Str) -> Set<Text> {
+  claim every sheet: Text { result.has(sheet) == (sheet == number) }
 
-    step(edit markup)
-    state.put_change(viewer, id, change)
-    count += 1
-  }
-
-  count
+  Set.of([Text(number)])
 }
-
-fn is_being_drafted(markup: Markup) -> Bool { markup.stage is :drafting }
 
 // Records who holds the sheet now, and responds with the sheet.
 fn set_holder(
@@ -60,14 +40,8 @@ pub fn claim_sheet(edit state: State, drafter: Viewer, number: Str) -> Response 
     fail error.conflict("another drafter holds this sheet", code: "sheet_held")
   }
 
-  begun = step_markups(
-    edit state,
-    drafter,
-    number,
-    Markup.needs_drafter,
-    markup => markup.begin(drafter.id),
-  )
-  if begun == 0 and sheet.holder is none {
+  has_begun = state.step_markups(drafter, :begin(drafter.id), just(number))
+  if not has_begun and sheet.holder is none {
     fail error.conflict("no markup on this sheet needs a drafter", code: "nothing_to_draft")
   }
 
@@ -93,7 +67,7 @@ fn hand_in(caller: SignedIn<Text>, request: Request, project: Str, number: Str) 
       fail error.conflict("you don't hold this sheet", code: "not_held")
     }
 
-    _ = step_markups(edit state, drafter, number, is_being_drafted, markup => markup.hand_in())
+    _ = state.step_markups(drafter, :hand_in, just(number))
     set_holder(edit state, drafter, number, sheet, none)
   })
 }
@@ -105,25 +79,15 @@ fn release(caller: SignedIn<Text>, request: Request, project: Str, number: Str) 
     holder = sheet.holder else fail error.conflict("nobody holds this sheet", code: "not_held")
     if holder != viewer.id { viewer.permit(:release_for_others) }
 
-    _ = step_markups(edit state, viewer, number, is_being_drafted, markup => markup.put_back())
+    _ = state.step_markups(viewer, :put_back, just(number))
     set_holder(edit state, viewer, number, sheet, none)
   })
 }
 
-// Frees the sheets of someone who is no longer a drafter. They may hold thousands, so this saves
-// each change once, and not once for each of its sheets.
+// Frees the sheets of someone who is no longer a drafter.
 pub fn release_all(edit state: State, manager: Viewer, holder: Str) {
   held = state.sheets_held_by(manager, holder)
-  is_held = Set.of(held)
-  for id in Set.of(held.flat_map(number => state.open_ids_on(manager, number))) {
-    var change = state.open_change(manager, id)
-    for number, edit markup in change.markups {
-      if is_held.has(number) and is_being_drafted(markup) { markup.put_back() }
-    }
-
-    state.put_change(manager, id, change)
-  }
-
+  _ = state.step_markups(manager, :put_back, Set.of(held))
   for number in held {
     state.put_sheet(manager, number, Sheet { ..state.known_sheet(manager, number), holder: none })
   }

@@ -45,17 +45,20 @@ data Queue is Json { sheets: List<QueuedSheet>, total: Int }
 
 // The sheets that are free to claim, best first.
 fn free_sheets(state: State, viewer: Viewer) -> List<QueuedSheet> {
-  waiting_sheets(state.open_changes(viewer)).filter_map(waiting => {
+  var free = List<QueuedSheet>()
+  for waiting in waiting_sheets(state.open_changes(viewer)) {
     sheet = state.known_sheet(viewer, waiting.number)
-    if sheet.holder is not none { return none }
+    if sheet.holder is not none { continue }
 
-    QueuedSheet {
+    free.push(QueuedSheet {
       number: waiting.number,
       title: sheet.title,
       markups: waiting.markups,
       left_in_group: waiting.left_in_group,
-    }
-  })
+    })
+  }
+
+  free
 }
 
 fn list_queue(caller: SignedIn<Text>, request: Request, project: Str, top: Top) -> Queue {
