@@ -1,4 +1,4 @@
-// The only ways for a handler to read or edit the tables.
+// With issuing.stet, the only ways for a handler to read or edit the tables.
 part of state
 
 // One of a project's people. Only this module can make one.
@@ -102,38 +102,6 @@ pub fn State.put_sheet(edit self, viewer: Viewer, number: Str, take sheet: Sheet
   @sheets.put((viewer.project, number), sheet)
 }
 
-// Adds one to the revision of each of these sheets, and returns the new ones.
-pub fn State.raise_revisions(edit self, viewer: Viewer, numbers: [Text]) -> Map<Text, Int> {
-  claim every number: Text { result.has(number) == numbers.has(number) }
-
-  var revisions = Map<Text, Int>()
-  spec before = self
-  for done, number in numbers {
-    invariant every i in 0..done { revisions.has(numbers[i]) }
-    invariant every raised, _ in revisions { numbers.has(raised) }
-    invariant every key: (Text, Text) {
-      if key.0 == viewer.project and revisions.get(key.1) is some(revision) {
-        before.sheets.row(key) is some(was)
-          and @sheets.row(key) is some(now)
-          and now.revision == revision
-          and was.revision + 1 == revision
-          and now.holder == was.holder
-      } else {
-        identical(@sheets.row(key), before.sheets.row(key))
-      }
-    }
-
-    if revisions.has(number) { continue }
-
-    var sheet = @known_sheet(viewer, number)
-    sheet.revision += 1
-    revisions[number] = sheet.revision
-    @put_sheet(viewer, number, sheet)
-  }
-
-  revisions
-}
-
 // ## Changes
 // Ids are in the order of submission, so each of these lists has the oldest change first.
 
@@ -178,7 +146,7 @@ pub fn State.open_changes(self, viewer: Viewer) -> List<OpenChange> {
   @changes_with(viewer, :open).map(row => OpenChange { id: row.key().1, change: row.value() })
 }
 
-pub spec fn State.is_open_on(self, project: Text, id: Text, sheet: Text) -> Bool {
+spec fn State.is_open_on(self, project: Text, id: Text, sheet: Text) -> Bool {
   @changes.row((project, id)) is some(change)
     and change.status == :open
     and change.markups.has(sheet)
@@ -249,34 +217,6 @@ pub fn State.step_markups(edit self, viewer: Viewer, step: Step, sheets: Set<Tex
   were_due
 }
 
-pub fn State.mark_issued(edit self, viewer: Viewer, changes: [OpenChange], number: Int) {
-  claim every project: Text, id: Text, sheet: Text {
-    @is_open_on(project, id, sheet)
-      == ((old self).is_open_on(project, id, sheet)
-        and not (project == viewer.project and any entry in changes { entry.id == id }))
-  }
-
-  spec before = self
-  for done, entry in changes {
-    invariant every i in 0..done {
-      @changes.row((viewer.project, changes[i].id))?.status == :issued
-    }
-
-    invariant every key: (Text, Text) {
-      identical(@changes.row(key), before.changes.row(key))
-        or (key.0 == viewer.project and any i in 0..done {
-          changes[i].id == key.1
-            and identical(
-              @changes.row(key),
-              some(Change { ..changes[i].change, status: :issued, issue: number }),
-            )
-        })
-    }
-
-    @put_change(viewer, entry.id, Change { ..entry.change, status: :issued, issue: number })
-  }
-}
-
 pub fn State.wording(self, viewer: Viewer, change: Str, sheet: Str) -> Wording {
   @wordings.get((viewer.project, change, sheet)) else panic("every markup has its wording")
 }
@@ -305,8 +245,4 @@ pub fn State.issues_of(self, viewer: Viewer) -> store.Iter<(Text, Int), Issue> {
   claim not result.has_started
 
   @issues.all().under(viewer.project)
-}
-
-pub fn State.add_issue(edit self, viewer: Viewer, number: Int, take issue: Issue) {
-  @issues.insert((viewer.project, number), issue)
 }

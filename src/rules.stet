@@ -97,11 +97,13 @@ inline fn withdraws_only_untouched(before: State, after: State) -> Bool {
   })
 }
 
-// Whether `rule` holds of each issue that's being made. It's given the issue's project too.
-inline fn all_new_issues(before: State, after: State, rule: fn(Text, Issue) -> Bool) -> Bool {
-  after.issues.all_changes(before.issues, ((project, _), _, now) => {
-    now is some(issue) and rule(project, issue)
-  })
+// Whether `rule` holds of each issue that's being made. It's given the issue's project and number.
+inline fn all_new_issues(
+  before: State,
+  after: State,
+  rule: fn((Text, Int), Issue) -> Bool,
+) -> Bool {
+  after.issues.all_changes(before.issues, (key, _, now) => now is some(issue) and rule(key, issue))
 }
 
 // Whether the issue that's being made in this project passes `test`, or false if there's none.
@@ -134,8 +136,46 @@ inline fn issued_on_all_sheets(before: State, after: State) -> Bool {
   })
 }
 
+inline fn lists_its_changes(before: State, after: State) -> Bool {
+  all_new_issues(before, after, ((project, number), issue) => {
+    listed = Set.of(issue.changes)
+    all_go_out = issue.changes.all(id => {
+      before.changes.get((project, id))?.status == :open
+        and after.changes.get((project, id))?.issue == number
+    })
+
+    no_others_do = after.changes.all_changes(before.changes, (key, _, now) => {
+      key.0 != project or now?.issue != number or listed.has(key.1)
+    })
+
+    not issue.changes.is_empty() and all_go_out and no_others_do
+  })
+}
+
+fn State.sheets_with_any(self, project: Str, ids: [Text]) -> Set<Text> {
+  claim every sheet: Text {
+    result.has(sheet) == any id in ids {
+      @changes.row((project, id)) is some(change) and change.markups.has(sheet)
+    }
+  }
+
+  var sheets = Set<Text>()
+  for id in ids {
+    if @changes.get((project, id)) is some(change) { sheets.extend(change.markups.keys()) }
+  }
+
+  sheets
+}
+
+inline fn issues_only_changed_sheets(before: State, after: State) -> Bool {
+  all_new_issues(before, after, ((project, _), issue) => {
+    changed = before.sheets_with_any(project, issue.changes)
+    issue.revisions.all((sheet, _) => changed.has(sheet))
+  })
+}
+
 inline fn leaves_no_change_behind(before: State, after: State) -> Bool {
-  all_new_issues(before, after, (project, issue) => {
+  all_new_issues(before, after, ((project, _), issue) => {
     issue.revisions.all(
       (sheet, _) => after.changes.count_by(it => it.open_on_sheet, (project, sheet)) == 0
     )
@@ -151,7 +191,7 @@ inline fn issues_only_accepted(before: State, after: State) -> Bool {
 
 // A revision takes two rules, since either table could be edited without the other.
 inline fn raises_revisions_by_one(before: State, after: State) -> Bool {
-  all_new_issues(before, after, (project, issue) => {
+  all_new_issues(before, after, ((project, _), issue) => {
     issue.revisions.all((sheet, revision) => {
       before.sheets.get((project, sheet))?.revision == revision - 1
         and after.sheets.get((project, sheet))?.revision == revision

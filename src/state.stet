@@ -1,13 +1,15 @@
 // The stored data. Rows are kept in memory, and each change is synced to a log on disk before its
-// response is sent. access.stet reads and edits the tables, and rules.stet checks every edit.
-part access, rules
+// response is sent. access.stet and issuing.stet read and edit the tables, and rules.stet checks
+// every edit.
+part access, issuing, rules
 
 import error
 import server/http { SignedIn }
 import server/saved_state { Tx }
 import server/store
 import ./core/change { Change, OpenChange, Status }
-import ./core/issue { Issue }
+import ./core/groups { Group }
+import ./core/issue { Issue, changes_to_issue }
 import ./core/markup { Markup, Step }
 import ./core/roles { Action, Role, may }
 import ./core/sheet { Sheet }
@@ -162,6 +164,18 @@ pub State is saved_state.Stored {
       issued_on_all_sheets(before, after),
     )
     proved require kept_on_all_sheets
+
+    kept_listed = tx.keeps_rule(
+      "an issue lists just the changes that go out in it",
+      lists_its_changes(before, after),
+    )
+    proved require kept_listed
+
+    kept_carried = tx.keeps_rule(
+      "each of an issue's sheets carries one of its changes",
+      issues_only_changed_sheets(before, after),
+    )
+    proved require kept_carried
 
     kept_none_behind = tx.keeps_rule(
       "no sheet is issued without one of its open changes",

@@ -15,13 +15,13 @@ fn change_on(sheets: [Str], markup: Markup) -> Change {
 }
 
 // In project "p", the door is accepted on A and B, and the duct on B. Dan holds C, and is drafting
-// the vent there. Nobody has begun the sign, on D.
+// the vent there. Nobody has begun the sign, on D. No change is on E.
 fn sample_state() -> State {
   var state = State {}, begun = Markup()
   begun.begin("dan")
   state.projects.put("p", Project { name: "Clinic", created_by: "mia" })
   state.people.put(("p", "mia"), Person { name: "mia", roles: [:manager] })
-  for sheet in ["A", "B", "D"] {
+  for sheet in ["A", "B", "D", "E"] {
     state.sheets.put(("p", sheet), Sheet { title: "Plan", revision: 3 })
   }
 
@@ -75,6 +75,32 @@ test "a group is issued whole, and only once it's accepted" {
     == "no sheet is issued without one of its open changes"
   expect broken_by("mia", state => state.force_issue(["sign"], ["D"]))
     == "only accepted markups are issued"
+}
+
+fn State.relist(edit self, ids: List<Text>) {
+  expect @issues.update(("p", 1), issue => { issue.changes = ids })
+}
+
+test "an issue lists the changes that go out in it, and no others" {
+  listed: List<Text> = match each(0..4) {
+    0 => ["door"]
+    1 => ["door", "duct", "sign"]
+    2 => ["door", "duct", "unknown"]
+    else => []
+  }
+
+  rule = "an issue lists just the changes that go out in it"
+  expect rule == broken_by("mia", state => {
+    state.force_issue(["door", "duct"], ["A", "B"])
+    state.relist(listed)
+  })
+
+  expect broken_by("mia", state => state.force_issue([], [])) == rule
+}
+
+test "a sheet isn't issued unless one of the issue's changes is on it" {
+  expect broken_by("mia", state => state.force_issue(["door", "duct"], ["A", "B", "E"]))
+    == "each of an issue's sheets carries one of its changes"
 }
 
 test "a revision rises by one for an issue, and for nothing else" {
@@ -166,7 +192,7 @@ test "a project can fill each quota, and no more" {
 
   refusals = [
     broken_by("mia", state => for n in 0..999 + over { state.people.put(("p", "{n}"), person) }),
-    broken_by("mia", state => for n in 0..9_996 + over { state.sheets.put(("p", "{n}"), sheet) }),
+    broken_by("mia", state => for n in 0..9_995 + over { state.sheets.put(("p", "{n}"), sheet) }),
     broken_by("eve", state => state.add_markups("A", 499 + over)),
     broken_by("eve", state => state.add_markups("A", 1 + over), long_lived),
   ]

@@ -3,7 +3,6 @@ import error
 import json { Json }
 import server/http { Created, Reply, Request, Response, SignedIn }
 import server/verbs { Verbs }
-import /src/core/groups { Group }
 import /src/core/issue { Issue, changes_to_issue }
 import /src/core/sheet { Sheet, SheetNumber }
 import /src/state { State, Viewer, database }
@@ -28,28 +27,17 @@ data NewIssue is Json { sheets: SheetNumbers }
 fn create(caller: SignedIn<Text>, request: Request, project: Str, new: NewIssue) -> Response {
   database.write(request, caller, (state, tx) => {
     manager = state.actor(tx, project, :issue)
-    if new.sheets.find_where(sheet => not state.has_open_changes_on(manager, sheet))
-        is some(position) {
+    sheets = new.sheets.map(sheet => Text(sheet))
+    if sheets.find_where(sheet => not state.has_open_changes_on(manager, sheet)) is some(position) {
       problem = error.conflict("no open change affects that sheet", code: "nothing_to_issue")
       fail error.with_field(problem, "sheets[{position}]")
     }
 
-    changes = changes_to_issue(
-      state.open_changes(manager),
-      new.sheets.map(sheet => Text(sheet)),
-    ) catch waiting {
+    (number, issue) = state.issue_groups(manager, sheets, tx.now) catch waiting {
       fail error.conflict("markups that are not yet accepted: {waiting.markups}", code: "not_ready")
     }
 
-    number = state.issue_count(manager) + 1
-    revisions = state.raise_revisions(manager, Group { changes }.sheets())
-    prove every entry in changes { entry.change.markups.all((sheet, _) => revisions.has(sheet)) }
-    state.mark_issued(manager, changes, number)
-    prove every sheet, _ in revisions { not state.has_open_changes_on(manager, sheet) }
-
-    ids = changes.map(entry => entry.id)
-    issue = Issue { issued_by: manager.id, issued_at: tx.now, changes: ids, revisions }
-    state.add_issue(manager, number, issue)
+    prove every sheet, _ in issue.revisions { not state.has_open_changes_on(manager, sheet) }
     Created(show_issue(state, manager, number, issue)).respond()
   })
 }
@@ -73,12 +61,15 @@ fn show_issue(state: State, viewer: Viewer, number: Int, issue: Issue) -> IssueV
     for sheet, _ in change.markups { ids_by_sheet.get_or_insert(sheet, []).push(id) }
   }
 
-  sheets = issue.revisions.map((sheet, revision) => IssuedSheet {
-    number: sheet,
-    title: state.known_sheet(viewer, sheet).title,
-    revision,
-    changes: ids_by_sheet.get(sheet) else panic("a sheet is only issued for a change"),
-  })
+  var sheets = List<IssuedSheet>()
+  for sheet, revision in issue.revisions {
+    sheets.push(IssuedSheet {
+      number: sheet,
+      title: state.known_sheet(viewer, sheet).title,
+      revision,
+      changes: ids_by_sheet.get(sheet) else panic("a sheet is only issued for a change"),
+    })
+  }
 
   issued_by = state.name_of(viewer, issue.issued_by)
   IssueView { number, issued_by, issued_at: issue.issued_at, sheets, changes }
