@@ -68,8 +68,9 @@ pub fn State.name_of(self, viewer: Viewer, id: Str) -> Text {
   @person(viewer, id)?.name else panic("those who have worked on a project keep their rows")
 }
 
-pub fn State.put_person(edit self, viewer: Viewer, id: Str, take person: Person) {
-  @people.put((viewer.project, id), person)
+// Someone who is already in the project, or once was, keeps the name that their work is under.
+pub fn State.set_roles(edit self, viewer: Viewer, id: Str, name: Str, take roles: List<Role>) {
+  @people.put((viewer.project, id), Person { name: @person(viewer, id)?.name else name, roles })
 }
 
 // ## Sheets
@@ -221,14 +222,14 @@ pub fn State.wording(self, viewer: Viewer, change: Str, sheet: Str) -> Wording {
   @wordings.get((viewer.project, change, sheet)) else panic("every markup has its wording")
 }
 
-pub fn State.put_wording(
-  edit self,
-  viewer: Viewer,
-  change: Str,
-  sheet: Str,
-  take wording: Wording,
-) {
-  @wordings.put((viewer.project, change, sheet), wording)
+pub fn State.add_wording(edit self, viewer: Viewer, change: Str, sheet: Str, instruction: Remark) {
+  @wordings.insert((viewer.project, change, sheet), Wording { instruction })
+}
+
+pub fn State.record_return(edit self, checker: Viewer, change: Str, sheet: Str, reason: Remark) {
+  last_return = Return { by: checker.id, reason }
+  wording = Wording { ..@wording(checker, change, sheet), last_return }
+  @wordings.put((checker.project, change, sheet), wording)
 }
 
 // ## Issues

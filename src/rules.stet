@@ -90,6 +90,37 @@ inline fn keeps_changes_whole(before: State, after: State) -> Bool {
   })
 }
 
+inline fn keeps_names(before: State, after: State) -> Bool {
+  after.projects.all_changes(before.projects, (_, _, now) => now is not none)
+    and after.people.all_changes(
+      before.people,
+      (_, was, now) => was is none or now?.name == was?.name,
+    )
+    and after.sheets.all_changes(
+      before.sheets,
+      (_, was, now) => was is none or now?.title == was?.title,
+    )
+    and after.changes.all_changes(before.changes, (_, old_change, now) => {
+      was = old_change else return true
+      now?.title == was.title
+        and now?.submitted_by == was.submitted_by
+        and now?.submitted_at == was.submitted_at
+    })
+}
+
+inline fn keeps_wordings(before: State, after: State) -> Bool {
+  none_is_missing = after.changes.all_changes(before.changes, ((project, id), was, now) => {
+    (none, some(change)) = (was, now) else return true
+    change.markups.all((sheet, _) => after.wordings.has((project, id, sheet)))
+  })
+
+  // The reason for a return can be replaced, but only until the change is closed.
+  none_is_missing and after.wordings.all_changes(before.wordings, ((project, id, _), was, now) => {
+    (was is none or now?.instruction == was?.instruction)
+      and after.changes.read((project, id), change => change.status) == :open
+  })
+}
+
 inline fn withdraws_only_untouched(before: State, after: State) -> Bool {
   after.changes.all_changes(before.changes, (_, _, now) => {
     change = now else return true

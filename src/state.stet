@@ -142,10 +142,22 @@ pub State is saved_state.Stored {
     )
     proved require kept_by_another
 
-    tx.guard_rule(
+    kept_whole = tx.keeps_rule(
       "a change begins undrafted, keeps its sheets, and is final once closed",
       keeps_changes_whole(before, after),
     )
+    proved require kept_whole
+
+    // An issue list is shown from the current rows, so the next two keep it from changing too.
+    kept_names =
+      tx.keeps_rule("names and titles are never rewritten or removed", keeps_names(before, after))
+    proved require kept_names
+
+    kept_wordings = tx.keeps_rule(
+      "each markup has an instruction, which is never rewritten",
+      keeps_wordings(before, after),
+    )
+    proved require kept_wordings
 
     kept_not_begun = tx.keeps_rule(
       "a change that has been begun can't be withdrawn",

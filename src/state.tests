@@ -14,6 +14,13 @@ fn change_on(sheets: [Str], markup: Markup) -> Change {
   Change { title: "Door", submitted_by: "eve", submitted_at: Moment.epoch(), markups }
 }
 
+fn State.add_worded(edit self, id: Str, change: Change) {
+  @changes.put(("p", id), change)
+  for sheet, _ in change.markups {
+    @wordings.put(("p", id, sheet), Wording { instruction: "Redraw" })
+  }
+}
+
 // In project "p", the door is accepted on A and B, and the duct on B. Dan holds C, and is drafting
 // the vent there. Nobody has begun the sign, on D. No change is on E.
 fn sample_state() -> State {
@@ -26,10 +33,10 @@ fn sample_state() -> State {
   }
 
   state.sheets.put(("p", "C"), Sheet { title: "Plan", revision: 3, holder: "dan" })
-  state.changes.put(("p", "door"), change_on(["A", "B"], accepted_markup()))
-  state.changes.put(("p", "duct"), change_on(["B"], accepted_markup()))
-  state.changes.put(("p", "vent"), change_on(["C"], begun))
-  state.changes.put(("p", "sign"), change_on(["D"], Markup()))
+  state.add_worded("door", change_on(["A", "B"], accepted_markup()))
+  state.add_worded("duct", change_on(["B"], accepted_markup()))
+  state.add_worded("vent", change_on(["C"], begun))
+  state.add_worded("sign", change_on(["D"], Markup()))
   state
 }
 
@@ -122,12 +129,44 @@ test "what has been issued is final" {
   ).contains("is final once closed")
 }
 
-test "a change can't gain a sheet, or arrive already accepted" {
+test "nothing that an issue list shows can be rewritten" {
+  var issued = sample_state()
+  issued.force_issue(["door", "duct"], ["A", "B"])
+  expect "names and titles are never rewritten or removed" == broken_by(
+    "mia",
+    state => match each(0..7) {
+      0 => expect state.sheets.update(("p", "A"), sheet => { sheet.title = "Roof" })
+      1 => state.sheets.remove(("p", "A"))
+      2 => expect state.people.update(("p", "mia"), person => { person.name = "max" })
+      3 => state.projects.remove("p")
+      4 => expect state.changes.update(("p", "sign"), change => { change.title = "Lamp" })
+      5 => expect state.changes.update(("p", "sign"), change => { change.submitted_by = "pat" })
+      else => expect state.changes.update(("p", "sign"), change => { change.submitted_at += 1s })
+    },
+    issued,
+  )
+}
+
+test "an instruction is never rewritten, and a return's reason only while its change is open" {
+  rule = "each markup has an instruction, which is never rewritten"
+  key: (Text, Text, Text) = ("p", "door", "A")
+  expect broken_by("eve", state => state.wordings.put(key, Wording { instruction: "Erase" }))
+    == rule
+  expect broken_by("eve", state => state.wordings.remove(key)) == rule
   expect broken_by("eve", state => state.changes.put(("p", "new"), change_on(["A"], Markup())))
-    == ""
+    == rule
+
+  var issued = sample_state()
+  issued.force_issue(["door", "duct"], ["A", "B"])
+  returned = Wording { instruction: "Redraw", last_return: Return { by: "cy", reason: "Too wide" } }
+  expect broken_by("cy", state => state.wordings.put(key, returned)) == ""
+  expect broken_by("cy", state => state.wordings.put(key, returned), issued) == rule
+}
+
+test "a change can't gain a sheet, or arrive already accepted" {
+  expect broken_by("eve", state => state.add_worded("new", change_on(["A"], Markup()))) == ""
   for change in [change_on(["A"], accepted_markup()), change_on(["Z"], Markup())] {
-    expect broken_by("eve", state => state.changes.put(("p", "new"), change))
-      .contains("begins undrafted")
+    expect broken_by("eve", state => state.add_worded("new", change)).contains("begins undrafted")
   }
 
   expect broken_by("eve", state => state.set_markup("sign", "A", Markup()))
@@ -173,10 +212,7 @@ test "only a change that nobody has begun is withdrawn" {
 }
 
 fn State.add_markups(edit self, sheet: Str, count: Int) {
-  for n in 0..count {
-    @changes.put(("p", "{n}"), change_on([sheet], Markup()))
-    @wordings.put(("p", "{n}", sheet), Wording { instruction: "Redraw" })
-  }
+  for n in 0..count { @add_worded("{n}", change_on([sheet], Markup())) }
 }
 
 // The counts allow for what the sample already has. test/run.stet reaches the limit on a project's
@@ -186,7 +222,7 @@ test "a project can fill each quota, and no more" {
   (person, sheet) =
     (Person { name: "dan", roles: [:drafter] }, Sheet { title: "Plan", revision: 0 })
   var long_lived = sample_state()
-  for n in 0..199_999 {
+  for n in 0..199_994 {
     long_lived.wordings.put(("p", "old", "{n}"), Wording { instruction: "Redraw" })
   }
 

@@ -44,7 +44,7 @@ fn submit(caller: SignedIn<Text>, request: Request, project: Str, new: NewChange
       }
 
       markups[sheet] = Markup()
-      state.put_wording(engineer, id, sheet, Wording { instruction })
+      state.add_wording(engineer, id, sheet, instruction)
     }
 
     change = Change { title: new.title, submitted_by: engineer.id, submitted_at: tx.now, markups }

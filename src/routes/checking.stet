@@ -52,12 +52,7 @@ fn send_back(
   database.write(request, caller, (state, tx) => {
     checker = state.actor(tx, project, :check)
     change = judge(edit state, checker, id, sheet, :send_back)
-    last_return = Return { by: checker.id, reason: new.reason }
-    state.put_wording(checker, id, sheet, Wording {
-      ..state.wording(checker, id, sheet),
-      last_return,
-    })
-
+    state.record_return(checker, id, sheet, new.reason)
     http.json_of(200, show_markup(state, checker, id, change, sheet))
   })
 }

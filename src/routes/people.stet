@@ -44,7 +44,7 @@ fn set_roles(
     member = error.found(tx.members.by_name(name))
     roles = Role.all.filter(role => new.roles.has(role))
     if not roles.has(:drafter) { drafting.release_all(edit state, manager, member.id) }
-    state.put_person(manager, member.id, Person { name: member.name, roles })
+    state.set_roles(manager, member.id, member.name, roles)
     http.json_of(200, PersonView { name: member.name, roles })
   })
 }
@@ -57,7 +57,7 @@ fn remove(caller: SignedIn<Text>, request: Request, project: Str, name: Str) -> 
     if person.roles.is_empty() { fail error.not_found() }
 
     drafting.release_all(edit state, manager, member.id)
-    state.put_person(manager, member.id, Person { ..person, roles: [] })
+    state.set_roles(manager, member.id, member.name, [])
     tx.withhold_stored_responses(member.id)
     http.empty(204)
   })
