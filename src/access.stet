@@ -20,6 +20,12 @@ pub fn State.viewer(self, caller: SignedIn<Text>, project: Str) -> Viewer {
 
 // Whoever a change is made for, provided that one of their roles allows the action.
 pub fn State.actor(self, tx: Tx, project: Str, action: Action) -> Viewer {
+  claim succeeds == Role.all.any(role => @has_role(project, tx.user_id, role) and may(role, action))
+  claim if succeeds { result.id == tx.user_id and result.project == project }
+  claim if succeeds {
+    @people.row((project, tx.user_id)) is some(person) and result.roles == person.roles
+  }
+
   viewer = @admit(tx.user_id, project)
   viewer.permit(action)
   viewer

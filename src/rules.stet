@@ -238,6 +238,67 @@ inline fn revises_only_by_issue(before: State, after: State) -> Bool {
   })
 }
 
+inline fn skips_no_stage(before: State, after: State) -> Bool {
+  all_markup_edits(before, after, (_, was, now) => match now.stage {
+    :drafted => was.stage is :drafting
+    :accepted => was.stage is :drafted
+    :pending | :drafting | :returned => true
+  })
+}
+
+fn State.is_member(self, project: Str, member: Str) -> Bool {
+  @people.get((project, member)) is some(person) and not person.roles.is_empty()
+}
+
+// people_set_by_manager covers the table of people.
+inline fn edited_by_own_people(before: State, after: State, user: Str) -> Bool {
+  after.projects.all_changes(
+    before.projects,
+    (id, was, _) => was is none or before.is_member(id, user),
+  )
+    and after.sheets.all_changes(before.sheets, (key, _, _) => before.is_member(key.0, user))
+    and after.changes.all_changes(before.changes, (key, _, _) => before.is_member(key.0, user))
+    and after.wordings.all_changes(before.wordings, (key, _, _) => before.is_member(key.0, user))
+    and after.issues.all_changes(before.issues, (key, _, _) => before.is_member(key.0, user))
+}
+
+fn State.is_manager_or_engineer(self, project: Str, member: Str) -> Bool {
+  @has_role(project, member, :manager) or @has_role(project, member, :engineer)
+}
+
+inline fn sheets_edited_in_role(before: State, after: State, user: Str) -> Bool {
+  after.sheets.all_changes(before.sheets, ((project, _), was, now) => {
+    if was is none and not before.is_manager_or_engineer(project, user) { return false }
+    if now?.holder == was?.holder { return true }
+    if now?.holder is not none { return before.has_role(project, user, :drafter) }
+    was?.holder == user or before.has_role(project, user, :manager)
+  })
+}
+
+inline fn changes_edited_in_role(before: State, after: State, user: Str) -> Bool {
+  after.changes.all_changes(before.changes, ((project, _), was, now) => {
+    if was is none {
+      return before.has_role(project, user, :engineer) and now?.submitted_by == user
+    }
+
+    now?.status != :withdrawn or before.is_manager_or_engineer(project, user)
+  })
+}
+
+inline fn markups_edited_in_role(before: State, after: State, user: Str) -> Bool {
+  all_markup_edits(before, after, ((project, _), _, now) => match now.stage {
+    :drafting | :drafted => before.has_role(project, user, :drafter)
+    :accepted | :returned => before.has_role(project, user, :checker)
+    :pending => before.has_role(project, user, :drafter) or before.has_role(project, user, :manager)
+  })
+}
+
+inline fn issues_edited_in_role(before: State, after: State, user: Str) -> Bool {
+  all_new_issues(before, after, ((project, _), issue) => {
+    before.has_role(project, user, :manager) and issue.issued_by == user
+  })
+}
+
 fn guard_quotas(before: State, after: State, edit tx: Tx) {
   tx.guard_rule(
     "a member creates at most 100 projects",

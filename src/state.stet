@@ -211,6 +211,42 @@ pub State is saved_state.Stored {
     )
     proved require kept_only_by_issue
 
+    kept_in_order = tx.keeps_rule(
+      "a markup is claimed before it's handed in, and handed in before it's accepted",
+      skips_no_stage(before, after),
+    )
+    proved require kept_in_order
+
+    kept_by_own_people = tx.keeps_rule(
+      "only a project's own people change it",
+      edited_by_own_people(before, after, tx.user_id),
+    )
+    proved require kept_by_own_people
+
+    kept_sheet_roles = tx.keeps_rule(
+      "sheets are registered, claimed and freed by those who may",
+      sheets_edited_in_role(before, after, tx.user_id),
+    )
+    proved require kept_sheet_roles
+
+    kept_change_roles = tx.keeps_rule(
+      "changes are submitted and withdrawn by those who may",
+      changes_edited_in_role(before, after, tx.user_id),
+    )
+    proved require kept_change_roles
+
+    kept_markup_roles = tx.keeps_rule(
+      "drafters draft, and checkers check",
+      markups_edited_in_role(before, after, tx.user_id),
+    )
+    proved require kept_markup_roles
+
+    kept_issue_roles = tx.keeps_rule(
+      "only a manager makes an issue, in their own name",
+      issues_edited_in_role(before, after, tx.user_id),
+    )
+    proved require kept_issue_roles
+
     guard_quotas(before, after, edit tx)
   }
 }

@@ -1,17 +1,26 @@
 // These tests break each rule in rules.stet on purpose. The routes never do, so nothing else would
 // notice if a rule were weakened.
 
-fn accepted_markup() -> Markup {
+fn drafted_markup() -> Markup {
   var markup = Markup()
   markup.begin("dan")
   markup.hand_in()
-  markup.judge("cy", :accept) catch _ { panic("cy didn't draft it") }
+  markup
+}
+
+fn accepted_markup(checker: Str = "cy") -> Markup {
+  var markup = drafted_markup()
+  markup.judge(checker, :accept) catch _ { panic("only dan drafted it") }
   markup
 }
 
 fn change_on(sheets: [Str], markup: Markup) -> Change {
   markups = Map.of(sheets, sheet => (Text(sheet), markup))
   Change { title: "Door", submitted_by: "eve", submitted_at: Moment.epoch(), markups }
+}
+
+fn State.hire(edit self, name: Str, roles: List<Role>, project: Str = "p") {
+  @people.put((project, name), Person { name, roles })
 }
 
 fn State.add_worded(edit self, id: Str, change: Change) {
@@ -27,7 +36,11 @@ fn sample_state() -> State {
   var state = State {}, begun = Markup()
   begun.begin("dan")
   state.projects.put("p", Project { name: "Clinic", created_by: "mia" })
-  state.people.put(("p", "mia"), Person { name: "mia", roles: [:manager] })
+  state.hire("mia", [:manager])
+  state.hire("eve", [:engineer])
+  state.hire("dan", [:drafter])
+  state.hire("pat", [:drafter])
+  state.hire("cy", [:checker])
   for sheet in ["A", "B", "D", "E"] {
     state.sheets.put(("p", sheet), Sheet { title: "Plan", revision: 3 })
   }
@@ -173,8 +186,18 @@ test "a change can't gain a sheet, or arrive already accepted" {
     .contains("keeps its sheets")
 }
 
+fn vent_handed_in() -> State {
+  var state = sample_state()
+  state.set_markup("vent", "C", drafted_markup())
+  state
+}
+
 test "a drafter can't check their work under another name, or be forgotten" {
-  expect broken_by("cy", state => state.set_markup("vent", "C", accepted_markup())) == ""
+  expect broken_by(
+    "cy",
+    state => state.set_markup("vent", "C", accepted_markup()),
+    vent_handed_in(),
+  ) == ""
   expect broken_by("dan", state => state.set_markup("vent", "C", accepted_markup()))
     == "nobody checks their own drafting"
   expect broken_by("dan", state => state.set_markup("vent", "C", Markup()))
@@ -182,9 +205,7 @@ test "a drafter can't check their work under another name, or be forgotten" {
 }
 
 test "a held sheet is its holder's alone" {
-  var handed_in = Markup()
-  handed_in.begin("dan")
-  handed_in.hand_in()
+  handed_in = drafted_markup()
   expect broken_by("dan", state => state.set_markup("vent", "C", handed_in)) == ""
   expect broken_by("pat", state => state.set_markup("vent", "C", handed_in))
     .contains("holder drafts")
@@ -211,6 +232,90 @@ test "only a change that nobody has begun is withdrawn" {
   expect broken_by("eve", state => state.force_withdrawal("vent")).contains("can't be withdrawn")
 }
 
+test "a markup can't skip a stage" {
+  rule = "a markup is claimed before it's handed in, and handed in before it's accepted"
+  expect broken_by("cy", state => state.set_markup("vent", "C", accepted_markup())) == rule
+
+  var unclaimed = sample_state()
+  unclaimed.set_markup("vent", "C", Markup())
+  expect broken_by("dan", state => state.set_markup("vent", "C", drafted_markup()), unclaimed)
+    == rule
+}
+
+test "someone who has left a project, or is in another, can't edit it" {
+  var before = sample_state()
+  before.hire("zed", Role.all, "other")
+  if each(false, true) { before.hire("zed", []) }
+
+  returned = Wording { instruction: "Redraw", last_return: Return { by: "zed", reason: "No" } }
+  expect "only a project's own people change it" == broken_by(
+    "zed",
+    state => match each(0..4) {
+      0 => state.projects.put("p", Project { name: "Mine", created_by: "zed" })
+      1 => state.sheets.put(("p", "F"), Sheet { title: "Plan", revision: 0 })
+      2 => state.force_withdrawal("sign")
+      else => state.wordings.put(("p", "door", "A"), returned)
+    },
+    before,
+  )
+}
+
+// The roles with which `user` can make this edit. With any other, it has to break `rule`.
+fn roles_for(
+  rule: Str,
+  user: Str,
+  step: fn(edit State),
+  start: State = sample_state(),
+) -> List<Role> {
+  var allowed = List<Role>()
+  for role in Role.all {
+    var before = copy start
+    before.hire(user, [role])
+    broken = broken_by(user, step, before)
+    if broken == "" { allowed.push(role) } else { expect broken == rule }
+  }
+
+  allowed
+}
+
+test "registering, claiming and freeing a sheet each need their role" {
+  rule = "sheets are registered, claimed and freed by those who may"
+  (free, held) =
+    (Sheet { title: "Plan", revision: 3 }, Sheet { title: "Plan", revision: 3, holder: "zed" })
+  expect roles_for(rule, "zed", state => state.sheets.put(("p", "F"), free))
+    == [:manager, :engineer]
+  expect roles_for(rule, "zed", state => state.sheets.put(("p", "D"), held)) == [:drafter]
+  expect roles_for(rule, "zed", state => state.sheets.put(("p", "C"), free)) == [:manager]
+}
+
+test "submitting and withdrawing a change each need their role" {
+  rule = "changes are submitted and withdrawn by those who may"
+  by_eve = change_on(["A"], Markup())
+  expect roles_for(rule, "eve", state => state.add_worded("new", by_eve)) == [:engineer]
+  expect roles_for(rule, "zed", state => state.add_worded("new", by_eve)).is_empty()
+  expect roles_for(rule, "zed", state => state.force_withdrawal("sign")) == [:manager, :engineer]
+}
+
+test "each step of a markup needs its role" {
+  rule = "drafters draft, and checkers check"
+  var put_back = Markup()
+  put_back.begin("dan")
+  put_back.put_back()
+  (drafted, accepted) = (drafted_markup(), accepted_markup("zed"))
+  expect roles_for(rule, "dan", state => state.set_markup("vent", "C", drafted)) == [:drafter]
+  expect roles_for(rule, "dan", state => state.set_markup("vent", "C", put_back))
+    == [:manager, :drafter]
+  expect roles_for(rule, "zed", state => state.set_markup("vent", "C", accepted), vent_handed_in())
+    == [:checker]
+}
+
+test "an issue needs a manager" {
+  rule = "only a manager makes an issue, in their own name"
+  expect roles_for(rule, "mia", state => state.force_issue(["door", "duct"], ["A", "B"]))
+    == [:manager]
+  expect roles_for(rule, "zed", state => state.force_issue(["door", "duct"], ["A", "B"])).is_empty()
+}
+
 fn State.add_markups(edit self, sheet: Str, count: Int) {
   for n in 0..count { @add_worded("{n}", change_on([sheet], Markup())) }
 }
@@ -227,7 +332,7 @@ test "a project can fill each quota, and no more" {
   }
 
   refusals = [
-    broken_by("mia", state => for n in 0..999 + over { state.people.put(("p", "{n}"), person) }),
+    broken_by("mia", state => for n in 0..995 + over { state.people.put(("p", "{n}"), person) }),
     broken_by("mia", state => for n in 0..9_995 + over { state.sheets.put(("p", "{n}"), sheet) }),
     broken_by("eve", state => state.add_markups("A", 499 + over)),
     broken_by("eve", state => state.add_markups("A", 1 + over), long_lived),
