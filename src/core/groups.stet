@@ -15,6 +15,24 @@ pub spec fn can_split(open: [OpenChange], is_first: [Bool]) -> Bool {
   }
 }
 
+// Whether there's no way for the changes at these positions to go out apart.
+pub spec fn go_together(open: [OpenChange], i: Int, j: Int) -> Bool {
+  opaque
+  0 <= i < open.size and 0 <= j < open.size and every is_first: List<Bool> {
+    if can_split(open, is_first) { is_first[i] == is_first[j] }
+  }
+}
+
+// Whether `changes` has those that go together with the one at `position`, and no others.
+pub spec fn is_group(changes: [OpenChange], open: [OpenChange], position: Int) -> Bool {
+  (every i in 0..open.size {
+    if go_together(open, position, i) { changes.has(open[i]) }
+  })
+    and every entry in changes {
+      any i in 0..open.size { go_together(open, position, i) and identical(open[i], entry) }
+    }
+}
+
 // Returns a label for each change. Those with the same label are one group.
 pub fn label_groups(open: [OpenChange]) -> List<Size> {
   claim result.size == open.size
@@ -31,6 +49,11 @@ pub fn label_groups(open: [OpenChange]) -> List<Size> {
         if result[i] == result[j] { is_first[i] == is_first[j] }
       }
     }
+  }
+
+  // So each group is just the changes that have to go together.
+  claim every i in 0..open.size, j in 0..open.size {
+    (result[i] == result[j]) == go_together(open, i, j)
   }
 
   // Each change is joined to the first one that was seen on each of its sheets.
@@ -52,16 +75,41 @@ pub fn label_groups(open: [OpenChange]) -> List<Size> {
     }
   }
 
-  sets.labels(open.size)
+  labels = sets.labels(open.size)
+  prove every i in 0..open.size, j in 0..open.size {
+    if go_together(open, i, j) { labels[i] == labels[j] }
+  } by {
+    prove can_split(open, labels.map(label => label == labels[i]))
+  }
+
+  labels
 }
 
 pub data Group { changes: List<OpenChange> }
 
 // Keeps the order of `open`, both within a group and among the groups' first changes.
 pub fn find_groups(open: [OpenChange]) -> List<Group> {
+  claim every group in result {
+    any i in 0..open.size { is_group(group.changes, open, i) }
+  }
+
+  claim every entry in open {
+    any group in result { group.changes.has(entry) }
+  }
+
   labels = label_groups(open)
   var groups = Map<Size, Group>()
   for position, entry in open {
+    invariant every i in 0..position {
+      groups.get(labels[i]) is some(group) and group.changes.has(open[i])
+    }
+
+    invariant every label, group in groups {
+      not group.changes.is_empty() and every one in group.changes {
+        any i in 0..position { labels[i] == label and identical(open[i], one) }
+      }
+    }
+
     groups.get_or_insert(labels[position], Group { changes: [] }).changes.push(entry)
   }
 

@@ -1,6 +1,6 @@
 // Decides what goes out in an issue.
 import ./change { Change, OpenChange }
-import ./groups { can_split, label_groups, overlap }
+import ./groups { can_split, go_together, is_group, label_groups, overlap }
 
 // `revisions` has the revision that each sheet went out at, in order of the sheets' numbers.
 pub data Issue {
@@ -16,13 +16,24 @@ spec fn is_on_any(change: Change, sheets: [Text]) -> Bool {
   any sheet in sheets { change.markups.has(sheet) }
 }
 
-spec fn is_accepted(change: Change) -> Bool {
+pub spec fn is_accepted(change: Change) -> Bool {
   every _, markup in change.markups { markup.stage == :accepted }
+}
+
+spec fn is_asked_for(open: [OpenChange], position: Int, sheets: [Text]) -> Bool {
+  any i in 0..open.size {
+    is_on_any(open[i].change, sheets) and go_together(open, i, position)
+  }
+}
+
+pub spec fn have_same_changes(a: [OpenChange], b: [OpenChange]) -> Bool {
+  (every entry in a { b.has(entry) }) and every entry in b { a.has(entry) }
 }
 
 // Returns whether each open change has to go out if these sheets do.
 fn must_go_with(open: [OpenChange], sheets: [Text]) -> List<Bool> {
   claim can_split(open, result)
+  claim every i in 0..open.size { result[i] == is_asked_for(open, i, sheets) }
   claim every i in 0..open.size {
     if is_on_any(open[i].change, sheets) { result[i] }
   }
@@ -73,6 +84,35 @@ pub fn changes_to_issue(open: [OpenChange], sheets: [Text]) -> List<OpenChange> 
     }
   }
 
+  // It's those sheets' groups and no others, and is refused only if one of them isn't finished.
+  claim if succeeds {
+    every i in 0..open.size {
+      if is_asked_for(open, i, sheets) { result.has(open[i]) }
+    }
+  }
+
+  claim if succeeds {
+    every entry in result {
+      any i in 0..open.size { is_asked_for(open, i, sheets) and identical(open[i], entry) }
+    }
+  }
+
+  claim succeeds == every i in 0..open.size {
+    if is_asked_for(open, i, sheets) { is_accepted(open[i].change) }
+  }
+
+  // So if one sheet is asked for, it's that sheet's group, as `find_groups` has it.
+  claim every group: List<OpenChange>, first: Int {
+    if sheets.size == 1
+        and is_group(group, open, first)
+        and any entry in group { entry.change.markups.has(sheets[0]) } {
+      succeeds == (every entry in group { is_accepted(entry.change) })
+        and if succeeds { have_same_changes(result, group) }
+    }
+  } by {
+    sheet_asks_for_its_group(open, group, first, sheets)
+  }
+
   // Finished work is never held up by changes that it could go out without.
   claim every lot: List<Bool> {
     if can_split(open, lot) and every i in 0..open.size {
@@ -106,4 +146,37 @@ pub fn changes_to_issue(open: [OpenChange], sheets: [Text]) -> List<OpenChange> 
 
   if unaccepted > 0 { fail NotAccepted { markups: unaccepted } }
   chosen
+}
+
+proof fn sheet_asks_for_its_group(
+  open: [OpenChange],
+  group: [OpenChange],
+  first: Int,
+  sheets: [Text],
+) {
+  require sheets.size == 1,
+    is_group(group, open, first),
+    any entry in group { entry.change.markups.has(sheets[0]) }
+  claim every i in 0..open.size { is_asked_for(open, i, sheets) == go_together(open, first, i) }
+  claim if every entry in group { is_accepted(entry.change) } {
+    every i in 0..open.size {
+      if go_together(open, first, i) { is_accepted(open[i].change) }
+    }
+  }
+
+  prove any on in 0..open.size {
+    go_together(open, first, on) and open[on].change.markups.has(sheets[0])
+  }
+
+  prove every a in 0..open.size, b in 0..open.size {
+    if open[a].change.markups.has(sheets[0]) and open[b].change.markups.has(sheets[0]) {
+      go_together(open, a, b)
+    }
+  } by {
+    prove overlap(open[a].change, open[b].change)
+  }
+
+  prove every a in 0..open.size, b in 0..open.size {
+    if go_together(open, first, a) { go_together(open, a, b) == go_together(open, first, b) }
+  }
 }

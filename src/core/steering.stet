@@ -1,6 +1,7 @@
 // Puts the nearly finished groups first, so that work goes where it will soonest lead to an issue.
 import ./change { OpenChange }
-import ./groups { Group, find_groups }
+import ./groups { Group, find_groups, is_group }
+import ./issue { changes_to_issue, have_same_changes, is_accepted }
 
 // How many of a group's markups are at each point.
 pub data Progress {
@@ -12,10 +13,25 @@ pub data Progress {
 
 pub fn Progress.unaccepted(self) -> Int { @to_draft + @being_drafted + @to_check }
 
+pub fn Progress.is_ready(self) -> Bool { @unaccepted() == 0 }
+
 fn progress_of(group: Group) -> Progress {
+  claim result.is_ready() == every entry in group.changes { is_accepted(entry.change) }
+
   var progress = Progress {}
-  for entry in group.changes {
+  for done, entry in group.changes {
+    invariant progress.to_draft >= 0 and progress.being_drafted >= 0 and progress.to_check >= 0
+    invariant (progress.to_draft + progress.being_drafted + progress.to_check == 0)
+      == every i in 0..done { is_accepted(group.changes[i].change) }
+
+    spec was_ready = progress.to_draft + progress.being_drafted + progress.to_check == 0
     for _, markup in entry.change.markups {
+      invariant progress.to_draft >= 0 and progress.being_drafted >= 0 and progress.to_check >= 0
+      invariant (progress.to_draft + progress.being_drafted + progress.to_check == 0)
+        == (was_ready and every sheet, seen in entry.change.markups {
+          _rest.has(sheet) or seen.stage == :accepted
+        })
+
       match markup.stage {
         :pending | :returned => progress.to_draft += 1
         :drafting => progress.being_drafted += 1
@@ -33,9 +49,35 @@ pub data Ranked { group: Group, progress: Progress }
 // The fewest unaccepted markups come first, and then the fewest that still need a drafter. A tie
 // keeps the order of `open`.
 pub fn rank_groups(open: [OpenChange]) -> List<Ranked> {
+  claim every ranked in result {
+    any i in 0..open.size { is_group(ranked.group.changes, open, i) }
+  }
+
+  claim every entry in open {
+    any ranked in result { ranked.group.changes.has(entry) }
+  }
+
+  claim every ranked in result {
+    ranked.progress.is_ready() == every entry in ranked.group.changes { is_accepted(entry.change) }
+  }
+
   var ranking = find_groups(open).map(group => Ranked { group, progress: progress_of(group) })
   ranking.sort_by(ranked => (ranked.progress.unaccepted(), ranked.progress.to_draft))
   ranking
+}
+
+// Asking to issue any sheet of a group that's shown sends out just that group's changes, or else is
+// refused because the group isn't shown as ready.
+pub proof fn shown_groups_are_issued(open: [OpenChange], sheet: Text) {
+  claim if rank_groups(open) returns ranking {
+    every ranked in ranking {
+      if any entry in ranked.group.changes { entry.change.markups.has(sheet) } {
+        (if changes_to_issue(open, [sheet]) returns issued {
+          ranked.progress.is_ready() and have_same_changes(issued, ranked.group.changes)
+        }) and if changes_to_issue(open, [sheet]) fails _ { not ranked.progress.is_ready() }
+      }
+    }
+  }
 }
 
 // `markups` is how many a claim would take, and `left_in_group` how many in the sheet's group are

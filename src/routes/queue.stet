@@ -23,7 +23,7 @@ data GroupList is Json { groups: List<GroupView> }
 fn show_group(ranked: Ranked) -> GroupView {
   Ranked { group, progress } = ranked
   GroupView {
-    ready: progress.unaccepted() == 0,
+    ready: progress.is_ready(),
     sheets: group.sheets(),
     changes: group.changes.map(entry => ChangeName { id: entry.id, title: entry.change.title }),
     markups: progress,
