@@ -14,6 +14,22 @@ fn State.admit(self, member: Str, project: Str) -> Viewer {
   Viewer { id: member, project, roles: person.roles }
 }
 
+// An outsider's refusal is the same whatever is stored, and whether or not the project exists.
+pub fn refusal_shows_nothing(one: State, other: State, member: Str, project: Str) -> ProofOnly<Bool>
+    fails nothing {
+  claim result
+
+  if one.is_member(project, member) or other.is_member(project, member) { return proof_only(true) }
+  first = one.refusal(member, project)
+  second = other.refusal(member, project)
+  proof_only(first is not none and identical(first, second))
+}
+
+fn State.refusal(self, member: Str, project: Str) -> error.Error? {
+  _ = @admit(member, project) catch refusal { return refusal }
+  none
+}
+
 pub fn State.viewer(self, caller: SignedIn<Text>, project: Str) -> Viewer {
   @admit(caller.id, project)
 }

@@ -2,8 +2,9 @@
 import tasks
 import server/access_test { Customer }
 import server/request_search
-import server/scenarios
-import ./office { Office, hire, open_office, with_server }
+import server/scenarios { TestClient, anonymous }
+import server/two_worlds
+import ./office { Office, change_body, hire, open_office, sign_up, with_server }
 
 fn set_up_customer(name: Str) -> Customer {
   office = open_office(name)
@@ -57,6 +58,64 @@ test "each route keeps projects apart" with scenarios {
 
 test "no sequence of requests breaks a rule" (seed: request_search.Seed) with scenarios {
   request_search.run(with_server, seed, set_up_customer)
+}
+
+// A project where one person has every role. The next two tests try every name and id in their
+// scenes on every route, so those have as few as they can.
+fn solo_office(name: Str, person: TestClient) -> Office {
+  path: Text = "/projects/{person.post("/projects", `{"name":"Clinic"}`).text_at("id")}"
+  every_role = `{"roles":["manager","engineer","drafter","checker"]}`
+  expect person.put("{path}/people/{name}", every_role).status() == 200
+  Office { path, manager: person, engineer: person, drafter: person, checker: person, pat: person }
+}
+
+// Their inputs have to agree with each other, so two_worlds can't make these requests up.
+fn try_each_step(office: Office, outsider: TestClient, change: Str) {
+  for verb in ["claim", "hand-in", "release"] { _ = office.on_sheet(outsider, verb, "A") }
+  _ = (office.accept(outsider, change, "A"), office.send_back(outsider, change, "A"))
+  _ = outsider.post("{office.path}/issues", `{"sheets":["A"]}`)
+  _ = outsider.delete("{office.path}/people/ann")
+}
+
+// Bo used to be in Ann's project, and his own has a sheet with the same number.
+test "nothing that an outsider is sent depends on a project's work" with scenarios {
+  set_time_limit(5m)
+  two_worlds.run(with_server, worlds => {
+    (ann, bo) = (sign_up("ann"), sign_up("bo"))
+    (anns, bos) = (solo_office("ann", ann), solo_office("bo", bo))
+    expect ann.put("{anns.path}/people/bo", `{"roles":["checker"]}`).status() == 200
+    expect ann.delete("{anns.path}/people/bo").status() == 204
+    expect bo.put("{bos.path}/people/ann", `{"roles":["checker"]}`).status() == 200
+
+    secret = worlds.secretly(owner: ann, outsiders: [bo], () => {
+      anns.add_sheets(["A"])
+      change = ann.post("{anns.path}/changes", change_body(["A"]))
+      expect anns.on_sheet(ann, "claim", "A").status() == 200
+      change
+    })
+
+    try_each_step(anns, bo, secret.text_at("id"))
+    bos.add_sheets(["A"])
+    change = bos.submit(["A"])
+    for verb in ["claim", "release"] { expect bos.on_sheet(bo, verb, "A").status() == 200 }
+    bos.draft(bo, "A")
+    expect bos.accept(ann, change, "A").status() == 200
+    expect bos.issue(["A"]).status() == 201
+  })
+}
+
+test "an outsider can't tell whether a project exists" with scenarios {
+  set_time_limit(5m)
+  two_worlds.run(with_server, worlds => {
+    (ann, bo) = (sign_up("ann"), sign_up("bo"))
+    bos = solo_office("bo", bo)
+    secret = worlds.secretly(owner: ann, outsiders: [bo, anonymous()], () => {
+      ann.post("/projects", `{"name":"Clinic"}`)
+    })
+
+    anns = Office { ..bos, path: "/projects/{secret.text_at("id")}" }
+    try_each_step(anns, bo, "door")
+  })
 }
 
 // Two changes have been accepted, across sheets A, B and C.
