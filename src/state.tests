@@ -142,6 +142,28 @@ test "what has been issued is final" {
   ).contains("is final once closed")
 }
 
+test "an issue can't be rewritten, or skip a number" {
+  var issued = sample_state()
+  issued.force_issue(["door", "duct"], ["A", "B"])
+  first = issued.issues.get(("p", 1)) else panic("it has just been made")
+
+  rule = "an issue takes the next number, and never changes"
+  expect broken_by("mia", state => state.relist(["duct", "door"]), issued) == rule
+  expect broken_by("mia", state => state.issues.put(("p", 3), first), issued) == rule
+}
+
+test "a change can't be removed, or edited once it's issued" {
+  var issued = sample_state()
+  issued.force_issue(["door", "duct"], ["A", "B"])
+
+  rule = "a change begins undrafted, keeps its sheets, and is final once closed"
+  expect broken_by("mia", state => state.changes.remove(("p", each("door", "sign"))), issued)
+    == rule
+  expect rule == broken_by("mia", state => {
+    expect state.changes.update(("p", "door"), change => { change.title = "Lamp" })
+  }, issued)
+}
+
 test "nothing that an issue list shows can be rewritten" {
   var issued = sample_state()
   issued.force_issue(["door", "duct"], ["A", "B"])
@@ -214,6 +236,36 @@ test "a held sheet is its holder's alone" {
   expect broken_by("pat", state => state.sheets.put(("p", "D"), taken)) == ""
   expect broken_by("pat", state => state.sheets.put(("p", "C"), taken))
     == "only a free sheet can be claimed"
+}
+
+test "nobody claims or hands in a markup without being recorded" {
+  rule = "only a sheet's holder drafts on it, and they're recorded"
+  var by_dan = Markup(), by_pat = Markup()
+  by_dan.begin("dan")
+  by_pat.begin("pat")
+
+  var pat_holds = sample_state()
+  for sheet in ["C", "D"] {
+    expect pat_holds.sheets.update(("p", sheet), row => { row.holder = "pat" })
+  }
+
+  expect broken_by("pat", state => state.set_markup("sign", "D", by_pat), pat_holds) == ""
+  expect broken_by("pat", state => state.set_markup("sign", "D", by_pat)) == rule
+  expect broken_by("pat", state => state.set_markup("sign", "D", by_dan), pat_holds) == rule
+  expect broken_by("pat", state => state.set_markup("vent", "C", drafted_markup()), pat_holds)
+    == rule
+}
+
+test "a drafter can't return their own work, nor a checker accept in another's name" {
+  var returned = drafted_markup(), before = vent_handed_in()
+  returned.judge("cy", :send_back)
+  before.hire("dan", [:drafter, :checker])
+
+  rule = "nobody checks their own drafting"
+  expect broken_by("cy", state => state.set_markup("vent", "C", returned), before) == ""
+  expect broken_by("dan", state => state.set_markup("vent", "C", returned), before) == rule
+  expect broken_by("cy", state => state.set_markup("vent", "C", accepted_markup("zed")), before)
+    == rule
 }
 
 test "only a manager changes a project's people" {
