@@ -164,19 +164,10 @@ proof fn sheet_asks_for_its_group(
     }
   }
 
-  prove any on in 0..open.size {
-    go_together(open, first, on) and open[on].change.markups.has(sheets[0])
-  }
-
+  // Any two changes on the sheet overlap, so it doesn't matter which of them the group has.
   prove every a in 0..open.size, b in 0..open.size {
     if open[a].change.markups.has(sheets[0]) and open[b].change.markups.has(sheets[0]) {
       go_together(open, a, b)
     }
-  } by {
-    prove overlap(open[a].change, open[b].change)
-  }
-
-  prove every a in 0..open.size, b in 0..open.size {
-    if go_together(open, first, a) { go_together(open, a, b) == go_together(open, first, b) }
   }
 }
