@@ -6,12 +6,12 @@
 
 ## Rules that must always hold
 1. A change is issued on all of its sheets at once, or on none, and no sheet goes out while it carries part of another change.
-2. Nothing is issued until a checker has accepted every markup in it.
+2. Nothing is issued until every markup in it has been handed in by a drafter, and then accepted by a checker.
 3. Nobody checks their own drafting.
-4. Each sheet's revision number rises by exactly one per issue, however many markups that issue contains, and at no other time.
+4. Each sheet's revision number rises by exactly one per issue, however many markups that issue contains, and at no other time. A sheet is only issued for a change that's on it.
 5. Two drafters never hold the same sheet.
-6. An issue list never changes once it's made.
-7. Only a project's own people can see or change it.
+6. An issue list names just the changes that went out in it, and never changes once it's made. Nor do the titles, names and instructions behind it.
+7. Only a project's own people can see or change it, and each changes only what their roles allow.
 
 ## Other rules
 - Whoever has claimed a markup counts as one of its drafters for good, even if they released the sheet, since they may have drawn part of it.

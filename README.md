@@ -73,20 +73,29 @@ call $ann POST $p/issues '{"sheets":["A-101"]}'   # A-101 goes out at revision 3
 ## What's proved and what's tested
 
 These are proved of every route, taking the store library on trust, and are also checked at every write:
-- A change is issued on all of its sheets at once, and only when every markup in it is accepted.
-- No account accepts or returns a markup that it's recorded as a drafter of, and no edit of a markup drops a drafter from that record.
+- A change is issued on all of its sheets at once, and only when every markup in it is accepted. No sheet is issued while it has an open change.
+- An issue lists just the changes that go out in it, at least one, and each of its sheets carries one of them.
 - An issue raises each of its sheets' revisions by exactly one, and nothing else changes a revision.
-- Issues are numbered in order, and an issue's record of its changes and revisions never changes.
-- A held sheet never passes to another drafter without first being freed.
-- A change that has a recorded drafter is never withdrawn, and only a manager changes an existing project's people.
+- Nobody checks their own drafting. Whoever claims or hands in a markup holds its sheet and is recorded as its drafter, nobody is dropped from that record, and no account in it accepts or returns the markup.
+- A markup is claimed before it's handed in, and handed in before it's accepted.
+- A held sheet never passes to another drafter without first being freed, by its holder or a manager.
+- Issues are numbered in order. Nothing that an issue list is shown from is ever rewritten or removed: the issue's record, its changes, its sheets' titles and its manager's name. Nor is a markup's instruction.
+- A change begins with every markup pending, keeps its sheets, is never withdrawn once it has a recorded drafter, and is final once it's issued or withdrawn.
+- Only a project's own people change it. Setting roles, registering a sheet, submitting, withdrawing, drafting, checking and issuing each take the role that the table above gives.
 
-These are proved of the functions that decide them, given the list of open changes. That the list is complete is only tested, and so is how groups are gathered for display.
-- Changes that share a sheet are in one group, and no group could be split.
-- An issue leaves behind no change that's on one of its changes' sheets, and a finished group is never refused as unfinished.
+The proof that whoever hands in a markup is recorded needs one fact about what's already stored: a markup that's being drafted is on a sheet that one of its drafters holds. That's proved of an empty store and kept by every write, but isn't checked of data that's loaded.
 
-These are checked at every write, and tested, but not proved:
-- No sheet is issued while it has an open change.
-- Only a sheet's holder drafts on it, and they're recorded as a drafter of each markup that they claim.
-- A change begins with every markup pending, keeps its sheets, and is final once it's issued or withdrawn.
+These are proved of the functions that decide them:
+- The open changes that are read for a project, or for a sheet, are all of them and no others.
+- Changes that share a sheet are in one group, no group could be split, and every open change is in a group.
+- The groups that are shown are the ones that get issued. Asking for any sheet of a group picks just that group's changes if it's shown as ready, and is refused if it isn't. Asking for several picks their groups and no others, and is refused as unfinished only if one of them is.
+- Looking up an outsider in a project gives the same refusal whatever is stored, and whether or not the project exists.
 
-The rest is only tested. That includes keeping projects apart, what each role may do, the order of the queue, and what replies show. The tests compare the server with a plain model, and try races, crashes and the largest backlogs.
+These are only checked at every write: a project keeps a manager, and stays within its limits.
+
+The rest is only tested:
+- The proofs stop short of requests and replies. So it's only tested that a route acts on what was asked, that it accepts a valid request, and that its reply shows the right things, each once. That includes an issue list reading the same each time.
+- The order of the groups, the queue and the checks, and the counts in them.
+- That nothing else an outsider is sent depends on a project, and that a drafter's sheets are freed when they lose that role.
+
+The tests compare the server with a plain model, compare what an outsider is sent with and without a project, break each rule on purpose, and try races, crashes and the largest backlogs.
