@@ -1,11 +1,11 @@
 // Takes a backlog of 10,000 markups, the most that a project may have, through the built server
-// from submission to issue, and prints how long each step took. It's run in an empty folder, with
-// the program's path in PROGRAM, a free port in PORT, and its address in URL.
+// from submission to issue, and prints how long each step took.
 import exec
 import json { Json }
 import settings
 import tasks
 import web
+import ./built { call, change_body, sign_up, start, text_in, timed }
 
 // Change number n is on `width` sheets in a row, beginning with number `n * stride`.
 pub data Shape { name: Text, changes: Int, width: Int, stride: Int }
@@ -13,54 +13,6 @@ pub data Shape { name: Text, changes: Int, width: Int, stride: Int }
 fn Shape.sheet_count(self) -> Int { (@changes - 1) * @stride + @width }
 fn Shape.sheet(self, change: Int, markup: Int) -> Text { sheet_number(change * @stride + markup) }
 fn sheet_number(n: Int) -> Text { "A-{n.zero_pad(30)}" }
-
-data NewMarkup { sheet: Text, instruction: Text }
-data NewChange is Json { title: Text, markups: List<NewMarkup> }
-
-fn change_body(sheets: [Text]) -> Text {
-  markups = sheets.map(sheet => NewMarkup { sheet, instruction: "i".repeat(2_000) })
-  json.encode(NewChange { title: "t".repeat(200), markups })
-}
-
-// Starts the server, and waits until it says that it's ready.
-fn start() -> exec.Child {
-  program = settings.program("PROGRAM") else panic("PROGRAM isn't set")
-  options = exec.Start { output: :pipe, overrides: exec.any_environment() }
-  :started(server) = exec.start(program, options) else panic("the server didn't start")
-  if Exec.stream(server, :output)?.next() is none { panic("the server didn't start") }
-  server
-}
-
-// Panics unless the reply has this status.
-fn call(api: web.Client, method: Str, path: Url, body: Str = "", status: u16 = 200) -> List<u8> {
-  request = web.Request {
-    method,
-    body: if body.is_empty() { :empty } else { :bytes("application/json", body) },
-  }
-
-  :response(reply) = api.send(path, request) else panic("no reply to {method} {path}")
-  if reply.status != status {
-    panic("{method} {path} got {reply.status}: {reply.body.utf8_lossy()}")
-  }
-
-  reply.body
-}
-
-fn text_in(reply: [u8], field: Str) -> Text { json.parse(reply).at(field).text() }
-
-fn sign_up(url: Url, name: Str) -> web.Client {
-  var api = web.Client { site: web.site(url) }
-  login = json.object().put("name", name).put("password", "a long password").finish()
-  api.auth = web.bearer_from_secret(text_in(call(api, "POST", "/join", login), "token"), url)
-  api
-}
-
-fn timed<T, E>(step: Str, work: fn() -> T fails E) -> T fails E {
-  began = Clock.monotonic()
-  done = work()
-  Console.print("  {step}: {(Clock.monotonic() - began).ms()} ms")
-  done
-}
 
 data IssuedSheet { revision: Int }
 data IssueList is Json { sheets: List<IssuedSheet> }

@@ -1,0 +1,60 @@
+// Helpers for the scripts that call the built server. A script is run in an empty folder, with the
+// program's path in PROGRAM, a free port in PORT, and its address in URL.
+import exec
+import json { Json }
+import settings
+import web
+
+data NewMarkup { sheet: Text, instruction: Text }
+data NewChange is Json { title: Text, markups: List<NewMarkup> }
+
+pub fn change_body(sheets: [Text]) -> Text {
+  markups = sheets.map(sheet => NewMarkup { sheet, instruction: "i".repeat(2_000) })
+  json.encode(NewChange { title: "t".repeat(200), markups })
+}
+
+// Starts the server, and waits until it says that it's ready.
+pub fn start() -> exec.Child {
+  program = settings.program("PROGRAM") else panic("PROGRAM isn't set")
+  options = exec.Start { output: :pipe, overrides: exec.any_environment() }
+  :started(server) = exec.start(program, options) else panic("the server didn't start")
+  if Exec.stream(server, :output)?.next() is none { panic("the server didn't start") }
+  server
+}
+
+// Panics unless the reply has this status.
+pub fn call(
+  api: web.Client,
+  method: Str,
+  path: Url,
+  body: Str = "",
+  status: u16 = 200,
+) -> List<u8> {
+  request = web.Request {
+    method,
+    body: if body.is_empty() { :empty } else { :bytes("application/json", body) },
+  }
+
+  :response(reply) = api.send(path, request) else panic("no reply to {method} {path}")
+  if reply.status != status {
+    panic("{method} {path} got {reply.status}: {reply.body.utf8_lossy()}")
+  }
+
+  reply.body
+}
+
+pub fn text_in(reply: [u8], field: Str) -> Text { json.parse(reply).at(field).text() }
+
+pub fn sign_up(url: Url, name: Str) -> web.Client {
+  var api = web.Client { site: web.site(url) }
+  login = json.object().put("name", name).put("password", "a long password").finish()
+  api.auth = web.bearer_from_secret(text_in(call(api, "POST", "/join", login), "token"), url)
+  api
+}
+
+pub fn timed<T, E>(step: Str, work: fn() -> T fails E) -> T fails E {
+  began = Clock.monotonic()
+  done = work()
+  Console.print("  {step}: {(Clock.monotonic() - began).ms()} ms")
+  done
+}
