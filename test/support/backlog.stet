@@ -5,7 +5,7 @@ import json { Json }
 import settings
 import tasks
 import web
-import ./built { call, change_body, sign_up, start, text_in, timed }
+import ./built { add_sheets, call, change_body, new_project, sign_up, start, text_in, timed }
 
 // Change number n is on `width` sheets in a row, beginning with number `n * stride`.
 pub data Shape { name: Text, changes: Int, width: Int, stride: Int }
@@ -20,16 +20,11 @@ data IssueList is Json { sheets: List<IssuedSheet> }
 // Ann does everything but the checking. Returns the issue list's path and text.
 fn work_through(shape: Shape, ann: web.Client, cy: web.Client) -> (Url, List<u8>) {
   Console.print(shape.name)
-  id = text_in(call(ann, "POST", "/projects", `{"name":"Clinic"}`, 201), "id")
-  project: Url = "/projects/{id}"
-  _ = call(ann, "PUT", "{project}/people/ann", `{"roles":["manager","engineer","drafter"]}`)
+  project = new_project(ann, "ann")
   _ = call(ann, "PUT", "{project}/people/cy", `{"roles":["checker"]}`)
 
   sheets = List.filled_by(shape.sheet_count(), n => sheet_number(n))
-  _ = timed("register", () => tasks.map(sheets, 32, sheet => {
-    body = json.object().put("number", sheet).put("title", "t".repeat(200)).finish()
-    _ = call(ann, "POST", "{project}/sheets", body, 201)
-  }))
+  timed("register", () => add_sheets(ann, project, sheets))
 
   changes = timed("submit", () => tasks.map_index(shape.changes, 8, change => {
     body = change_body(List.filled_by(shape.width, markup => shape.sheet(change, markup)))

@@ -3,6 +3,7 @@
 import exec
 import json { Json }
 import settings
+import tasks
 import web
 
 data NewMarkup { sheet: Text, instruction: Text }
@@ -14,12 +15,22 @@ pub fn change_body(sheets: [Text]) -> Text {
 }
 
 // Starts the server, and waits until it says that it's ready.
-pub fn start() -> exec.Child {
+pub fn start(variables: List<exec.EnvVar> = []) -> exec.Child {
   program = settings.program("PROGRAM") else panic("PROGRAM isn't set")
-  options = exec.Start { output: :pipe, overrides: exec.any_environment() }
+  options = exec.Start { output: :pipe, settings: variables, overrides: exec.any_environment() }
   :started(server) = exec.start(program, options) else panic("the server didn't start")
   if Exec.stream(server, :output)?.next() is none { panic("the server didn't start") }
   server
+}
+
+pub fn send(api: web.Client, method: Str, path: Url, body: Str = "") -> web.Response {
+  request = web.Request {
+    method,
+    body: if body.is_empty() { :empty } else { :bytes("application/json", body) },
+  }
+
+  :response(reply) = api.send(path, request) else panic("no reply to {method} {path}")
+  reply
 }
 
 // Panics unless the reply has this status.
@@ -30,12 +41,7 @@ pub fn call(
   body: Str = "",
   status: u16 = 200,
 ) -> List<u8> {
-  request = web.Request {
-    method,
-    body: if body.is_empty() { :empty } else { :bytes("application/json", body) },
-  }
-
-  :response(reply) = api.send(path, request) else panic("no reply to {method} {path}")
+  reply = send(api, method, path, body)
   if reply.status != status {
     panic("{method} {path} got {reply.status}: {reply.body.utf8_lossy()}")
   }
@@ -50,6 +56,21 @@ pub fn sign_up(url: Url, name: Str) -> web.Client {
   login = json.object().put("name", name).put("password", "a long password").finish()
   api.auth = web.bearer_from_secret(text_in(call(api, "POST", "/join", login), "token"), url)
   api
+}
+
+// Returns the path of a new project, in which its creator does everything but the checking.
+pub fn new_project(creator: web.Client, name: Str) -> Url {
+  id = text_in(call(creator, "POST", "/projects", `{"name":"Clinic"}`, 201), "id")
+  project: Url = "/projects/{id}"
+  _ = call(creator, "PUT", "{project}/people/{name}", `{"roles":["manager","engineer","drafter"]}`)
+  project
+}
+
+pub fn add_sheets(manager: web.Client, project: Url, sheets: [Text]) {
+  _ = tasks.map(sheets, 32, sheet => {
+    body = json.object().put("number", sheet).put("title", "t".repeat(200)).finish()
+    _ = call(manager, "POST", "{project}/sheets", body, 201)
+  })
 }
 
 pub fn timed<T, E>(step: Str, work: fn() -> T fails E) -> T fails E {
