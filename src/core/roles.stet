@@ -22,3 +22,11 @@ pub table may(role: Role, action: Action) -> Bool {
   :checker              | :check                         => true
   _                     | _                              => false
 }
+
+// Whether someone loses a role and gains none.
+pub fn is_demotion(before: [Role], after: [Role]) -> Bool {
+  before.any(role => not after.has(role)) and after.all(role => before.has(role))
+}
+
+expect is_demotion([:drafter, :checker], [:drafter])
+expect not is_demotion([:drafter], [:drafter]) and not is_demotion([:drafter, :checker], [:manager])

@@ -3,7 +3,7 @@ import error
 import json { Json }
 import server/http { Request, Response, SignedIn }
 import server/verbs { Verbs }
-import /src/core/roles { Role }
+import /src/core/roles { Role, is_demotion }
 import /src/state { Person, State, Viewer, database }
 import ./drafting
 
@@ -43,6 +43,10 @@ fn set_roles(
     manager = state.actor(tx, project, :manage_people)
     member = error.found(tx.members.by_name(name))
     roles = Role.all.filter(role => new.roles.has(role))
+    if state.person(manager, member.id) is some(person) and is_demotion(person.roles, roles) {
+      tx.allow_when_full()
+    }
+
     if not roles.has(:drafter) { drafting.release_all(edit state, manager, member.id) }
     state.set_roles(manager, member.id, member.name, roles)
     http.json_of(200, PersonView { name: member.name, roles })
@@ -56,6 +60,7 @@ fn remove(caller: SignedIn<Text>, request: Request, project: Str, name: Str) -> 
     person = error.found(state.person(manager, member.id))
     if person.roles.is_empty() { fail error.not_found() }
 
+    tx.allow_when_full()
     drafting.release_all(edit state, manager, member.id)
     state.set_roles(manager, member.id, member.name, [])
     tx.withhold_stored_responses(member.id)
