@@ -396,3 +396,43 @@ test "a project can fill each quota, and no more" {
     refusal.contains("too many")
   })
 }
+
+// A pending markup that this many drafters have claimed and put back.
+fn passed_around(drafters: Int) -> Markup {
+  var markup = Markup()
+  for n in 0..drafters {
+    markup.begin("d{n}")
+    markup.put_back()
+  }
+
+  markup
+}
+
+// The sample, with more changes. Each has this markup on E, and on `width - 1` other sheets.
+fn piled_up(changes: Int, width: Int, markup: Markup) -> State {
+  var state = sample_state()
+  sheets = List.filled_by(width, n => if n == 0 { Text("E") } else { Text("E{n}") })
+  change = change_on(sheets.map(sheet => sheet[..]), markup)
+  for n in 0..changes { state.add_worded("{n}", change) }
+  state
+}
+
+fn broken_by_claiming_e(drafter: Str, take before: State) -> Text {
+  before.hire(drafter, [:drafter])
+  broken_by(drafter, state => {
+    viewer = Viewer { id: drafter, project: "p", roles: [:drafter] }
+    expect state.step_markups(viewer, :begin(drafter), Set.of([Text("E")]))
+    expect state.sheets.update(("p", "E"), sheet => { sheet.holder = drafter })
+  }, before)
+}
+
+// A step of work may read and rewrite every name that's recorded on a project's open changes.
+test "whatever a backlog's shape, claims can't grow it past what one write can handle" {
+  (changes, width) = each((500, 1), (499, 20), (99, 100), (19, 500), (1, 500))
+  drafters = each(0, 3, 30, 300)
+  names = changes * width * drafters
+  if names > 1_000_000 { return }  // These add nothing to the smaller ones, and are slow to make.
+
+  broken = broken_by_claiming_e("pat", piled_up(changes, width, passed_around(drafters)))
+  expect if names <= 50_000 { broken == "" } else { broken.contains("changed hands") }
+}
