@@ -69,6 +69,7 @@ call $ann POST $p/issues '{"sheets":["A-101"]}'   # A-101 goes out at revision 3
 - To retry a write safely, send an `idempotency-key` header.
 - A sheet's number has up to 32 capitals, digits, dots, hyphens and underscores. A title has up to 200 characters, an instruction or a reason 2,000, and a change 500 markups within 2 MB.
 - A member can create 100 projects. Each can have 1,000 people, 10,000 sheets and 200,000 markups, of which 10,000 may be open at once, and 500 on one sheet.
+- A project's open markups can have 100,000 drafters between them, not counting each one's first. Past that, a claim that would add more gets 409 until some are issued.
 
 ## What's proved and what's tested
 

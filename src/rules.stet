@@ -66,7 +66,8 @@ pub proof fn drafts_begin_held() { claim State {}.drafts_are_held() }
 
 inline fn remembers_drafters(before: State, after: State) -> Bool {
   all_markup_edits(before, after, (_, was, now) => {
-    was.drafters.all(drafter => now.drafters.has(drafter))
+    // The first test spares the second, whose time grows with the square of the list.
+    now.drafters.starts_with(was.drafters) or was.drafters.all(drafter => now.drafters.has(drafter))
   })
 }
 
@@ -338,6 +339,17 @@ fn guard_quotas(before: State, after: State, edit tx: Tx) {
       after.changes.count_by(it => it.open_on_sheet, (project, sheet)) <= 500
     }),
     message: "One of these sheets has too many open markups.",
+  )
+
+  // Each takeover adds a name that later steps of work have to rewrite. A project that was saved
+  // with more than this can still finish its work.
+  tx.guard_rule(
+    "a project's open markups have at most 100,000 takeovers",
+    after.changes.all_changes(before.changes, ((project, _), _, _) => {
+      takeovers = after.changes.sum_by(it => it.open_takeovers, project)
+      takeovers <= 100_000 or takeovers <= before.changes.sum_by(it => it.open_takeovers, project)
+    }),
+    message: "This project's open markups have changed hands too many times.",
   )
 
   tx.guard_rule(

@@ -44,12 +44,13 @@ SheetIndexes is store.Indexes<(Text, Text), Sheet> {
   }
 }
 
-// `open_on_sheet` finds the changes that are waiting on a sheet, and `open_markups` adds up a
-// project's backlog.
+// `open_on_sheet` finds the changes that are waiting on a sheet. `open_markups` and
+// `open_takeovers` add up a project's backlog.
 data ChangeIndexes {
   status: store.Index<(Text, Text)>,
   open_on_sheet: store.Index<(Text, Text)>,
   open_markups: store.Index<Text>,
+  open_takeovers: store.Index<Text>,
 }
 
 ChangeIndexes is store.Indexes<(Text, Text), Change> {
@@ -72,6 +73,7 @@ ChangeIndexes is store.Indexes<(Text, Text), Change> {
     if change.status is not :open { return }
 
     @open_markups.add_amount(project, change.markups.size)
+    @open_takeovers.add_amount(project, change.takeovers())
     for sheet, _ in change.markups { @open_on_sheet.add((project, sheet)) }
   }
 }

@@ -436,3 +436,15 @@ test "whatever a backlog's shape, claims can't grow it past what one write can h
   broken = broken_by_claiming_e("pat", piled_up(changes, width, passed_around(drafters)))
   expect if names <= 50_000 { broken == "" } else { broken.contains("changed hands") }
 }
+
+test "the limit on takeovers can be filled, and doesn't stop a markup's own drafters" {
+  expect broken_by_claiming_e("pat", piled_up(500, 1, passed_around(200))) == ""
+
+  at_or_past_limit = piled_up(500, 1, passed_around(each(201, 202)))
+  expect broken_by_claiming_e("pat", copy at_or_past_limit).contains("changed hands")
+  expect broken_by_claiming_e("d0", at_or_past_limit) == ""
+}
+
+test "all of a project's people can take a turn on a sheet with 100 markups" {
+  expect broken_by_claiming_e("pat", piled_up(100, 1, passed_around(999))) == ""
+}

@@ -16,6 +16,16 @@ pub data Change {
 // Once a drafter has claimed any of its markups, part of it may be on the drawings.
 pub fn Change.is_begun(self) -> Bool { @markups.any((_, markup) => not markup.drafters.is_empty()) }
 
+// A takeover is a markup's claim by someone new to it, after its first drafter.
+pub fn Change.takeovers(self) -> Size {
+  var count: Size = 0
+  for _, markup in @markups {
+    if not markup.drafters.is_empty() { count += markup.drafters.size - 1 }
+  }
+
+  count
+}
+
 // Whether this is `was` after a step on these sheets, with nothing else about it changed.
 pub spec fn Change.is_after(self, was: Change, step: Step, sheets: Set<Text>) -> Bool {
   identical(self, Change { ..was, markups: @markups })
