@@ -247,6 +247,14 @@ inline fn skips_no_stage(before: State, after: State) -> Bool {
   })
 }
 
+inline fn undone_only_by_return(before: State, after: State) -> Bool {
+  all_markup_edits(before, after, (_, was, now) => match now.stage {
+    :pending | :drafting => was.stage is not :drafted | :accepted
+    :returned => was.stage is :drafted | :accepted
+    :drafted | :accepted => true
+  })
+}
+
 fn State.is_member(self, project: Str, member: Str) -> Bool {
   @people.get((project, member)) is some(person) and not person.roles.is_empty()
 }
@@ -283,6 +291,14 @@ inline fn changes_edited_in_role(before: State, after: State, user: Str) -> Bool
     }
 
     now?.status != :withdrawn or before.is_manager_or_engineer(project, user)
+  })
+}
+
+inline fn put_back_by_holder(before: State, after: State, user: Str) -> Bool {
+  all_markup_edits(before, after, (sheet, _, now) => {
+    now.stage is not :pending
+      or before.sheets.get(sheet)?.holder == user
+      or before.has_role(sheet.0, user, :manager)
   })
 }
 

@@ -219,6 +219,12 @@ pub State is saved_state.Stored {
     )
     proved require kept_in_order
 
+    kept_until_returned = tx.keeps_rule(
+      "only a return undoes a hand-in, and only what's handed in is returned",
+      undone_only_by_return(before, after),
+    )
+    proved require kept_until_returned
+
     kept_by_own_people = tx.keeps_rule(
       "only a project's own people change it",
       edited_by_own_people(before, after, tx.user_id),
@@ -242,6 +248,12 @@ pub State is saved_state.Stored {
       markups_edited_in_role(before, after, tx.user_id),
     )
     proved require kept_markup_roles
+
+    kept_until_released = tx.keeps_rule(
+      "only a sheet's holder or a manager puts its markups back",
+      put_back_by_holder(before, after, tx.user_id),
+    )
+    proved require kept_until_released
 
     kept_issue_roles = tx.keeps_rule(
       "only a manager makes an issue, in their own name",

@@ -294,6 +294,27 @@ test "a markup can't skip a stage" {
     == rule
 }
 
+test "a drafter can't take back work that has been handed in or accepted" {
+  var before = sample_state(), taken_back = Markup()
+  before.set_markup("vent", "C", each(drafted_markup(), accepted_markup()))
+  taken_back.begin("dan")
+  if each(false, true) { taken_back.put_back() }
+  expect broken_by("dan", state => state.set_markup("vent", "C", taken_back), before)
+    == "only a return undoes a hand-in, and only what's handed in is returned"
+}
+
+test "neither a checker nor another drafter can take a markup from its sheet's holder" {
+  var returned = drafted_markup(), put_back = Markup()
+  returned.judge("cy", :send_back)
+  expect broken_by("cy", state => state.set_markup("vent", "C", returned))
+    == "only a return undoes a hand-in, and only what's handed in is returned"
+
+  put_back.begin("dan")
+  put_back.put_back()
+  expect broken_by("pat", state => state.set_markup("vent", "C", put_back))
+    == "only a sheet's holder or a manager puts its markups back"
+}
+
 test "someone who has left a project, or is in another, can't edit it" {
   var before = sample_state()
   before.hire("zed", Role.all, "other")
