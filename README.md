@@ -79,6 +79,7 @@ These are proved of every route, taking the store library on trust, and are also
 - An issue raises each of its sheets' revisions by exactly one, and nothing else changes a revision.
 - Nobody checks their own drafting. Whoever claims or hands in a markup holds its sheet and is recorded as its drafter, nobody is dropped from that record, and no account in it accepts or returns the markup.
 - A markup is claimed before it's handed in, and handed in before it's accepted or returned. Until it's handed in, only its sheet's holder or a manager puts it back, and after that only a return undoes it.
+- A return's reason is only written by a checker who didn't draft that markup, in their own name, and is never erased.
 - A held sheet never passes to another drafter without first being freed, by its holder or a manager.
 - Issues are numbered in order. Nothing that an issue list is shown from is ever rewritten or removed: the issue's record, its changes, its sheets' titles and its manager's name. Nor is a markup's instruction.
 - A change begins with every markup pending, keeps its sheets, is never withdrawn once it has a recorded drafter, and is final once it's issued or withdrawn.

@@ -310,6 +310,17 @@ inline fn markups_edited_in_role(before: State, after: State, user: Str) -> Bool
   })
 }
 
+inline fn reasons_given_by_checker(before: State, after: State, user: Str) -> Bool {
+  after.wordings.all_changes(before.wordings, ((project, id, sheet), was, now) => {
+    now?.last_return == was?.last_return
+      or (now?.last_return?.by == user
+        and before.has_role(project, user, :checker)
+        and before.changes.get((project, id)) is some(change)
+        and change.markups.get(sheet) is some(markup)
+        and not markup.drafters.has(user))
+  })
+}
+
 inline fn issues_edited_in_role(before: State, after: State, user: Str) -> Bool {
   all_new_issues(before, after, ((project, _), issue) => {
     before.has_role(project, user, :manager) and issue.issued_by == user

@@ -261,6 +261,12 @@ pub State is saved_state.Stored {
     )
     proved require kept_issue_roles
 
+    kept_reasons = tx.keeps_rule(
+      "a return's reason is signed by its checker, who didn't draft the markup",
+      reasons_given_by_checker(before, after, tx.user_id),
+    )
+    proved require kept_reasons
+
     guard_quotas(before, after, edit tx)
   }
 }

@@ -382,6 +382,22 @@ test "each step of a markup needs its role" {
     == [:checker]
 }
 
+fn State.set_reason(edit self, checker: Text?) {
+  last_return = checker.map(by => Return { by, reason: "Too wide" })
+  @wordings.put(("p", "door", "A"), Wording { instruction: "Redraw", last_return })
+}
+
+test "a return's reason can't be forged, erased or given by the markup's drafter" {
+  rule = "a return's reason is signed by its checker, who didn't draft the markup"
+  expect roles_for(rule, "zed", state => state.set_reason("zed")) == [:checker]
+  expect roles_for(rule, "zed", state => state.set_reason("cy")).is_empty()
+  expect roles_for(rule, "dan", state => state.set_reason("dan")).is_empty()
+
+  var returned = sample_state()
+  returned.set_reason("cy")
+  expect roles_for(rule, "zed", state => state.set_reason(none), returned).is_empty()
+}
+
 test "an issue needs a manager" {
   rule = "only a manager makes an issue, in their own name"
   expect roles_for(rule, "mia", state => state.force_issue(["door", "duct"], ["A", "B"]))
