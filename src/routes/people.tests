@@ -33,6 +33,20 @@ test "a project is hidden from strangers and from those who have left" {
   })
 }
 
+test "someone who has left can't read a sheet again by repeating an old request" {
+  with_server(() => {
+    office = open_office()
+    office.add_sheets(["A"])
+    _ = office.submit(["A"])
+    dan = office.drafter.with_header("idempotency-key", "claim")
+    first = office.on_sheet(dan, "claim", "A")
+    expect first.contains("Redraw A") and office.on_sheet(dan, "claim", "A").body == first.body
+
+    expect office.manager.delete("{office.path}/people/dan").status() == 204
+    expect office.on_sheet(dan, "claim", "A").text_at("error") == "already_done"
+  })
+}
+
 test "the last manager can't leave or step down" {
   with_server(() => {
     office = open_office()
