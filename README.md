@@ -9,7 +9,7 @@ An engineer submits a *change*, with a *markup* for each sheet that it affects. 
     stet build
     tmp/main
 
-It listens on http://127.0.0.1:8080 and keeps its data in data/. `HOST`, `PORT` and `DATA` change those, and `HOSTS` lists any domain names that it's called by.
+It listens on http://127.0.0.1:8080 and keeps its data in data/. `HOST`, `PORT` and `DATA` change those, and `HOSTS` lists any domain names that it's called by. All of the data is also held in memory, and writes that add to it get 507 once that's three quarters full. `STET_MEMORY`, as in `STET_MEMORY=2G`, sets how much there is.
 
 This takes one change from submission to issue. Ann does everything but the checking.
 
@@ -66,9 +66,9 @@ call $ann POST $p/issues '{"sheets":["A-101"]}'   # A-101 goes out at revision 3
 - A markup's `stage` is `pending`, `drafting`, `drafted`, `returned` or `accepted`.
 - Lists of projects, sheets, changes and issues take `limit` (up to 200), and `from`, which is the previous page's `next`. The queue and the checks take only `limit`.
 - A refusal looks like `{"error":"sheet_held","message":"…"}`. Someone outside a project gets 404, and someone without the role gets 403.
-- To retry a write safely, send an `idempotency-key` header.
+- To retry a write safely, send an `idempotency-key` header. A repeat gets the first reply, or 409 `already_done` if that can't be sent again, as when it was over 1 MB or the server's memory was half full.
 - A sheet's number has up to 32 capitals, digits, dots, hyphens and underscores. A title has up to 200 characters, an instruction or a reason 2,000, and a change 500 markups within 2 MB.
-- A member can create 100 projects. Each can have 1,000 people, 10,000 sheets and 200,000 markups, of which 10,000 may be open at once, and 500 on one sheet.
+- A member can create 100 projects. Over its whole life, each can have 1,000 people, 10,000 sheets and 200,000 markups, of which 10,000 may be open at once, and 500 on one sheet.
 - A project's open markups can have 100,000 drafters between them, not counting each one's first. Past that, a claim that would add more gets 409 until some are issued.
 
 ## What's proved and what's tested
@@ -100,4 +100,4 @@ The rest is only tested:
 - The order of the groups, the queue and the checks, and the counts in them.
 - That nothing else an outsider is sent depends on a project, and that a drafter's sheets are freed when they lose that role.
 
-The tests compare the server with a plain model, compare what an outsider is sent with and without a project, break each rule on purpose, and try races, crashes and the largest backlogs.
+The tests compare the server with a plain model, compare what an outsider is sent with and without a project, break each rule on purpose, and try races, crashes, full memory and the largest backlogs.
