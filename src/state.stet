@@ -74,7 +74,16 @@ ChangeIndexes is store.Indexes<(Text, Text), Change> {
 
     @open_markups.add_amount(project, change.markups.size)
     @open_takeovers.add_amount(project, change.takeovers())
-    for sheet, _ in change.markups { @open_on_sheet.add((project, sheet)) }
+    spec before = self
+    for sheet, _ in change.markups {
+      invariant every found: (Text, Text) {
+        @open_on_sheet.has(found)
+          == (before.open_on_sheet.has(found)
+            or (found.0 == project and change.markups.has(found.1) and not _rest.has(found.1)))
+      }
+
+      @open_on_sheet.add((project, sheet))
+    }
   }
 }
 
