@@ -1,5 +1,5 @@
 import server/scenarios { anonymous }
-import /src/office { open_office, sign_up, with_server }
+import /src/office { change_body, open_office, sign_up, with_server }
 
 with scenarios
 
@@ -44,6 +44,24 @@ test "someone who has left can't read a sheet again by repeating an old request"
 
     expect office.manager.delete("{office.path}/people/dan").status() == 204
     expect office.on_sheet(dan, "claim", "A").text_at("error") == "already_done"
+  })
+}
+
+test "a stranger who adds and removes someone doesn't spoil their retries" {
+  with_server(() => {
+    office = open_office()
+    office.add_sheets(["A"])
+    eve = office.engineer.with_header("idempotency-key", "k1")
+    first = eve.post("{office.path}/changes", change_body(["A"]))
+
+    mal = sign_up("mal")
+    place = "/projects/{mal.post("/projects", `{"name":"Trap"}`).text_at("id")}/people/eve"
+    expect mal.put(place, `{"roles":["checker"]}`).status() == 200
+    expect mal.delete(place).status() == 204
+
+    again = eve.post("{office.path}/changes", change_body(["A"]))
+    expect again.status() == 201 and again.body == first.body
+    expect office.engineer.get("{office.path}/changes").int_at("changes.size") == 1
   })
 }
 
