@@ -8,3 +8,5 @@ limits src/main.stet
   may edit ($DATA or data) including $MORE_DATA
   // A write that skipped the proofs could store rows that the other writes' proofs rule out.
   nobody may use saved_state.Tx.skip_proof
+  // These act on all of an account's stored replies, so one project's manager would reach others'.
+  nobody may use saved_state.Tx.withhold_stored_responses, saved_state.Tx.remove_idempotency_keys

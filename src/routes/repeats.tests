@@ -1,0 +1,116 @@
+// What a repeat of each write gets, once its sender has left one project and is still in another.
+import json
+import server/scenarios { Call, Reply, TestClient, kill, served_routes, start }
+import /src/office { change_body, sign_up, with_server }
+
+with scenarios
+
+// Sends writes as one person, each with a key of its own, and remembers them.
+type Sender { client: TestClient, keys: Text, sent: List<Sent> = [] }
+
+data Sent { route: Text, call: Call, reply: Reply }
+
+// `values` has one for each parameter of the route.
+fn Sender.send(edit self, route: Str, values: [Text], body: Str = "") -> Reply {
+  (method, pattern) = route.cut(' ')
+  var parts = List<Text>(), used = 0
+  for part in (pattern else panic("a route has a path")).split('/') {
+    parts.push(if part.starts_with(":") { values[used] } else { part })
+    if part.starts_with(":") { used += 1 }
+  }
+
+  keyed = @client.with_header("idempotency-key", "{@keys}-{@sent.size}")
+  call = keyed.new_request(method, parts.join("/"), body)
+  reply = call.send()
+  expect reply.status() < 300
+  @sent.push(Sent { route, call, reply })
+  reply
+}
+
+data Project { path: Text, anns_writes: List<Sent> }
+
+// Ann makes a project, and sends every kind of write in it. She and Bo end up with every role.
+fn work_in_new_project(ann: TestClient, bo: TestClient, name: Str) -> Project {
+  var sender = Sender { client: ann, keys: name }
+  project =
+    sender.send("POST /projects", [], json.object().put("name", name).finish()).text_at("id")
+  path: Text = "/projects/{project}"
+  every_role = `{"roles":["manager","engineer","drafter","checker"]}`
+  for person in ["ann", "bo", "cy"] {
+    _ = sender.send("PUT /projects/:project/people/:name", [project, person], every_role)
+  }
+
+  _ = sender.send("DELETE /projects/:project/people/:name", [project, "cy"])
+  _ = sender.send("POST /projects/:project/sheets", [project], `{"number":"A","title":"Plan"}`)
+  submit = "POST /projects/:project/changes"
+  door = sender.send(submit, [project], change_body(["A"])).text_at("id")
+  for verb in ["claim", "hand-in"] { expect bo.post("{path}/sheets/A/{verb}", "").status() == 200 }
+
+  markup = "POST /projects/:project/changes/:id/markups/:sheet"
+  _ = sender.send("{markup}/return", [project, door, "A"], `{"reason":"Wrong swing"}`)
+  for verb in ["claim", "hand-in"] { expect bo.post("{path}/sheets/A/{verb}", "").status() == 200 }
+  _ = sender.send("{markup}/accept", [project, door, "A"])
+  _ = sender.send("POST /projects/:project/issues", [project], `{"sheets":["A"]}`)
+
+  lamp = sender.send(submit, [project], change_body(["A"])).text_at("id")
+  _ = sender.send("POST /projects/:project/changes/:id/withdraw", [project, lamp])
+  _ = sender.send(submit, [project], change_body(["A"]))
+  _ = sender.send("POST /projects/:project/queue/claim", [project])
+  for verb in ["release", "claim", "hand-in"] {
+    _ = sender.send("POST /projects/:project/sheets/:number/{verb}", [project, "A"])
+  }
+
+  Project { path, anns_writes: sender.sent }
+}
+
+fn Project.expect_first_replies(self) {
+  for sent in @anns_writes {
+    again = sent.call.send()
+    expect (sent.route, again.status(), again.body)
+      == (sent.route, sent.reply.status(), sent.reply.body)
+  }
+}
+
+fn Project.expect_no_replies(self) {
+  for sent in @anns_writes {
+    again = sent.call.send()
+    expect (sent.route, again.status()) == (sent.route, 409)
+    expect again.text_at("error") == "already_done" and again.header("x-already-done") == "1"
+  }
+}
+
+test "these tests send every write that a project has" {
+  with_server(() => {
+    (ann, bo, _) = (sign_up("ann"), sign_up("bo"), sign_up("cy"))
+    project = work_in_new_project(ann, bo, "Clinic")
+    for (method, pattern) in served_routes() {
+      if method != "GET" and pattern.starts_with("/projects") {
+        expect project.anns_writes.map(sent => sent.route).has("{method} {pattern}")
+      }
+    }
+  })
+}
+
+type Departure = is_removed | removes_herself
+
+test "leaving a project withholds all of its stored replies, and none of another's" {
+  with_server(() => {
+    (ann, bo, _) = (sign_up("ann"), sign_up("bo"), sign_up("cy"))
+    (kept, left) = (work_in_new_project(ann, bo, "Clinic"), work_in_new_project(ann, bo, "School"))
+    left.expect_first_replies()
+
+    remover = match each(Departure.all) {
+      :is_removed => bo
+      :removes_herself => ann
+    }
+
+    expect remover.delete("{left.path}/people/ann").status() == 204
+    if each(false, true) {
+      kill()
+      start([])
+    }
+
+    left.expect_no_replies()
+    kept.expect_first_replies()
+  })
+}
