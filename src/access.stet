@@ -34,6 +34,10 @@ pub fn State.viewer(self, caller: SignedIn<Text>, project: Str) -> Viewer {
   @admit(caller.id, project)
 }
 
+pub fn State.admits(self, caller: SignedIn<Text>, project: Str) -> Bool {
+  @refusal(caller.id, project) is none
+}
+
 // Whoever a change is made for, provided that one of their roles allows the action.
 pub fn State.actor(self, tx: Tx, project: Str, action: Action) -> Viewer {
   claim succeeds == Role.all.any(role => @has_role(project, tx.user_id, role) and may(role, action))

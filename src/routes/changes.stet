@@ -9,6 +9,7 @@ import /src/core/sheet { SheetNumber }
 import /src/core/words { Remark, Title }
 import /src/state { Wording, database }
 import ./paging { PageSize }
+import ./repeats { write_in }
 import ./views { ChangeView, show_change }
 
 pub fn add_routes(edit router: http.Router<Text>) {
@@ -30,7 +31,7 @@ fn bad_sheet(position: Int, problem: error.Sentence, code: error.Sentence) -> er
 }
 
 fn submit(caller: SignedIn<Text>, request: Request, project: Str, new: NewChange) -> Response {
-  database.write(request, caller, (state, tx) => {
+  write_in(project, request, caller, (state, tx) => {
     engineer = state.actor(tx, project, :submit_change)
     id = tx.new_id()
     var markups = Map<Text, Markup>()
@@ -76,7 +77,7 @@ fn show(caller: SignedIn<Text>, request: Request, project: Str, id: Str) -> Chan
 }
 
 fn withdraw(caller: SignedIn<Text>, request: Request, project: Str, id: Str) -> Response {
-  database.write(request, caller, (state, tx) => {
+  write_in(project, request, caller, (state, tx) => {
     viewer = state.actor(tx, project, :withdraw_change)
     change = state.open_change(viewer, id)
 

@@ -6,7 +6,8 @@ import server/verbs { Verbs }
 import /src/core/change { Change }
 import /src/core/markup { Verdict }
 import /src/core/words { Remark }
-import /src/state { Return, State, Viewer, Wording, database }
+import /src/state { Return, State, Viewer, Wording }
+import ./repeats { write_in }
 import ./views { show_markup }
 
 pub fn add_routes(edit router: http.Router<Text>) {
@@ -32,7 +33,7 @@ fn judge(edit state: State, checker: Viewer, id: Str, sheet: Str, verdict: Verdi
 }
 
 fn accept(caller: SignedIn<Text>, request: Request, project: Str, id: Str, sheet: Str) -> Response {
-  database.write(request, caller, (state, tx) => {
+  write_in(project, request, caller, (state, tx) => {
     checker = state.actor(tx, project, :check)
     change = judge(edit state, checker, id, sheet, :accept)
     http.json_of(200, show_markup(state, checker, id, change, sheet))
@@ -49,7 +50,7 @@ fn send_back(
   sheet: Str,
   new: NewReturn,
 ) -> Response {
-  database.write(request, caller, (state, tx) => {
+  write_in(project, request, caller, (state, tx) => {
     checker = state.actor(tx, project, :check)
     change = judge(edit state, checker, id, sheet, :send_back)
     state.record_return(checker, id, sheet, new.reason)

@@ -4,7 +4,8 @@ import error
 import server/http { Request, Response, SignedIn }
 import server/verbs { Verbs }
 import /src/core/sheet { Sheet }
-import /src/state { State, Viewer, database }
+import /src/state { State, Viewer }
+import ./repeats { write_in }
 import ./views { show_sheet }
 
 pub fn add_routes(edit router: http.Router<Text>) {
@@ -54,13 +55,13 @@ fn claim_by_number(
   project: Str,
   number: Str,
 ) -> Response {
-  database.write(request, caller, (state, tx) => {
+  write_in(project, request, caller, (state, tx) => {
     claim_sheet(edit state, state.actor(tx, project, :draft), number)
   })
 }
 
 fn hand_in(caller: SignedIn<Text>, request: Request, project: Str, number: Str) -> Response {
-  database.write(request, caller, (state, tx) => {
+  write_in(project, request, caller, (state, tx) => {
     drafter = state.actor(tx, project, :draft)
     sheet = error.found(state.sheet(drafter, number))
     if sheet.holder != drafter.id {
@@ -73,7 +74,7 @@ fn hand_in(caller: SignedIn<Text>, request: Request, project: Str, number: Str) 
 }
 
 fn release(caller: SignedIn<Text>, request: Request, project: Str, number: Str) -> Response {
-  database.write(request, caller, (state, tx) => {
+  write_in(project, request, caller, (state, tx) => {
     viewer = state.actor(tx, project, :release_sheet)
     sheet = error.found(state.sheet(viewer, number))
     holder = sheet.holder else fail error.conflict("nobody holds this sheet", code: "not_held")

@@ -7,6 +7,7 @@ import /src/core/issue { Issue, changes_to_issue }
 import /src/core/sheet { Sheet, SheetNumber }
 import /src/state { State, Viewer, database }
 import ./paging { Paging }
+import ./repeats { write_in }
 import ./views { ChangeName }
 
 pub fn add_routes(edit router: http.Router<Text>) {
@@ -25,7 +26,7 @@ type SheetNumbers = List<SheetNumber> where not it.is_empty(), "must name at lea
 data NewIssue is Json { sheets: SheetNumbers }
 
 fn create(caller: SignedIn<Text>, request: Request, project: Str, new: NewIssue) -> Response {
-  database.write(request, caller, (state, tx) => {
+  write_in(project, request, caller, (state, tx) => {
     manager = state.actor(tx, project, :issue)
     sheets = new.sheets.map(sheet => Text(sheet))
     if sheets.find_where(sheet => not state.has_open_changes_on(manager, sheet)) is some(position) {

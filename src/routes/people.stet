@@ -6,6 +6,7 @@ import server/verbs { Verbs }
 import /src/core/roles { Role, is_demotion }
 import /src/state { Person, State, Viewer, database }
 import ./drafting
+import ./repeats { withhold_if_left, write_in }
 
 pub fn add_routes(edit router: http.Router<Text>) {
   router.read("GET /projects/:project/people", list)
@@ -39,7 +40,7 @@ fn set_roles(
   name: Str,
   new: NewRoles,
 ) -> Response {
-  database.write(request, caller, (state, tx) => {
+  write_in(project, request, caller, (state, tx) => {
     manager = state.actor(tx, project, :manage_people)
     member = error.found(tx.members.by_name(name))
     roles = Role.all.filter(role => new.roles.has(role))
@@ -54,7 +55,7 @@ fn set_roles(
 }
 
 fn remove(caller: SignedIn<Text>, request: Request, project: Str, name: Str) -> Response {
-  database.write(request, caller, (state, tx) => {
+  response = database.write(request, caller, (state, tx) => {
     manager = state.actor(tx, project, :manage_people)
     member = error.found(tx.members.by_name(name))
     person = error.found(state.person(manager, member.id))
@@ -63,7 +64,10 @@ fn remove(caller: SignedIn<Text>, request: Request, project: Str, name: Str) -> 
     tx.allow_when_full()
     drafting.release_all(edit state, manager, member.id)
     state.set_roles(manager, member.id, member.name, [])
-    tx.withhold_stored_responses(member.id)
     http.empty(204)
   })
+
+  // Someone who has removed themselves can still learn that it worked.
+  if database.members().by_name(name)?.id == caller.id { return response }
+  withhold_if_left(project, request, caller, response)
 }

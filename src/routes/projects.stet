@@ -6,6 +6,7 @@ import /src/core/roles { Role }
 import /src/core/words { Title }
 import /src/state { database }
 import ./paging { Paging }
+import ./repeats { withhold_if_left }
 
 pub fn add_routes(edit router: http.Router<Text>) {
   router.write("POST /projects", create)
@@ -17,10 +18,18 @@ data ProjectView is Json { id: Text, name: Text, your_roles: List<Role> }
 data ProjectList is Json { projects: List<ProjectView>, next: Text? }
 
 fn create(caller: SignedIn<Text>, request: Request, new: NewProject) -> Response {
-  database.write(request, caller, (state, tx) => {
+  response = database.write(request, caller, (state, tx) => {
     id = state.add_project(edit tx, new.name)
     Created(ProjectView { id, name: new.name, your_roles: [:manager] }).respond()
   })
+
+  if not response.is_repeat { return response }
+  withhold_if_left(created_id(response), request, caller, response)
+}
+
+fn created_id(response: Response) -> Text {
+  body = response.bytes() else panic("this reply has no secret to hide")
+  json.decode<ProjectView>(body).id catch _ { panic("only a new project's reply is stored") }
 }
 
 fn list(caller: SignedIn<Text>, request: Request, paging: Paging) -> ProjectList {

@@ -8,6 +8,7 @@ import /src/core/steering { Progress, Ranked, rank_groups, waiting_sheets }
 import /src/state { State, Viewer, database }
 import ./drafting
 import ./paging { PageSize }
+import ./repeats { write_in }
 import ./views { ChangeName, MarkupView, show_markup }
 
 pub fn add_routes(edit router: http.Router<Text>) {
@@ -69,7 +70,7 @@ fn list_queue(caller: SignedIn<Text>, request: Request, project: Str, top: Top) 
 }
 
 fn claim_next(caller: SignedIn<Text>, request: Request, project: Str) -> Response {
-  database.write(request, caller, (state, tx) => {
+  write_in(project, request, caller, (state, tx) => {
     drafter = state.actor(tx, project, :draft)
     sheets = free_sheets(state, drafter)
     best = sheets.first() else fail error.conflict("the queue is empty", code: "nothing_to_draft")

@@ -114,3 +114,24 @@ test "leaving a project withholds all of its stored replies, and none of another
     kept.expect_first_replies()
   })
 }
+
+test "a repeat of someone's own leaving still gets 204" {
+  with_server(() => {
+    (ann, bo, _) = (sign_up("ann"), sign_up("bo"), sign_up("cy"))
+    project = work_in_new_project(ann, bo, "Clinic")
+    leaving = ann.with_header("idempotency-key", "leave")
+    for _ in 0..2 {
+      expect leaving.delete("{project.path}/people/ANN").status() == 204
+    }
+  })
+}
+
+test "someone who is brought back gets their first replies again, and nothing is done twice" {
+  with_server(() => {
+    (ann, bo, _) = (sign_up("ann"), sign_up("bo"), sign_up("cy"))
+    project = work_in_new_project(ann, bo, "Clinic")
+    expect bo.delete("{project.path}/people/ann").status() == 204
+    expect bo.put("{project.path}/people/ann", `{"roles":["checker"]}`).status() == 200
+    project.expect_first_replies()
+  })
+}

@@ -8,6 +8,7 @@ import /src/core/sheet { Sheet, SheetNumber }
 import /src/core/words { Title }
 import /src/state { State, Viewer, database }
 import ./paging { Paging }
+import ./repeats { write_in }
 import ./views { SheetView, show_sheet }
 
 pub fn add_routes(edit router: http.Router<Text>) {
@@ -29,7 +30,7 @@ fn summarize(state: State, viewer: Viewer, number: Str, sheet: Sheet) -> SheetSu
 }
 
 fn add(caller: SignedIn<Text>, request: Request, project: Str, new: NewSheet) -> Response {
-  database.write(request, caller, (state, tx) => {
+  write_in(project, request, caller, (state, tx) => {
     viewer = state.actor(tx, project, :add_sheet)
     if state.sheet(viewer, new.number) is not none {
       fail error.conflict("there's already a sheet with that number", code: "sheet_exists")
