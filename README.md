@@ -46,7 +46,7 @@ call $ann POST $p/issues '{"sheets":["A-101"]}'   # A-101 goes out at revision 3
 |-|-|-|
 | `GET /people` | everyone | Lists the project's people |
 | `PUT /people/NAME` `{roles}` | manager | Gives an account any of `manager`, `engineer`, `drafter` and `checker` |
-| `DELETE /people/NAME` | manager | Removes them from the project |
+| `DELETE /people/NAME` | manager, or NAME | Removes them from the project, and releases their sheets |
 | `POST /sheets` `{number, title, revision?}` | manager, engineer | Registers a sheet, at revision 0 by default |
 | `GET /sheets`, `GET /sheets/NUMBER` | everyone | The register, or one sheet with its open markups |
 | `POST /changes` `{title, markups: [{sheet, instruction}]}` | engineer | Submits a change |

@@ -15,6 +15,7 @@ type Step =
   | hand_in(Worker, Drawing)
   | release(Worker, Drawing)
   | stand_down(Worker)            // stops being a drafter, and is then made one again
+  | leave(Worker)                 // leaves the project, and is then brought back
   | judge(Worker, Drawing, Bool)  // accepts, or returns, each open markup on the sheet
   | work_through(Worker)          // drafts every sheet, and has the other worker accept it all
   | accept_the_rest               // by a checker who never drafts
@@ -90,6 +91,17 @@ fn Model.stand_down(edit self, worker: Worker) {
     expect @office.manager.put("{@office.path}/people/{worker.name}", roles).status() == 200
   }
 
+  @free_all(worker)
+}
+
+fn Model.leave(edit self, worker: Worker) {
+  place = "{@office.path}/people/{worker.name}"
+  expect @workers[Int(worker)].delete(place).status() == 204
+  expect @office.manager.put(place, `{"roles":["drafter","checker"]}`).status() == 200
+  @free_all(worker)
+}
+
+fn Model.free_all(edit self, worker: Worker) {
   for sheet in Drawing.all {
     if @holders.get(sheet) == worker { @free(sheet, "pending") }
   }
@@ -206,6 +218,7 @@ fn Model.take_step(edit self, step: Step) {
     :hand_in(worker, sheet) => @give_up(worker, sheet, "hand-in", "drafted")
     :release(worker, sheet) => @give_up(worker, sheet, "release", "pending")
     :stand_down(worker) => @stand_down(worker)
+    :leave(worker) => @leave(worker)
     :judge(worker, sheet, accepts) => @judge(worker, sheet, accepts)
     :work_through(worker) => for sheet in Drawing.all {
       @claim(worker, sheet)

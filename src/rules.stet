@@ -7,8 +7,10 @@ fn State.has_role(self, project: Str, member: Str, role: Role) -> Bool {
 }
 
 inline fn people_set_by_manager(before: State, after: State, user: Str) -> Bool {
-  after.people.all_changes(before.people, ((project, _), _, _) => {
-    before.has_role(project, user, :manager) or not before.projects.has(project)
+  after.people.all_changes(before.people, ((project, member), _, _) => {
+    is_leaving =
+      member == user and before.is_member(project, user) and not after.is_member(project, user)
+    is_leaving or before.has_role(project, user, :manager) or not before.projects.has(project)
   })
 }
 

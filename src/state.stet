@@ -117,7 +117,7 @@ pub State is saved_state.Stored {
     State { projects: _, people: _, sheets: _, changes: _, wordings: _, issues: _ } = after
 
     kept_set_by_manager = tx.keeps_rule(
-      "only a project's manager changes its people",
+      "only a project's manager changes its people, though anyone may leave",
       people_set_by_manager(before, after, tx.user_id),
     )
     proved require kept_set_by_manager

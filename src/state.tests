@@ -272,7 +272,15 @@ test "only a manager changes a project's people" {
   checker = Person { name: "dan", roles: [:checker] }
   expect broken_by("mia", state => state.people.put(("p", "dan"), checker)) == ""
   expect broken_by("dan", state => state.people.put(("p", "dan"), checker))
-    == "only a project's manager changes its people"
+    == "only a project's manager changes its people, though anyone may leave"
+}
+
+test "someone may leave, but can't remove another, or add a row to a project that they aren't in" {
+  rule = "only a project's manager changes its people, though anyone may leave"
+  expect broken_by("cy", state => state.hire("cy", [])) == ""
+  expect broken_by("cy", state => state.hire("eve", [])) == rule
+  expect broken_by("zed", state => state.hire("zed", [])) == rule
+  expect rule == broken_by("cy", state => for name in ["cy", "eve"] { state.hire(name, []) })
 }
 
 fn State.force_withdrawal(edit self, id: Str) {

@@ -1,5 +1,5 @@
-// A manager can take someone's access away while the server's memory is full. Scenes have no memory
-// limit, so this needs the built server.
+// People can leave, and a manager can take their access away, while the server's memory is full.
+// Scenes have no memory limit, so this needs the built server.
 import exec
 import settings
 import web
@@ -43,9 +43,10 @@ fn with_key(api: web.Client, key: Str) -> web.Client {
 fn main() {
   url = settings.url("URL") else panic("URL isn't set")
   server = start([exec.EnvVar { name: "STET_MEMORY", value: "200M" }])
-  (ann, bo) = (sign_up(url, "ann"), sign_up(url, "bo"))
+  (ann, bo, cy) = (sign_up(url, "ann"), sign_up(url, "bo"), sign_up(url, "cy"))
   project = new_project(ann, "ann")
   _ = call(ann, "PUT", "{project}/people/bo", `{"roles":["drafter","checker"]}`)
+  _ = call(ann, "PUT", "{project}/people/cy", `{"roles":["checker"]}`)
   add_sheets(ann, project, ["A"])
   _ = call(ann, "POST", "{project}/changes", change_body(["A"]), 201)
   _ = call(bo, "POST", "{project}/sheets/A/claim")
@@ -55,6 +56,8 @@ fn main() {
   _ = call(bo, "GET", "{project}/checks", status: 403)
   _ = call(with_key(ann, "remove"), "DELETE", "{project}/people/bo", status: 204)
   _ = call(bo, "GET", "{project}/sheets", status: 404)
+  _ = call(with_key(cy, "leave"), "DELETE", "{project}/people/cy", status: 204)
+  _ = call(cy, "GET", "{project}/sheets", status: 404)
 
   if exec.stop(server, :term, 10s) is not :exited(0) { panic("the server didn't stop cleanly") }
 }

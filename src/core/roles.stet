@@ -4,6 +4,7 @@ pub type Role = manager | engineer | drafter | checker
 
 pub type Action =
   | manage_people
+  | leave
   | add_sheet
   | submit_change
   | withdraw_change
@@ -20,6 +21,7 @@ pub table may(role: Role, action: Action) -> Bool {
   :engineer             | :submit_change                 => true
   :drafter              | :draft                         => true
   :checker              | :check                         => true
+  _                     | :leave                         => true
   _                     | _                              => false
 }
 

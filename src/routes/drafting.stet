@@ -86,10 +86,10 @@ fn release(caller: SignedIn<Text>, request: Request, project: Str, number: Str) 
 }
 
 // Frees the sheets of someone who is no longer a drafter.
-pub fn release_all(edit state: State, manager: Viewer, holder: Str) {
-  held = state.sheets_held_by(manager, holder)
-  _ = state.step_markups(manager, :put_back, Set.of(held))
+pub fn release_all(edit state: State, viewer: Viewer, holder: Str) {
+  held = state.sheets_held_by(viewer, holder)
+  _ = state.step_markups(viewer, :put_back, Set.of(held))
   for number in held {
-    state.put_sheet(manager, number, Sheet { ..state.known_sheet(manager, number), holder: none })
+    state.put_sheet(viewer, number, Sheet { ..state.known_sheet(viewer, number), holder: none })
   }
 }

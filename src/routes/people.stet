@@ -1,4 +1,4 @@
-// A project's managers say who works on it, and in which roles.
+// A project's managers say who works on it, and in which roles. Anyone may leave.
 import error
 import json { Json }
 import server/http { Request, Response, SignedIn }
@@ -56,14 +56,16 @@ fn set_roles(
 
 fn remove(caller: SignedIn<Text>, request: Request, project: Str, name: Str) -> Response {
   response = database.write(request, caller, (state, tx) => {
-    manager = state.actor(tx, project, :manage_people)
-    member = error.found(tx.members.by_name(name))
-    person = error.found(state.person(manager, member.id))
+    member = tx.members.by_name(name)
+    viewer =
+      state.actor(tx, project, if member?.id == tx.user_id { :leave } else { :manage_people })
+    id = error.found(member).id
+    person = error.found(state.person(viewer, id))
     if person.roles.is_empty() { fail error.not_found() }
 
     tx.allow_when_full()
-    drafting.release_all(edit state, manager, member.id)
-    state.set_roles(manager, member.id, member.name, [])
+    if person.roles.has(:drafter) { drafting.release_all(edit state, viewer, id) }
+    state.set_roles(viewer, id, person.name, [])
     http.empty(204)
   })
 

@@ -1,3 +1,4 @@
+import tasks
 import server/scenarios { anonymous }
 import /src/office { change_body, open_office, sign_up, with_server }
 
@@ -62,6 +63,58 @@ test "a stranger who adds and removes someone doesn't spoil their retries" {
     again = eve.post("{office.path}/changes", change_body(["A"]))
     expect again.status() == 201 and again.body == first.body
     expect office.engineer.get("{office.path}/changes").int_at("changes.size") == 1
+  })
+}
+
+test "anyone may leave, whatever their role, and nobody but a manager removes another" {
+  with_server(() => {
+    office = open_office()
+    for (name, person) in [
+      ("eve", office.engineer),
+      ("DAN", office.drafter),
+      ("cy", office.checker),
+    ] {
+      for other in ["pat", "mia", "nobody"] {
+        expect person.delete("{office.path}/people/{other}").status() == 403
+      }
+
+      expect person.delete("{office.path}/people/{name}").status() == 204
+      expect person.delete("{office.path}/people/{name}").status() == 404
+      expect person.get("/projects").int_at("projects.size") == 0
+    }
+
+    expect office.manager.get("{office.path}/people").int_at("people.size") == 2
+    expect sign_up("bo").delete("{office.path}/people/bo").status() == 404
+  })
+}
+
+test "a drafter who leaves releases their sheets, and no others" {
+  with_server(() => {
+    office = open_office()
+    office.add_sheets(["A", "B"])
+    _ = office.submit(["A", "B"])
+    expect office.on_sheet(office.drafter, "claim", "A").status() == 200
+    expect office.on_sheet(office.pat, "claim", "B").status() == 200
+
+    expect office.drafter.delete("{office.path}/people/dan").status() == 204
+    expect office.stages("A") == ["pending"] and office.stages("B") == ["drafting"]
+    expect not office.manager.get("{office.path}/sheets/A").contains("held_by")
+  })
+}
+
+test "when both of a project's managers leave at once, one has to stay" {
+  with_server(() => {
+    office = open_office()
+    expect office.manager.put("{office.path}/people/pat", `{"roles":["manager"]}`).status() == 200
+    (mia, pat) = simulate(
+      only: [],
+      () => tasks.all(
+        () => office.manager.delete("{office.path}/people/mia"),
+        () => office.pat.delete("{office.path}/people/pat"),
+      ),
+    )
+
+    expect (mia.status(), pat.status()) is (204, 409) | (409, 204)
   })
 }
 

@@ -91,7 +91,7 @@ test "these tests send every write that a project has" {
   })
 }
 
-type Departure = is_removed | removes_herself
+type Departure = is_removed | leaves_as_manager | leaves_as_checker
 
 test "leaving a project withholds all of its stored replies, and none of another's" {
   with_server(() => {
@@ -101,7 +101,11 @@ test "leaving a project withholds all of its stored replies, and none of another
 
     remover = match each(Departure.all) {
       :is_removed => bo
-      :removes_herself => ann
+      :leaves_as_manager => ann
+      :leaves_as_checker => {
+        expect bo.put("{left.path}/people/ann", `{"roles":["checker"]}`).status() == 200
+        ann
+      }
     }
 
     expect remover.delete("{left.path}/people/ann").status() == 204
