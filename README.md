@@ -11,6 +11,8 @@ An engineer submits a *change*, with a *markup* for each sheet that it affects. 
 
 It listens on http://127.0.0.1:8080 and keeps its data in data/. `HOST`, `PORT` and `DATA` change those, and `HOSTS` lists any domain names that it's called by. All of the data is also held in memory, and writes that add to it get 507 once that's three quarters full. `STET_MEMORY`, as in `STET_MEMORY=2G`, sets how much there is.
 
+**Set `JOIN_KEY` on any server that others can reach.** Without it, anyone can make an account and fill the server's memory. With it, `POST /join` needs that value in a `join-key` header, and otherwise gets 403 `bad_join_key`. Logging in needs no key. The server won't start if it has fewer than 16 characters. Guesses aren't limited, so use a random one, such as from `openssl rand -hex 16`.
+
 This takes one change from submission to issue. Ann does everything but the checking.
 
 ```sh

@@ -10,3 +10,7 @@ limits src/main.stet
   nobody may use saved_state.Tx.skip_proof
   // These act on all of an account's stored replies, so one project's manager would reach others'.
   nobody may use saved_state.Tx.withhold_stored_responses, saved_state.Tx.remove_idempotency_keys
+  // These would make an account without the check of JOIN_KEY in src/routes/accounts.stet.
+  nobody may use members.sign_up, members.sign_up_by_name, members.sign_up_with_identity
+  nobody may use members.sign_up_as_guest, members.add_account
+  nobody may use members.add_admin_from_env, members.add_admin_from_env_with

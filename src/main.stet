@@ -10,6 +10,7 @@ import server/config
 import server/http
 import server/members
 import server/saved_state
+import ./join_key
 import ./routes/accounts
 import ./routes/people
 import ./routes/projects
@@ -20,6 +21,9 @@ import ./routes/drafting
 import ./routes/checking
 import ./routes/issues
 import ./state { database }
+
+// No other route signs anyone up. package.stet rules out the library's other ways to.
+claim never uses members.sign_up_and_log_in except [accounts.join]
 
 fn add_routes(edit router: http.Router<Text>) {
   accounts.add_routes(edit router)
@@ -38,7 +42,8 @@ fn sign_in(request: http.SignInRequest) -> auth.SignIn<Text> {
   members.identify_caller(request, database.members())
 }
 
-// HOSTS lists the names that the server answers to, and DATA is the folder for its data.
+// HOSTS lists the names that the server answers to, DATA is the folder for its data, and JOIN_KEY
+// is what it takes to join.
 fn main() {
   system.private_file_modes()  // so that this machine's other users can't read what it saves
   host = settings.host("HOST") else "127.0.0.1"
@@ -48,7 +53,8 @@ fn main() {
 
   // Check the settings first, since opening the data may upgrade it, and that can't be undone.
   http_config.validate(host)
-  with saved_state.Store = database.open() {
+  key = join_key.from_environment()
+  with settings.Given = settings.give(key), saved_state.Store = database.open() {
     // Up to four cores serve requests. They share what's provided above, and each has its own
     // copy of anything that's created inside this call.
     cores.each(config.core_count(port), _ => {

@@ -1,9 +1,11 @@
 // Signing up, and logging in and out. Accounts are never deleted, since drawings record who worked
 // on them.
 import error
+import settings
 import server/http { Anyone, NoLimit, Request, Response, SignedIn }
 import server/members
 import server/verbs { Verbs }
+import /src/join_key { JoinKey }
 import /src/state { database }
 
 pub fn add_routes(edit router: http.Router<Text>) {
@@ -18,6 +20,9 @@ pub fn add_routes(edit router: http.Router<Text>) {
 
 // server/members limits these two itself.
 fn join(_: Anyone<NoLimit>, request: Request) -> Response {
+  claim before members.sign_up_and_log_in(_, _, _, _) { JoinKey.check returned _ }
+
+  settings.Given<JoinKey>.get().check(request)
   members.sign_up_and_log_in(request, members.login_in(request, "name"), database, (_, member) => {
     // Managers add people by name, and this server sends no mail to confirm whose an address is.
     error.check(not member.unconfirmed, "a name can't be an email address", code: "bad_name")

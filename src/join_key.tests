@@ -1,0 +1,61 @@
+import json
+import server/scenarios { Reply, TestClient, anonymous, checkpoint, run_command, start }
+import ./main
+import ./office { sign_up, with_server }
+
+with scenarios
+
+const key = "a-long-office-secret"
+
+fn send(client: TestClient, path: Str, name: Str) -> Reply {
+  client.post(path, json.object().put("name", name).put("password", "{name} password").finish())
+}
+
+fn holding(sent: Str) -> TestClient { anonymous().with_header("join-key", sent) }
+
+test "with JOIN_KEY set, only that key makes an account, and no refusal shows if a name is taken" {
+  with_server(() => {
+    _ = sign_up("ann")
+    since = checkpoint()
+    start(["JOIN_KEY={key}"])
+
+    wrong_keys: List<Text> = ["", "wrong", key[..key.size - 1], "{key}x", key.upper_ascii()]
+    strangers = [anonymous(), holding("one").with_header("join-key", "two")]
+    for stranger in wrong_keys.map(wrong => holding(wrong)) + strangers {
+      refusal = send(stranger, "/join", "eve")
+      expect refusal.status() == 403 and refusal.text_at("error") == "bad_join_key"
+      expect send(stranger, "/join", "ann").body == refusal.body
+      expect stranger.post("/join", "not JSON").body == refusal.body
+    }
+
+    expect send(anonymous(), "/login", "eve").status() == 401
+    expect send(holding(key), "/join", "eve").status() == 200
+    expect send(holding(key), "/join", "ann").status() == 409
+    for name in ["ann", "eve"] { expect send(anonymous(), "/login", name).status() == 200 }
+    expect not since.was_logged(key)
+  })
+}
+
+test "without JOIN_KEY, the header is ignored" {
+  with_server(() => {
+    expect send(holding("anything"), "/join", "eve").status() == 200
+  })
+}
+
+test "a key of 16 characters is enough" {
+  enough = each("k", "é").repeat(16)
+  with_server(() => {
+    start(["JOIN_KEY={enough}"])
+    expect send(holding(enough), "/join", "eve").status() == 200
+  })
+}
+
+// test/short_key.stet has the empty one.
+test "with a shorter key, the server says so and doesn't start" {
+  short = each("k", "é").repeat(each(1, 15))
+  scenarios.run(main.main, autostart: false, settings: ["JOIN_KEY={short}"], () => {
+    ended = run_command("")
+    expect ended.exit_code == 2
+    expect ended.stderr.contains("JOIN_KEY: must have at least 16 characters")
+  })
+}
