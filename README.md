@@ -53,7 +53,7 @@ call $ann POST $p/issues '{"sheets":["A-101"]}'   # A-101 goes out at revision 3
 | `GET /sheets`, `GET /sheets/NUMBER` | everyone | The register, or one sheet with its open markups |
 | `POST /changes` `{title, markups: [{sheet, instruction}]}` | engineer | Submits a change |
 | `GET /changes?status=`, `GET /changes/ID` | everyone | Changes that are `open` (the default), `issued` or `withdrawn`, or one change |
-| `POST /changes/ID/withdraw` | manager, engineer | Withdraws a change that nobody has begun |
+| `POST /changes/ID/withdraw` | manager, engineer | Withdraws a change, or starts to back it out if it has been begun |
 | `GET /groups` | everyone | The groups and their progress, nearest to finished first |
 | `GET /queue` | everyone | The sheets that are free to claim, in that order |
 | `POST /queue/claim`, `POST /sheets/NUMBER/claim` | drafter | Claims the first of those, or the one named |
@@ -71,7 +71,16 @@ call $ann POST $p/issues '{"sheets":["A-101"]}'   # A-101 goes out at revision 3
 - To retry a write safely, send an `idempotency-key` header. A repeat gets the first reply, or 409 `already_done` if that can't be sent again, as when it was over 1 MB or the server's memory was half full.
 - A sheet's number has up to 32 capitals, digits, dots, hyphens and underscores. A title has up to 200 characters, an instruction or a reason 2,000, and a change 500 markups within 2 MB.
 - A member can create 100 projects. Over its whole life, each can have 1,000 people, 10,000 sheets and 200,000 markups, of which 10,000 may be open at once, and 500 on one sheet.
-- A project's open markups can have 100,000 drafters between them, not counting each one's first. Past that, a claim that would add more gets 409 until some are issued.
+- A project's open markups can have 100,000 drafters between them, not counting each one's first. Past that, a claim that would add more gets 409 until some are issued or backed out.
+
+### Backing out a change
+
+A change that nobody has begun is withdrawn at once. If any of its markups has ever been claimed, part of it may be on the drawings, so withdrawing starts a *back-out*.
+
+- Each markup that was ever claimed goes back to `pending`, with its instruction, drafters and last return. It now means "make sure that this sheet shows none of this", and is drafted and checked like any other. The other markups leave the change at once.
+- Every change and markup that's shown has `back_out`, which is true from then on.
+- The change stays `open` and holds up its group until the last of those is accepted, which makes it `withdrawn`. It's never in an issue list, and raises no revision.
+- Withdrawing gets 409 `sheet_held` while one of its markups is `drafting`, and 409 `backing_out` once the back-out has begun. There's no way back.
 
 ## What's proved and what's tested
 

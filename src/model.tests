@@ -20,6 +20,7 @@ type Step =
   | work_through(Worker)          // drafts every sheet, and has the other worker accept it all
   | accept_the_rest               // by a checker who never drafts
   | withdraw_newest
+  | withdraw_oldest
   | issue(Drawing)
   | issue_both(Drawing, Drawing)
   | crash
@@ -27,7 +28,13 @@ type Step =
 type Steps = List<Step> where it.size <= 24
 
 // `stage` is the server's word for it.
-data Row { change: Text, sheet: Drawing, stage: Text = "pending", drafters: List<Worker> = [] }
+data Row {
+  change: Text,
+  sheet: Drawing,
+  stage: Text = "pending",
+  drafters: List<Worker> = [],
+  back_out: Bool = false,
+}
 
 fn Row.is_waiting(self) -> Bool { ["pending", "returned"].has(@stage) }
 
@@ -134,13 +141,45 @@ fn Model.judge(edit self, worker: Worker, sheet: Drawing, accepts: Bool) {
       expect reply.status() == 409
     }
   }
+
+  @end_back_outs()
 }
 
-fn Model.withdraw_newest(edit self) {
-  change = copy (@rows.last() else return).change
-  is_untouched = @rows.all(row => row.change != change or row.drafters.is_empty())
-  expect @office.withdraw(change).status() == if is_untouched { 200 } else { 409 }
-  if is_untouched { @rows.retain(row => row.change != change) }
+fn Model.withdraw(edit self, change: Str) {
+  rows = @rows.filter(row => row.change == change)
+  reply = @office.withdraw(change)
+  if rows.any(row => row.back_out or row.stage == "drafting") {
+    expect reply.status() == 409
+    expect reply.text_at("error") == if rows[0].back_out { "backing_out" } else { "sheet_held" }
+    return
+  }
+
+  is_begun = rows.any(row => not row.drafters.is_empty())
+  expect reply.text_at("status") == if is_begun { "open" } else { "withdrawn" }
+  expect reply.json_at("back_out") == "{is_begun}"
+  @rows.retain(row => row.change != change or not row.drafters.is_empty())
+  for edit row in @rows {
+    if row.change == change { row = Row { ..row, stage: "pending", back_out: true } }
+  }
+}
+
+fn Model.end_back_outs(edit self) {
+  for change in changes_in(@rows.filter(row => row.back_out)) {
+    is_done = @rows.all(row => row.change != change or row.stage == "accepted")
+    expect @get("changes/{change}").text_at("status") == if is_done { "withdrawn" } else { "open" }
+    if is_done { @rows.retain(row => row.change != change) }
+  }
+}
+
+fn Model.accept_the_rest(edit self) {
+  for edit row in @rows {
+    if row.stage != "drafted" { continue }
+
+    expect @office.accept(@office.checker, row.change, row.sheet.number()).status() == 200
+    row.stage = "accepted"
+  }
+
+  @end_back_outs()
 }
 
 // The sheets that have to go out with this one, in order.
@@ -225,13 +264,9 @@ fn Model.take_step(edit self, step: Step) {
       @give_up(worker, sheet, "hand-in", "drafted")
       @judge(if worker is :pat { :sam } else { :pat }, sheet, true)
     }
-    :accept_the_rest => for edit row in @rows {
-      if row.stage != "drafted" { continue }
-
-      expect @office.accept(@office.checker, row.change, row.sheet.number()).status() == 200
-      row.stage = "accepted"
-    }
-    :withdraw_newest => @withdraw_newest()
+    :accept_the_rest => @accept_the_rest()
+    :withdraw_newest => if @rows.last() is some(row) { @withdraw(row.change) }
+    :withdraw_oldest => if @rows.first() is some(row) { @withdraw(row.change) }
     :issue(sheet) => @issue([sheet])
     :issue_both(one, other) => @issue([one, other])
     :crash => {
@@ -256,6 +291,7 @@ fn Model.compare_sheet(self, sheet: Drawing) {
   for i, row in rows {
     names = row.drafters.map(drafter => Text(drafter.name))
     expect reply.json_at("markups.{i}.drafters") == json.encode(names)
+    expect reply.json_at("markups.{i}.back_out") == "{row.back_out}"
   }
 }
 
@@ -266,6 +302,11 @@ fn Model.compare_groups(self) {
     sheets = @group_of(rows[0].sheet).map(sheet => sheet.number())
     expect reply.json_at("groups.{i}.sheets") == json.encode(sheets)
     expect column(reply, "groups.{i}.changes", "id") == changes_in(rows)
+    for j, change in changes_in(rows) {
+      expect reply.json_at("groups.{i}.changes.{j}.back_out")
+        == "{rows.any(row => row.change == change and row.back_out)}"
+    }
+
     expect reply.json_at("groups.{i}.ready") == "{rows.all(row => row.stage == "accepted")}"
     expect reply.json_at("groups.{i}.markups")
       == json.object()
@@ -359,5 +400,29 @@ test "it agrees as groups tie, pass each other, merge and go out together" with 
 
   compare_after_each(steps, model => {
     expect model.issue_lists.size == 2 and model.revisions == [2, 1, 2, 1]
+  })
+}
+
+test "it agrees as changes are backed out" with scenarios {
+  set_time_limit(120s)
+
+  // The oldest change is accepted on A and drafted on B. Its sheet is held for a later change.
+  var steps: List<Step> = [:submit(:a, :b), :submit(:b, :c), :claim(:pat, :a), :withdraw_oldest]
+  steps.append([:hand_in(:pat, :a), :judge(:sam, :a, true), :claim(:pat, :b), :hand_in(:pat, :b)])
+  steps.append([:submit(:a, :d), :claim(:pat, :a), :withdraw_oldest, :withdraw_oldest])
+
+  // That earlier claim doesn't cover the back-out.
+  steps.append([:hand_in(:pat, :a), :accept_the_rest, :crash])
+
+  // The newest is backed out too, and no longer links D.
+  steps.append([:withdraw_newest, :submit(:d, :d), :claim(:sam, :a), :leave(:sam)])
+
+  // Both are accepted on A, which completes the newest. The oldest is returned on B, and redone.
+  steps.append([:claim(:pat, :a), :hand_in(:pat, :a), :accept_the_rest, :issue(:a)])
+  steps.append([:claim(:pat, :b), :hand_in(:pat, :b), :judge(:sam, :b, false)])
+  steps.append([:work_through(:pat), :accept_the_rest])
+
+  compare_after_each(steps, model => {
+    expect model.rows.is_empty() and model.revisions == [0, 1, 1, 1]
   })
 }

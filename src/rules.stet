@@ -20,8 +20,11 @@ inline fn keeps_a_manager(before: State, after: State) -> Bool {
   })
 }
 
+fn begins_back_out(was: Change, now: Change) -> Bool { now.back_out and not was.back_out }
+
 // Whether `rule` holds of each markup that has been edited. It's given the key of the markup's
-// sheet, and the markup as it was and as it is.
+// sheet, and the markup as it was and as it is. The start of a back-out is left to
+// `backs_out_all_claimed`, which says exactly what it does to each.
 inline fn all_markup_edits(
   before: State,
   after: State,
@@ -29,7 +32,7 @@ inline fn all_markup_edits(
 ) -> Bool {
   after.changes.all_changes(before.changes, ((project, _), old_change, new_change) => {
     (some(was), some(now)) = (old_change, new_change) else return true
-    now.markups.all((sheet, markup) => {
+    begins_back_out(was, now) or now.markups.all((sheet, markup) => {
       earlier = was.markups.get(sheet) else return true  // keeps_changes_whole refuses a new sheet.
       earlier == markup or rule((project, sheet), earlier, markup)
     })
@@ -85,8 +88,9 @@ inline fn keeps_changes_whole(before: State, after: State) -> Bool {
   after.changes.all_changes(before.changes, ((project, _), old_change, new_change) => {
     now = new_change else return false
     match old_change {
-      some(was) => was.status is :open and was.markups.keys() == now.markups.keys()
-      none => now.status is :open and now.markups.all((sheet, markup) => {
+      some(was) => was.status is :open
+        and (begins_back_out(was, now) or was.markups.keys() == now.markups.keys())
+      none => now.status is :open and not now.back_out and now.markups.all((sheet, markup) => {
         markup.stage is :pending and after.sheets.has((project, sheet))
       })
     }
@@ -124,10 +128,36 @@ inline fn keeps_wordings(before: State, after: State) -> Bool {
   })
 }
 
-inline fn withdraws_only_untouched(before: State, after: State) -> Bool {
+inline fn backs_out_all_claimed(before: State, after: State) -> Bool {
+  after.changes.all_changes(before.changes, (_, old_change, new_change) => {
+    (some(was), some(now)) = (old_change, new_change) else return true
+    if not begins_back_out(was, now) { return true }
+
+    now.status is :open
+      and now.markups.all((sheet, _) => was.markups.has(sheet))
+      and was.markups.all((sheet, earlier) => {
+        markup = now.markups.get(sheet) else return earlier.drafters.is_empty()
+        not earlier.drafters.is_empty()
+          and earlier.stage is not :drafting
+          and markup.stage is :pending
+          and markup.drafters == earlier.drafters
+      })
+  })
+}
+
+inline fn never_issues_back_out(before: State, after: State) -> Bool {
+  after.changes.all_changes(before.changes, (_, was, now) => {
+    change = now else return true
+    if change.back_out { change.status is not :issued } else { was?.back_out != true }
+  })
+}
+
+inline fn withdraws_only_undrawn(before: State, after: State) -> Bool {
   after.changes.all_changes(before.changes, (_, _, now) => {
     change = now else return true
-    change.status is not :withdrawn or change.markups.all((_, markup) => markup.drafters.is_empty())
+    change.status is not :withdrawn or change.markups.all((_, markup) => {
+      if change.back_out { markup.stage is :accepted } else { markup.drafters.is_empty() }
+    })
   })
 }
 
@@ -292,7 +322,9 @@ inline fn changes_edited_in_role(before: State, after: State, user: Str) -> Bool
       return before.has_role(project, user, :engineer) and now?.submitted_by == user
     }
 
-    now?.status != :withdrawn or before.is_manager_or_engineer(project, user)
+    // A back-out is completed by an accept, which markups_edited_in_role covers.
+    is_asked = was?.back_out == false and (now?.status == :withdrawn or now?.back_out == true)
+    not is_asked or before.is_manager_or_engineer(project, user)
   })
 }
 

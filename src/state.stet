@@ -170,11 +170,23 @@ pub State is saved_state.Stored {
     )
     proved require kept_wordings
 
-    kept_not_begun = tx.keeps_rule(
-      "a change that has been begun can't be withdrawn",
-      withdraws_only_untouched(before, after),
+    kept_started_over = tx.keeps_rule(
+      "a back-out starts over on just the markups that were ever claimed",
+      backs_out_all_claimed(before, after),
     )
-    proved require kept_not_begun
+    proved require kept_started_over
+
+    kept_backing_out = tx.keeps_rule(
+      "a back-out is never issued or called off",
+      never_issues_back_out(before, after),
+    )
+    proved require kept_backing_out
+
+    kept_undrawn = tx.keeps_rule(
+      "a change that has been begun can't be withdrawn until its back-out is accepted",
+      withdraws_only_undrawn(before, after),
+    )
+    proved require kept_undrawn
 
     kept_only_added = tx.keeps_rule(
       "an issue takes the next number, and never changes",

@@ -287,9 +287,79 @@ fn State.force_withdrawal(edit self, id: Str) {
   expect @changes.update(("p", id), change => { change = Change { ..change, status: :withdrawn } })
 }
 
-test "only a change that nobody has begun is withdrawn" {
+test "only a change that nobody has begun is withdrawn at once" {
   expect broken_by("eve", state => state.force_withdrawal("sign")) == ""
   expect broken_by("eve", state => state.force_withdrawal("vent")).contains("can't be withdrawn")
+}
+
+fn started_over(drafter: Str = "dan") -> Markup {
+  var markup = Markup()
+  markup.begin(drafter)
+  markup.put_back()
+  markup
+}
+
+// Makes a change into a back-out with exactly these markups, whether or not they're the right ones.
+fn State.force_back_out(edit self, id: Str, markups: List<(Text, Markup)>, status: Status = :open) {
+  expect @changes.update(("p", id), change => {
+    change = Change { ..change, markups: Map.of_pairs(markups), status, back_out: true }
+  })
+}
+
+test "a back-out starts over on every markup that was claimed, and drops just the others" {
+  var before = sample_state()
+  before.set_markup("door", "E", Markup())
+  a = (Text("A"), started_over())
+  b = (Text("B"), started_over())
+  expect broken_by("eve", state => state.force_back_out("door", [a, b]), before) == ""
+
+  expect "a back-out starts over on just the markups that were ever claimed" == broken_by(
+    "eve",
+    state => match each(0..9) {
+      0 => state.force_back_out("door", [a])
+      1 => state.force_back_out("door", [a, ("B", accepted_markup())])
+      2 => state.force_back_out("door", [a, ("B", drafted_markup())])
+      3 => state.force_back_out("door", [a, ("B", started_over("pat"))])
+      4 => state.force_back_out("door", [a, b, ("E", Markup())])
+      5 => state.force_back_out("door", [a, b, ("D", started_over())])
+      6 => state.force_back_out("door", [a, b], :withdrawn)
+      7 => state.force_back_out("vent", [("C", started_over())])
+      else => state.force_back_out("sign", [("D", Markup())])
+    },
+    before,
+  )
+}
+
+// The door's back-out is accepted on A, and handed in on B.
+fn door_nearly_backed_out() -> State {
+  var state = sample_state()
+  state.force_back_out("door", [("A", accepted_markup()), ("B", drafted_markup())])
+  state
+}
+
+test "a back-out ends when all of it is accepted, and in no other way" {
+  before = door_nearly_backed_out()
+  done: List<(Text, Markup)> = [("A", accepted_markup()), ("B", accepted_markup())]
+  expect broken_by("cy", state => state.force_back_out("door", done, :withdrawn), before) == ""
+  expect broken_by("eve", state => state.force_withdrawal("door"), before)
+    .contains("until its back-out is accepted")
+  expect broken_by("cy", state => state.force_back_out("door", done[..1], :withdrawn), before)
+    .contains("keeps its sheets")
+
+  rule = "a back-out is never issued or called off"
+  expect broken_by("mia", state => state.force_issue(["door", "duct"], ["A", "B"]), before) == rule
+  expect rule == broken_by("eve", state => {
+    expect state.changes.update(("p", "door"), change => { change.back_out = false })
+  }, before)
+}
+
+test "a back-out's work can't be undone by starting it again, and no change arrives as one" {
+  again: List<(Text, Markup)> = [("A", started_over()), ("B", started_over())]
+  expect broken_by("mia", state => state.force_back_out("door", again), door_nearly_backed_out())
+    .contains("only a return undoes a hand-in")
+
+  backed_out = Change { ..change_on(["A"], Markup()), back_out: true }
+  expect broken_by("eve", state => state.add_worded("new", backed_out)).contains("begins undrafted")
 }
 
 test "a markup can't skip a stage" {
@@ -375,6 +445,8 @@ test "submitting and withdrawing a change each need their role" {
   expect roles_for(rule, "eve", state => state.add_worded("new", by_eve)) == [:engineer]
   expect roles_for(rule, "zed", state => state.add_worded("new", by_eve)).is_empty()
   expect roles_for(rule, "zed", state => state.force_withdrawal("sign")) == [:manager, :engineer]
+  expect roles_for(rule, "zed", state => state.force_back_out("duct", [("B", started_over())]))
+    == [:manager, :engineer]
 }
 
 test "each step of a markup needs its role" {

@@ -10,11 +10,41 @@ pub data Change {
   submitted_at: Moment,
   markups: Map<Text, Markup>,  // by sheet number
   status: Status = :open,
-  issue: Int? = none,  // the number of the issue that it went out in
-} where (status == :issued) == (issue is not none)
+  issue: Int? = none,      // the number of the issue that it went out in
+  back_out: Bool = false,  // whether its markups now mean "make sure that none of this is shown"
+}
+  where (status == :issued) == (issue is not none),
+    // So a back-out holds up its group for as long as it's open, and can't be issued.
+    not (back_out and status == :open and are_accepted(markups))
+
+fn are_accepted(markups: Map<Text, Markup>) -> Bool {
+  markups.all((_, markup) => markup.stage is :accepted)
+}
 
 // Once a drafter has claimed any of its markups, part of it may be on the drawings.
-pub fn Change.is_begun(self) -> Bool { @markups.any((_, markup) => not markup.drafters.is_empty()) }
+fn Change.is_begun(self) -> Bool { @markups.any((_, markup) => not markup.drafters.is_empty()) }
+
+pub type CantWithdraw = backing_out | sheet_held
+
+// Returns an open change as it is once someone has asked to withdraw it.
+pub fn Change.after_withdrawal(self) -> Change {
+  if @back_out { fail CantWithdraw.backing_out }
+  if not @is_begun() { return Change { ..self, status: :withdrawn } }
+  if @markups.any((_, markup) => markup.stage is :drafting) { fail CantWithdraw.sheet_held }
+
+  var markups = copy @markups
+  markups.retain((_, markup) => not markup.drafters.is_empty())
+  for _, edit markup in markups { markup.start_over() }
+  Change { ..self, markups, back_out: true }
+}
+
+// Returns an open change with a checker's verdict on one markup, which may complete a back-out.
+pub fn Change.after_verdict(self, sheet: Str, take judged: Markup) -> Change {
+  var markups = copy @markups
+  markups[sheet] = judged
+  status: Status = if @back_out and are_accepted(markups) { :withdrawn } else { @status }
+  Change { ..self, markups, status }
+}
 
 // A takeover is a markup's claim by someone new to it, after its first drafter.
 pub fn Change.takeovers(self) -> Size {

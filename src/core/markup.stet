@@ -48,6 +48,14 @@ pub fn Markup.put_back(edit self) {
   @stage = :pending
 }
 
+// For a back-out, which has to be drafted and checked like any other work.
+pub fn Markup.start_over(edit self) {
+  claim @stage == :pending and @drafters == old @drafters
+
+  @stage = :pending
+  @accepted_by = none
+}
+
 // What happens to a sheet's markups as it's claimed by this drafter, handed in or released.
 pub type Step = begin(Text) | hand_in | put_back
 

@@ -79,18 +79,15 @@ fn show(caller: SignedIn<Text>, request: Request, project: Str, id: Str) -> Chan
 fn withdraw(caller: SignedIn<Text>, request: Request, project: Str, id: Str) -> Response {
   write_in(project, request, caller, (state, tx) => {
     viewer = state.actor(tx, project, :withdraw_change)
-    change = state.open_change(viewer, id)
-
-    // Its sheets would go out with their other changes, and show this one half made.
-    if change.is_begun() {
-      fail error.conflict(
-        "drafting has begun, so submit a change that undoes this one",
-        code: "begun",
-      )
+    open = state.open_change(viewer, id)
+    change = open.after_withdrawal() catch refusal {
+      fail match refusal {
+        :backing_out => error.conflict("this change is being backed out", code: "backing_out")
+        :sheet_held => error.conflict("one of its markups is being drafted", code: "sheet_held")
+      }
     }
 
-    withdrawn = Change { ..change, status: :withdrawn }
-    state.put_change(viewer, id, withdrawn)
-    http.json_of(200, show_change(state, viewer, id, withdrawn))
+    state.put_change(viewer, id, change)
+    http.json_of(200, show_change(state, viewer, id, change))
   })
 }

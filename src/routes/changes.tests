@@ -61,15 +61,68 @@ test "withdrawing a change frees the sheets that it linked" {
   })
 }
 
-test "a change can't be withdrawn once one of its sheets has been claimed, even if it's released" {
+test "a change is backed out once one of its sheets has been claimed, even if it's released" {
   with_server(() => {
     office = open_office()
     office.add_sheets(["A", "B"])
     door = office.submit(["A", "B"])
-    for verb in ["claim", "release"] {
-      expect office.on_sheet(office.drafter, verb, "B").status() == 200
-      expect office.withdraw(door).text_at("error") == "begun"
+    expect office.on_sheet(office.drafter, "claim", "B").status() == 200
+    expect office.withdraw(door).text_at("error") == "sheet_held"
+    expect office.on_sheet(office.drafter, "release", "B").status() == 200
+
+    shown = office.withdraw(door)
+    expect shown.text_at("status") == "open" and shown.json_at("back_out") == "true"
+    expect shown.int_at("markups.size") == 1 and shown.text_at("markups.0.sheet") == "B"
+    expect office.stages("A").is_empty() and office.stages("B") == ["pending"]
+    expect office.accept(office.checker, door, "A").status() == 404
+
+    expect office.on_sheet(office.drafter, "claim", "B").status() == 200
+    expect office.withdraw(door).text_at("error") == "backing_out"
+  })
+}
+
+test "a back-out starts each claimed markup over, and keeps its words" {
+  with_server(() => {
+    office = open_office()
+    office.add_sheets(["A", "B", "C"])
+    door = office.submit(["A", "B", "C"])
+    for sheet in ["A", "B", "C"] { office.draft(office.drafter, sheet) }
+    expect office.send_back(office.checker, door, "A").status() == 200
+    expect office.accept(office.checker, door, "B").status() == 200
+
+    shown = office.withdraw(door)
+    for i, sheet in ["A", "B", "C"] {
+      expect shown.text_at("markups.{i}.stage") == "pending"
+      expect shown.text_at("markups.{i}.instruction") == "Redraw {sheet}"
+      expect shown.json_at("markups.{i}.drafters") == `["dan"]`
+      expect office.accept(office.checker, door, sheet).text_at("error") == "not_drafted"
     }
+
+    expect shown.text_at("markups.0.last_return.reason") == "Wrong swing"
+    expect not shown.contains("accepted_by")
+  })
+}
+
+test "none of a back-out's sheets is issued until all of them are accepted" {
+  with_server(() => {
+    office = open_office()
+    office.add_sheets(["A", "B"])
+    (door, lamp) = (office.submit(["A", "B"]), office.submit(["A"]))
+    for sheet in ["A", "B"] { office.finish(sheet) }
+    expect office.withdraw(door).status() == 200
+
+    for sheet in ["A", "B"] { office.draft(office.drafter, sheet) }
+    expect office.accept(office.checker, door, "A").status() == 200
+    expect office.issue(["A"]).text_at("error") == "not_ready"
+    expect office.accept(office.checker, door, "B").status() == 200
+    expect office.send_back(office.checker, door, "B").text_at("error") == "not_open"
+    expect office.withdraw(door).text_at("error") == "not_open"
+
+    expect office.issue(["B"]).text_at("error") == "nothing_to_issue"
+    issued = office.issue(["A"])
+    expect issued.int_at("changes.size") == 1 and issued.text_at("changes.0.id") == lamp
+    expect issued.json_at("changes.0.back_out") == "false"
+    expect office.revisions() == [1, 0]
   })
 }
 

@@ -17,8 +17,8 @@ pub fn add_routes(edit router: http.Router<Text>) {
 
 // Saves the verdict, and returns the change as it now is.
 fn judge(edit state: State, checker: Viewer, id: Str, sheet: Str, verdict: Verdict) -> Change {
-  var change = state.open_change(checker, id)
-  edit markup = change.markups.get(sheet) else fail error.not_found()
+  open = state.open_change(checker, id)
+  var markup = copy open.markups.get(sheet) else fail error.not_found()
   markup.judge(checker.id, verdict) catch refusal {
     fail match refusal {
       :own_drafting => error.forbidden("nobody checks their own drafting", code: "own_drafting")
@@ -28,6 +28,7 @@ fn judge(edit state: State, checker: Viewer, id: Str, sheet: Str, verdict: Verdi
     }
   }
 
+  change = open.after_verdict(sheet, markup)
   state.put_change(checker, id, change)
   change
 }

@@ -8,7 +8,7 @@ import /src/core/sheet { Sheet, SheetNumber }
 import /src/state { State, Viewer, database }
 import ./paging { Paging }
 import ./repeats { write_in }
-import ./views { ChangeName }
+import ./views { ChangeName, name_change }
 
 pub fn add_routes(edit router: http.Router<Text>) {
   // These are enough to issue every sheet of a project at once.
@@ -58,7 +58,7 @@ fn show_issue(state: State, viewer: Viewer, number: Int, issue: Issue) -> IssueV
   var changes = List<ChangeName>(), ids_by_sheet = Map<Text, List<Text>>()
   for id in issue.changes {
     change = state.change(viewer, id) else panic("changes are never removed")
-    changes.push(ChangeName { id, title: change.title })
+    changes.push(name_change(id, change))
     for sheet, _ in change.markups { ids_by_sheet.get_or_insert(sheet, []).push(id) }
   }
 

@@ -9,7 +9,7 @@ import /src/state { State, Viewer, database }
 import ./drafting
 import ./paging { PageSize }
 import ./repeats { write_in }
-import ./views { ChangeName, MarkupView, show_markup }
+import ./views { ChangeName, MarkupView, name_change, show_markup }
 
 pub fn add_routes(edit router: http.Router<Text>) {
   router.read("GET /projects/:project/groups", list_groups)
@@ -26,7 +26,7 @@ fn show_group(ranked: Ranked) -> GroupView {
   GroupView {
     ready: progress.is_ready(),
     sheets: group.sheets(),
-    changes: group.changes.map(entry => ChangeName { id: entry.id, title: entry.change.title }),
+    changes: group.changes.map(entry => name_change(entry.id, entry.change)),
     markups: progress,
   }
 }

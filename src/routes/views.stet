@@ -12,6 +12,7 @@ pub data MarkupView is Json {
   change_title: Text,
   sheet: Text,
   instruction: Text,
+  back_out: Bool,
   stage: Stage,
   drafters: List<Text>,
   accepted_by: Text?,
@@ -32,6 +33,7 @@ pub fn show_markup(
     change_title: change.title,
     sheet,
     instruction: wording.instruction,
+    back_out: change.back_out,
     stage: markup.stage,
     drafters: markup.drafters.map(drafter => state.name_of(viewer, drafter)),
     accepted_by: markup.accepted_by.map(checker => state.name_of(viewer, checker)),
@@ -42,12 +44,17 @@ pub fn show_markup(
   }
 }
 
-pub data ChangeName is Json { id: Text, title: Text }
+pub data ChangeName is Json { id: Text, title: Text, back_out: Bool }
+
+pub fn name_change(id: Str, change: Change) -> ChangeName {
+  ChangeName { id, title: change.title, back_out: change.back_out }
+}
 
 pub data ChangeView is Json {
   id: Text,
   title: Text,
   status: Status,
+  back_out: Bool,
   issue: Int?,
   submitted_by: Text,
   submitted_at: Moment,
@@ -59,6 +66,7 @@ pub fn show_change(state: State, viewer: Viewer, id: Str, change: Change) -> Cha
     id,
     title: change.title,
     status: change.status,
+    back_out: change.back_out,
     issue: change.issue,
     submitted_by: state.name_of(viewer, change.submitted_by),
     submitted_at: change.submitted_at,
