@@ -182,3 +182,29 @@ test "of a return and an issue that race, just one succeeds" with scenarios {
     expect (issued.status(), returned.status()) is (201, 409) | (409, 200)
   })
 }
+
+test "a change whose withdrawal races an issue either goes out or is backed out" with scenarios {
+  with_server(() => {
+    office = office_ready_to_issue()
+    change = office.checker.get("{office.path}/sheets/C").text_at("markups.0.change")
+    (issued, withdrawn) = simulate(only: [], () => {
+      tasks.all(() => office.issue(["A"]), () => office.withdraw(change))
+    })
+
+    expect (issued.status(), withdrawn.status()) is (201, 409) | (409, 200)
+    expect office.revisions() == if issued.status() == 201 { [1, 1, 1, 0] } else { [0, 0, 0, 0] }
+  })
+}
+
+test "of a first claim and a withdrawal that race, just one succeeds" with scenarios {
+  with_server(() => {
+    office = open_office()
+    office.add_sheets(["A"])
+    change = office.submit(["A"])
+    (claimed, withdrawn) = simulate(only: [], () => {
+      tasks.all(() => office.on_sheet(office.drafter, "claim", "A"), () => office.withdraw(change))
+    })
+
+    expect (claimed.status(), withdrawn.status()) is (200, 409) | (409, 200)
+  })
+}

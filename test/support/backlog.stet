@@ -1,5 +1,5 @@
 // Takes a backlog of 10,000 markups, the most that a project may have, through the built server
-// from submission to issue, and prints how long each step took.
+// from submission to issue or back-out, and prints how long each step took.
 import exec
 import json { Json }
 import settings
@@ -7,23 +7,59 @@ import tasks
 import web
 import ./built { add_sheets, call, change_body, new_project, sign_up, start, text_in, timed }
 
-// Change number n is on `width` sheets in a row, beginning with number `n * stride`.
-pub data Shape { name: Text, changes: Int, width: Int, stride: Int }
+// Change number n is on `width` sheets in a row, beginning with number `n * stride`. If the
+// backlog `is_dropped`, every change is backed out once it has been accepted.
+pub data Shape { name: Text, changes: Int, width: Int, stride: Int, is_dropped: Bool = false }
 
 fn Shape.sheet_count(self) -> Int { (@changes - 1) * @stride + @width }
+fn Shape.sheets(self) -> List<Text> { List.filled_by(@sheet_count(), n => sheet_number(n)) }
 fn Shape.sheet(self, change: Int, markup: Int) -> Text { sheet_number(change * @stride + markup) }
 fn sheet_number(n: Int) -> Text { "A-{n.zero_pad(30)}" }
 
 data IssuedSheet { revision: Int }
 data IssueList is Json { sheets: List<IssuedSheet> }
 
-// Ann does everything but the checking. Returns the issue list's path and text.
+fn draft_and_accept(shape: Shape, ann: web.Client, cy: web.Client, project: Url, changes: [Text]) {
+  sheets = shape.sheets()
+  _ = timed("draft", () => tasks.map(sheets, 32, sheet => {
+    _ = call(ann, "POST", "{project}/sheets/{sheet}/claim")
+    _ = call(ann, "POST", "{project}/sheets/{sheet}/hand-in")
+  }))
+
+  _ = timed("list the checks", () => call(cy, "GET", "{project}/checks?limit=200"))
+  _ = timed("accept", () => tasks.map_index(shape.changes * shape.width, 32, n => {
+    sheet = shape.sheet(n / shape.width, n % shape.width)
+    _ = call(cy, "POST", "{project}/changes/{changes[n / shape.width]}/markups/{sheet}/accept")
+  }))
+}
+
+fn back_out(
+  shape: Shape,
+  ann: web.Client,
+  cy: web.Client,
+  project: Url,
+  changes: [Text],
+) -> (Url, List<u8>) {
+  _ = timed("withdraw", () => tasks.map(changes, 8, change => {
+    _ = call(ann, "POST", "{project}/changes/{change}/withdraw")
+  }))
+
+  draft_and_accept(shape, ann, cy, project, changes)
+  if json.parse(call(ann, "GET", "{project}/groups")).at("groups").json() != "[]" {
+    panic("the changes weren't all backed out")
+  }
+
+  last: Url = "{project}/changes/{changes[changes.size - 1]}"
+  (last, call(ann, "GET", last))
+}
+
+// Ann does everything but the checking. Returns the path and text of something that's now final.
 fn work_through(shape: Shape, ann: web.Client, cy: web.Client) -> (Url, List<u8>) {
   Console.print(shape.name)
   project = new_project(ann, "ann")
   _ = call(ann, "PUT", "{project}/people/cy", `{"roles":["checker"]}`)
 
-  sheets = List.filled_by(shape.sheet_count(), n => sheet_number(n))
+  sheets = shape.sheets()
   timed("register", () => add_sheets(ann, project, sheets))
 
   changes = timed("submit", () => tasks.map_index(shape.changes, 8, change => {
@@ -42,16 +78,8 @@ fn work_through(shape: Shape, ann: web.Client, cy: web.Client) -> (Url, List<u8>
     () => call(ann, "PUT", "{project}/people/ann", `{"roles":["manager"]}`),
   )
   _ = call(ann, "PUT", "{project}/people/ann", `{"roles":["manager","drafter"]}`)
-  _ = timed("draft", () => tasks.map(sheets, 32, sheet => {
-    _ = call(ann, "POST", "{project}/sheets/{sheet}/claim")
-    _ = call(ann, "POST", "{project}/sheets/{sheet}/hand-in")
-  }))
-
-  _ = timed("list the checks", () => call(cy, "GET", "{project}/checks?limit=200"))
-  _ = timed("accept", () => tasks.map_index(shape.changes * shape.width, 32, n => {
-    sheet = shape.sheet(n / shape.width, n % shape.width)
-    _ = call(cy, "POST", "{project}/changes/{changes[n / shape.width]}/markups/{sheet}/accept")
-  }))
+  draft_and_accept(shape, ann, cy, project, changes)
+  if shape.is_dropped { return back_out(shape, ann, cy, project, changes) }
 
   everything = json.object().put("sheets", sheets).finish()
   issued = timed("issue", () => call(ann, "POST", "{project}/issues", everything, 201))
@@ -68,13 +96,13 @@ pub fn run(shapes: [Shape]) {
   url = settings.url("URL") else panic("URL isn't set")
   var server = start()
   (ann, cy) = (sign_up(url, "ann"), sign_up(url, "cy"))
-  issues = shapes.map(shape => work_through(shape, ann, cy))
+  results = shapes.map(shape => work_through(shape, ann, cy))
 
-  // The issues are really on the disk.
+  // The results are really on the disk.
   _ = exec.stop(server, :kill, 0s)
   server = timed("restart", start)
-  for (path, issued) in issues {
-    if call(cy, "GET", path) != issued { panic("an issue list has changed") }
+  for (path, text) in results {
+    if call(cy, "GET", path) != text { panic("{path} has changed") }
   }
 
   if exec.stop(server, :term, 10s) is not :exited(0) { panic("the server didn't stop cleanly") }
