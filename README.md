@@ -68,7 +68,7 @@ call $ann POST $p/issues '{"sheets":["A-101"]}'   # A-101 goes out at revision 3
 - A markup's `stage` is `pending`, `drafting`, `drafted`, `returned` or `accepted`.
 - Lists of projects, sheets, changes and issues take `limit` (up to 200), and `from`, which is the previous page's `next`. The queue and the checks take only `limit`.
 - A refusal looks like `{"error":"sheet_held","message":"…"}`. Someone outside a project gets 404, and someone without the role gets 403.
-- To retry a write safely, send an `idempotency-key` header. A repeat gets the first reply, or 409 `already_done` if that can't be sent again, as when it was over 1 MB or the server's memory was half full.
+- To retry a write safely, send an `idempotency-key` header. A repeat gets the first reply, or 409 `already_done` if that can't be sent again, as when it was over 1 MB the server's memory was half full, or you have since left that project.
 - A sheet's number has up to 32 capitals, digits, dots, hyphens and underscores. A title has up to 200 characters, an instruction or a reason 2,000, and a change 500 markups within 2 MB.
 - A member can create 100 projects. Over its whole life, each can have 1,000 people, 10,000 sheets and 200,000 markups, of which 10,000 may be open at once, and 500 on one sheet.
 - A project's open markups can have 100,000 drafters between them, not counting each one's first. Past that, a claim that would add more gets 409 until some are issued or backed out.
@@ -89,26 +89,31 @@ These are proved of every route, taking the store library on trust, and are also
 - An issue lists just the changes that go out in it, at least one, and each of its sheets carries one of them.
 - An issue raises each of its sheets' revisions by exactly one, and nothing else changes a revision.
 - Nobody checks their own drafting. Whoever claims or hands in a markup holds its sheet and is recorded as its drafter, nobody is dropped from that record, and no account in it accepts or returns the markup.
-- A markup is claimed before it's handed in, and handed in before it's accepted or returned. Until it's handed in, only its sheet's holder or a manager puts it back, and after that only a return undoes it.
+- A markup is claimed before it's handed in, and handed in before it's accepted or returned. Until it's handed in, only its sheet's holder or a manager puts it back, and after that only a return, or the start of a back-out, undoes it.
 - A return's reason is only written by a checker who didn't draft that markup, in their own name, and is never erased.
 - A held sheet never passes to another drafter without first being freed, by its holder or a manager.
 - Issues are numbered in order. Nothing that an issue list is shown from is ever rewritten or removed: the issue's record, its changes, its sheets' titles and its manager's name. Nor is a markup's instruction.
-- A change begins with every markup pending, keeps its sheets, is never withdrawn once it has a recorded drafter, and is final once it's issued or withdrawn.
-- Only a project's own people change it. Setting roles, registering a sheet, submitting, withdrawing, drafting, checking and issuing each take the role that the table above gives.
+- A change begins with every markup pending, keeps its sheets except as a back-out begins, and is final once it's issued or withdrawn.
+- A back-out begins once, while none of the change's markups is being drafted. It puts each markup that has a recorded drafter back to pending, and drops just the others. A change with a recorded drafter is only withdrawn by a back-out, once all of those are accepted again.
+- A back-out is never issued or called off.
+- Only a project's own people change it. Setting roles, registering a sheet, submitting, withdrawing, drafting, checking and issuing each take the role that the table above gives. Someone who isn't a manager changes a project's people only by leaving it.
 
-The proof that whoever hands in a markup is recorded needs one fact about what's already stored: a markup that's being drafted is on a sheet that one of its drafters holds. That's proved of an empty store and kept by every write, but isn't checked of data that's loaded.
+The proof that whoever hands in a markup is recorded needs one fact about what's already stored: a markup that's being drafted is on a sheet that one of its drafters holds. That's proved of an empty store and kept by every write, but isn't checked of data that's loaded. The proof that a back-out is never issued needs another: an open one has a markup that isn't accepted. That's checked whenever a change is edited or loaded.
 
 These are proved of the functions that decide them:
 - The open changes that are read for a project, or for a sheet, are all of them and no others.
 - Changes that share a sheet are in one group, no group could be split, and every open change is in a group.
 - The groups that are shown are the ones that get issued. Asking for any sheet of a group picks just that group's changes if it's shown as ready, and is refused if it isn't. Asking for several picks their groups and no others, and is refused as unfinished only if one of them is.
+- Withdrawing an open change is refused only while it's being backed out, or one of its markups is being drafted. Otherwise it's withdrawn at once if it has no recorded drafter, and backed out if it has.
+- Only `POST /join` signs anyone up, and only after the check of the join key. If there's a key, that check only passes a header with the same SHA-256 hash. Reading `JOIN_KEY` and the header's name are only tested.
 - Looking up an outsider in a project gives the same refusal whatever is stored, and whether or not the project exists.
 
 These are only checked at every write: a project keeps a manager, and stays within its limits.
 
 The rest is only tested:
 - The proofs stop short of requests and replies. So it's only tested that a route acts on what was asked, that it accepts a valid request, and that its reply shows the right things, each once. That includes an issue list reading the same each time.
+- What a repeat gets once its sender has left that project, or another.
 - The order of the groups, the queue and the checks, and the counts in them.
-- That nothing else an outsider is sent depends on a project, and that a drafter's sheets are freed when they lose that role.
+- That nothing else an outsider is sent depends on a project, and that a drafter's sheets are freed when they lose that role or leave.
 
 The tests compare the server with a plain model, compare what an outsider is sent with and without a project, break each rule on purpose, and try races, crashes, full memory and the largest backlogs.

@@ -24,10 +24,35 @@ fn are_accepted(markups: Map<Text, Markup>) -> Bool {
 // Once a drafter has claimed any of its markups, part of it may be on the drawings.
 fn Change.is_begun(self) -> Bool { @markups.any((_, markup) => not markup.drafters.is_empty()) }
 
+// Whether this is `was` with its claimed markups started over, and its others gone.
+pub spec fn Change.is_back_out_of(self, was: Change) -> Bool {
+  @back_out
+    and (@title, @submitted_by, @submitted_at) == (was.title, was.submitted_by, was.submitted_at)
+    and (@status, @issue) == (was.status, was.issue)
+    and every sheet: Text {
+      if was.markups.get(sheet) is some(earlier) and not earlier.drafters.is_empty() {
+        @markups.get(sheet) is some(markup)
+          and markup.stage == :pending
+          and markup.drafters == earlier.drafters
+      } else {
+        not @markups.has(sheet)
+      }
+    }
+}
+
 pub type CantWithdraw = backing_out | sheet_held
 
 // Returns an open change as it is once someone has asked to withdraw it.
 pub fn Change.after_withdrawal(self) -> Change {
+  claim fails == (@back_out or any _, markup in @markups { markup.stage == :drafting })
+  claim if succeeds {
+    if every _, markup in @markups { markup.drafters.is_empty() } {
+      identical(result, Change { ..self, status: :withdrawn })
+    } else {
+      result.is_back_out_of(self)
+    }
+  }
+
   if @back_out { fail CantWithdraw.backing_out }
   if not @is_begun() { return Change { ..self, status: :withdrawn } }
   if @markups.any((_, markup) => markup.stage is :drafting) { fail CantWithdraw.sheet_held }
@@ -76,6 +101,15 @@ pub fn Change.take_step(edit self, step: Step, sheets: Set<Text>) -> Bool {
 
   var was_due = false
   for sheet, edit markup in @markups {
+    invariant every other, was in old @markups {
+      @markups.get(other) is some(now)
+        and if sheets.has(other) and not _rest.has(other) {
+          now.is_after(was, step) and (was_due or was.is_after(was, step))
+        } else {
+          identical(now, was)
+        }
+    }
+
     if sheets.has(sheet) and markup.take_step(step) { was_due = true }
   }
 
