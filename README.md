@@ -96,7 +96,7 @@ These are proved of every route, taking the store library on trust, and are also
 - A change begins with every markup pending, keeps its sheets except as a back-out begins, and is final once it's issued or withdrawn.
 - A back-out begins once, while none of the change's markups is being drafted. It puts each markup that has a recorded drafter back to pending, and drops just the others. A change with a recorded drafter is only withdrawn by a back-out, once all of those are accepted again.
 - A back-out is never issued or called off.
-- Only a project's own people change it. Setting roles, registering a sheet, submitting, withdrawing, drafting, checking and issuing each take the role that the table above gives. Someone who isn't a manager changes a project's people only by leaving it.
+- Only a project's own people change it. Setting roles, registering a sheet, submitting, withdrawing, drafting, checking and issuing each take the role that the table above gives. Once a project exists, someone who isn't its manager changes its people only by leaving.
 
 The proof that whoever hands in a markup is recorded needs one fact about what's already stored: a markup that's being drafted is on a sheet that one of its drafters holds. That's proved of an empty store and kept by every write, but isn't checked of data that's loaded. The proof that a back-out is never issued needs another: an open one has a markup that isn't accepted. That's checked whenever a change is edited or loaded.
 
