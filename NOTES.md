@@ -1,7 +1,7 @@
 # Notes
 
 ## Open questions
-- **Should a project's only person be able to leave it?** Today they can't, since they're its last manager. So a stranger can still strand someone, by making them a manager and then leaving. They get out by making another account a manager first, and the stranger's will do. Letting them go would leave a project that nobody can reach.
+None.
 
 ## Rules that must always hold
 1. A change is issued on all of its sheets at once, or on none, and no sheet goes out while it carries part of another change.
@@ -15,11 +15,13 @@
 9. A begun change is withdrawn only after every markup of it that was ever claimed has been handed in again since the back-out began, and accepted by someone who never drafted it. Until then, none of those sheets is issued.
 10. No change that's being backed out is ever issued.
 11. With `JOIN_KEY` set, nobody gets an account without it.
+12. Any change left open on a sheet that's issued is deferred as the issue is made, and none of its markups has ever been claimed.
+13. A running cut-off never gains a change or a sheet, and nothing outside it holds up its groups.
 
 ## Other rules
 - Whoever has claimed a markup counts as one of its drafters for good, even if they released the sheet, since they may have drawn part of it.
 - An account's name can't be an email address. Accounts can't be renamed or deleted, since drawings record who worked on them.
-- A manager adds any account to a project by its name, without an invitation. Anyone may leave, but a project always keeps at least one manager.
+- A manager adds any account to a project by its name, without an invitation. Anyone may leave, but a project always keeps at least one manager, so its only person can't leave it.
 - Someone who has left a project gets `already_done` if they repeat a write to it, or the one that created it. A repeat of their own leaving still gets 204. If they're brought back, repeats get their first replies again.
 - A change can only name sheets that are in the register, each once. Titles and instructions can't be edited, and sheets can't be removed.
 - A claim covers the markups that were waiting when it was made. Its holder adds later ones by claiming the sheet again.
@@ -31,7 +33,10 @@
 - Any engineer or manager of a project may withdraw any of its changes, and that's a back-out once any of its markups has been claimed, even if it was released.
 - A change keeps its sheets, and only a return or a release undoes work, except at the moment that a back-out begins.
 - Withdrawing a change that's being backed out gets `backing_out`, even while one of its markups is being drafted. Once that's complete, it gets `not_open`.
-- A change that nobody has begun holds up its group, like any other.
+- A change that nobody has begun holds up its group, like any other, unless it's deferred.
+- A request for a cut-off that has several faults gets the first of `cut_off_running`, `nothing_to_issue` and `not_open`. It may name a sheet or a change twice, and one of its lists may be empty.
+- A cut-off goes on if the manager who made it leaves, and any manager may lift it. Nothing is shown of one that has ended.
+- A cut-off's work has no allowance of its own, so the project's limit on drafters applies to its claims as to any others.
 - A project's limits on people, sheets and markups count over its whole life. That includes people who have left, closed changes, and markups that left a change when it was backed out.
-- "Nearly finished" means the least work left, so the group with the fewest markups not yet accepted comes first. A tie goes to the one with fewer that need a drafter, and then to the one with the oldest change. Within a group, sheets go by number. The order is only advice, so a drafter may claim any free sheet, as they'll need to if small groups keep passing a large one.
+- "Nearly finished" means the least work left, so the group with the fewest markups not yet accepted comes first, among a cut-off's groups and then among the rest. A tie goes to the one with fewer that need a drafter, and then to the one with the oldest change. Within a group, sheets go by number. The order is only advice, so a drafter may claim any free sheet, as they'll need to if small groups keep passing a large one.
 - If every checker has drafted a markup, it waits until a manager adds another checker. People are told apart by their accounts, so a manager mustn't give one person two.
