@@ -22,7 +22,7 @@ fn are_accepted(markups: Map<Text, Markup>) -> Bool {
 }
 
 // Once a drafter has claimed any of its markups, part of it may be on the drawings.
-fn Change.is_begun(self) -> Bool { @markups.any((_, markup) => not markup.drafters.is_empty()) }
+pub fn Change.is_begun(self) -> Bool { @markups.any((_, markup) => not markup.drafters.is_empty()) }
 
 // Whether this is `was` with its claimed markups started over, and its others gone.
 pub spec fn Change.is_back_out_of(self, was: Change) -> Bool {

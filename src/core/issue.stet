@@ -20,7 +20,7 @@ pub spec fn is_accepted(change: Change) -> Bool {
   every _, markup in change.markups { markup.stage == :accepted }
 }
 
-spec fn is_asked_for(open: [OpenChange], position: Int, sheets: [Text]) -> Bool {
+pub spec fn is_asked_for(open: [OpenChange], position: Int, sheets: [Text]) -> Bool {
   any i in 0..open.size {
     is_on_any(open[i].change, sheets) and go_together(open, i, position)
   }
@@ -31,7 +31,7 @@ pub spec fn have_same_changes(a: [OpenChange], b: [OpenChange]) -> Bool {
 }
 
 // Returns whether each open change has to go out if these sheets do.
-fn must_go_with(open: [OpenChange], sheets: [Text]) -> List<Bool> {
+pub fn must_go_with(open: [OpenChange], sheets: [Text]) -> List<Bool> {
   claim can_split(open, result)
   claim every i in 0..open.size { result[i] == is_asked_for(open, i, sheets) }
   claim every i in 0..open.size {
