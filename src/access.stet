@@ -1,4 +1,4 @@
-// With issuing.stet, the only ways for a handler to read or edit the tables.
+// With cutting.stet and issuing.stet, the only ways for a handler to read or edit the tables.
 part of state
 
 // One of a project's people. Only this module can make one.
@@ -133,6 +133,10 @@ pub fn State.put_sheet(edit self, viewer: Viewer, number: Str, take sheet: Sheet
 // Ids are in the order of submission, so each of these lists has the oldest change first.
 
 pub fn State.change(self, viewer: Viewer, id: Str) -> Change? { @changes.get((viewer.project, id)) }
+
+pub fn State.is_open(self, viewer: Viewer, id: Str) -> Bool {
+  @changes.read((viewer.project, id), change => change.status) == :open
+}
 
 // Fails with 404 if there's no such change, or 409 if it has been issued or withdrawn.
 pub fn State.open_change(self, viewer: Viewer, id: Str) -> Change {

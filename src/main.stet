@@ -20,6 +20,7 @@ import ./routes/queue
 import ./routes/drafting
 import ./routes/checking
 import ./routes/issues
+import ./routes/cut_offs
 import ./state { database }
 
 // No other route signs anyone up. package.stet rules out the library's other ways to.
@@ -35,6 +36,7 @@ fn add_routes(edit router: http.Router<Text>) {
   checking.add_routes(edit router)
   queue.add_routes(edit router)
   issues.add_routes(edit router)
+  cut_offs.add_routes(edit router)
   router.health("/healthz", () => true)
 }
 

@@ -28,15 +28,18 @@ fn set_up_customer(name: Str) -> Customer {
     if round == 0 { expect office.issue(["C", "D"]).status() == 201 }
   }
 
-  _ = office.submit(["A", "B"])
+  duct = office.submit(["A", "B"])
   expect office.on_sheet(office.drafter, "claim", "A").status() == 200
   expect office.withdraw(office.submit(["B"])).status() == 200
+  expect office.cut_off(["A", "B"]).status() == 201 and office.lift().status() == 204
+  expect office.cut_off(changes: [door, duct]).status() == 201
 
   Customer {
     people: [office.manager, office.pat, office.engineer, office.drafter, office.checker],
     refused: [
       (office.pat, "PUT DELETE /projects/:project/people/*"),
       (office.pat, "POST /projects/:project/issues"),
+      (office.pat, "POST DELETE /projects/:project/cut-off"),
       (office.engineer, "POST /projects/:project/sheets/:number/*"),
       (office.engineer, "POST /projects/:project/queue/claim"),
       (office.drafter, "POST /projects/:project/changes/*"),
@@ -74,6 +77,7 @@ fn try_each_step(office: Office, outsider: TestClient, change: Str) {
   for verb in ["claim", "hand-in", "release"] { _ = office.on_sheet(outsider, verb, "A") }
   _ = (office.accept(outsider, change, "A"), office.send_back(outsider, change, "A"))
   _ = outsider.post("{office.path}/issues", `{"sheets":["A"]}`)
+  _ = outsider.post("{office.path}/cut-off", `{"sheets":["A"]}`)
   _ = outsider.delete("{office.path}/people/ann")
 }
 
@@ -91,6 +95,7 @@ test "nothing that an outsider is sent depends on a project's work" with scenari
       anns.add_sheets(["A"])
       change = ann.post("{anns.path}/changes", change_body(["A"]))
       expect anns.on_sheet(ann, "claim", "A").status() == 200
+      expect anns.cut_off(["A"]).status() == 201
       change
     })
 
@@ -98,6 +103,7 @@ test "nothing that an outsider is sent depends on a project's work" with scenari
     bos.add_sheets(["A"])
     change = bos.submit(["A"])
     for verb in ["claim", "release"] { expect bos.on_sheet(bo, verb, "A").status() == 200 }
+    expect bos.cut_off(["A"]).status() == 201 and bos.lift().status() == 204
     bos.draft(bo, "A")
     expect bos.accept(ann, change, "A").status() == 200
     expect bos.issue(["A"]).status() == 201

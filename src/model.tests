@@ -1,7 +1,7 @@
 // Runs generated work on both the server and a plain list of markups, which shares no code with it.
 import json
 import server/scenarios { Reply, TestClient, kill, start }
-import ./office { Office, hire, open_office, with_server }
+import ./office { Office, column, hire, open_office, with_server }
 
 type Drawing = a | b | c | d
 
@@ -220,11 +220,6 @@ fn Model.queue(self) -> List<Drawing> {
 }
 
 fn changes_in(rows: [Row]) -> List<Text> { Set.of(rows.map(row => row.change)).keys() }
-
-// One field of each item in a reply's list.
-fn column(reply: Reply, list: Str, field: Str) -> List<Text> {
-  List.filled_by(reply.int_at("{list}.size"), i => reply.text_at("{list}.{i}.{field}"))
-}
 
 fn Model.issue(edit self, named: [Drawing]) {
   works = named.all(sheet => @rows.any(row => row.sheet == sheet) and @left_in_group(sheet) == 0)

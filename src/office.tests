@@ -98,6 +98,18 @@ pub fn Office.issue(self, sheets: List<Text>) -> Reply {
   @manager.post("{@path}/issues", json.object().put("sheets", sheets).finish())
 }
 
+pub fn Office.cut_off(self, sheets: List<Text> = [], changes: List<Text> = []) -> Reply {
+  body = json.object().put("sheets", sheets).put("changes", changes).finish()
+  @manager.post("{@path}/cut-off", body)
+}
+
+pub fn Office.lift(self) -> Reply { @manager.delete("{@path}/cut-off") }
+
+// One field of each item in a reply's list.
+pub fn column(reply: Reply, list: Str, field: Str) -> List<Text> {
+  List.filled_by(reply.int_at("{list}.size"), i => reply.text_at("{list}.{i}.{field}"))
+}
+
 // Each sheet's revision, in order of their numbers.
 pub fn Office.revisions(self) -> List<Int> {
   register = @manager.get("{@path}/sheets")

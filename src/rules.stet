@@ -361,6 +361,34 @@ inline fn issues_edited_in_role(before: State, after: State, user: Str) -> Bool 
   })
 }
 
+inline fn never_adds_to_cut_off(before: State, after: State) -> Bool {
+  after.changes.all_changes(before.changes, ((project, _), old_change, new_change) => {
+    now = new_change else return true
+    if now.cut_off is none or before.changes.count_by(it => it.cut_off, project) == 0 {
+      return true
+    }
+
+    was = old_change else return false
+    was.cut_off == now.cut_off and now.markups.all((sheet, _) => was.markups.has(sheet))
+  })
+}
+
+inline fn lifts_whole_cut_off(before: State, after: State) -> Bool {
+  after.changes.all_changes(before.changes, ((project, _), was, now) => {
+    was?.cut_off is none
+      or now?.cut_off is not none
+      or after.changes.count_by(it => it.cut_off, project) == 0
+  })
+}
+
+inline fn cut_off_edited_in_role(before: State, after: State, user: Str) -> Bool {
+  after.changes.all_changes(before.changes, ((project, _), was, now) => {
+    now?.cut_off == was?.cut_off
+      or (before.has_role(project, user, :manager)
+        and (now?.cut_off is none or now?.cut_off?.cut_by == user))
+  })
+}
+
 fn guard_quotas(before: State, after: State, edit tx: Tx) {
   tx.guard_rule(
     "a member creates at most 100 projects",

@@ -1,13 +1,14 @@
 // The stored data. Rows are kept in memory, and each change is synced to a log on disk before its
-// response is sent. access.stet and issuing.stet read and edit the tables, and rules.stet checks
-// every edit.
-part access, issuing, rules
+// response is sent. access.stet, cutting.stet and issuing.stet read and edit the tables, and
+// rules.stet checks every edit.
+part access, cutting, issuing, rules
 
 import error
 import server/http { SignedIn }
 import server/saved_state { Tx }
 import server/store
-import ./core/change { Change, OpenChange, Status }
+import ./core/change { Change, CutOff, OpenChange, Status }
+import ./core/cut_off { changes_to_cut_off }
 import ./core/groups { Group }
 import ./core/issue { Issue, changes_to_issue }
 import ./core/markup { Markup, Step }
@@ -45,12 +46,15 @@ SheetIndexes is store.Indexes<(Text, Text), Sheet> {
 }
 
 // `open_on_sheet` finds the changes that are waiting on a sheet. `open_markups` and
-// `open_takeovers` add up a project's backlog.
+// `open_takeovers` add up a project's backlog. `cut_off` finds the open changes of a project's
+// cut-off, and `closing` those on one sheet.
 data ChangeIndexes {
   status: store.Index<(Text, Text)>,
   open_on_sheet: store.Index<(Text, Text)>,
   open_markups: store.Index<Text>,
   open_takeovers: store.Index<Text>,
+  cut_off: store.Index<Text>,
+  closing: store.Index<(Text, Text)>,
 }
 
 ChangeIndexes is store.Indexes<(Text, Text), Change> {
@@ -68,12 +72,25 @@ ChangeIndexes is store.Indexes<(Text, Text), Change> {
           or (found.0 == key.0 and change.status == :open and change.markups.has(found.1)))
     }
 
+    // The same goes for a cut-off's changes, which no others are found with.
+    claim every found: Text {
+      @cut_off.has(found)
+        == ((old @cut_off).has(found) or (found == key.0 and change.is_in_cut_off()))
+    }
+
+    claim every found: (Text, Text) {
+      @closing.has(found)
+        == ((old @closing).has(found)
+          or (found.0 == key.0 and change.is_in_cut_off() and change.markups.has(found.1)))
+    }
+
     (project, _) = key
     @status.add((project, change.status.name))
     if change.status is not :open { return }
 
     @open_markups.add_amount(project, change.markups.size)
     @open_takeovers.add_amount(project, change.takeovers())
+    if change.is_in_cut_off() { @cut_off.add(project) }
     spec before = self
     for sheet, _ in change.markups {
       invariant every found: (Text, Text) {
@@ -82,7 +99,17 @@ ChangeIndexes is store.Indexes<(Text, Text), Change> {
             or (found.0 == project and change.markups.has(found.1) and not _rest.has(found.1)))
       }
 
+      invariant every found: (Text, Text) {
+        @closing.has(found)
+          == (before.closing.has(found)
+            or (change.is_in_cut_off()
+              and found.0 == project
+              and change.markups.has(found.1)
+              and not _rest.has(found.1)))
+      }
+
       @open_on_sheet.add((project, sheet))
+      if change.is_in_cut_off() { @closing.add((project, sheet)) }
     }
   }
 }
@@ -287,6 +314,24 @@ pub State is saved_state.Stored {
       reasons_given_by_checker(before, after, tx.user_id),
     )
     proved require kept_reasons
+
+    kept_from_growing = tx.keeps_rule(
+      "a running cut-off never gains a change or a sheet",
+      never_adds_to_cut_off(before, after),
+    )
+    proved require kept_from_growing
+
+    kept_until_lifted = tx.keeps_rule(
+      "an open change stays in its cut-off until all of that is lifted",
+      lifts_whole_cut_off(before, after),
+    )
+    proved require kept_until_lifted
+
+    kept_cut_off_roles = tx.keeps_rule(
+      "only a manager lifts a cut-off, or makes one in their own name",
+      cut_off_edited_in_role(before, after, tx.user_id),
+    )
+    proved require kept_cut_off_roles
 
     guard_quotas(before, after, edit tx)
   }

@@ -485,6 +485,60 @@ test "an issue needs a manager" {
   expect roles_for(rule, "zed", state => state.force_issue(["door", "duct"], ["A", "B"])).is_empty()
 }
 
+fn State.force_cut_off(edit self, ids: [Str], manager: Text? = "mia") {
+  cut_off = manager.map(cut_by => CutOff { cut_by, cut_at: Moment.epoch() })
+  for id in ids {
+    expect @changes.update(("p", id), change => { change.cut_off = cut_off })
+  }
+}
+
+fn door_and_duct_cut_off() -> State {
+  var state = sample_state()
+  state.force_cut_off(["door", "duct"])
+  state
+}
+
+test "a running cut-off can't gain a change or a sheet, or be replaced" {
+  var before = door_and_duct_cut_off()
+  before.hire("mia", [:manager, :engineer])
+  lamp = Change { ..change_on(["A"], Markup()), submitted_by: "mia" }
+  expect broken_by("mia", state => state.add_worded("lamp", lamp), before) == ""
+  expect "a running cut-off never gains a change or a sheet" == broken_by(
+    "mia",
+    state => match each(0..3) {
+      0 => state.force_cut_off(["sign"])
+      1 => state.force_cut_off(["door", "duct"], "max")
+      else => {
+        state.add_worded("lamp", lamp)
+        state.force_cut_off(["lamp"])
+      }
+    },
+    before,
+  )
+
+  // An earlier rule refuses this first.
+  var wider = copy before
+  wider.set_markup("duct", "E", Markup())
+  expect not never_adds_to_cut_off(before, wider)
+
+  before.force_issue(["door", "duct"], ["A", "B"])
+  expect broken_by("mia", state => state.force_cut_off(["sign"]), before) == ""
+}
+
+test "a cut-off is lifted whole" {
+  expect broken_by("mia", state => state.force_cut_off(["door"], none), door_and_duct_cut_off())
+    == "an open change stays in its cut-off until all of that is lifted"
+}
+
+test "making and lifting a cut-off need a manager" {
+  rule = "only a manager lifts a cut-off, or makes one in their own name"
+  expect roles_for(rule, "zed", state => state.force_cut_off(["sign"], "zed")) == [:manager]
+  expect roles_for(rule, "zed", state => state.force_cut_off(["sign"], "mia")).is_empty()
+  running = door_and_duct_cut_off()
+  expect roles_for(rule, "zed", state => state.force_cut_off(["door", "duct"], none), running)
+    == [:manager]
+}
+
 fn State.add_markups(edit self, sheet: Str, count: Int) {
   for n in 0..count { @add_worded("{n}", change_on([sheet], Markup())) }
 }

@@ -4,6 +4,9 @@ import ./words { Title }
 
 pub type Status = open | issued | withdrawn
 
+// A cut-off marks each change that it takes in, and runs for as long as one of them is open.
+pub data CutOff { cut_by: Text, cut_at: Moment }
+
 pub data Change {
   title: Title,
   submitted_by: Text,
@@ -12,6 +15,7 @@ pub data Change {
   status: Status = :open,
   issue: Int? = none,      // the number of the issue that it went out in
   back_out: Bool = false,  // whether its markups now mean "make sure that none of this is shown"
+  cut_off: CutOff? = none,
 }
   where (status == :issued) == (issue is not none),
     // So a back-out holds up its group for as long as it's open, and can't be issued.
@@ -24,11 +28,13 @@ fn are_accepted(markups: Map<Text, Markup>) -> Bool {
 // Once a drafter has claimed any of its markups, part of it may be on the drawings.
 pub fn Change.is_begun(self) -> Bool { @markups.any((_, markup) => not markup.drafters.is_empty()) }
 
+pub fn Change.is_in_cut_off(self) -> Bool { @status is :open and @cut_off is not none }
+
 // Whether this is `was` with its claimed markups started over, and its others gone.
 pub spec fn Change.is_back_out_of(self, was: Change) -> Bool {
   @back_out
     and (@title, @submitted_by, @submitted_at) == (was.title, was.submitted_by, was.submitted_at)
-    and (@status, @issue) == (was.status, was.issue)
+    and (@status, @issue, @cut_off) == (was.status, was.issue, was.cut_off)
     and every sheet: Text {
       if was.markups.get(sheet) is some(earlier) and not earlier.drafters.is_empty() {
         @markups.get(sheet) is some(markup)

@@ -13,9 +13,10 @@ pub type Action =
   | release_for_others
   | check
   | issue
+  | cut_off
 
 pub table may(role: Role, action: Action) -> Bool {
-  :manager              | :manage_people or :release_for_others or :issue => true
+  :manager              | :manage_people or :release_for_others or :issue or :cut_off => true
   :manager or :engineer | :add_sheet or :withdraw_change => true
   :manager or :drafter  | :release_sheet                 => true
   :engineer             | :submit_change                 => true

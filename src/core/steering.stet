@@ -1,6 +1,7 @@
 // Puts the nearly finished groups first, so that work goes where it will soonest lead to an issue.
 import ./change { OpenChange }
 import ./groups { Group, find_groups, is_group }
+import ./markup { Stage }
 import ./issue { changes_to_issue, have_same_changes, is_accepted }
 
 // How many of a group's markups are at each point.
@@ -14,6 +15,26 @@ pub data Progress {
 pub fn Progress.unaccepted(self) -> Int { @to_draft + @being_drafted + @to_check }
 
 pub fn Progress.is_ready(self) -> Bool { @unaccepted() == 0 }
+
+fn Progress.count(edit self, stage: Stage) {
+  match stage {
+    :pending | :returned => @to_draft += 1
+    :drafting => @being_drafted += 1
+    :drafted => @to_check += 1
+    :accepted => @accepted += 1
+  }
+}
+
+pub fn progress_by_sheet(changes: [OpenChange]) -> Map<Text, Progress> {
+  var by_sheet = Map<Text, Progress>()
+  for entry in changes {
+    for sheet, markup in entry.change.markups {
+      by_sheet.get_or_insert(sheet, Progress {}).count(markup.stage)
+    }
+  }
+
+  by_sheet
+}
 
 fn progress_of(group: Group) -> Progress {
   claim result.is_ready() == every entry in group.changes { is_accepted(entry.change) }
@@ -32,12 +53,7 @@ fn progress_of(group: Group) -> Progress {
           _rest.has(sheet) or seen.stage == :accepted
         })
 
-      match markup.stage {
-        :pending | :returned => progress.to_draft += 1
-        :drafting => progress.being_drafted += 1
-        :drafted => progress.to_check += 1
-        :accepted => progress.accepted += 1
-      }
+      progress.count(markup.stage)
     }
   }
 

@@ -55,6 +55,8 @@ fn work_in_new_project(ann: TestClient, bo: TestClient, name: Str) -> Project {
   lamp = sender.send(submit, [project], change_body(["A"])).text_at("id")
   _ = sender.send("POST /projects/:project/changes/:id/withdraw", [project, lamp])
   _ = sender.send(submit, [project], change_body(["A"]))
+  _ = sender.send("POST /projects/:project/cut-off", [project], `{"sheets":["A"]}`)
+  _ = sender.send("DELETE /projects/:project/cut-off", [project])
   _ = sender.send("POST /projects/:project/queue/claim", [project])
   for verb in ["release", "claim", "hand-in"] {
     _ = sender.send("POST /projects/:project/sheets/:number/{verb}", [project, "A"])

@@ -1,0 +1,112 @@
+import server/scenarios { kill, start, wait }
+import /src/office { Office, column, hire, open_office, with_server }
+
+with scenarios
+
+fn shown(office: Office) -> scenarios.Reply { office.checker.get("{office.path}/cut-off") }
+
+test "a cut-off shows its changes, its sheets and what's left on each, even after a restart" {
+  with_server(() => {
+    office = open_office()
+    office.add_sheets(["A", "B", "C", "D", "E"])
+    (door, duct) = (office.submit(["C", "B", "A"]), office.submit(["B", "D"]))
+    office.finish("A")
+    office.draft(office.drafter, "B")
+    expect office.send_back(office.checker, duct, "B").status() == 200
+    expect office.on_sheet(office.pat, "claim", "C").status() == 200
+    _ = office.submit(["D", "E"])
+
+    made = office.cut_off(changes: [door, door])
+    expect made.status() == 201 and made.text_at("cut_by") == "mia"
+    expect made.text_at("cut_at").starts_with("2027-03-01T09:0")
+    expect column(made, "changes", "id") == [door, duct]
+    expect made.json_at("changes.0") == shown_in_group(office)
+    expect made.json_at("sheets") == `["A","B","C","D"]`
+    expect column(made, "outstanding", "number") == ["B", "C", "D"]
+    expect made.json_at("outstanding.0")
+      == `{"number":"B","to_draft":1,"being_drafted":0,"to_check":1}`
+    expect made.json_at("outstanding.1")
+      == `{"number":"C","held_by":"pat","to_draft":0,"being_drafted":1,"to_check":0}`
+
+    wait(1h)
+    kill()
+    start([])
+    expect shown(office).body == made.body
+  })
+}
+
+fn shown_in_group(office: Office) -> Text {
+  office.checker.get("{office.path}/groups").json_at("groups.0.changes.0")
+}
+
+test "a refused cut-off changes nothing" {
+  with_server(() => {
+    (office, other) = (open_office(), open_office("x"))
+    for one in [office, other] { one.add_sheets(["A", "B"]) }
+    (door, dropped, theirs) = (office.submit(["A"]), office.submit(["B"]), other.submit(["A"]))
+    expect office.withdraw(dropped).status() == 200
+
+    for body in [`{}`, `{"sheets":[],"changes":[]}`, `{"sheets":["a"]}`] {
+      expect office.manager.post("{office.path}/cut-off", body).status() == 400
+    }
+
+    for sheet in ["B", "Z"] {
+      refused = office.cut_off(["A", sheet], [dropped])
+      expect refused.status() == 409 and refused.text_at("error") == "nothing_to_issue"
+      expect refused.text_at("field") == "sheets[1]"
+    }
+
+    for id in [dropped, theirs, "", "x".repeat(50_000)] {
+      refused = office.cut_off(["A"], [door, id])
+      expect refused.status() == 409 and refused.text_at("error") == "not_open"
+      expect refused.text_at("field") == "changes[1]"
+    }
+
+    for reply in [shown(office), office.lift()] {
+      expect reply.status() == 404 and reply.text_at("error") == "no_cut_off"
+    }
+
+    // Each project has one at a time.
+    made = office.cut_off(["A"])
+    expect office.cut_off(["Z"]).text_at("error") == "cut_off_running"
+    expect other.cut_off(["A"]).status() == 201 and other.lift().status() == 204
+    expect shown(office).body == made.body
+  })
+}
+
+test "a cut-off outlasts its manager, and another can lift it without undoing any work" {
+  with_server(() => {
+    office = open_office()
+    max = hire(office.manager, office.path, "max", ["manager"])
+    office.add_sheets(["A", "B"])
+    _ = office.submit(["A", "B"])
+    expect office.cut_off(["A"]).status() == 201
+    office.finish("A")
+    expect office.on_sheet(office.drafter, "claim", "B").status() == 200
+    expect office.manager.delete("{office.path}/people/mia").status() == 204
+    expect shown(office).text_at("cut_by") == "mia"
+
+    next = Office { ..office, manager: max }
+    expect next.lift().status() == 204 and shown(office).status() == 404
+    expect next.stages("A") == ["accepted"] and next.stages("B") == ["drafting"]
+    expect next.cut_off(["A"]).text_at("cut_by") == "max"
+    expect shown(office).text_at("outstanding.0.held_by") == "dan"
+  })
+}
+
+test "a cut-off ends when its last change is closed" {
+  with_server(() => {
+    office = open_office()
+    office.add_sheets(["A", "B"])
+    (_, lamp) = (office.submit(["A"]), office.submit(["B"]))
+    expect office.cut_off(["A", "B"]).status() == 201
+    office.finish("A")
+    expect office.issue(["A"]).status() == 201
+    expect column(shown(office), "changes", "id") == [lamp]
+    expect shown(office).json_at("sheets") == `["B"]`
+
+    expect office.withdraw(lamp).status() == 200
+    expect shown(office).status() == 404 and office.lift().status() == 404
+    expect office.cut_off(changes: [office.submit(["A"])]).int_at("changes.size") == 1
+  })
+}
