@@ -213,8 +213,19 @@ fn State.open_ids_on_any(self, viewer: Viewer, sheets: [Text]) -> Set<Text> {
   Set.of(sheets.flat_map(sheet => @open_ids_on(viewer, sheet)))
 }
 
-// Takes a step on each open markup of these sheets that's due for it, and returns whether there
-// were any. There may be thousands of sheets, so it saves each change once, and not once for each.
+// Those of them that aren't deferred.
+fn State.active_ids_on_any(self, viewer: Viewer, sheets: [Text]) -> Set<Text> {
+  var ids = @open_ids_on_any(viewer, sheets)
+  if @has_cut_off(viewer) {
+    ids.retain(id => @change(viewer, id) is some(change) and not @is_deferred(viewer, change))
+  }
+
+  ids
+}
+
+// Takes a step on each open markup of these sheets that's due for it and isn't deferred, and
+// returns whether there were any. There may be thousands of sheets, so it saves each change just
+// once.
 pub fn State.step_markups(edit self, viewer: Viewer, step: Step, sheets: Set<Text>) -> Bool {
   claim identical(self, State { ..old self, changes: @changes })
   claim every key: (Text, Text) {
@@ -225,7 +236,7 @@ pub fn State.step_markups(edit self, viewer: Viewer, step: Step, sheets: Set<Tex
     }
   }
 
-  ids = @open_ids_on_any(viewer, sheets.keys())
+  ids = @active_ids_on_any(viewer, sheets.keys())
   var were_due = false
   for id in ids {
     invariant every key: (Text, Text) {

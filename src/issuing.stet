@@ -2,7 +2,7 @@
 part of state
 
 // Issues the whole group of each of these sheets, and returns the issue with its number. It fails
-// if any of them isn't finished.
+// if any of them has no group, or isn't finished.
 pub fn State.issue_groups(edit self, manager: Viewer, sheets: [Text], now: Moment) -> (Int, Issue) {
   // It has every open change that's on a sheet that was asked for.
   claim if succeeds {
@@ -50,7 +50,9 @@ pub fn State.issue_groups(edit self, manager: Viewer, sheets: [Text], now: Momen
 
   claim if succeeds and (old self).drafts_are_held() { @drafts_are_held() }
 
-  changes = changes_to_issue(@open_changes(manager), sheets)
+  active = @active_changes(manager)
+  require_changes_on(active, sheets)
+  changes = changes_to_issue(active, sheets)
   number = @issue_count(manager) + 1
   revisions = @raise_revisions(manager, Group { changes }.sheets())
   prove every entry in changes { entry.change.markups.all((sheet, _) => revisions.has(sheet)) }

@@ -238,11 +238,35 @@ inline fn issues_only_changed_sheets(before: State, after: State) -> Bool {
   })
 }
 
-inline fn leaves_no_change_behind(before: State, after: State) -> Bool {
-  all_new_issues(before, after, ((project, _), issue) => {
-    issue.revisions.all(
-      (sheet, _) => after.changes.count_by(it => it.open_on_sheet, (project, sheet)) == 0
+fn State.changes_open_on(self, project: Str, sheets: [Text]) -> Set<Text> {
+  var ids = Set<Text>()
+  for sheet in sheets {
+    ids.extend(
+      @changes.all_with_key(it => it.open_on_sheet, (project, sheet)).keys().map(key => key.1)
     )
+  }
+
+  ids
+}
+
+// Whether a change is outside the project's cut-off, and names one of its sheets.
+fn State.cuts_out(self, project: Str, change: Change) -> Bool {
+  change.cut_off is none
+    and change.markups.any((sheet, _) => @changes.count_by(it => it.closing, (project, sheet)) > 0)
+}
+
+fn is_unclaimed(change: Change) -> Bool {
+  change.markups.all((_, markup) => markup.drafters.is_empty())
+}
+
+// It's the cut-off before the issue that counts, since the issue may end it.
+inline fn leaves_only_deferred_behind(before: State, after: State) -> Bool {
+  all_new_issues(before, after, ((project, _), issue) => {
+    after.changes_open_on(project, issue.revisions.keys()).all(id => {
+      after.changes.get((project, id)) is some(left)
+        and before.cuts_out(project, left)
+        and is_unclaimed(left)
+    })
   })
 }
 
@@ -370,6 +394,14 @@ inline fn never_adds_to_cut_off(before: State, after: State) -> Bool {
 
     was = old_change else return false
     was.cut_off == now.cut_off and now.markups.all((sheet, _) => was.markups.has(sheet))
+  })
+}
+
+inline fn never_claims_deferred(before: State, after: State) -> Bool {
+  after.changes.all_changes(before.changes, ((project, _), old_change, new_change) => {
+    (some(was), some(now)) = (old_change, new_change) else return true
+    is_first_claim = is_unclaimed(was) and not is_unclaimed(now)
+    not (is_first_claim and before.cuts_out(project, was))
   })
 }
 

@@ -10,7 +10,7 @@ import server/store
 import ./core/change { Change, CutOff, OpenChange, Status }
 import ./core/cut_off { changes_to_cut_off }
 import ./core/groups { Group }
-import ./core/issue { Issue, changes_to_issue }
+import ./core/issue { Issue, changes_to_issue, require_changes_on }
 import ./core/markup { Markup, Step }
 import ./core/roles { Action, Role, may }
 import ./core/sheet { Sheet }
@@ -239,11 +239,11 @@ pub State is saved_state.Stored {
     )
     proved require kept_carried
 
-    kept_none_behind = tx.keeps_rule(
-      "no sheet is issued without one of its open changes",
-      leaves_no_change_behind(before, after),
+    kept_only_deferred = tx.keeps_rule(
+      "a change that's left on an issued sheet is deferred, and has never been claimed",
+      leaves_only_deferred_behind(before, after),
     )
-    proved require kept_none_behind
+    proved require kept_only_deferred
 
     kept_all_accepted =
       tx.keeps_rule("only accepted markups are issued", issues_only_accepted(before, after))
@@ -320,6 +320,10 @@ pub State is saved_state.Stored {
       never_adds_to_cut_off(before, after),
     )
     proved require kept_from_growing
+
+    kept_waiting =
+      tx.keeps_rule("a deferred change is never claimed", never_claims_deferred(before, after))
+    proved require kept_waiting
 
     kept_until_lifted = tx.keeps_rule(
       "an open change stays in its cut-off until all of that is lifted",

@@ -92,7 +92,7 @@ test "a group is issued whole, and only once it's accepted" {
   expect broken_by("mia", state => state.force_issue(["door"], ["A"]))
     == "a change is issued on all of its sheets at once"
   expect broken_by("mia", state => state.force_issue(["door"], ["A", "B"]))
-    == "no sheet is issued without one of its open changes"
+    == "a change that's left on an issued sheet is deferred, and has never been claimed"
   expect broken_by("mia", state => state.force_issue(["sign"], ["D"]))
     == "only accepted markups are issued"
 }
@@ -523,6 +523,32 @@ test "a running cut-off can't gain a change or a sheet, or be replaced" {
 
   before.force_issue(["door", "duct"], ["A", "B"])
   expect broken_by("mia", state => state.force_cut_off(["sign"]), before) == ""
+}
+
+test "only a deferred change that nobody has claimed is left on an issued sheet" {
+  (is_cut_off, is_inside, is_claimed) = (each(false, true), each(false, true), each(false, true))
+  var before = if is_cut_off { door_and_duct_cut_off() } else { sample_state() }
+  before.add_worded("lamp", change_on(["A", "E"], Markup()))
+  if is_inside { before.force_cut_off(["lamp"]) }
+  if is_claimed { before.set_markup("lamp", "E", started_over()) }
+
+  broken = broken_by("mia", state => state.force_issue(["door", "duct"], ["A", "B"]), before)
+  expect broken
+    == if is_cut_off and not is_inside and not is_claimed {
+      ""
+    } else {
+      "a change that's left on an issued sheet is deferred, and has never been claimed"
+    }
+}
+
+test "a change that's deferred on one sheet can't be claimed on another" {
+  var before = door_and_duct_cut_off(), claimed = Markup()
+  claimed.begin("dan")
+  before.add_worded("lamp", change_on(["A", "C"], Markup()))
+  before.add_worded("fan", change_on(["E", "C"], Markup()))
+  expect broken_by("dan", state => state.set_markup("fan", "C", claimed), before) == ""
+  expect broken_by("dan", state => state.set_markup("lamp", "C", claimed), before)
+    == "a deferred change is never claimed"
 }
 
 test "a cut-off is lifted whole" {

@@ -12,6 +12,16 @@ pub data Issue {
 
 pub data NotAccepted { markups: Int }
 
+// The sheet at this position in a request has nothing that could go out.
+pub data NothingToIssue { position: Int }
+
+pub fn require_changes_on(open: [OpenChange], sheets: [Text]) {
+  changed = Set.of(open.flat_map(entry => entry.change.markups.keys()))
+  if sheets.find_where(sheet => not changed.has(sheet)) is some(position) {
+    fail NothingToIssue { position }
+  }
+}
+
 spec fn is_on_any(change: Change, sheets: [Text]) -> Bool {
   any sheet in sheets { change.markups.has(sheet) }
 }

@@ -67,6 +67,7 @@ data CutOffView is Json {
   cut_by: Text,
   cut_at: Moment,
   changes: List<ChangeName>,
+  deferred: List<ChangeName>,
   sheets: List<Text>,
   outstanding: List<Outstanding>,
 }
@@ -76,6 +77,7 @@ fn show_cut_off(state: State, viewer: Viewer) -> CutOffView {
   own = open.filter(entry => entry.change.is_in_cut_off())
   cut_off = own.first()?.change.cut_off else fail no_cut_off()
 
+  deferred = open.filter(entry => state.is_deferred(viewer, entry.change))
   progress = progress_by_sheet(own)
   sheets = progress.keys().sorted()
   var outstanding = List<Outstanding>()
@@ -91,6 +93,7 @@ fn show_cut_off(state: State, viewer: Viewer) -> CutOffView {
     cut_by: state.name_of(viewer, cut_off.cut_by),
     cut_at: cut_off.cut_at,
     changes: own.map(entry => name_change(entry.id, entry.change)),
+    deferred: deferred.map(entry => name_change(entry.id, entry.change)),
     sheets,
     outstanding,
   }

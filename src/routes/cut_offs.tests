@@ -1,5 +1,5 @@
 import server/scenarios { kill, start, wait }
-import /src/office { Office, column, hire, open_office, with_server }
+import /src/office { Office, change_body, column, hire, open_office, with_server }
 
 with scenarios
 
@@ -108,5 +108,55 @@ test "a cut-off ends when its last change is closed" {
     expect office.withdraw(lamp).status() == 200
     expect shown(office).status() == 404 and office.lift().status() == 404
     expect office.cut_off(changes: [office.submit(["A"])]).int_at("changes.size") == 1
+  })
+}
+
+test "a deferred change waits on all of its sheets, and holds up none" {
+  with_server(() => {
+    office = open_office()
+    office.add_sheets(["A", "B", "C"])
+    (door, early, fan) = (office.submit(["A"]), office.submit(["A", "B"]), office.submit(["B"]))
+    expect office.cut_off(changes: [door]).status() == 201
+    late = office.submit(["C", "A"])
+    expect column(shown(office), "deferred", "id") == [early, late]
+    listed = office.drafter.get("{office.path}/changes")
+    expect List.filled_by(4, i => listed.json_at("changes.{i}.deferred"))
+      == ["false", "true", "false", "true"]
+
+    expect office.stages("C").is_empty()
+    expect office.on_sheet(office.drafter, "claim", "C").text_at("error") == "nothing_to_draft"
+    expect office.accept(office.checker, late, "C").text_at("error") == "not_drafted"
+    for sheet in ["B", "A"] { office.finish(sheet) }
+    refused = office.issue(["A", "C"])
+    expect refused.text_at("error") == "nothing_to_issue"
+      and refused.text_at("field") == "sheets[1]"
+    expect column(office.issue(["B"]), "changes", "id") == [fan]
+    issued = office.issue(["A"])
+    expect column(issued, "changes", "id") == [door] and not issued.contains("deferred")
+
+    expect office.revisions() == [1, 1, 0] and office.stages("A") == ["pending", "pending"]
+    expect office.drafter.get("{office.path}/changes/{early}").json_at("markups.1.drafters") == "[]"
+  })
+}
+
+test "a change that's being backed out is taken in, though nothing in it is claimed now" {
+  with_server(() => {
+    office = open_office()
+    office.add_sheets(["A"])
+    dropped = office.submit(["A"])
+    office.finish("A")
+    expect office.withdraw(dropped).status() == 200
+    door = office.submit(["A"])
+    expect column(office.cut_off(changes: [door]), "changes", "id") == [dropped, door]
+  })
+}
+
+test "a deferred change counts toward its sheet's limit" {
+  with_server(() => {
+    office = open_office()
+    office.add_sheets(["A"])
+    expect office.cut_off(changes: [office.submit(["A"])]).status() == 201
+    for _ in 0..499 { _ = office.submit(["A"]) }
+    expect office.engineer.post("{office.path}/changes", change_body(["A"])).status() == 409
   })
 }

@@ -3,7 +3,7 @@ import error
 import json { Json }
 import server/http { Created, Reply, Request, Response, SignedIn }
 import server/verbs { Verbs }
-import /src/core/issue { Issue, changes_to_issue }
+import /src/core/issue { Issue, NotAccepted, NothingToIssue }
 import /src/core/sheet { Sheet, SheetNumber }
 import /src/state { State, Viewer, database }
 import ./paging { Paging }
@@ -29,16 +29,22 @@ fn create(caller: SignedIn<Text>, request: Request, project: Str, new: NewIssue)
   write_in(project, request, caller, (state, tx) => {
     manager = state.actor(tx, project, :issue)
     sheets = new.sheets.map(sheet => Text(sheet))
-    if sheets.find_where(sheet => not state.has_open_changes_on(manager, sheet)) is some(position) {
-      problem = error.conflict("no open change affects that sheet", code: "nothing_to_issue")
-      fail error.with_field(problem, "sheets[{position}]")
+    (number, issue) = state.issue_groups(manager, sheets, tx.now) catch refusal {
+      fail match refusal {
+        NothingToIssue(idle) => {
+          problem = if state.has_open_changes_on(manager, sheets[idle.position]) {
+            error.conflict("every change on that sheet is deferred", code: "nothing_to_issue")
+          } else {
+            error.conflict("no open change affects that sheet", code: "nothing_to_issue")
+          }
+
+          error.with_field(problem, "sheets[{idle.position}]")
+        }
+        NotAccepted(waiting) =>
+          error.conflict("markups that are not yet accepted: {waiting.markups}", code: "not_ready")
+      }
     }
 
-    (number, issue) = state.issue_groups(manager, sheets, tx.now) catch waiting {
-      fail error.conflict("markups that are not yet accepted: {waiting.markups}", code: "not_ready")
-    }
-
-    prove every sheet, _ in issue.revisions { not state.has_open_changes_on(manager, sheet) }
     Created(show_issue(state, manager, number, issue)).respond()
   })
 }

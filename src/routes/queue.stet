@@ -33,8 +33,8 @@ fn show_group(ranked: Ranked) -> GroupView {
 
 fn list_groups(caller: SignedIn<Text>, request: Request, project: Str) -> GroupList {
   database.read(request, state => {
-    open = state.open_changes(state.viewer(caller, project))
-    GroupList { groups: rank_groups(open).map(show_group) }
+    active = state.active_changes(state.viewer(caller, project))
+    GroupList { groups: rank_groups(active).map(show_group) }
   })
 }
 
@@ -47,7 +47,7 @@ data Queue is Json { sheets: List<QueuedSheet>, total: Int }
 // The sheets that are free to claim, best first.
 fn free_sheets(state: State, viewer: Viewer) -> List<QueuedSheet> {
   var free = List<QueuedSheet>()
-  for waiting in waiting_sheets(state.open_changes(viewer)) {
+  for waiting in waiting_sheets(state.active_changes(viewer)) {
     sheet = state.known_sheet(viewer, waiting.number)
     if sheet.holder is not none { continue }
 
@@ -86,7 +86,7 @@ fn list_checks(caller: SignedIn<Text>, request: Request, project: Str, top: Top)
     checker = state.viewer(caller, project)
     checker.permit(:check)
     var checks = Checks { markups: [], total: 0 }
-    for ranked in rank_groups(state.open_changes(checker)) {
+    for ranked in rank_groups(state.active_changes(checker)) {
       for entry in ranked.group.changes {
         for sheet, markup in entry.change.markups {
           if markup.refusal(checker.id, :accept) is not none { continue }

@@ -55,6 +55,7 @@ pub data ChangeView is Json {
   title: Text,
   status: Status,
   back_out: Bool,
+  deferred: Bool,
   issue: Int?,
   submitted_by: Text,
   submitted_at: Moment,
@@ -67,6 +68,7 @@ pub fn show_change(state: State, viewer: Viewer, id: Str, change: Change) -> Cha
     title: change.title,
     status: change.status,
     back_out: change.back_out,
+    deferred: state.is_deferred(viewer, change),
     issue: change.issue,
     submitted_by: state.name_of(viewer, change.submitted_by),
     submitted_at: change.submitted_at,
@@ -74,7 +76,7 @@ pub fn show_change(state: State, viewer: Viewer, id: Str, change: Change) -> Cha
   }
 }
 
-// A sheet, with the markups of every open change that affects it.
+// A sheet, with the markups of every open change that affects it and isn't deferred.
 pub data SheetView is Json {
   number: Text,
   title: Text,
@@ -84,9 +86,13 @@ pub data SheetView is Json {
 }
 
 pub fn show_sheet(state: State, viewer: Viewer, number: Str, sheet: Sheet) -> SheetView {
-  markups = state.open_ids_on(viewer, number).map(id => {
-    show_markup(state, viewer, id, state.open_change(viewer, id), number)
-  })
+  var markups = List<MarkupView>()
+  for id in state.open_ids_on(viewer, number) {
+    change = state.open_change(viewer, id)
+    if state.is_deferred(viewer, change) { continue }
+
+    markups.push(show_markup(state, viewer, id, change, number))
+  }
 
   SheetView {
     number,
