@@ -116,6 +116,10 @@ pub fn find_groups(open: [OpenChange]) -> List<Group> {
   groups.values()
 }
 
+// A group is wholly inside a cut-off or wholly outside it, since what would link the two is
+// deferred.
+pub fn Group.is_cut_off(self) -> Bool { @changes.any(entry => entry.change.is_in_cut_off()) }
+
 // In order of their numbers.
 pub fn Group.sheets(self) -> List<Text> {
   // No change's sheet is left out.

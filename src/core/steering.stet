@@ -60,10 +60,10 @@ fn progress_of(group: Group) -> Progress {
   progress
 }
 
-pub data Ranked { group: Group, progress: Progress }
+pub data Ranked { group: Group, is_cut_off: Bool, progress: Progress }
 
-// The fewest unaccepted markups come first, and then the fewest that still need a drafter. A tie
-// keeps the order of `open`.
+// A cut-off's groups come first, then those with the fewest unaccepted markups, and then the fewest
+// that still need a drafter. A tie keeps the order of `open`.
 pub fn rank_groups(open: [OpenChange]) -> List<Ranked> {
   claim every ranked in result {
     any i in 0..open.size { is_group(ranked.group.changes, open, i) }
@@ -77,8 +77,11 @@ pub fn rank_groups(open: [OpenChange]) -> List<Ranked> {
     ranked.progress.is_ready() == every entry in ranked.group.changes { is_accepted(entry.change) }
   }
 
-  var ranking = find_groups(open).map(group => Ranked { group, progress: progress_of(group) })
-  ranking.sort_by(ranked => (ranked.progress.unaccepted(), ranked.progress.to_draft))
+  var ranking = find_groups(open)
+    .map(group => Ranked { group, is_cut_off: group.is_cut_off(), progress: progress_of(group) })
+  ranking.sort_by(
+    ranked => (not ranked.is_cut_off, ranked.progress.unaccepted(), ranked.progress.to_draft)
+  )
   ranking
 }
 
@@ -103,7 +106,7 @@ pub data WaitingSheet { number: Text, markups: Int, left_in_group: Int }
 // The sheets that have markups for a drafter, best first. Within a group they go by number.
 pub fn waiting_sheets(open: [OpenChange]) -> List<WaitingSheet> {
   var waiting = List<WaitingSheet>()
-  for Ranked { group, progress } in rank_groups(open) {
+  for Ranked { group, progress, .. } in rank_groups(open) {
     var counts = Map<Text, Int>()
     for entry in group.changes {
       for sheet, markup in entry.change.markups {

@@ -18,13 +18,21 @@ pub fn add_routes(edit router: http.Router<Text>) {
   router.read("GET /projects/:project/checks", list_checks)
 }
 
-data GroupView { ready: Bool, sheets: List<Text>, changes: List<ChangeName>, markups: Progress }
+data GroupView {
+  ready: Bool,
+  cut_off: Bool,
+  sheets: List<Text>,
+  changes: List<ChangeName>,
+  markups: Progress,
+}
+
 data GroupList is Json { groups: List<GroupView> }
 
 fn show_group(ranked: Ranked) -> GroupView {
-  Ranked { group, progress } = ranked
+  Ranked { group, is_cut_off, progress } = ranked
   GroupView {
     ready: progress.is_ready(),
+    cut_off: is_cut_off,
     sheets: group.sheets(),
     changes: group.changes.map(entry => name_change(entry.id, entry.change)),
     markups: progress,

@@ -1,6 +1,6 @@
 import tasks
 import server/scenarios
-import /src/office { Office, open_office, with_server }
+import /src/office { Office, column, open_office, with_server }
 
 with scenarios
 
@@ -89,5 +89,26 @@ test "a checker is offered others' drafting, with the nearly finished group firs
     for_pat = office.pat.get("{office.path}/checks")
     expect for_pat.int_at("total") == 1 and for_pat.text_at("markups.0.sheet") == "A"
     expect office.drafter.get("{office.path}/checks").status() == 403
+  })
+}
+
+test "a cut-off's groups come first, in their usual order" {
+  with_server(() => {
+    office = open_office()
+    office.add_sheets(["A", "B", "C", "D", "E", "F", "G", "H", "I"])
+    for sheets in [["A", "B"][..], ["C", "D", "E", "F"], ["G", "H", "I"]] {
+      _ = office.submit(sheets)
+    }
+
+    for sheet in ["A", "C", "G"] { office.draft(office.drafter, sheet) }
+    expect office.cut_off(["C", "G"]).status() == 201
+
+    groups = office.drafter.get("{office.path}/groups")
+    expect List.filled_by(3, i => groups.json_at("groups.{i}.cut_off")) == ["true", "true", "false"]
+    expect queued(office) == ["H", "I", "D", "E", "F", "B"]
+    expect column(office.checker.get("{office.path}/checks"), "markups", "sheet") == ["G", "C", "A"]
+
+    expect office.lift().status() == 204
+    expect queued(office) == ["B", "H", "I", "D", "E", "F"]
   })
 }
