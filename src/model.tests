@@ -23,6 +23,10 @@ type Step =
   | withdraw_oldest
   | issue(Drawing)
   | issue_both(Drawing, Drawing)
+  | cut_off(Drawing)
+  | cut_off_newest
+  | cut_off_oldest
+  | lift
   | crash
 
 type Steps = List<Step> where it.size <= 24
@@ -45,6 +49,21 @@ type Model {
   holders: Map<Drawing, Worker> = Map(),
   revisions: List<Int> = [0, 0, 0, 0],
   issue_lists: List<Text> = [],  // as each was sent when it was made
+  taken_in: List<Text> = [],     // by the latest cut-off, unless it was lifted
+}
+
+fn Model.cut_off_rows(self) -> List<Row> { @rows.filter(row => @taken_in.has(row.change)) }
+
+fn Model.is_closed(self, sheet: Drawing) -> Bool { @cut_off_rows().any(row => row.sheet == sheet) }
+
+// The changes that are deferred, oldest first.
+fn Model.deferred(self) -> List<Text> {
+  changes_in(@rows.filter(row => not @taken_in.has(row.change) and @is_closed(row.sheet)))
+}
+
+fn Model.active_rows(self) -> List<Row> {
+  deferred = @deferred()
+  @rows.filter(row => not deferred.has(row.change))
 }
 
 fn Drawing.number(self) -> Text { @name.upper_ascii() }
@@ -55,7 +74,7 @@ fn Model.submit(edit self, sheets: [Drawing]) {
 }
 
 fn Model.claim(edit self, worker: Worker, sheet: Drawing) {
-  is_waiting = @rows.any(row => row.sheet == sheet and row.is_waiting())
+  is_waiting = @active_rows().any(row => row.sheet == sheet and row.is_waiting())
   works = if @holders.get(sheet) is some(holder) { holder == worker } else { is_waiting }
   reply = @office.on_sheet(@workers[Int(worker)], "claim", sheet.number())
   expect reply.status() == if works { 200 } else { 409 }
@@ -74,8 +93,9 @@ fn Model.claim_next(edit self, worker: Worker) {
 
 fn Model.give_to(edit self, worker: Worker, sheet: Drawing) {
   @holders[sheet] = worker
+  deferred = @deferred()
   for edit row in @rows {
-    if row.sheet == sheet and row.is_waiting() {
+    if row.sheet == sheet and row.is_waiting() and not deferred.has(row.change) {
       row.stage = "drafting"
       row.drafters.push_unique(worker)
     }
@@ -185,9 +205,10 @@ fn Model.accept_the_rest(edit self) {
 // The sheets that have to go out with this one, in order.
 fn Model.group_of(self, first: Drawing) -> List<Drawing> {
   var sheets: List<Drawing> = [first]
+  rows = @active_rows()
   for _ in Drawing.all {
-    for row in @rows {
-      if @rows.any(other => other.change == row.change and sheets.has(other.sheet)) {
+    for row in rows {
+      if rows.any(other => other.change == row.change and sheets.has(other.sheet)) {
         sheets.push_unique(row.sheet)
       }
     }
@@ -198,14 +219,15 @@ fn Model.group_of(self, first: Drawing) -> List<Drawing> {
 
 fn Model.left_in_group(self, sheet: Drawing) -> Int {
   sheets = @group_of(sheet)
-  @rows.count(row => sheets.has(row.sheet) and row.stage != "accepted")
+  @active_rows().count(row => sheets.has(row.sheet) and row.stage != "accepted")
 }
 
 // The rows of each group, in the order that NOTES.md gives. `rows` has the oldest change first.
 fn Model.groups(self) -> List<List<Row>> {
-  groups = @rows.group_by(row => @group_of(row.sheet)).values()
+  groups = @active_rows().group_by(row => @group_of(row.sheet)).values()
   groups.sorted_by(
     rows => (
+      not @taken_in.has(rows[0].change),
       rows.count(row => row.stage != "accepted"),
       rows.count(row => row.is_waiting()),
       @rows.find(rows[0]) else panic("a group is made of the model's rows"),
@@ -222,26 +244,72 @@ fn Model.queue(self) -> List<Drawing> {
 fn changes_in(rows: [Row]) -> List<Text> { Set.of(rows.map(row => row.change)).keys() }
 
 fn Model.issue(edit self, named: [Drawing]) {
-  works = named.all(sheet => @rows.any(row => row.sheet == sheet) and @left_in_group(sheet) == 0)
+  rows = @active_rows()
+  has_changes = named.all(sheet => rows.any(row => row.sheet == sheet))
+  works = has_changes and named.all(sheet => @left_in_group(sheet) == 0)
   reply = @office.issue(named.map(sheet => sheet.number()))
   expect reply.status() == if works { 201 } else { 409 }
-  if not works { return }
+  if not works {
+    expect reply.text_at("error") == if has_changes { "not_ready" } else { "nothing_to_issue" }
+    return
+  }
 
   @issue_lists.push(reply.body)
   expect reply.int_at("number") == @issue_lists.size
 
   sheets = Drawing.all.filter(sheet => named.any(first => @group_of(first).has(sheet)))
-  expect column(reply, "changes", "id") == changes_in(@rows.filter(row => sheets.has(row.sheet)))
+  issued = changes_in(rows.filter(row => sheets.has(row.sheet)))
+  expect column(reply, "changes", "id") == issued
   expect reply.int_at("sheets.size") == sheets.size
   for i, sheet in sheets {
     @revisions[Int(sheet)] += 1
-    changes = @rows.filter(row => row.sheet == sheet).map(row => row.change)
+    changes = rows.filter(row => row.sheet == sheet).map(row => row.change)
     expect reply.text_at("sheets.{i}.number") == sheet.number()
     expect reply.int_at("sheets.{i}.revision") == @revisions[Int(sheet)]
     expect reply.json_at("sheets.{i}.changes") == json.encode(changes)
   }
 
-  @rows.retain(row => not sheets.has(row.sheet))
+  @rows.retain(row => not issued.has(row.change))
+  for left in @rows {
+    if sheets.has(left.sheet) { expect not @is_begun(left.change) }
+  }
+}
+
+fn Model.is_begun(self, change: Str) -> Bool {
+  @rows.any(row => row.change == change and not row.drafters.is_empty())
+}
+
+// `named` has the changes that this request takes in, before any that are begun are added.
+fn Model.cut_off(edit self, reply: Reply, named: List<Text>) {
+  if not @cut_off_rows().is_empty() or named.is_empty() {
+    expect reply.status() == 409
+    expect reply.text_at("error")
+      == if @cut_off_rows().is_empty() { "nothing_to_issue" } else { "cut_off_running" }
+    return
+  }
+
+  expect reply.status() == 201 and reply.body == @get("cut-off").body
+  @taken_in = named
+  while @deferred().first_where(change => @is_begun(change)) is some(change) {
+    @taken_in.push(change)
+  }
+}
+
+fn Model.cut_off_sheet(edit self, sheet: Drawing) {
+  sheets = @group_of(sheet)
+  @cut_off(
+    @office.cut_off([sheet.number()]),
+    changes_in(@rows.filter(row => sheets.has(row.sheet))),
+  )
+}
+
+fn Model.cut_off_change(edit self, change: Text) {
+  @cut_off(@office.cut_off(changes: [change]), [change])
+}
+
+fn Model.lift(edit self) {
+  expect @office.lift().status() == if @cut_off_rows().is_empty() { 404 } else { 204 }
+  @taken_in.clear()
 }
 
 fn Model.take_step(edit self, step: Step) {
@@ -264,6 +332,10 @@ fn Model.take_step(edit self, step: Step) {
     :withdraw_oldest => if @rows.first() is some(row) { @withdraw(row.change) }
     :issue(sheet) => @issue([sheet])
     :issue_both(one, other) => @issue([one, other])
+    :cut_off(sheet) => @cut_off_sheet(sheet)
+    :cut_off_newest => if @rows.last() is some(row) { @cut_off_change(row.change) }
+    :cut_off_oldest => if @rows.first() is some(row) { @cut_off_change(row.change) }
+    :lift => @lift()
     :crash => {
       kill()
       start([])
@@ -280,7 +352,7 @@ fn Model.compare_sheet(self, sheet: Drawing) {
     none => expect not reply.contains("held_by")
   }
 
-  rows = @rows.filter(row => row.sheet == sheet)
+  rows = @active_rows().filter(row => row.sheet == sheet)
   expect column(reply, "markups", "change") == rows.map(row => row.change)
   expect column(reply, "markups", "stage") == rows.map(row => row.stage)
   for i, row in rows {
@@ -302,6 +374,10 @@ fn Model.compare_groups(self) {
         == "{rows.any(row => row.change == change and row.back_out)}"
     }
 
+    for row in rows {
+      expect reply.json_at("groups.{i}.cut_off") == "{@taken_in.has(row.change)}"
+    }
+
     expect reply.json_at("groups.{i}.ready") == "{rows.all(row => row.stage == "accepted")}"
     expect reply.json_at("groups.{i}.markups")
       == json.object()
@@ -320,7 +396,7 @@ fn Model.compare_queue(self) {
   for i, sheet in queue {
     expect reply.int_at("sheets.{i}.left_in_group") == @left_in_group(sheet)
     expect reply.int_at("sheets.{i}.markups")
-      == @rows.count(row => row.sheet == sheet and row.is_waiting())
+      == @active_rows().count(row => row.sheet == sheet and row.is_waiting())
   }
 }
 
@@ -335,11 +411,44 @@ fn Model.compare_checks(self, worker: Worker) {
   expect column(reply, "markups", "sheet") == offered.map(row => row.sheet.number())
 }
 
+fn Model.compare_cut_off(self) {
+  (open, deferred) = (@get("changes"), @deferred())
+  expect column(open, "changes", "id") == changes_in(@rows)
+  for i, change in changes_in(@rows) {
+    expect open.json_at("changes.{i}.deferred") == "{deferred.has(change)}"
+  }
+
+  (reply, rows) = (@get("cut-off"), @cut_off_rows())
+  expect reply.status() == if rows.is_empty() { 404 } else { 200 }
+  if rows.is_empty() { return }
+
+  closed = Drawing.all.filter(sheet => @is_closed(sheet))
+  expect column(reply, "changes", "id") == changes_in(rows)
+  expect column(reply, "deferred", "id") == deferred
+  expect reply.json_at("sheets") == json.encode(closed.map(sheet => sheet.number()))
+
+  unfinished =
+    closed.filter(sheet => rows.any(row => row.sheet == sheet and row.stage != "accepted"))
+  expect reply.int_at("outstanding.size") == unfinished.size
+  for i, sheet in unfinished {
+    here = rows.filter(row => row.sheet == sheet)
+    var expected = json.object().put("number", sheet.number())
+    if @holders.get(sheet) is some(holder) { expected = expected.put("held_by", holder.name) }
+    expect reply.json_at("outstanding.{i}")
+      == expected
+        .put("to_draft", here.count(row => row.is_waiting()))
+        .put("being_drafted", here.count(row => row.stage == "drafting"))
+        .put("to_check", here.count(row => row.stage == "drafted"))
+        .finish()
+  }
+}
+
 fn Model.compare(self) {
   expect @office.revisions() == @revisions
   for sheet in Drawing.all { @compare_sheet(sheet) }
   @compare_groups()
   @compare_queue()
+  @compare_cut_off()
   for worker in Worker.all { @compare_checks(worker) }
   for i, list in @issue_lists { expect @get("issues/{i + 1}").body == list }
 }
@@ -419,5 +528,51 @@ test "it agrees as changes are backed out" with scenarios {
 
   compare_after_each(steps, model => {
     expect model.rows.is_empty() and model.revisions == [0, 1, 1, 1]
+  })
+}
+
+// The oldest change is cut off, and brings the one that's begun on B. That defers the one on C and
+// D.
+fn cut_off_at_once() -> List<Step> {
+  [
+    :submit(:a, :b),
+    :submit(:b, :c),
+    :submit(:c, :d),
+    :submit(:d, :d),
+    :claim(:pat, :b),
+    :cut_off_oldest,
+  ]
+}
+
+test "it agrees on whatever follows a cut-off" (steps: Steps) with scenarios {
+  set_time_limit(120s)
+  compare_after_each(cut_off_at_once() + steps, _ => {})
+}
+
+test "it agrees as cut-offs shrink, end and are lifted" with scenarios {
+  set_time_limit(120s)
+
+  // A change on A arrives too late. D is drafted around the deferred change, and goes out first.
+  var steps = cut_off_at_once()
+  steps.append([
+    :submit(:a, :a),
+    :claim(:sam, :d),
+    :hand_in(:sam, :d),
+    :accept_the_rest,
+    :issue(:d),
+  ])
+
+  // The oldest is backed out, which opens A. The late change is begun there, and stays outside.
+  steps.append([:hand_in(:pat, :b), :withdraw_oldest, :claim(:sam, :a), :cut_off(:a), :crash])
+
+  // The rest is finished, and goes out together with work from outside the cut-off.
+  steps.append([:work_through(:sam), :accept_the_rest, :submit(:b, :a), :issue_both(:a, :c)])
+
+  // A second cut-off is lifted while a sheet is held, and a third ends by a withdrawal.
+  steps.append([:cut_off(:d), :submit(:d, :a), :claim(:pat, :d), :lift, :lift, :claim(:pat, :d)])
+  steps.append([:submit(:b, :b), :cut_off_newest, :withdraw_newest])
+
+  compare_after_each(steps, model => {
+    expect model.cut_off_rows().is_empty() and model.revisions == [1, 1, 1, 1]
   })
 }
