@@ -46,6 +46,10 @@ fn work_through(pile: Pile, crowd: Crowd) {
   turns = timed("pass them around", () => pass_around(crowd, project, sheets))
   if turns != pile.turns { panic("{turns} drafters had a turn, and not {pile.turns}") }
 
+  first = json.object().put("changes", changes[..1]).finish()
+  _ = timed("cut off", () => call(crowd.manager, "POST", "{project}/cut-off", first, 201))
+  _ = timed("lift", () => call(crowd.manager, "DELETE", "{project}/cut-off", status: 204))
+
   timed(
     "draft",
     () => for sheet in sheets {

@@ -8,8 +8,9 @@ import web
 import ./built { add_sheets, call, change_body, new_project, sign_up, start, text_in, timed }
 
 // Change number n is on `width` sheets in a row, beginning with number `n * stride`. If the
-// backlog `is_dropped`, every change is backed out once it has been accepted.
-pub data Shape { name: Text, changes: Int, width: Int, stride: Int, is_dropped: Bool = false }
+// backlog `is_dropped`, every change is backed out once it has been accepted. If it `is_cut_off`,
+// its last change goes out by itself, and then a cut-off of the rest has to outlast a restart.
+pub data Shape { name: Text, changes: Int, width: Int, stride: Int, is_dropped: Bool = false, is_cut_off: Bool = false }
 
 fn Shape.sheet_count(self) -> Int { (@changes - 1) * @stride + @width }
 fn Shape.sheets(self) -> List<Text> { List.filled_by(@sheet_count(), n => sheet_number(n)) }
@@ -53,7 +54,54 @@ fn back_out(
   (last, call(ann, "GET", last))
 }
 
-// Ann does everything but the checking. Returns the path and text of something that's now final.
+fn count_in(reply: [u8], list: Str) -> Int { json.parse(reply).at(list).items().count() }
+
+fn cut_off(ann: web.Client, project: Url, sheets: [Text], changes: [Text]) -> List<u8> {
+  body = json.object().put("sheets", sheets).put("changes", changes).finish()
+  timed("cut off", () => call(ann, "POST", "{project}/cut-off", body, 201))
+}
+
+// Issues the last change past those that it defers. It's the last so that their closed sheets come
+// late in their lists.
+fn issue_last(shape: Shape, ann: web.Client, cy: web.Client, project: Url, changes: [Text]) {
+  last = changes.size - 1
+  made = cut_off(ann, project, [], changes[last..])
+  overlaps = List.filled_by(last, n => (last - n) * shape.stride < shape.width)
+  if count_in(made, "deferred") != overlaps.count(does => does) { panic("the wrong changes were deferred") }
+
+  for list in ["cut-off", "groups", "queue", "changes"] {
+    _ = timed("read {list}", () => call(ann, "GET", "{project}/{list}"))
+  }
+
+  _ = timed("claim the next sheet", () => call(ann, "POST", "{project}/queue/claim"))
+  sheets = List.filled_by(shape.width, markup => shape.sheet(last, markup))
+  timed("draft and accept", () => for sheet in sheets {
+    _ = call(ann, "POST", "{project}/sheets/{sheet}/claim")
+    _ = call(ann, "POST", "{project}/sheets/{sheet}/hand-in")
+    _ = call(cy, "POST", "{project}/changes/{changes[last]}/markups/{sheet}/accept")
+  })
+
+  body = json.object().put("sheets", sheets).finish()
+  issued = timed("issue", () => call(ann, "POST", "{project}/issues", body, 201))
+  if count_in(issued, "changes") != 1 { panic("the change didn't go out by itself") }
+  _ = call(ann, "GET", "{project}/cut-off", status: 404)
+}
+
+fn cut_off_in_turns(shape: Shape, ann: web.Client, cy: web.Client, project: Url, changes: [Text]) -> (Url, List<u8>) {
+  if count_in(cut_off(ann, project, shape.sheets(), changes), "changes") != changes.size {
+    panic("a change was left out")
+  }
+
+  for list in ["cut-off", "groups", "queue"] {
+    _ = timed("read {list}", () => call(ann, "GET", "{project}/{list}"))
+  }
+
+  _ = timed("lift", () => call(ann, "DELETE", "{project}/cut-off", status: 204))
+  issue_last(shape, ann, cy, project, changes)
+  ("{project}/cut-off", cut_off(ann, project, [], changes[..changes.size - 1]))
+}
+
+// Ann does everything but the checking. Returns the path and text of something that has to last.
 fn work_through(shape: Shape, ann: web.Client, cy: web.Client) -> (Url, List<u8>) {
   Console.print(shape.name)
   project = new_project(ann, "ann")
@@ -68,6 +116,8 @@ fn work_through(shape: Shape, ann: web.Client, cy: web.Client) -> (Url, List<u8>
   }))
 
   _ = call(ann, "POST", "{project}/changes", change_body(sheets[..1]), 409)
+  if shape.is_cut_off { return cut_off_in_turns(shape, ann, cy, project, changes) }
+
   _ = timed("list the changes", () => call(ann, "GET", "{project}/changes?limit=200"))
   _ = timed("list the groups", () => call(ann, "GET", "{project}/groups"))
   _ = timed("list the queue", () => call(ann, "GET", "{project}/queue?limit=200"))
@@ -79,6 +129,10 @@ fn work_through(shape: Shape, ann: web.Client, cy: web.Client) -> (Url, List<u8>
   )
   _ = call(ann, "PUT", "{project}/people/ann", `{"roles":["manager","drafter"]}`)
   draft_and_accept(shape, ann, cy, project, changes)
+
+  // Every change has been begun, so the first brings its whole group.
+  _ = cut_off(ann, project, [], changes[..1])
+  _ = timed("lift", () => call(ann, "DELETE", "{project}/cut-off", status: 204))
   if shape.is_dropped { return back_out(shape, ann, cy, project, changes) }
 
   everything = json.object().put("sheets", sheets).finish()
