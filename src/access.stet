@@ -215,6 +215,13 @@ fn State.open_ids_on_any(self, viewer: Viewer, sheets: [Text]) -> Set<Text> {
 
 // Those of them that aren't deferred.
 fn State.active_ids_on_any(self, viewer: Viewer, sheets: [Text]) -> Set<Text> {
+  claim every id: Text {
+    result.has(id)
+      == (@changes.row((viewer.project, id)) is some(change)
+        and not @defers(viewer.project, change)
+        and any sheet in sheets { @is_open_on(viewer.project, id, sheet) })
+  }
+
   var ids = @open_ids_on_any(viewer, sheets)
   if @has_cut_off(viewer) {
     ids.retain(id => @change(viewer, id) is some(change) and not @is_deferred(viewer, change))
@@ -229,7 +236,10 @@ fn State.active_ids_on_any(self, viewer: Viewer, sheets: [Text]) -> Set<Text> {
 pub fn State.step_markups(edit self, viewer: Viewer, step: Step, sheets: Set<Text>) -> Bool {
   claim identical(self, State { ..old self, changes: @changes })
   claim every key: (Text, Text) {
-    if key.0 == viewer.project and (old @changes).row(key) is some(was) and was.status == :open {
+    if key.0 == viewer.project
+        and (old @changes).row(key) is some(was)
+        and was.status == :open
+        and not (old self).defers(viewer.project, was) {
       @changes.row(key) is some(now) and now.is_after(was, step, sheets)
     } else {
       identical(@changes.row(key), (old @changes).row(key))

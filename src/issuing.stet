@@ -4,17 +4,26 @@ part of state
 // Issues the whole group of each of these sheets, and returns the issue with its number. It fails
 // if any of them has no group, or isn't finished.
 pub fn State.issue_groups(edit self, manager: Viewer, sheets: [Text], now: Moment) -> (Int, Issue) {
-  // It has every open change that's on a sheet that was asked for.
+  // It has every open change that's on a sheet that was asked for, unless that's deferred.
   claim if succeeds {
     every id: Text, sheet: Text {
       if sheets.has(sheet) and (old self).is_open_on(manager.project, id, sheet) {
-        result.1.changes.has(id)
+        result.1.changes.has(id) or (old self).defers_row(manager.project, id)
       }
     }
   }
 
-  claim if succeeds and sheets.size > 0 and (old self).has_open_changes_on(manager, sheets[0]) {
-    not result.1.changes.is_empty()
+  claim if succeeds and sheets.size > 0 { not result.1.changes.is_empty() }
+
+  // Once a cut-off's own changes are accepted, its sheets go out, whatever else is open.
+  claim if (old self).cut_offs_have_all_begun()
+      and (every sheet in sheets { (old self).closes(manager.project, sheet) })
+      and every id: Text {
+        if (old self).is_cut_off(manager.project, id) {
+          (old @changes).row((manager.project, id)) is some(change) and is_accepted(change)
+        }
+      } {
+    succeeds
   }
 
   // The changes that it lists go out in it, and no others are touched.
@@ -28,7 +37,7 @@ pub fn State.issue_groups(edit self, manager: Viewer, sheets: [Text], now: Momen
     }
   }
 
-  // Each of its sheets carries one of those, and is left with no open change.
+  // Each of its sheets carries one of those, and is left with no open change but deferred ones.
   claim if succeeds {
     every sheet, _ in result.1.revisions {
       any id in result.1.changes { (old self).is_open_on(manager.project, id, sheet) }
@@ -37,7 +46,9 @@ pub fn State.issue_groups(edit self, manager: Viewer, sheets: [Text], now: Momen
 
   claim if succeeds {
     every id: Text, sheet: Text {
-      if result.1.revisions.has(sheet) { not @is_open_on(manager.project, id, sheet) }
+      if result.1.revisions.has(sheet) and @is_open_on(manager.project, id, sheet) {
+        (old self).defers_row(manager.project, id)
+      }
     }
   }
 
@@ -49,8 +60,13 @@ pub fn State.issue_groups(edit self, manager: Viewer, sheets: [Text], now: Momen
   }
 
   claim if succeeds and (old self).drafts_are_held() { @drafts_are_held() }
+  claim if succeeds and (old self).cut_offs_have_all_begun() { @cut_offs_have_all_begun() }
 
   active = @active_changes(manager)
+  prove if @cut_offs_have_all_begun() {
+    can_split(active, active.map(entry => entry.change.cut_off is not none))
+  }
+
   require_changes_on(active, sheets)
   changes = changes_to_issue(active, sheets)
   number = @issue_count(manager) + 1
@@ -68,6 +84,7 @@ pub fn State.issue_groups(edit self, manager: Viewer, sheets: [Text], now: Momen
 // Adds one to the revision of each of these sheets, and returns the new ones.
 fn State.raise_revisions(edit self, viewer: Viewer, numbers: [Text]) -> Map<Text, Int> {
   claim every number: Text { result.has(number) == numbers.has(number) }
+  claim if (old self).drafts_are_held() { @drafts_are_held() }
 
   var revisions = Map<Text, Int>()
   spec before = self
@@ -104,6 +121,7 @@ fn State.mark_issued(edit self, viewer: Viewer, changes: [OpenChange], number: I
         and not (project == viewer.project and any entry in changes { entry.id == id }))
   }
 
+  claim if (old self).drafts_are_held() { @drafts_are_held() }
   claim every entry in changes { @changes.row((viewer.project, entry.id))?.issue == number }
   claim every key: (Text, Text) {
     identical(@changes.row(key), (old @changes).row(key))

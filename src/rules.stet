@@ -239,6 +239,10 @@ inline fn issues_only_changed_sheets(before: State, after: State) -> Bool {
 }
 
 fn State.changes_open_on(self, project: Str, sheets: [Text]) -> Set<Text> {
+  claim every id: Text {
+    result.has(id) == any sheet in sheets { @is_open_on(project, id, sheet) }
+  }
+
   var ids = Set<Text>()
   for sheet in sheets {
     ids.extend(
@@ -251,6 +255,9 @@ fn State.changes_open_on(self, project: Str, sheets: [Text]) -> Set<Text> {
 
 // Whether a change is outside the project's cut-off, and names one of its sheets.
 fn State.cuts_out(self, project: Str, change: Change) -> Bool {
+  claim result
+    == (change.cut_off is none and any sheet, _ in change.markups { @closes(project, sheet) })
+
   change.cut_off is none
     and change.markups.any((sheet, _) => @changes.count_by(it => it.closing, (project, sheet)) > 0)
 }
@@ -403,6 +410,26 @@ inline fn never_claims_deferred(before: State, after: State) -> Bool {
     is_first_claim = is_unclaimed(was) and not is_unclaimed(now)
     not (is_first_claim and before.cuts_out(project, was))
   })
+}
+
+// Every begun change on a closed sheet is in the cut-off.
+spec fn State.cut_offs_have_all_begun(self) -> Bool {
+  every project: Text, id: Text, sheet: Text {
+    if @changes.row((project, id)) is some(change)
+        and change.status == :open
+        and change.markups.has(sheet)
+        and change.was_claimed()
+        and @closes(project, sheet) {
+      change.cut_off is not none
+    }
+  }
+}
+
+// This covers a new store, and one that was saved before there were cut-offs.
+pub proof fn holds_with_no_cut_off(state: State) {
+  claim if every project: Text, id: Text { not state.is_cut_off(project, id) } {
+    state.cut_offs_have_all_begun()
+  }
 }
 
 inline fn lifts_whole_cut_off(before: State, after: State) -> Bool {

@@ -9,8 +9,8 @@ import server/saved_state { Tx }
 import server/store
 import ./core/change { Change, CutOff, OpenChange, Status }
 import ./core/cut_off { changes_to_cut_off }
-import ./core/groups { Group }
-import ./core/issue { Issue, changes_to_issue, require_changes_on }
+import ./core/groups { Group, can_split, overlap }
+import ./core/issue { Issue, changes_to_issue, is_accepted, require_changes_on }
 import ./core/markup { Markup, Step }
 import ./core/roles { Action, Role, may }
 import ./core/sheet { Sheet }
@@ -324,6 +324,11 @@ pub State is saved_state.Stored {
     kept_waiting =
       tx.keeps_rule("a deferred change is never claimed", never_claims_deferred(before, after))
     proved require kept_waiting
+
+    // So nothing outside a cut-off holds up its groups, as `active_changes` claims.
+    if not tx.skips_proof {
+      proved require if before.cut_offs_have_all_begun() { after.cut_offs_have_all_begun() }
+    }
 
     kept_until_lifted = tx.keeps_rule(
       "an open change stays in its cut-off until all of that is lifted",

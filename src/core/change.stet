@@ -26,7 +26,15 @@ fn are_accepted(markups: Map<Text, Markup>) -> Bool {
 }
 
 // Once a drafter has claimed any of its markups, part of it may be on the drawings.
-pub fn Change.is_begun(self) -> Bool { @markups.any((_, markup) => not markup.drafters.is_empty()) }
+pub fn Change.is_begun(self) -> Bool {
+  claim result == @was_claimed()
+
+  @markups.any((_, markup) => not markup.drafters.is_empty())
+}
+
+pub spec fn Change.was_claimed(self) -> Bool {
+  any _, markup in @markups { not markup.drafters.is_empty() }
+}
 
 pub fn Change.is_in_cut_off(self) -> Bool { @status is :open and @cut_off is not none }
 

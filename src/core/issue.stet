@@ -16,13 +16,17 @@ pub data NotAccepted { markups: Int }
 pub data NothingToIssue { position: Int }
 
 pub fn require_changes_on(open: [OpenChange], sheets: [Text]) {
+  claim succeeds == every sheet in sheets {
+    any entry in open { entry.change.markups.has(sheet) }
+  }
+
   changed = Set.of(open.flat_map(entry => entry.change.markups.keys()))
   if sheets.find_where(sheet => not changed.has(sheet)) is some(position) {
     fail NothingToIssue { position }
   }
 }
 
-spec fn is_on_any(change: Change, sheets: [Text]) -> Bool {
+pub spec fn is_on_any(change: Change, sheets: [Text]) -> Bool {
   any sheet in sheets { change.markups.has(sheet) }
 }
 

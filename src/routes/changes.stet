@@ -36,6 +36,8 @@ fn submit(caller: SignedIn<Text>, request: Request, project: Str, new: NewChange
     id = tx.new_id()
     var markups = Map<Text, Markup>()
     for position, NewMarkup { sheet, instruction } in new.markups {
+      invariant every _, markup in markups { markup.drafters.is_empty() }
+
       if state.sheet(engineer, sheet) is none {
         fail bad_sheet(position, "that sheet isn't in the register", "unknown_sheet")
       }
@@ -49,6 +51,7 @@ fn submit(caller: SignedIn<Text>, request: Request, project: Str, new: NewChange
     }
 
     change = Change { title: new.title, submitted_by: engineer.id, submitted_at: tx.now, markups }
+    prove not change.was_claimed()
     state.add_change(engineer, id, change)
     Created(show_change(state, engineer, id, change)).respond()
   })

@@ -10,7 +10,14 @@ import ./built { add_sheets, call, change_body, new_project, sign_up, start, tex
 // Change number n is on `width` sheets in a row, beginning with number `n * stride`. If the
 // backlog `is_dropped`, every change is backed out once it has been accepted. If it `is_cut_off`,
 // its last change goes out by itself, and then a cut-off of the rest has to outlast a restart.
-pub data Shape { name: Text, changes: Int, width: Int, stride: Int, is_dropped: Bool = false, is_cut_off: Bool = false }
+pub data Shape {
+  name: Text,
+  changes: Int,
+  width: Int,
+  stride: Int,
+  is_dropped: Bool = false,
+  is_cut_off: Bool = false,
+}
 
 fn Shape.sheet_count(self) -> Int { (@changes - 1) * @stride + @width }
 fn Shape.sheets(self) -> List<Text> { List.filled_by(@sheet_count(), n => sheet_number(n)) }
@@ -67,7 +74,9 @@ fn issue_last(shape: Shape, ann: web.Client, cy: web.Client, project: Url, chang
   last = changes.size - 1
   made = cut_off(ann, project, [], changes[last..])
   overlaps = List.filled_by(last, n => (last - n) * shape.stride < shape.width)
-  if count_in(made, "deferred") != overlaps.count(does => does) { panic("the wrong changes were deferred") }
+  if count_in(made, "deferred") != overlaps.count(does => does) {
+    panic("the wrong changes were deferred")
+  }
 
   for list in ["cut-off", "groups", "queue", "changes"] {
     _ = timed("read {list}", () => call(ann, "GET", "{project}/{list}"))
@@ -75,11 +84,14 @@ fn issue_last(shape: Shape, ann: web.Client, cy: web.Client, project: Url, chang
 
   _ = timed("claim the next sheet", () => call(ann, "POST", "{project}/queue/claim"))
   sheets = List.filled_by(shape.width, markup => shape.sheet(last, markup))
-  timed("draft and accept", () => for sheet in sheets {
-    _ = call(ann, "POST", "{project}/sheets/{sheet}/claim")
-    _ = call(ann, "POST", "{project}/sheets/{sheet}/hand-in")
-    _ = call(cy, "POST", "{project}/changes/{changes[last]}/markups/{sheet}/accept")
-  })
+  timed(
+    "draft and accept",
+    () => for sheet in sheets {
+      _ = call(ann, "POST", "{project}/sheets/{sheet}/claim")
+      _ = call(ann, "POST", "{project}/sheets/{sheet}/hand-in")
+      _ = call(cy, "POST", "{project}/changes/{changes[last]}/markups/{sheet}/accept")
+    },
+  )
 
   body = json.object().put("sheets", sheets).finish()
   issued = timed("issue", () => call(ann, "POST", "{project}/issues", body, 201))
@@ -87,7 +99,13 @@ fn issue_last(shape: Shape, ann: web.Client, cy: web.Client, project: Url, chang
   _ = call(ann, "GET", "{project}/cut-off", status: 404)
 }
 
-fn cut_off_in_turns(shape: Shape, ann: web.Client, cy: web.Client, project: Url, changes: [Text]) -> (Url, List<u8>) {
+fn cut_off_in_turns(
+  shape: Shape,
+  ann: web.Client,
+  cy: web.Client,
+  project: Url,
+  changes: [Text],
+) -> (Url, List<u8>) {
   if count_in(cut_off(ann, project, shape.sheets(), changes), "changes") != changes.size {
     panic("a change was left out")
   }
