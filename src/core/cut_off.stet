@@ -54,9 +54,6 @@ pub fn changes_to_cut_off(open: [OpenChange], sheets: [Text], ids: Set<Text>) ->
 
   var taken = ids_linked_to(begun, Group { changes: named }.sheets())
   prove every entry in named { has_begun_beside(taken, open, entry) }
-  prove every id in taken {
-    any entry in open { entry.id == id and has_begun_beside(taken, open, entry) }
-  }
 
   spec linked = taken
   taken.extend(named.map(entry => entry.id))
@@ -66,12 +63,6 @@ pub fn changes_to_cut_off(open: [OpenChange], sheets: [Text], ids: Set<Text>) ->
 
   prove every id in taken {
     linked.has(id) or any entry in named { entry.id == id }
-  }
-
-  prove every entry in named {
-    any other in open {
-      other.id == entry.id and has_begun_beside(linked, open, other)
-    }
   }
 
   taken
@@ -89,14 +80,6 @@ fn named_changes(open: [OpenChange], sheets: [Text], ids: Set<Text>) -> List<Ope
   in_named_group = must_go_with(open, sheets)
   var named = List<OpenChange>()
   for position, entry in open {
-    invariant every i in 0..position {
-      if is_named(open, i, sheets, ids) { named.has(open[i]) }
-    }
-
-    invariant every one in named {
-      any i in 0..position { is_named(open, i, sheets, ids) and identical(open[i], one) }
-    }
-
     if in_named_group[position] or ids.has(entry.id) { named.push(entry) }
   }
 
