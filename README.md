@@ -2,7 +2,7 @@
 
 An HTTP service that bundles engineers' changes by sheet, and works out which sheets must be issued together so that no change appears half made.
 
-An engineer submits a *change*, with a *markup* for each sheet that it affects. A drafter claims a sheet with its waiting markups and hands it in, and a checker accepts or returns each markup. Changes that share a sheet, directly or through others, form a *group*. The queue offers the nearly finished groups first. Once every markup in a group is accepted, a manager can *issue* it, which raises each of its sheets' revisions by one.
+An engineer submits a *change*, with a *markup* for each sheet that it affects. A drafter claims a sheet with its waiting markups and hands it in, and a checker accepts or returns each markup. Changes that share a sheet, directly or through others, form a *group*. The queue offers the nearly finished groups first. Once every markup in a group is accepted, a manager can *issue* it, which raises each of its sheets' revisions by one. If new changes keep joining a group so that it never finishes, a manager can *cut it off*.
 
 ## Running it
 
@@ -50,20 +50,23 @@ call $ann POST $p/issues '{"sheets":["A-101"]}'   # A-101 goes out at revision 3
 | `PUT /people/NAME` `{roles}` | manager | Gives an account any of `manager`, `engineer`, `drafter` and `checker` |
 | `DELETE /people/NAME` | manager, or NAME | Removes them from the project, and releases their sheets |
 | `POST /sheets` `{number, title, revision?}` | manager, engineer | Registers a sheet, at revision 0 by default |
-| `GET /sheets`, `GET /sheets/NUMBER` | everyone | The register, or one sheet with its open markups |
+| `GET /sheets`, `GET /sheets/NUMBER` | everyone | The register, or one sheet with its open markups that aren't deferred |
 | `POST /changes` `{title, markups: [{sheet, instruction}]}` | engineer | Submits a change |
 | `GET /changes?status=`, `GET /changes/ID` | everyone | Changes that are `open` (the default), `issued` or `withdrawn`, or one change |
 | `POST /changes/ID/withdraw` | manager, engineer | Withdraws a change, or starts to back it out if it has been begun |
-| `GET /groups` | everyone | The groups and their progress, nearest to finished first |
+| `GET /groups` | everyone | The groups and their progress: a cut-off's first, and then the nearest to finished |
 | `GET /queue` | everyone | The sheets that are free to claim, in that order |
 | `POST /queue/claim`, `POST /sheets/NUMBER/claim` | drafter | Claims the first of those, or the one named |
 | `POST /sheets/NUMBER/hand-in` | its holder | Sends the claimed markups for checking |
 | `POST /sheets/NUMBER/release` | its holder, manager | Puts them back in the queue |
-| `GET /checks` | checker | The markups that you may accept, nearly finished groups first |
+| `GET /checks` | checker | The markups that you may accept, in the groups' order |
 | `POST /changes/ID/markups/NUMBER/accept` | checker | Accepts a markup |
 | `POST /changes/ID/markups/NUMBER/return` `{reason}` | checker | Sends it back to be drafted again |
 | `POST /issues` `{sheets}` | manager | Issues those sheets' whole groups, and returns the issue list |
 | `GET /issues`, `GET /issues/N` | everyone | Issue lists, newest first, or one of them |
+| `POST /cut-off` `{sheets?, changes?}` | manager | Starts a cut-off, and returns it |
+| `GET /cut-off` | everyone | The running cut-off, and what's left to do in it |
+| `DELETE /cut-off` | manager | Lifts it |
 
 - A markup's `stage` is `pending`, `drafting`, `drafted`, `returned` or `accepted`.
 - Lists of projects, sheets, changes and issues take `limit` (up to 200), and `from`, which is the previous page's `next`. The queue and the checks take only `limit`.
@@ -82,10 +85,43 @@ A change that nobody has begun is withdrawn at once. If any of its markups has e
 - The change stays `open` and holds up its group until the last of those is accepted, which makes it `withdrawn`. It's never in an issue list, and raises no revision.
 - Withdrawing gets 409 `sheet_held` while one of its markups is `drafting`, and 409 `backing_out` once the back-out has begun. There's no way back.
 
+### Cutting off
+
+Every new change joins its sheets' group, so a busy group may never finish. Cut off when `GET /groups` shows a lot of accepted work waiting on a few markups that keep being added to, or when some changes have to go out next. Name a *change* to send out as little else as possible, or a *sheet* to send out its whole group as it stands.
+
+This goes on from the example above.
+
+```sh
+submit() { call $ann POST $p/changes "{\"title\":\"$1\",\"markups\":[{\"sheet\":\"A-101\",\"instruction\":\"$1\"}]}" | field id; }
+
+sink=$(submit "Add a sink")
+call $ann POST $p/cut-off "{\"changes\":[\"$sink\"]}"   # or '{"sheets":["A-101"]}'
+tile=$(submit "Change the tiles")
+call $ann GET $p/cut-off   # The tiles are deferred, and A-101 has one markup to draft.
+
+call $ann POST $p/queue/claim
+call $ann POST $p/sheets/A-101/hand-in
+call $cy POST $p/changes/$sink/markups/A-101/accept
+call $ann POST $p/issues '{"sheets":["A-101"]}'   # Just the sink goes out, which ends the cut-off.
+call $ann GET $p/changes/$tile                    # It's no longer deferred.
+```
+
+- A cut-off takes in each named change, and each named sheet's whole group. Then it takes in every begun change that shares a sheet with one that's in, including back-outs, until there are no more. It never gains anything after that.
+- Naming nothing gets 400. It gets 409 `cut_off_running` if the project has one, `nothing_to_issue` for a sheet with no open change, and `not_open` for a change that's unknown or closed.
+- A sheet is *closed* while one of the cut-off's open changes is on it. Any other open change that names a closed sheet is *deferred* on all of its sheets, and is left out of groups, the queue, claims, issues and a sheet's `markups`. Issuing a sheet that has only those gets `nothing_to_issue`.
+- A deferred change is still `open`, counts toward the limits, and can be withdrawn at once. Once none of its sheets is closed, it's an ordinary change again, with its original age.
+- The cut-off's groups come first in the groups, the queue and the checks, and can be issued together or one at a time. Work on other sheets goes on, and may go out first.
+- Its changes can be returned, withdrawn and backed out. A back-out stays in it until that's complete, but stops closing the sheets that it drops.
+- It ends when none of its changes is open. Lifting it sooner undoes no work, and frees no sheet. With none running, `GET` and `DELETE` get 404 `no_cut_off`.
+- It's shown with `cut_by`, `cut_at`, its open `changes`, those that are `deferred`, and its closed `sheets`. `outstanding` says what to chase: `{number, held_by, to_draft, being_drafted, to_check}` for each closed sheet where it has markups that aren't accepted.
+- A change that's shown in full has `deferred`, and a group has `cut_off`.
+
 ## What's proved and what's tested
 
 These are proved of every route, taking the store library on trust, and are also checked at every write:
-- A change is issued on all of its sheets at once, and only when every markup in it is accepted. No sheet is issued while it has an open change.
+- A change is issued on all of its sheets at once, and only when every markup in it is accepted.
+- Any change that's left open on an issued sheet was deferred as the issue was made, and none of its markups has a recorded drafter. A deferred change is never claimed.
+- A running cut-off never gains a change or a sheet, and an open change only leaves it when all of it is lifted.
 - An issue lists just the changes that go out in it, at least one, and each of its sheets carries one of them.
 - An issue raises each of its sheets' revisions by exactly one, and nothing else changes a revision.
 - Nobody checks their own drafting. Whoever claims or hands in a markup holds its sheet and is recorded as its drafter, nobody is dropped from that record, and no account in it accepts or returns the markup.
@@ -96,15 +132,18 @@ These are proved of every route, taking the store library on trust, and are also
 - A change begins with every markup pending, keeps its sheets except as a back-out begins, and is final once it's issued or withdrawn.
 - A back-out begins once, while none of the change's markups is being drafted. It puts each markup that has a recorded drafter back to pending, and drops just the others. A change with a recorded drafter is only withdrawn by a back-out, once all of those are accepted again.
 - A back-out is never issued or called off.
-- Only a project's own people change it. Setting roles, registering a sheet, submitting, withdrawing, drafting, checking and issuing each take the role that the table above gives. Once a project exists, someone who isn't its manager changes its people only by leaving.
+- Only a project's own people change it. Setting roles, registering a sheet, submitting, withdrawing, drafting, checking, issuing, cutting off and lifting each take the role that the table above gives. Once a project exists, someone who isn't its manager changes its people only by leaving.
 
 The proof that whoever hands in a markup is recorded needs one fact about what's already stored: a markup that's being drafted is on a sheet that one of its drafters holds. That's proved of an empty store and kept by every write, but isn't checked of data that's loaded. The proof that a back-out is never issued needs another: an open one has a markup that isn't accepted. That's checked whenever a change is edited or loaded.
 
+It's also proved of every route that no begun change on a closed sheet is left outside the cut-off. That's true of any data with no cut-off running, and every write keeps it, but it isn't checked as the server runs. Given that, it's proved that nothing outside a cut-off is in its groups, and that its sheets can be issued once its own changes are accepted.
+
 These are proved of the functions that decide them:
-- The open changes that are read for a project, or for a sheet, are all of them and no others.
-- Changes that share a sheet are in one group, no group could be split, and every open change is in a group.
+- The open changes that are read for a project, or for a sheet, are all of them and no others. So are a project's open changes that aren't deferred, which groups are made of.
+- Changes that share a sheet are in one group, no group could be split, and every change is in a group. That's all said of the open ones that aren't deferred.
 - The groups that are shown are the ones that get issued. Asking for any sheet of a group picks just that group's changes if it's shown as ready, and is refused if it isn't. Asking for several picks their groups and no others, and is refused as unfinished only if one of them is.
 - Withdrawing an open change is refused only while it's being backed out, or one of its markups is being drafted. Otherwise it's withdrawn at once if it has no recorded drafter, and backed out if it has.
+- A cut-off takes in the named changes, the named sheets' groups and the begun changes that are linked to them, and nothing else. Making or lifting one changes no markup, and frees no sheet.
 - Only `POST /join` signs anyone up, and only after the check of the join key. If there's a key, that check only passes a header with the same SHA-256 hash. Reading `JOIN_KEY` and the header's name are only tested.
 - Looking up an outsider in a project gives the same refusal whatever is stored, and whether or not the project exists.
 
@@ -113,7 +152,7 @@ These are only checked at every write: a project keeps a manager, and stays with
 The rest is only tested:
 - The proofs stop short of requests and replies. So it's only tested that a route acts on what was asked, that it accepts a valid request, and that its reply shows the right things, each once. That includes an issue list reading the same each time.
 - What a repeat gets once its sender has left that project, or another.
-- The order of the groups, the queue and the checks, and the counts in them.
+- The order of the groups, the queue and the checks, and the counts in them and in a cut-off's `outstanding`.
 - That nothing else an outsider is sent depends on a project, and that a drafter's sheets are freed when they lose that role or leave.
 
 The tests compare the server with a plain model, compare what an outsider is sent with and without a project, break each rule on purpose, and try races, crashes, full memory and the largest backlogs.
