@@ -82,7 +82,7 @@ pub fn State.active_changes(self, viewer: Viewer) -> List<OpenChange> {
 }
 
 pub fn State.start_cut_off(edit self, manager: Viewer, sheets: [Text], ids: [Text], now: Moment) {
-  require not @has_cut_off(manager)
+  proved require every id: Text { not @is_cut_off(manager.project, id) }
   claim identical(self, State { ..old self, changes: @changes })
   claim every key: (Text, Text) {
     identical(@changes.row(key), (old @changes).row(key))
