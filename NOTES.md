@@ -4,7 +4,7 @@
 None.
 
 ## Rules that must always hold
-1. A change is issued on all of its sheets at once, or on none, and no sheet goes out while it carries part of another change.
+1. A change is issued on all of its sheets at once, including added ones, or on none, and no sheet goes out while it carries part of another change.
 2. Nothing is issued until every markup in it has been handed in by a drafter, and then accepted by a checker.
 3. Nobody checks their own drafting.
 4. Each sheet's revision number rises by exactly one per issue, however many markups that issue contains, and at no other time. A sheet is only issued for a change that's on it.
@@ -17,6 +17,7 @@ None.
 11. With `JOIN_KEY` set, nobody gets an account without it.
 12. Any change left open on a sheet that's issued is deferred as the issue is made, and none of its markups has ever been claimed.
 13. A running cut-off never gains a change or a sheet, and nothing outside it holds up its groups.
+14. Adding a sheet to a change leaves every other markup, and the work done on it, as it was.
 
 ## Other rules
 - Whoever has claimed a markup counts as one of its drafters for good, even if they released the sheet, since they may have drawn part of it.
@@ -28,10 +29,12 @@ None.
 - A claim doesn't expire. A manager can release it, and it's released when its holder stops being one of the project's drafters.
 - While the server's memory is full, people can still leave, and a manager can still remove someone or take roles away. If that person holds thousands of markups, some of their sheets may have to be released first. Someone who has used 1,000 idempotency keys in a day may have to leave the key out.
 - A checker may return an accepted markup at any time before it's issued. Only the latest return's reason is kept.
-- A checker may judge a change that they submitted, or a markup on a sheet where they drafted other markups.
+- A checker may judge a change that they submitted or added to, or a markup on a sheet where they drafted other markups.
 - Nothing is issued by itself. A manager names one or more sheets, and their whole groups go out as one issue, or none of them does.
 - Any engineer or manager of a project may withdraw any of its changes, and that's a back-out once any of its markups has been claimed, even if it was released.
-- A change keeps its sheets, and only a return or a release undoes work, except at the moment that a back-out begins.
+- A change gains a sheet only when an engineer adds one, and loses sheets only as a back-out begins. Apart from that moment, only a return or a release undoes work.
+- Rules 12 and 13 outrank an addition. So one of a cut-off's changes can only gain a sheet that's closed already, and a begun change outside it can't gain a closed one.
+- An addition that has several faults gets the first of 404, `not_open`, `backing_out`, `unknown_sheet`, `repeated_sheet`, a cut-off's refusal and a limit.
 - Withdrawing a change that's being backed out gets `backing_out`, even while one of its markups is being drafted. Once that's complete, it gets `not_open`.
 - A change that nobody has begun holds up its group, like any other, unless it's deferred.
 - A request for a cut-off that has several faults gets the first of `cut_off_running`, `nothing_to_issue` and `not_open`. It may name a sheet or a change twice, and one of its lists may be empty.
