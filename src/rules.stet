@@ -22,6 +22,10 @@ inline fn keeps_a_manager(before: State, after: State) -> Bool {
 
 fn begins_back_out(was: Change, now: Change) -> Bool { now.back_out and not was.back_out }
 
+fn gains_sheet(was: Change, now: Change) -> Bool {
+  now.markups.size > was.markups.size and not now.back_out
+}
+
 // Whether `rule` holds of each markup that has been edited. It's given the key of the markup's
 // sheet, and the markup as it was and as it is. The start of a back-out is left to
 // `backs_out_all_claimed`, which says exactly what it does to each.
@@ -33,7 +37,7 @@ inline fn all_markup_edits(
   after.changes.all_changes(before.changes, ((project, _), old_change, new_change) => {
     (some(was), some(now)) = (old_change, new_change) else return true
     begins_back_out(was, now) or now.markups.all((sheet, markup) => {
-      earlier = was.markups.get(sheet) else return true  // keeps_changes_whole refuses a new sheet.
+      earlier = was.markups.get(sheet) else return true  // keeps_changes_whole covers a new sheet.
       earlier == markup or rule((project, sheet), earlier, markup)
     })
   })
@@ -88,12 +92,36 @@ inline fn keeps_changes_whole(before: State, after: State) -> Bool {
   after.changes.all_changes(before.changes, ((project, _), old_change, new_change) => {
     now = new_change else return false
     match old_change {
+      some(was) if gains_sheet(was, now) => {
+        sheet = now.markups.keys().last() else return false
+        was.status is :open
+          and now.status is :open
+          and now.markups.keys() == was.markups.keys() + [sheet]
+          and now.markups.get(sheet) == Markup()
+          and after.sheets.has((project, sheet))
+      }
       some(was) => was.status is :open
         and (begins_back_out(was, now) or was.markups.keys() == now.markups.keys())
       none => now.status is :open and not now.back_out and now.markups.all((sheet, markup) => {
         markup.stage is :pending and after.sheets.has((project, sheet))
       })
     }
+  })
+}
+
+// An addition is found by its new wording, which `keeps_wordings` demands. Few writes edit that
+// table, so the others spend no time here.
+inline fn adds_and_nothing_else(before: State, after: State) -> Bool {
+  after.wordings.all_changes(before.wordings, ((project, id, sheet), old_wording, _) => {
+    if old_wording is not none { return true }
+
+    was = before.changes.get((project, id)) else return true
+    now = after.changes.get((project, id)) else return false
+    now.markups.has(sheet)
+      and was.markups.all((other, markup) => now.markups.get(other) == markup)
+      and after.changes.all_changes(before.changes, (key, _, _) => key == (project, id))
+      and after.wordings.all_changes(before.wordings, (key, _, _) => key == (project, id, sheet))
+      and after.sheets.all_changes(before.sheets, (_, _, _) => false)
   })
 }
 
@@ -117,8 +145,15 @@ inline fn keeps_names(before: State, after: State) -> Bool {
 
 inline fn keeps_wordings(before: State, after: State) -> Bool {
   none_is_missing = after.changes.all_changes(before.changes, ((project, id), was, now) => {
-    (none, some(change)) = (was, now) else return true
-    change.markups.all((sheet, _) => after.wordings.has((project, id, sheet)))
+    change = now else return true
+    earlier =
+      was else return change.markups.all((sheet, _) => after.wordings.has((project, id, sheet)))
+
+    not gains_sheet(earlier, change) or change.markups.all((sheet, _) => {
+      earlier.markups.has(sheet)
+        or (after.wordings.has((project, id, sheet))
+          and not before.wordings.has((project, id, sheet)))
+    })
   })
 
   // The reason for a return can be replaced, but only until the change is closed.
@@ -359,6 +394,16 @@ inline fn changes_edited_in_role(before: State, after: State, user: Str) -> Bool
   })
 }
 
+inline fn additions_signed_by_engineer(before: State, after: State, user: Str) -> Bool {
+  after.wordings.all_changes(before.wordings, ((project, id, _), was, now) => {
+    if was is none and before.changes.has((project, id)) {
+      before.has_role(project, user, :engineer) and now?.added_by == user
+    } else {
+      now?.added_by == was?.added_by
+    }
+  })
+}
+
 inline fn put_back_by_holder(before: State, after: State, user: Str) -> Bool {
   all_markup_edits(before, after, (sheet, _, now) => {
     now.stage is not :pending
@@ -487,6 +532,14 @@ fn guard_quotas(before: State, after: State, edit tx: Tx) {
       after.changes.count_by(it => it.open_on_sheet, (project, sheet)) <= 500
     }),
     message: "One of these sheets has too many open markups.",
+  )
+
+  tx.guard_rule(
+    "a change has at most 500 markups",
+    after.wordings.all_changes(before.wordings, ((project, id, _), _, _) => {
+      after.wordings.count_under((project, id)) <= 500
+    }),
+    message: "This change has too many markups.",
   )
 
   // Each takeover adds a name that later steps of work have to rewrite. A project that was saved

@@ -115,7 +115,8 @@ ChangeIndexes is store.Indexes<(Text, Text), Change> {
 }
 
 // A markup's text. It's kept apart from its change, whose row is rewritten at each step of work.
-pub data Wording { instruction: Remark, last_return: Return? = none }
+// `added_by` is the engineer who added the markup, if it wasn't submitted with the change.
+pub data Wording { instruction: Remark, last_return: Return? = none, added_by: Text? = none }
 pub data Return { by: Text, reason: Remark }
 
 // Every key begins with a project's id. The tables are private, so a handler can only reach a row
@@ -185,6 +186,12 @@ pub State is saved_state.Stored {
       keeps_changes_whole(before, after),
     )
     proved require kept_whole
+
+    kept_others = tx.keeps_rule(
+      "adding a sheet leaves every other markup, and the work on it, as it was",
+      adds_and_nothing_else(before, after),
+    )
+    proved require kept_others
 
     // An issue list is shown from the current rows, so the next two keep it from changing too.
     kept_names =
@@ -290,6 +297,12 @@ pub State is saved_state.Stored {
       changes_edited_in_role(before, after, tx.user_id),
     )
     proved require kept_change_roles
+
+    kept_adder_roles = tx.keeps_rule(
+      "only an engineer adds a sheet, and just that markup is in their name",
+      additions_signed_by_engineer(before, after, tx.user_id),
+    )
+    proved require kept_adder_roles
 
     kept_markup_roles = tx.keeps_rule(
       "drafters draft, and checkers check",

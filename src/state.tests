@@ -198,14 +198,74 @@ test "an instruction is never rewritten, and a return's reason only while its ch
   expect broken_by("cy", state => state.wordings.put(key, returned), issued) == rule
 }
 
-test "a change can't gain a sheet, or arrive already accepted" {
+test "a change can't arrive already accepted, or on a sheet that isn't registered" {
   expect broken_by("eve", state => state.add_worded("new", change_on(["A"], Markup()))) == ""
   for change in [change_on(["A"], accepted_markup()), change_on(["Z"], Markup())] {
     expect broken_by("eve", state => state.add_worded("new", change)).contains("begins undrafted")
   }
+}
 
-  expect broken_by("eve", state => state.set_markup("sign", "A", Markup()))
+fn State.force_addition(edit self, id: Str, sheet: Str, engineer: Text? = "eve") {
+  @set_markup(id, sheet, Markup())
+  @wordings.put(("p", id, sheet), Wording { instruction: "Redraw", added_by: engineer })
+}
+
+fn State.set_sheets(edit self, id: Str, sheets: [Str]) {
+  markups = change_on(sheets, Markup()).markups
+  expect @changes.update(("p", id), change => { change = Change { ..change, markups } })
+}
+
+test "a change gains one registered sheet at a time, last and undrafted, and loses none for it" {
+  expect broken_by("eve", state => state.force_addition(each("door", "vent", "sign"), "E")) == ""
+  expect broken_by("eve", state => {
+    state.force_addition("sign", "A")
+    match each(0..8) {
+      0 => state.set_markup("sign", "A", accepted_markup("eve"))
+      1 => state.set_markup("sign", "A", started_over())
+      2 => state.force_addition("sign", "E")
+      3 => state.set_sheets("sign", ["D", "Z"])
+      4 => state.set_sheets("sign", ["A", "D"])
+      5 => state.set_sheets("sign", ["E", "A"])
+      6 => state.set_sheets("sign", ["A"])
+      else => state.force_withdrawal("sign")
+    }
+  }).contains("keeps its sheets")
+}
+
+test "a change gains no sheet once it's closed, or being backed out" {
+  var before = door_nearly_backed_out()
+  before.force_withdrawal("sign")
+  before.force_issue(["duct"], ["B"])
+  expect broken_by("eve", state => state.force_addition(each("door", "duct", "sign"), "E"), before)
     .contains("keeps its sheets")
+}
+
+test "an added markup needs an instruction of its own" {
+  var before = sample_state()
+  if each(false, true) {
+    before.wordings.put(("p", "sign", "A"), Wording { instruction: "Old" })
+  }
+
+  expect broken_by("eve", state => state.set_markup("sign", "A", Markup()), before)
+    == "each markup has an instruction, which is never rewritten"
+}
+
+test "an addition touches no other markup, reason or claim, even one that its sender could" {
+  var before = sample_state(), returned = accepted_markup()
+  returned.judge("eve", :send_back)
+  before.hire("eve", Role.all)
+  var edited = copy before
+  match each(0..4) {
+    0 => edited.set_markup("door", "A", returned)
+    1 => edited.set_markup("duct", "B", returned)
+    2 => edited.set_reason("eve")
+    else => expect edited.sheets.update(("p", "C"), sheet => { sheet.holder = none })
+  }
+
+  expect broken_by("eve", state => { state = copy edited }, before) == ""
+  edited.force_addition("door", "C")
+  expect broken_by("eve", state => { state = copy edited }, before)
+    == "adding a sheet leaves every other markup, and the work on it, as it was"
 }
 
 fn vent_handed_in() -> State {
@@ -449,6 +509,21 @@ test "submitting and withdrawing a change each need their role" {
     == [:manager, :engineer]
 }
 
+test "adding a sheet needs an engineer, whose name can't be forged or erased" {
+  rule = "only an engineer adds a sheet, and just that markup is in their name"
+  expect roles_for(rule, "zed", state => state.force_addition("door", "E", "zed")) == [:engineer]
+  expect broken_by("eve", state => state.force_addition("door", "E", each(some("mia"), none)))
+    == rule
+  expect rule == broken_by("eve", state => {
+    state.add_worded("new", change_on(["A"], Markup()))
+    state.force_addition("new", "A")
+  })
+
+  var added = sample_state()
+  added.force_addition("door", "E")
+  expect broken_by("eve", state => state.force_addition("door", "E", none), added) == rule
+}
+
 test "each step of a markup needs its role" {
   rule = "drafters draft, and checkers check"
   var put_back = Markup()
@@ -592,6 +667,22 @@ test "a project can fill each quota, and no more" {
   } else {
     refusal.contains("too many")
   })
+}
+
+test "an addition can fill a change, a sheet or a project, and no more" {
+  (limit, over) = (each(0..4), each(0, 1))
+  var before = sample_state()
+  match limit {
+    0 => for n in 0..498 + over { before.force_addition("sign", "{n}") }
+    1 => before.add_markups("E", 499 + over)
+    2 => for n in 0..9_994 + over { before.add_worded("{n}", change_on(["{n}"], Markup())) }
+    else => for n in 0..199_994 + over {
+      before.wordings.put(("p", "old", "{n}"), Wording { instruction: "Redraw" })
+    }
+  }
+
+  refusal = broken_by("eve", state => state.force_addition("sign", "E"), before)
+  expect if over == 0 { refusal == "" } else { refusal.contains("too many") }
 }
 
 // A pending markup that this many drafters have claimed and put back.
