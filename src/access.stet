@@ -277,6 +277,21 @@ pub fn State.add_wording(edit self, viewer: Viewer, change: Str, sheet: Str, ins
   @wordings.insert((viewer.project, change, sheet), Wording { instruction })
 }
 
+// Adds a sheet to an open change that isn't being backed out, and returns the change as it now is.
+pub fn State.add_markup(
+  edit self,
+  engineer: Viewer,
+  id: Str,
+  sheet: Str,
+  instruction: Remark,
+) -> Change {
+  var change = @change(engineer, id) else panic("the caller has just found it")
+  change.markups[sheet] = Markup()
+  @put_change(engineer, id, change)
+  @wordings.insert((engineer.project, id, sheet), Wording { instruction, added_by: engineer.id })
+  change
+}
+
 pub fn State.record_return(edit self, checker: Viewer, change: Str, sheet: Str, reason: Remark) {
   last_return = Return { by: checker.id, reason }
   wording = Wording { ..@wording(checker, change, sheet), last_return }

@@ -47,6 +47,20 @@ pub fn State.is_deferred(self, viewer: Viewer, change: Change) -> Bool {
     and change.markups.any((sheet, _) => @is_closed(viewer, sheet))
 }
 
+pub type CutOffClash = widens_cut_off | holds_up_cut_off
+
+// Why a running cut-off can't let this open change gain this sheet, if it can't. One that's outside
+// it and hasn't been begun may gain any sheet, since a closed one just defers it.
+pub fn State.clash_with_cut_off(self, viewer: Viewer, change: Change, sheet: Str) -> CutOffClash? {
+  if change.is_in_cut_off() {
+    if not @is_closed(viewer, sheet) { return :widens_cut_off }
+  } else if change.is_begun() and @is_closed(viewer, sheet) {
+    return :holds_up_cut_off
+  }
+
+  none
+}
+
 // The open changes that aren't deferred, oldest first. Groups are made of these.
 pub fn State.active_changes(self, viewer: Viewer) -> List<OpenChange> {
   claim every entry in result {

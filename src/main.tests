@@ -4,7 +4,7 @@ import server/access_test { Customer }
 import server/request_search
 import server/scenarios { TestClient, anonymous }
 import server/two_worlds
-import ./office { Office, change_body, hire, open_office, sign_up, with_server }
+import ./office { Office, change_body, hire, markup_body, open_office, sign_up, with_server }
 
 fn set_up_customer(name: Str) -> Customer {
   office = open_office(name)
@@ -28,7 +28,8 @@ fn set_up_customer(name: Str) -> Customer {
     if round == 0 { expect office.issue(["C", "D"]).status() == 201 }
   }
 
-  duct = office.submit(["A", "B"])
+  duct = office.submit(["A"])
+  expect office.add_markup(duct, "B").status() == 201
   expect office.on_sheet(office.drafter, "claim", "A").status() == 200
   expect office.withdraw(office.submit(["B"])).status() == 200
   expect office.cut_off(["A", "B"]).status() == 201 and office.lift().status() == 204
@@ -44,6 +45,7 @@ fn set_up_customer(name: Str) -> Customer {
       (office.engineer, "POST /projects/:project/queue/claim"),
       (office.drafter, "POST /projects/:project/changes/*"),
       (office.checker, "POST /projects/:project/sheets/*"),
+      (office.manager, "POST /projects/:project/changes/:id/markups"),
       (office.manager, "POST /projects/:project/changes/:id/markups/*"),
     ],
     leavers: [(spare, office.manager.new_request("DELETE", "{office.path}/people/{name}sam", ""))],
@@ -76,6 +78,7 @@ fn solo_office(name: Str, person: TestClient) -> Office {
 fn try_each_step(office: Office, outsider: TestClient, change: Str) {
   for verb in ["claim", "hand-in", "release"] { _ = office.on_sheet(outsider, verb, "A") }
   _ = (office.accept(outsider, change, "A"), office.send_back(outsider, change, "A"))
+  _ = outsider.post("{office.path}/changes/{change}/markups", markup_body("A"))
   _ = outsider.post("{office.path}/issues", `{"sheets":["A"]}`)
   _ = outsider.post("{office.path}/cut-off", `{"sheets":["A"]}`)
   _ = outsider.delete("{office.path}/people/ann")

@@ -48,7 +48,7 @@ pub fn Office.add_sheets(self, numbers: [Str]) {
   }
 }
 
-data MarkupBody { sheet: Text, instruction: Text }
+data MarkupBody is json.Json { sheet: Text, instruction: Text }
 data ChangeBody is json.Json { title: Text, markups: List<MarkupBody> }
 
 pub fn change_body(sheets: [Str]) -> Text {
@@ -59,6 +59,14 @@ pub fn change_body(sheets: [Str]) -> Text {
 // Returns the new change's id.
 pub fn Office.submit(self, sheets: [Str]) -> Text {
   @engineer.post("{@path}/changes", change_body(sheets)).text_at("id")
+}
+
+pub fn markup_body(sheet: Str, instruction: Str = "Redraw this too") -> Text {
+  json.encode(MarkupBody { sheet, instruction })
+}
+
+pub fn Office.add_markup(self, change: Str, sheet: Str) -> Reply {
+  @engineer.post("{@path}/changes/{change}/markups", markup_body(sheet))
 }
 
 // `verb` is "claim", "hand-in" or "release".

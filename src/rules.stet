@@ -445,7 +445,9 @@ inline fn never_adds_to_cut_off(before: State, after: State) -> Bool {
     }
 
     was = old_change else return false
-    was.cut_off == now.cut_off and now.markups.all((sheet, _) => was.markups.has(sheet))
+    was.cut_off == now.cut_off and now.markups.all((sheet, _) => {
+      was.markups.has(sheet) or before.changes.count_by(it => it.closing, (project, sheet)) > 0
+    })
   })
 }
 

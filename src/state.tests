@@ -591,10 +591,10 @@ test "a running cut-off can't gain a change or a sheet, or be replaced" {
     before,
   )
 
-  // An earlier rule refuses this first.
-  var wider = copy before
-  wider.set_markup("duct", "E", Markup())
-  expect not never_adds_to_cut_off(before, wider)
+  // The door has closed A already.
+  expect broken_by("eve", state => state.force_addition("duct", "A"), before) == ""
+  expect broken_by("eve", state => state.force_addition("duct", "E"), before)
+    == "a running cut-off never gains a change or a sheet"
 
   before.force_issue(["door", "duct"], ["A", "B"])
   expect broken_by("mia", state => state.force_cut_off(["sign"]), before) == ""

@@ -7,6 +7,7 @@ pub type Action =
   | leave
   | add_sheet
   | submit_change
+  | add_markup
   | withdraw_change
   | draft
   | release_sheet
@@ -19,7 +20,7 @@ pub table may(role: Role, action: Action) -> Bool {
   :manager              | :manage_people or :release_for_others or :issue or :cut_off => true
   :manager or :engineer | :add_sheet or :withdraw_change => true
   :manager or :drafter  | :release_sheet                 => true
-  :engineer             | :submit_change                 => true
+  :engineer             | :submit_change or :add_markup  => true
   :drafter              | :draft                         => true
   :checker              | :check                         => true
   _                     | :leave                         => true

@@ -1,4 +1,4 @@
-// Engineers submit changes, naming the sheets that each affects.
+// Engineers submit changes, naming the sheets that each affects, and add any that they missed.
 import error
 import json { Json }
 import server/http { Created, Reply, Request, Response, SignedIn }
@@ -19,15 +19,16 @@ pub fn add_routes(edit router: http.Router<Text>) {
 
   router.read("GET /projects/:project/changes", list)
   router.read("GET /projects/:project/changes/:id", show)
+  router.write("POST /projects/:project/changes/:id/markups", add_markup)
   router.write("POST /projects/:project/changes/:id/withdraw", withdraw)
 }
 
-data NewMarkup { sheet: SheetNumber, instruction: Remark }
+data NewMarkup is Json { sheet: SheetNumber, instruction: Remark }
 type NewMarkups = List<NewMarkup> where 1 <= it.size <= 500, "must have 1 to 500 markups"
 data NewChange is Json { title: Title, markups: NewMarkups }
 
-fn bad_sheet(position: Int, problem: error.Sentence, code: error.Sentence) -> error.Error {
-  error.with_field(error.bad_request(problem, code), "markups[{position}].sheet")
+fn unknown_sheet() -> error.Error {
+  error.bad_request("that sheet isn't in the register", "unknown_sheet")
 }
 
 fn submit(caller: SignedIn<Text>, request: Request, project: Str, new: NewChange) -> Response {
@@ -39,11 +40,12 @@ fn submit(caller: SignedIn<Text>, request: Request, project: Str, new: NewChange
       invariant every _, markup in markups { markup.drafters.is_empty() }
 
       if state.sheet(engineer, sheet) is none {
-        fail bad_sheet(position, "that sheet isn't in the register", "unknown_sheet")
+        fail error.with_field(unknown_sheet(), "markups[{position}].sheet")
       }
 
       if markups.has(sheet) {
-        fail bad_sheet(position, "that sheet is named twice", "repeated_sheet")
+        problem = error.bad_request("that sheet is named twice", "repeated_sheet")
+        fail error.with_field(problem, "markups[{position}].sheet")
       }
 
       markups[sheet] = Markup()
@@ -79,13 +81,53 @@ fn show(caller: SignedIn<Text>, request: Request, project: Str, id: Str) -> Chan
   })
 }
 
+fn backing_out() -> error.Error {
+  error.conflict("this change is being backed out", code: "backing_out")
+}
+
+fn add_markup(
+  caller: SignedIn<Text>,
+  request: Request,
+  project: Str,
+  id: Str,
+  new: NewMarkup,
+) -> Response {
+  write_in(project, request, caller, (state, tx) => {
+    engineer = state.actor(tx, project, :add_markup)
+    open = state.open_change(engineer, id)
+    if open.back_out { fail backing_out() }
+
+    if state.sheet(engineer, new.sheet) is none { fail error.with_field(unknown_sheet(), "sheet") }
+    if open.markups.has(new.sheet) {
+      problem = error.bad_request("that sheet is already in this change", "repeated_sheet")
+      fail error.with_field(problem, "sheet")
+    }
+
+    if state.clash_with_cut_off(engineer, open, new.sheet) is some(clash) {
+      fail match clash {
+        :widens_cut_off => error.conflict(
+          "this change is in the running cut-off, which can't gain a sheet unless it's lifted",
+          code: "in_cut_off",
+        )
+        :holds_up_cut_off => error.conflict(
+          "the running cut-off has closed that sheet, and this change has been begun, so it can't be deferred",
+          code: "sheet_closed",
+        )
+      }
+    }
+
+    change = state.add_markup(engineer, id, new.sheet, new.instruction)
+    Created(show_change(state, engineer, id, change)).respond()
+  })
+}
+
 fn withdraw(caller: SignedIn<Text>, request: Request, project: Str, id: Str) -> Response {
   write_in(project, request, caller, (state, tx) => {
     viewer = state.actor(tx, project, :withdraw_change)
     open = state.open_change(viewer, id)
     change = open.after_withdrawal() catch refusal {
       fail match refusal {
-        :backing_out => error.conflict("this change is being backed out", code: "backing_out")
+        :backing_out => backing_out()
         :sheet_held => error.conflict("one of its markups is being drafted", code: "sheet_held")
       }
     }

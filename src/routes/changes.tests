@@ -1,5 +1,5 @@
 import server/scenarios
-import /src/office { change_body, open_office, with_server }
+import /src/office { Office, change_body, column, markup_body, open_office, with_server }
 
 with scenarios
 
@@ -41,6 +41,97 @@ test "a change that's refused leaves nothing on any sheet" {
     expect office.engineer.post(path, change_body([])).status() == 400
     expect office.drafter.post(path, change_body(["A"])).status() == 403
     expect office.drafter.get("{office.path}/sheets/A").int_at("markups.size") == 0
+  })
+}
+
+test "an added markup comes last, and the rest of its change and its sheet's claim are as they were" {
+  with_server(() => {
+    office = open_office()
+    office.add_sheets(["A", "B", "C", "D"])
+    (door, _) = (office.submit(["D", "C", "B"]), office.submit(["A"]))
+    for sheet in ["B", "C"] { office.finish(sheet) }
+    expect office.send_back(office.checker, door, "C").status() == 200
+    for sheet in ["A", "D"] {
+      expect office.on_sheet(office.drafter, "claim", sheet).status() == 200
+    }
+
+    before = office.drafter.get("{office.path}/changes/{door}")
+
+    scenarios.wait(1h)
+    added = Office { ..office, engineer: office.pat }.add_markup(door, "A")
+    expect added.status() == 201 and column(added, "markups", "sheet") == ["D", "C", "B", "A"]
+    expect added.body.replace(",{added.json_at("markups.3")}", "") == before.body
+    expect added.text_at("markups.3.instruction") == "Redraw this too"
+    expect added.json_at("markups.3.drafters") == "[]"
+    expect office.drafter.get("{office.path}/changes/{door}").body == added.body
+
+    expect office.on_sheet(office.drafter, "hand-in", "A").status() == 200
+    expect office.stages("A") == ["pending", "drafted"]
+  })
+}
+
+test "an added markup has its engineer's name wherever it's shown, even once they have left" {
+  with_server(() => {
+    office = open_office()
+    office.add_sheets(["A", "B"])
+    door = office.submit(["A"])
+    expect office.add_markup(door, "B").text_at("markups.1.added_by") == "eve"
+    expect office.engineer.delete("{office.path}/people/eve").status() == 204
+
+    for verb in ["claim", "release", "claim", "hand-in"] {
+      expect office.on_sheet(office.drafter, verb, "B").text_at("markups.0.added_by") == "eve"
+    }
+
+    expect office.checker.get("{office.path}/checks").text_at("markups.0.added_by") == "eve"
+    expect office.accept(office.checker, door, "B").text_at("added_by") == "eve"
+    expect office.send_back(office.checker, door, "B").text_at("added_by") == "eve"
+    expect not office.checker.get("{office.path}/sheets/A").contains("added_by")
+
+    for sheet in ["A", "B"] { office.finish(sheet) }
+    expect office.issue(["A"]).status() == 201
+    listed = office.checker.get("{office.path}/changes?status=issued")
+    expect listed.text_at("changes.0.markups.1.added_by") == "eve"
+  })
+}
+
+test "a refused addition changes nothing" {
+  with_server(() => {
+    (office, other) = (open_office(), open_office("x"))
+    office.add_sheets(["A", "B"])
+    other.add_sheets(["A", "Z"])
+    (door, dropped, undone) =
+      (office.submit(["A"]), office.submit(["A"]), office.submit(["A", "B"]))
+    office.draft(office.drafter, "B")
+    for id in [dropped, undone] { expect office.withdraw(id).status() == 200 }
+    before = office.drafter.get("{office.path}/changes").body
+
+    path = "{office.path}/changes/{door}/markups"
+    for person in [office.manager, office.drafter, office.checker] {
+      expect person.post(path, markup_body("B")).status() == 403
+    }
+
+    too_long = markup_body("B", "é".repeat(2_001))
+    for body in [`{"sheet":"B"}`, markup_body("b"), markup_body("B", " "), too_long] {
+      expect office.engineer.post(path, body).status() == 400
+    }
+
+    for (sheet, code) in [("Z", "unknown_sheet"), ("A", "repeated_sheet")] {
+      refused = office.add_markup(door, sheet)
+      expect refused.status() == 400 and refused.text_at("error") == code
+      expect refused.text_at("field") == "sheet"
+    }
+
+    // What's wrong with the change comes before what's wrong with the sheet.
+    for sheet in ["A", "B", "Z"] {
+      expect office.add_markup(other.submit(["A"]), sheet).status() == 404
+      for (id, code) in [(dropped, "not_open"), (undone, "backing_out")] {
+        refused = office.add_markup(id, sheet)
+        expect refused.status() == 409 and refused.text_at("error") == code
+      }
+    }
+
+    expect office.drafter.get("{office.path}/changes").body == before
+    expect office.engineer.post(path, markup_body("B", "é".repeat(2_000))).status() == 201
   })
 }
 

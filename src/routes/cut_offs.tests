@@ -160,3 +160,57 @@ test "a deferred change counts toward its sheet's limit" {
     expect office.engineer.post("{office.path}/changes", change_body(["A"])).status() == 409
   })
 }
+
+test "a cut-off's change can gain a sheet that's closed, and no other" {
+  with_server(() => {
+    office = open_office()
+    office.add_sheets(["A", "B", "C", "D"])
+    (door, duct, _) = (office.submit(["A"]), office.submit(["B"]), office.submit(["D"]))
+    if each(false, true) { office.finish("A") }
+    expect office.cut_off(["A", "B", "D"]).status() == 201
+
+    // D is no longer closed once it has gone out.
+    office.finish("D")
+    expect office.issue(["D"]).status() == 201
+    before = shown(office).body
+    for sheet in ["C", "D"] {
+      refused = office.add_markup(door, sheet)
+      expect refused.status() == 409 and refused.text_at("error") == "in_cut_off"
+    }
+
+    expect office.add_markup(door, "Z").text_at("error") == "unknown_sheet"
+    expect shown(office).body == before
+
+    expect office.add_markup(door, "B").json_at("deferred") == "false"
+    expect shown(office).json_at("sheets") == `["A","B"]`
+    expect column(office.checker.get("{office.path}/groups"), "groups.0.changes", "id")
+      == [door, duct]
+    expect office.lift().status() == 204 and office.add_markup(door, "C").status() == 201
+  })
+}
+
+test "a closed sheet defers a change that gains it, and is refused to one that has been begun" {
+  with_server(() => {
+    office = open_office()
+    office.add_sheets(["A", "B", "C", "D"])
+    (door, lamp, vent) = (office.submit(["A"]), office.submit(["B"]), office.submit(["C"]))
+    office.finish("A")
+    for verb in ["claim", "release"] {
+      expect office.on_sheet(office.pat, verb, "C").status() == 200
+    }
+
+    expect office.cut_off(["A"]).status() == 201
+
+    expect office.add_markup(lamp, "A").json_at("deferred") == "true"
+    expect office.add_markup(lamp, "D").json_at("deferred") == "true"
+    expect office.stages("B").is_empty() and office.stages("D").is_empty()
+
+    refused = office.add_markup(vent, "A")
+    expect refused.status() == 409 and refused.text_at("error") == "sheet_closed"
+    expect office.add_markup(vent, "B").json_at("deferred") == "false"
+
+    expect column(office.issue(["A"]), "changes", "id") == [door]
+    expect office.add_markup(vent, "A").status() == 201
+    expect office.stages("A") == ["pending", "pending"]
+  })
+}

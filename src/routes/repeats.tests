@@ -1,7 +1,7 @@
 // What a repeat of each write gets, once its sender has left one project and is still in another.
 import json
 import server/scenarios { Call, Reply, TestClient, kill, served_routes, start }
-import /src/office { change_body, sign_up, with_server }
+import /src/office { change_body, markup_body, sign_up, with_server }
 
 with scenarios
 
@@ -53,6 +53,8 @@ fn work_in_new_project(ann: TestClient, bo: TestClient, name: Str) -> Project {
   _ = sender.send("POST /projects/:project/issues", [project], `{"sheets":["A"]}`)
 
   lamp = sender.send(submit, [project], change_body(["A"])).text_at("id")
+  _ = sender.send("POST /projects/:project/sheets", [project], `{"number":"B","title":"Roof"}`)
+  _ = sender.send("POST /projects/:project/changes/:id/markups", [project, lamp], markup_body("B"))
   _ = sender.send("POST /projects/:project/changes/:id/withdraw", [project, lamp])
   _ = sender.send(submit, [project], change_body(["A"]))
   _ = sender.send("POST /projects/:project/cut-off", [project], `{"sheets":["A"]}`)

@@ -12,6 +12,7 @@ pub data MarkupView is Json {
   change_title: Text,
   sheet: Text,
   instruction: Text,
+  added_by: Text?,
   back_out: Bool,
   stage: Stage,
   drafters: List<Text>,
@@ -33,6 +34,7 @@ pub fn show_markup(
     change_title: change.title,
     sheet,
     instruction: wording.instruction,
+    added_by: wording.added_by.map(engineer => state.name_of(viewer, engineer)),
     back_out: change.back_out,
     stage: markup.stage,
     drafters: markup.drafters.map(drafter => state.name_of(viewer, drafter)),
