@@ -2,7 +2,7 @@
 // test/short_key.stet have the keys that stop it from starting.
 import json
 import server/scenarios { Reply, anonymous, kill, start }
-import ./office { Office, change_body, column, hire, sign_up, with_server }
+import ./office { Office, change_body, column, hire, markup_body, sign_up, with_server }
 
 // Ann is the only manager and an engineer, dee is a drafter, and cy is a checker.
 fn open_clinic() -> Office {
@@ -325,5 +325,128 @@ test "Clinic gets finished work out by cut-offs, while new changes keep coming" 
     back_out_of_a_cut_off(clinic, edit ids)
     lift_a_cut_off(clinic, ids)
     issue_a_group_at_a_time(clinic, edit ids)
+  })
+}
+
+// ## Added sheets
+
+// Each of a reply's markups, as in "Door on A-1, pending, added by eve".
+fn markups_in(reply: Reply) -> List<Text> {
+  List.filled_by(reply.int_at("markups.size"), i => {
+    markup = json.parse(reply.json_at("markups.{i}"))
+    (title, sheet) = (markup.at("change_title").text(), markup.at("sheet").text())
+    line: Text = "{title} on {sheet}, {markup.at("stage").text()}"
+    if not reply.json_at("markups.{i}").contains("added_by") { return line }
+    "{line}, added by {markup.at("added_by").text()}"
+  })
+}
+
+// Returns the id of Door.
+fn miss_a_sheet(clinic: Office, as_eve: Office) -> Text {
+  door = submit_as(clinic, "Door", ["A-2"]).text_at("id")
+  clinic.finish("A-2")
+  expect get(clinic, "groups").json_at("groups.0.ready") == "true"
+
+  (eve, path) = (as_eve.engineer, "{clinic.path}/changes/{door}/markups")
+  added = eve.post(path, markup_body("A-1", "Move the switch"))
+  expect added.status() == 201 and added.text_at("submitted_by") == "ann"
+  expect markups_in(added) == ["Door on A-2, accepted", "Door on A-1, pending, added by eve"]
+  expect added.text_at("markups.1.instruction") == "Move the switch"
+  expect refusal(clinic.issue(["A-2"])) == (409, "not_ready")
+  expect column(get(clinic, "queue"), "sheets", "number") == ["A-1"]
+
+  expect clinic.drafter.post(path, markup_body("A-3")).status() == 403
+  expect refusal(as_eve.add_markup(door, "A-9")) == (400, "unknown_sheet")
+  expect refusal(as_eve.add_markup(door, "A-2")) == (400, "repeated_sheet")
+  expect eve.post(path, markup_body("A-3", " ")).status() == 400
+  expect as_eve.add_markup("nothing", "A-3").status() == 404
+  expect get(clinic, "changes/{door}").body == added.body
+  door
+}
+
+// Returns the id of Lamp.
+fn add_a_held_sheet(clinic: Office, door: Str) -> Text {
+  lamp = submit_as(clinic, "Lamp", ["A-3"]).text_at("id")
+  expect clinic.on_sheet(clinic.drafter, "claim", "A-3").status() == 200
+  keyed = Office { ..clinic, engineer: clinic.engineer.with_header("idempotency-key", "k1") }
+  first = keyed.add_markup(door, "A-3")
+  kill()
+  start([])
+  again = keyed.add_markup(door, "A-3")
+  expect (first.status(), again.status()) == (201, 201) and again.body == first.body
+  expect column(get(clinic, "changes/{door}"), "markups", "sheet") == ["A-2", "A-1", "A-3"]
+
+  expect group_list(clinic) == ["Door and Lamp, cut_off false"]
+  expect get(clinic, "groups").json_at("groups.0.sheets") == `["A-1","A-2","A-3"]`
+  sheet = get(clinic, "sheets/A-3")
+  expect sheet.text_at("held_by") == "dee"
+  expect markups_in(sheet) == ["Door on A-3, pending, added by ann", "Lamp on A-3, drafting"]
+  expect markups_in(clinic.on_sheet(clinic.drafter, "hand-in", "A-3"))
+    == ["Door on A-3, pending, added by ann", "Lamp on A-3, drafted"]
+  lamp
+}
+
+fn issue_the_added_sheets(clinic: Office, door: Str, lamp: Str) {
+  for sheet in ["A-1", "A-3"] { clinic.draft(clinic.drafter, sheet) }
+  expect markups_in(clinic.checker.get("{clinic.path}/checks")) == [
+    "Door on A-1, drafted, added by eve",
+    "Door on A-3, drafted, added by ann",
+    "Lamp on A-3, drafted",
+  ]
+
+  accept_on(clinic, door, ["A-1", "A-3"])
+  accept_on(clinic, lamp, ["A-3"])
+  expect issue_list(clinic, "A-2") == "Door and Lamp: A-1 at 1, A-2 at 1, A-3 at 1"
+  before = get(clinic, "issues/1").body
+  expect refusal(clinic.add_markup(door, "A-4")) == (409, "not_open")
+  expect get(clinic, "issues/1").body == before
+}
+
+fn back_out_an_added_sheet(clinic: Office, as_eve: Office) {
+  sink = submit_as(clinic, "Sink", ["A-4"]).text_at("id")
+  for sheet in ["A-1", "A-2"] { expect as_eve.add_markup(sink, sheet).status() == 201 }
+  clinic.draft(clinic.drafter, "A-1")
+  shown = clinic.withdraw(sink)
+  expect standing(shown) == "open, back_out true"
+  expect markups_in(shown) == ["Sink on A-1, pending, added by eve"]
+  expect refusal(as_eve.add_markup(sink, "A-4")) == (409, "backing_out")
+
+  clinic.finish("A-1")
+  expect standing(get(clinic, "changes/{sink}")) == "withdrawn, back_out true"
+  expect refusal(as_eve.add_markup(sink, "A-4")) == (409, "not_open")
+}
+
+fn add_up_to_the_limits(clinic: Office) {
+  ann = clinic.manager
+  path: Text = "/projects/{ann.post("/projects", `{"name":"School"}`).text_at("id")}"
+  expect ann.put("{path}/people/ann", `{"roles":["manager","engineer"]}`).status() == 200
+  school = Office { ..clinic, path }
+  numbers = List.filled_by(501, n => Text("B-{n + 1}"))
+  sheets = numbers.map(number => number[..])
+  school.add_sheets(sheets)
+
+  grid = submit_as(school, "Grid", sheets[..499]).text_at("id")
+  expect school.add_markup(grid, "B-500").status() == 201
+  expect school.add_markup(grid, "B-501").status() == 409
+
+  pile = List.filled_by(500, _ => school.submit(["B-501"]))
+  stair = submit_as(school, "Stair", ["B-1"]).text_at("id")
+  expect school.add_markup(stair, "B-501").status() == 409
+  expect get(school, "changes/{stair}").int_at("markups.size") == 1
+  expect school.withdraw(pile[0]).status() == 200
+  expect school.add_markup(stair, "B-501").status() == 201
+}
+
+test "Clinic's engineers add the sheets that they missed" with scenarios {
+  set_time_limit(120s)
+  with_server(() => {
+    clinic = open_clinic()
+    clinic.add_sheets(["A-4"])
+    as_eve = Office { ..clinic, engineer: hire(clinic.manager, clinic.path, "eve", ["engineer"]) }
+    door = miss_a_sheet(clinic, as_eve)
+    lamp = add_a_held_sheet(clinic, door)
+    issue_the_added_sheets(clinic, door, lamp)
+    back_out_an_added_sheet(clinic, as_eve)
+    add_up_to_the_limits(clinic)
   })
 }
