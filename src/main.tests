@@ -281,3 +281,77 @@ test "whatever fails, a cut-off is made whole or not at all" with scenarios {
     expect keyed.cut_off(["A"]).status() == 201
   })
 }
+
+test "an addition that races an issue either holds up the whole group, or is too late"
+    with scenarios {
+  with_server(() => {
+    office = office_ready_to_issue()
+    change = office.checker.get("{office.path}/sheets/C").text_at("markups.0.change")
+    (issued, added) = simulate(only: [], () => {
+      tasks.all(() => office.issue(["A"]), () => office.add_markup(change, "D"))
+    })
+
+    if issued.status() == 201 {
+      expect added.text_at("error") == "not_open"
+      expect office.revisions() == [1, 1, 1, 0] and office.stages("D").is_empty()
+    } else {
+      expect issued.text_at("error") == "not_ready" and added.status() == 201
+      expect office.revisions() == [0, 0, 0, 0] and office.stages("D") == ["pending"]
+    }
+  })
+}
+
+test "additions that race each other and a claim lose nothing, and add a sheet once"
+    with scenarios {
+  with_server(() => {
+    office = open_office()
+    office.add_sheets(["A", "B", "C"])
+    door = office.submit(["A"])
+    sheets: List<Text> = ["B", "B", "C"]
+    (statuses, _) = simulate(
+      only: [],
+      () => tasks.all(
+        () => tasks.map(sheets, 3, sheet => office.add_markup(door, sheet).status()),
+        () => office.on_sheet(office.drafter, "claim", "A"),
+      ),
+    )
+
+    expect statuses.sorted() == [201, 201, 400]
+    expect ["A", "B", "C"].map(sheet => office.stages(sheet).join(" "))
+      == ["drafting", "pending", "pending"]
+  })
+}
+
+test "a change can't both gain a closed sheet and get its first claim" with scenarios {
+  with_server(() => {
+    office = open_office()
+    office.add_sheets(["A", "B"])
+    expect office.cut_off(changes: [office.submit(["A"])]).status() == 201
+    lamp = office.submit(["B"])
+    (claimed, added) = simulate(only: [], () => {
+      tasks.all(
+        () => office.on_sheet(office.drafter, "claim", "B"),
+        () => office.add_markup(lamp, "A"),
+      )
+    })
+
+    expect (claimed.status(), added.status()) is (200, 409) | (409, 201)
+  })
+}
+
+test "whatever fails, a sheet is added whole or not at all, and a retry doesn't add it twice"
+    with scenarios {
+  with_server(() => {
+    office = open_office()
+    office.add_sheets(["A", "B"])
+    door = office.submit(["A"])
+    keyed = Office { ..office, engineer: office.engineer.with_header("idempotency-key", "add") }
+    first = simulate(() => keyed.add_markup(door, "B"))
+
+    added = office.drafter.get("{office.path}/changes/{door}").int_at("markups.size") - 1
+    expect added == 1 or (added == 0 and first.end is not :status(201))
+    expect office.stages("B").size == added
+
+    expect keyed.add_markup(door, "B").status() == 201 and office.stages("B") == ["pending"]
+  })
+}

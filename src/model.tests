@@ -10,6 +10,8 @@ type Worker = pat | sam
 
 type Step =
   | submit(Drawing, Drawing)
+  | add_to_newest(Drawing)
+  | add_to_oldest(Drawing)
   | claim(Worker, Drawing)
   | claim_next(Worker)
   | hand_in(Worker, Drawing)
@@ -38,6 +40,7 @@ data Row {
   stage: Text = "pending",
   drafters: List<Worker> = [],
   back_out: Bool = false,
+  is_added: Bool = false,
 }
 
 fn Row.is_waiting(self) -> Bool { ["pending", "returned"].has(@stage) }
@@ -71,6 +74,29 @@ fn Drawing.number(self) -> Text { @name.upper_ascii() }
 fn Model.submit(edit self, sheets: [Drawing]) {
   change = @office.submit(sheets.map(sheet => sheet.number()).map(number => number[..]))
   for sheet in sheets { @rows.push(Row { change, sheet }) }
+}
+
+// Makes the addition, and takes it back if a cut-off has gained a sheet or has begun work waiting.
+fn Model.add_markup(edit self, change: Str, sheet: Drawing) {
+  reply = @office.add_markup(change, sheet.number())
+  last = @rows.find_last_where(row => row.change == change) else panic("the change is open")
+  is_repeated = @rows.any(row => row.change == change and row.sheet == sheet)
+  if @rows[last].back_out or is_repeated {
+    expect (reply.status(), reply.text_at("error"))
+      == if @rows[last].back_out { (409, "backing_out") } else { (400, "repeated_sheet") }
+    return
+  }
+
+  was_closed = @is_closed(sheet)
+  @rows.insert(last + 1, Row { change, sheet, is_added: true })
+  if @is_closed(sheet) != was_closed or @deferred().any(waiting => @is_begun(waiting)) {
+    expect reply.status() == 409
+    expect reply.text_at("error") == if was_closed { "sheet_closed" } else { "in_cut_off" }
+    _ = @rows.remove(last + 1)
+    return
+  }
+
+  expect reply.status() == 201 and reply.body == @get("changes/{change}").body
 }
 
 fn Model.claim(edit self, worker: Worker, sheet: Drawing) {
@@ -315,6 +341,8 @@ fn Model.lift(edit self) {
 fn Model.take_step(edit self, step: Step) {
   match step {
     :submit(one, other) => if one == other { @submit([one]) } else { @submit([one, other]) }
+    :add_to_newest(sheet) => if @rows.last() is some(row) { @add_markup(row.change, sheet) }
+    :add_to_oldest(sheet) => if @rows.first() is some(row) { @add_markup(row.change, sheet) }
     :claim(worker, sheet) => @claim(worker, sheet)
     :claim_next(worker) => @claim_next(worker)
     :hand_in(worker, sheet) => @give_up(worker, sheet, "hand-in", "drafted")
@@ -359,6 +387,7 @@ fn Model.compare_sheet(self, sheet: Drawing) {
     names = row.drafters.map(drafter => Text(drafter.name))
     expect reply.json_at("markups.{i}.drafters") == json.encode(names)
     expect reply.json_at("markups.{i}.back_out") == "{row.back_out}"
+    expect reply.json_at("markups.{i}").contains("added_by") == row.is_added
   }
 }
 
@@ -416,6 +445,8 @@ fn Model.compare_cut_off(self) {
   expect column(open, "changes", "id") == changes_in(@rows)
   for i, change in changes_in(@rows) {
     expect open.json_at("changes.{i}.deferred") == "{deferred.has(change)}"
+    expect column(open, "changes.{i}.markups", "sheet")
+      == @rows.filter(row => row.change == change).map(row => row.sheet.number())
   }
 
   (reply, rows) = (@get("cut-off"), @cut_off_rows())
@@ -574,5 +605,29 @@ test "it agrees as cut-offs shrink, end and are lifted" with scenarios {
 
   compare_after_each(steps, model => {
     expect model.cut_off_rows().is_empty() and model.revisions == [1, 1, 1, 1]
+  })
+}
+
+test "it agrees as changes gain sheets, inside a cut-off and outside it" with scenarios {
+  set_time_limit(120s)
+
+  // A ready change gains a sheet that's held for a later one, which joins their groups.
+  var steps: List<Step> = [:submit(:b, :b), :work_through(:pat), :submit(:a, :a), :claim(:sam, :a)]
+  steps.append([:add_to_oldest(:a), :add_to_oldest(:a), :hand_in(:sam, :a), :issue(:b), :crash])
+
+  // Once both are cut off, they can gain each other's sheets and no more.
+  steps.append([:cut_off_oldest, :add_to_newest(:c), :add_to_newest(:b)])
+
+  // A begun change outside can't gain a closed sheet, and one that isn't begun is deferred by it.
+  steps.append([:submit(:c, :c), :claim(:pat, :c), :add_to_newest(:a), :add_to_newest(:d)])
+  steps.append([:submit(:d, :d), :add_to_newest(:a), :add_to_newest(:c), :hand_in(:pat, :c)])
+  steps.append([:work_through(:pat), :accept_the_rest, :issue_both(:a, :d)])
+
+  // That one is backed out on just the added sheet that was claimed, and gains no more.
+  steps.append([:claim(:sam, :a), :release(:sam, :a), :withdraw_newest, :add_to_newest(:d)])
+  steps.push(:work_through(:sam))
+
+  compare_after_each(steps, model => {
+    expect model.rows.is_empty() and model.revisions == [1, 1, 1, 1]
   })
 }
