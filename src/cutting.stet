@@ -52,6 +52,11 @@ pub type CutOffClash = widens_cut_off | holds_up_cut_off
 // Why a running cut-off can't let this open change gain this sheet, if it can't. One that's outside
 // it and hasn't been begun may gain any sheet, since a closed one just defers it.
 pub fn State.clash_with_cut_off(self, viewer: Viewer, change: Change, sheet: Str) -> CutOffClash? {
+  claim (result == :widens_cut_off)
+    == (change.is_in_cut_off() and not @closes(viewer.project, sheet))
+  claim (result == :holds_up_cut_off)
+    == (not change.is_in_cut_off() and change.was_claimed() and @closes(viewer.project, sheet))
+
   if change.is_in_cut_off() {
     if not @is_closed(viewer, sheet) { return :widens_cut_off }
   } else if change.is_begun() and @is_closed(viewer, sheet) {

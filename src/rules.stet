@@ -89,7 +89,7 @@ inline fn checked_by_another(before: State, after: State, user: Str) -> Bool {
 }
 
 inline fn keeps_changes_whole(before: State, after: State) -> Bool {
-  after.changes.all_changes(before.changes, ((project, _), old_change, new_change) => {
+  after.changes.all_changes(before.changes, ((project, id), old_change, new_change) => {
     now = new_change else return false
     match old_change {
       some(was) if gains_sheet(was, now) => {
@@ -99,6 +99,8 @@ inline fn keeps_changes_whole(before: State, after: State) -> Bool {
           and now.markups.keys() == was.markups.keys() + [sheet]
           and now.markups.get(sheet) == Markup()
           and after.sheets.has((project, sheet))
+          and after.wordings.has((project, id, sheet))
+          and not before.wordings.has((project, id, sheet))
       }
       some(was) => was.status is :open
         and (begins_back_out(was, now) or was.markups.keys() == now.markups.keys())
@@ -109,8 +111,8 @@ inline fn keeps_changes_whole(before: State, after: State) -> Bool {
   })
 }
 
-// An addition is found by its new wording, which `keeps_wordings` demands. Few writes edit that
-// table, so the others spend no time here.
+// An addition is found by its new wording, which `keeps_changes_whole` demands. Few writes edit
+// that table, so the others spend no time here.
 inline fn adds_and_nothing_else(before: State, after: State) -> Bool {
   after.wordings.all_changes(before.wordings, ((project, id, sheet), old_wording, _) => {
     if old_wording is not none { return true }
@@ -145,15 +147,8 @@ inline fn keeps_names(before: State, after: State) -> Bool {
 
 inline fn keeps_wordings(before: State, after: State) -> Bool {
   none_is_missing = after.changes.all_changes(before.changes, ((project, id), was, now) => {
-    change = now else return true
-    earlier =
-      was else return change.markups.all((sheet, _) => after.wordings.has((project, id, sheet)))
-
-    not gains_sheet(earlier, change) or change.markups.all((sheet, _) => {
-      earlier.markups.has(sheet)
-        or (after.wordings.has((project, id, sheet))
-          and not before.wordings.has((project, id, sheet)))
-    })
+    (none, some(change)) = (was, now) else return true
+    change.markups.all((sheet, _) => after.wordings.has((project, id, sheet)))
   })
 
   // The reason for a return can be replaced, but only until the change is closed.

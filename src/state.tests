@@ -247,7 +247,7 @@ test "an added markup needs an instruction of its own" {
   }
 
   expect broken_by("eve", state => state.set_markup("sign", "A", Markup()), before)
-    == "each markup has an instruction, which is never rewritten"
+    == "a change begins undrafted, keeps its sheets, and is final once closed"
 }
 
 test "an addition touches no other markup, reason or claim, even one that its sender could" {
