@@ -286,6 +286,8 @@ pub fn State.add_markup(
   instruction: Remark,
 ) -> Change {
   var change = @change(engineer, id) else panic("the caller has just found it")
+
+  // allow(slow-guard): the check only loops over a back-out, and this isn't one.
   change.markups[sheet] = Markup()
   @put_change(engineer, id, change)
   @wordings.insert((engineer.project, id, sheet), Wording { instruction, added_by: engineer.id })
