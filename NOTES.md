@@ -33,7 +33,7 @@ None.
 - Nothing is issued by itself. A manager names one or more sheets, and their whole groups go out as one issue, or none of them does.
 - Any engineer or manager of a project may withdraw any of its changes, and that's a back-out once any of its markups has been claimed, even if it was released.
 - A change gains a sheet only when an engineer adds one, and loses sheets only as a back-out begins. Apart from that moment, only a return or a release undoes work.
-- Rules 12 and 13 outrank an addition. So one of a cut-off's changes can only gain a sheet that's closed already, and a begun change outside it can't gain a closed one.
+- Rules 12 and 13 outrank an addition, which a cut-off refuses only where it would break one of them. README.md has the cases.
 - An addition that has several faults gets the first of 404, `not_open`, `backing_out`, `unknown_sheet`, `repeated_sheet`, a cut-off's refusal and a limit.
 - Withdrawing a change that's being backed out gets `backing_out`, even while one of its markups is being drafted. Once that's complete, it gets `not_open`.
 - A change that nobody has begun holds up its group, like any other, unless it's deferred.

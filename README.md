@@ -2,7 +2,7 @@
 
 An HTTP service that bundles engineers' changes by sheet, and works out which sheets must be issued together so that no change appears half made.
 
-An engineer submits a *change*, with a *markup* for each sheet that it affects. A drafter claims a sheet with its waiting markups and hands it in, and a checker accepts or returns each markup. Changes that share a sheet, directly or through others, form a *group*. The queue offers the nearly finished groups first. Once every markup in a group is accepted, a manager can *issue* it, which raises each of its sheets' revisions by one. If new changes keep joining a group so that it never finishes, a manager can *cut it off*.
+An engineer submits a *change*, with a *markup* for each sheet that it affects, and can add a missed sheet while it's open. A drafter claims a sheet with its waiting markups and hands it in, and a checker accepts or returns each markup. Changes that share a sheet, directly or through others, form a *group*. The queue offers the nearly finished groups first. Once every markup in a group is accepted, a manager can *issue* it, which raises each of its sheets' revisions by one. If new changes keep joining a group so that it never finishes, a manager can *cut it off*.
 
 ## Running it
 
@@ -53,6 +53,7 @@ call $ann POST $p/issues '{"sheets":["A-101"]}'   # A-101 goes out at revision 3
 | `GET /sheets`, `GET /sheets/NUMBER` | everyone | The register, or one sheet with its open markups that aren't deferred |
 | `POST /changes` `{title, markups: [{sheet, instruction}]}` | engineer | Submits a change |
 | `GET /changes?status=`, `GET /changes/ID` | everyone | Changes that are `open` (the default), `issued` or `withdrawn`, or one change |
+| `POST /changes/ID/markups` `{sheet, instruction}` | engineer | Adds a missed sheet to an open change, and returns the whole change |
 | `POST /changes/ID/withdraw` | manager, engineer | Withdraws a change, or starts to back it out if it has been begun |
 | `GET /groups` | everyone | The groups and their progress: a cut-off's first, and then the nearest to finished |
 | `GET /queue` | everyone | The sheets that are free to claim, in that order |
@@ -72,9 +73,27 @@ call $ann POST $p/issues '{"sheets":["A-101"]}'   # A-101 goes out at revision 3
 - Lists of projects, sheets, changes and issues take `limit` (up to 200), and `from`, which is the previous page's `next`. The queue and the checks take only `limit`.
 - A refusal looks like `{"error":"sheet_held","message":"…"}`. Someone outside a project gets 404, and someone without the role gets 403.
 - To retry a write safely, send an `idempotency-key` header. A repeat gets the first reply, or 409 `already_done` if that can't be sent again, as when it was over 1 MB the server's memory was half full, or you have since left that project.
-- A sheet's number has up to 32 capitals, digits, dots, hyphens and underscores. A title has up to 200 characters, an instruction or a reason 2,000, and a change 500 markups within 2 MB.
+- A sheet's number has up to 32 capitals, digits, dots, hyphens and underscores. A title has up to 200 characters, an instruction or a reason 2,000, and a change 500 markups. A submission has to fit in 2 MB.
 - A member can create 100 projects. Over its whole life, each can have 1,000 people, 10,000 sheets and 200,000 markups, of which 10,000 may be open at once, and 500 on one sheet.
 - A project's open markups can have 100,000 drafters between them, not counting each one's first. Past that, a claim that would add more gets 409 until some are issued or backed out.
+
+### Adding a missed sheet
+
+Any of a project's engineers can add a sheet to any of its open changes, and gets 201.
+
+- The markup comes last in the change, `pending`, and is drafted and checked like any other. If someone holds its sheet, it waits for the next claim. Wherever it's shown it has `added_by`, which other markups leave out.
+- The change keeps its id, title, submitter and age, and all of its work. Groups that it now links become one, which isn't ready until the new markup is accepted.
+- A sheet that isn't in the register gets 400 `unknown_sheet`, and one that's already in the change gets 400 `repeated_sheet`. A change that's issued or withdrawn gets 409 `not_open`, and one that's being backed out gets 409 `backing_out`. Passing a limit on markups gets 409 too.
+
+While a cut-off is running (see below), it also matters whether the sheet is closed.
+
+| The change is | A closed sheet | Any other sheet |
+|-|-|-|
+| In the cut-off | is added | gets 409 `in_cut_off` |
+| Outside it, and begun | gets 409 `sheet_closed` | is added |
+| Outside it, and not begun | is added, and the change is deferred | is added |
+
+To get past either refusal, a manager lifts the cut-off, and cuts off again once the sheet has been added.
 
 ### Backing out a change
 
@@ -106,7 +125,7 @@ call $ann POST $p/issues '{"sheets":["A-101"]}'   # Just the sink goes out, whic
 call $ann GET $p/changes/$tile                    # It's no longer deferred.
 ```
 
-- A cut-off takes in each named change, and each named sheet's whole group. Then it takes in every begun change that shares a sheet with one that's in, including back-outs, until there are no more. It never gains anything after that.
+- A cut-off takes in each named change, and each named sheet's whole group. Then it takes in every begun change that shares a sheet with one that's in, including back-outs, until there are no more. It never gains a change or a sheet after that.
 - Naming nothing gets 400. It gets 409 `cut_off_running` if the project has one, `nothing_to_issue` for a sheet with no open change, and `not_open` for a change that's unknown or closed.
 - A sheet is *closed* while one of the cut-off's open changes is on it. Any other open change that names a closed sheet is *deferred* on all of its sheets, and is left out of groups, the queue, claims, issues and a sheet's `markups`. Issuing a sheet that has only those gets `nothing_to_issue`.
 - A deferred change is still `open`, counts toward the limits, and can be withdrawn at once. Once none of its sheets is closed, it's an ordinary change again, with its original age.
@@ -119,7 +138,8 @@ call $ann GET $p/changes/$tile                    # It's no longer deferred.
 ## What's proved and what's tested
 
 These are proved of every route, taking the store library on trust, and are also checked at every write:
-- A change is issued on all of its sheets at once, and only when every markup in it is accepted.
+- A change is issued on all of its sheets at once, including added ones, and only when every markup in it is accepted.
+- A write that adds a sheet to a change leaves every other markup as it was, in that change and all others, with its instruction and last return. It changes no sheet's holder or revision.
 - Any change that's left open on an issued sheet was deferred as the issue was made, and none of its markups has a recorded drafter. A deferred change is never claimed.
 - A running cut-off never gains a change or a sheet, and an open change only leaves it when all of it is lifted.
 - An issue lists just the changes that go out in it, at least one, and each of its sheets carries one of them.
@@ -129,10 +149,11 @@ These are proved of every route, taking the store library on trust, and are also
 - A return's reason is only written by a checker who didn't draft that markup, in their own name, and is never erased.
 - A held sheet never passes to another drafter without first being freed, by its holder or a manager.
 - Issues are numbered in order. Nothing that an issue list is shown from is ever rewritten or removed: the issue's record, its changes, its sheets' titles and its manager's name. Nor is a markup's instruction.
-- A change begins with every markup pending, keeps its sheets except as a back-out begins, and is final once it's issued or withdrawn.
+- A change begins with every markup pending, loses sheets only as a back-out begins, and is final once it's issued or withdrawn. It keeps its title, its submitter and the time it was submitted.
+- A change gains a sheet only while it's open and isn't being backed out. That sheet is in the register, and its markup comes last, pending and with no drafters. The engineer who added it is recorded for good, and no submitted markup has such a record.
 - A back-out begins once, while none of the change's markups is being drafted. It puts each markup that has a recorded drafter back to pending, and drops just the others. A change with a recorded drafter is only withdrawn by a back-out, once all of those are accepted again.
 - A back-out is never issued or called off.
-- Only a project's own people change it. Setting roles, registering a sheet, submitting, withdrawing, drafting, checking, issuing, cutting off and lifting each take the role that the table above gives. Once a project exists, someone who isn't its manager changes its people only by leaving.
+- Only a project's own people change it. Setting roles, registering a sheet, submitting, adding a sheet, withdrawing, drafting, checking, issuing, cutting off and lifting each take the role that the table above gives. Once a project exists, someone who isn't its manager changes its people only by leaving.
 
 The proof that whoever hands in a markup is recorded needs one fact about what's already stored: a markup that's being drafted is on a sheet that one of its drafters holds. That's proved of an empty store and kept by every write, but isn't checked of data that's loaded. The proof that a back-out is never issued needs another: an open one has a markup that isn't accepted. That's checked whenever a change is edited or loaded.
 
@@ -144,10 +165,11 @@ These are proved of the functions that decide them:
 - The groups that are shown are the ones that get issued. Asking for any sheet of a group picks just that group's changes if it's shown as ready, and is refused if it isn't. Asking for several picks their groups and no others, and is refused as unfinished only if one of them is.
 - Withdrawing an open change is refused only while it's being backed out, or one of its markups is being drafted. Otherwise it's withdrawn at once if it has no recorded drafter, and backed out if it has.
 - A cut-off takes in the named changes, the named sheets' groups and the begun changes that are linked to them, and nothing else. Making or lifting one changes no markup, and frees no sheet.
+- A cut-off refuses an addition in just the two cases that the table of additions gives.
 - Only `POST /join` signs anyone up, and only after the check of the join key. If there's a key, that check only passes a header with the same SHA-256 hash. Reading `JOIN_KEY` and the header's name are only tested.
 - Looking up an outsider in a project gives the same refusal whatever is stored, and whether or not the project exists.
 
-These are only checked at every write: a project keeps a manager, and stays within its limits.
+These are only checked at every write: a project keeps a manager, and it and its changes stay within their limits.
 
 The rest is only tested:
 - The proofs stop short of requests and replies. So it's only tested that a route acts on what was asked, that it accepts a valid request, and that its reply shows the right things, each once. That includes an issue list reading the same each time.
