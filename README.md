@@ -72,7 +72,7 @@ call $ann POST $p/issues '{"sheets":["A-101"]}'   # A-101 goes out at revision 3
 - A markup's `stage` is `pending`, `drafting`, `drafted`, `returned` or `accepted`.
 - Lists of projects, sheets, changes and issues take `limit` (up to 200), and `from`, which is the previous page's `next`. The queue and the checks take only `limit`.
 - A refusal looks like `{"error":"sheet_held","message":"…"}`. Someone outside a project gets 404, and someone without the role gets 403.
-- To retry a write safely, send an `idempotency-key` header. A repeat gets the first reply, or 409 `already_done` if that can't be sent again, as when it was over 1 MB the server's memory was half full, or you have since left that project.
+- To retry a write safely, send an `idempotency-key` header. A repeat gets the first reply, or 409 `already_done` if that can't be sent again, as when it was over 1 MB, the server's memory was half full, or you have since left that project.
 - A sheet's number has up to 32 capitals, digits, dots, hyphens and underscores. A title has up to 200 characters, an instruction or a reason 2,000, and a change 500 markups. A submission has to fit in 2 MB.
 - A member can create 100 projects. Over its whole life, each can have 1,000 people, 10,000 sheets and 200,000 markups, of which 10,000 may be open at once, and 500 on one sheet.
 - A project's open markups can have 100,000 drafters between them, not counting each one's first. Past that, a claim that would add more gets 409 until some are issued or backed out.
@@ -137,44 +137,68 @@ call $ann GET $p/changes/$tile                    # It's no longer deferred.
 
 ## What's proved and what's tested
 
-These are proved of every route, taking the store library on trust, and are also checked at every write:
+The proofs take Stet's server library on trust, to store the data and to say which account is calling. They're about accounts, so they can't tell if one person has two.
+
+### Proved of every route, and also checked at every write
+
+Issues:
 - A change is issued on all of its sheets at once, including added ones, and only when every markup in it is accepted.
-- A write that adds a sheet to a change leaves every other markup as it was, in that change and all others, with its instruction and last return. It changes no sheet's holder or revision.
-- Any change that's left open on an issued sheet was deferred as the issue was made, and none of its markups has a recorded drafter. A deferred change is never claimed.
-- A running cut-off never gains a change or a sheet, and an open change only leaves it when all of it is lifted.
 - An issue lists just the changes that go out in it, at least one, and each of its sheets carries one of them.
 - An issue raises each of its sheets' revisions by exactly one, and nothing else changes a revision.
-- Nobody checks their own drafting. Whoever claims or hands in a markup holds its sheet and is recorded as its drafter, nobody is dropped from that record, and no account in it accepts or returns the markup.
-- A markup is claimed before it's handed in, and handed in before it's accepted or returned. Until it's handed in, only its sheet's holder or a manager puts it back, and after that only a return, or the start of a back-out, undoes it.
-- A return's reason is only written by a checker who didn't draft that markup, in their own name, and is never erased.
+- A change is only left open on an issued sheet if it was deferred, and has never been claimed.
+- Issues are numbered in order. An issue's record, its changes, its sheets' titles and its manager's name are never rewritten or removed.
+
+Drafting and checking:
+- Nobody checks their own drafting. Whoever claims or hands in a markup holds its sheet and is recorded for good as one of its drafters, and none of its drafters can accept or return it.
+- A markup is claimed before it's handed in, and handed in before it's accepted or returned.
+- Only its sheet's holder or a manager releases a claimed markup. Once it's handed in, only a return or the start of a back-out undoes that.
+- Only a checker who didn't draft a markup can give a reason for returning it, and only in their own name. A later reason replaces it, and nothing else erases it.
 - A held sheet never passes to another drafter without first being freed, by its holder or a manager.
-- Issues are numbered in order. Nothing that an issue list is shown from is ever rewritten or removed: the issue's record, its changes, its sheets' titles and its manager's name. Nor is a markup's instruction.
-- A change begins with every markup pending, loses sheets only as a back-out begins, and is final once it's issued or withdrawn. It keeps its title, its submitter and the time it was submitted.
-- A change gains a sheet only while it's open and isn't being backed out. That sheet is in the register, and its markup comes last, pending and with no drafters. The engineer who added it is recorded for good, and no submitted markup has such a record.
-- A back-out begins once, while none of the change's markups is being drafted. It puts each markup that has a recorded drafter back to pending, and drops just the others. A change with a recorded drafter is only withdrawn by a back-out, once all of those are accepted again.
-- A back-out is never issued or called off.
-- Only a project's own people change it. Setting roles, registering a sheet, submitting, adding a sheet, withdrawing, drafting, checking, issuing, cutting off and lifting each take the role that the table above gives. Once a project exists, someone who isn't its manager changes its people only by leaving.
 
-The proof that whoever hands in a markup is recorded needs one fact about what's already stored: a markup that's being drafted is on a sheet that one of its drafters holds. That's proved of an empty store and kept by every write, but isn't checked of data that's loaded. The proof that a back-out is never issued needs another: an open one has a markup that isn't accepted. That's checked whenever a change is edited or loaded.
+Changes:
+- A change begins with every markup pending, loses sheets only as a back-out begins, and is final once it's issued or withdrawn. It keeps its title, its instructions, its submitter and the time it was submitted.
+- A change gains a sheet only while it's open and isn't being backed out. That sheet is in the register, and its markup comes last, pending and with no drafters. Only an added markup has `added_by`, which always names the engineer who added it.
+- Adding a sheet leaves every other markup as it was, in that change and all others. It changes no sheet's holder or revision.
+- A back-out begins while none of the change's markups is being drafted. It puts each one that was ever claimed back to pending, and drops just the others.
+- A begun change is only withdrawn by a back-out, once all of its markups are accepted again. A back-out is never issued, restarted or called off.
 
-It's also proved of every route that no begun change on a closed sheet is left outside the cut-off. That's true of any data with no cut-off running, and every write keeps it, but it isn't checked as the server runs. Given that, it's proved that nothing outside a cut-off is in its groups, and that its sheets can be issued once its own changes are accepted.
+Cut-offs:
+- A running cut-off never gains a change or a sheet, and an open change only leaves it when all of it is lifted.
+- A deferred change is never claimed.
 
-These are proved of the functions that decide them:
-- The open changes that are read for a project, or for a sheet, are all of them and no others. So are a project's open changes that aren't deferred, which groups are made of.
-- Changes that share a sheet are in one group, no group could be split, and every change is in a group. That's all said of the open ones that aren't deferred.
-- The groups that are shown are the ones that get issued. Asking for any sheet of a group picks just that group's changes if it's shown as ready, and is refused if it isn't. Asking for several picks their groups and no others, and is refused as unfinished only if one of them is.
-- Withdrawing an open change is refused only while it's being backed out, or one of its markups is being drafted. Otherwise it's withdrawn at once if it has no recorded drafter, and backed out if it has.
-- A cut-off takes in the named changes, the named sheets' groups and the begun changes that are linked to them, and nothing else. Making or lifting one changes no markup, and frees no sheet.
+People:
+- Only a project's own people change it. Setting roles, registering a sheet, submitting, adding a sheet, withdrawing, drafting, checking, issuing, cutting off and lifting each take the role that the API's table gives.
+- Someone who isn't a project's manager changes its people only by leaving.
+
+### Proved of every route, but not checked as the server runs
+
+These are true of a new server's data, and every write keeps them true. Data that's loaded from disk is assumed to meet them.
+- While a markup is being drafted, one of its drafters holds its sheet. The proof that nobody checks their own drafting relies on this.
+- Every begun change on a closed sheet is in the cut-off. So nothing outside a cut-off is in its groups, or keeps them from being issued.
+
+### Proved of the functions that decide
+
+It's only tested that the routes give these functions the right input, and save or show their answers unchanged.
+- Looking up a project's or a sheet's open changes finds all of them and no others. Groups are made from just those that aren't deferred.
+- Each of those is in a group, any two that share a sheet are in the same one, and no group could be split.
+- Issuing a sheet picks just its group's changes if that group is shown as ready, and is refused if it isn't. Issuing several picks their groups and no others, and is refused as unfinished only if one of them is.
+- Withdrawing an open change is refused only while it's being backed out, or one of its markups is being drafted. Otherwise it's backed out if it has been begun, and withdrawn at once if it hasn't.
+- A cut-off takes in the named changes, the named sheets' groups, each begun change that shares a sheet with one that's in, and nothing else. Making or lifting one changes no markup, and frees no sheet.
 - A cut-off refuses an addition in just the two cases that the table of additions gives.
-- Only `POST /join` signs anyone up, and only after the check of the join key. If there's a key, that check only passes a header with the same SHA-256 hash. Reading `JOIN_KEY` and the header's name are only tested.
+- Only `POST /join` signs anyone up, and only after checking the join key. If there's a key, that check only passes a value with the same SHA-256 hash.
 - Looking up an outsider in a project gives the same refusal whatever is stored, and whether or not the project exists.
 
-These are only checked at every write: a project keeps a manager, and it and its changes stay within their limits.
+### Only checked at every write
 
-The rest is only tested:
-- The proofs stop short of requests and replies. So it's only tested that a route acts on what was asked, that it accepts a valid request, and that its reply shows the right things, each once. That includes an issue list reading the same each time.
-- What a repeat gets once its sender has left that project, or another.
+A project keeps a manager, and it and its changes stay within their limits.
+
+### Only tested
+
+- That a route does what was asked, accepts a valid request, and shows the right things in its reply, each once. That includes an issue list reading the same each time.
+- That no reply shows an outsider anything of a project, and what a repeat gets once its sender has left one.
+- That only a checker can list the checks.
 - The order of the groups, the queue and the checks, and the counts in them and in a cut-off's `outstanding`.
-- That nothing else an outsider is sent depends on a project, and that a drafter's sheets are freed when they lose that role or leave.
+- That a drafter's sheets are freed when they lose that role or leave.
+- Reading `JOIN_KEY` and the `join-key` header.
 
 The tests compare the server with a plain model, compare what an outsider is sent with and without a project, break each rule on purpose, and try races, crashes, full memory and the largest backlogs.
