@@ -24,3 +24,48 @@ Each of these is as README.md or NOTES.md says, but could hurt a user. The worst
 7. **The limit on drafters can stall a cut-off.** With 100,000 reached on other sheets, and the cut-off's only drafter removed, another drafter's `POST /queue/claim` got 409. It doesn't pass on to the next sheet, which could be claimed by its number. It took 201 drafters on one sheet to get there.
 8. **A stranger with an account can add anyone to a project,** under any name, such as that of their real one. They can leave, and nothing of theirs is shown.
 9. **Sheets "by number" are in the order of their text,** so A-10 comes before A-2.
+
+## 2027-01-08, a second review, of 4ccdf1a
+
+**One bug found,** which takes the largest backlog to reach. The code is that of 1d23ff5, so this review looked where the first didn't.
+
+### Bug: the limit on drafters can stop a project for good
+
+**Input,** on the built server. A project has the drafters d1 to d12, and the sheets S1 to S19 and X. Nobody leaves it.
+
+1. Submit 250 changes, each on all 20 sheets. d1 claims X and hands it in.
+2. Submit 250 more of the same. d2 claims X and hands it in. A checker returns all 500 markups on X.
+3. d1 to d11 each claim and release S1 to S19, and d12 does so for S1 to S10. Every request so far succeeds, and the project is now at its 100,000 drafters.
+4. d1 claims and hands in S1 to S19, and the checker accepts those 9,500 markups. Only X is left.
+
+**The right answer** is that there's still some way to finish these changes or to drop them. README.md says that such a claim gets 409 "until some are issued or backed out", so one of those has to be possible.
+
+**What it did.** Neither is possible.
+- The queue offers X, but claiming it gets 409, "changed hands too many times", for d1, d2, the other ten and a new drafter.
+- Issuing gets 409 `not_ready`. A cut-off of one change takes in all 500, and the claims still get 409.
+- Withdrawing all 500 starts their back-outs, which need X too. With the other 19 sheets drafted and accepted again, and after a restart, every claim of X still gets 409, and no change is withdrawn.
+- A new change on an unrelated sheet gets 409, "too many open markups". So the project can never issue anything again.
+
+This goes further than item 7 above, where other work could still go on.
+
+### Also tried, with nothing wrong
+
+- 1,000 people, with one leaving and coming back at the limit, and 201 drafters with long names on one sheet.
+- 10,000 markups with submissions near 2 MB and the longest reasons, in emoji, Chinese and control characters. They read the same, and in the same order, after a kill.
+- Paging through 1,100 issues, the order of 10,000 tied groups, and 1,000 claims from the queue by 200 connections, which each got a different sheet.
+- The heaviest claims and releases, 20 at once beside 12 busy readers. None failed. They took about 0.3 s alone, and waited up to 9 s together.
+- A data file that couldn't grow during 400 submissions with keys. After a restart and retries, each was there once.
+- Restarting with full memory, and then logging in, checking, issuing and leaving. Repeats of a new project while memory filled.
+- Misspelled and doubled fields, odd queries, and idempotency keys on joining, logging in and logging out.
+- In simulated scenes: a full disk during an issue, a power failure, a clock set back, and keys and sessions expiring.
+
+### For the owner to decide
+
+These are new, and the worst is first.
+
+1. **An accept applies to whatever is there now, and not to what the checker saw.** Cy lists Door's markup to check it. Ann withdraws Door, and dee hands in its back-out. Cy's accept, meant for the door as drawn, then completes the back-out, and her return gets 409 `not_open`. The same goes for a markup that another checker has had redrawn. Should an accept say which hand-in it's for?
+2. **A sheet's holder is shown markups that aren't in their claim.** Dee holds B, and a later change appears on it as `pending`. If she draws it without claiming again, it's still withdrawn at once, with no back-out, so B could go out showing it.
+3. **A password can't be changed or reset, and an account can't be shut off.** If a project's only manager forgets theirs, nobody can issue or add a manager once their session ends. If it's stolen, the thief can always log in.
+4. **A mistake in the register is permanent.** A sheet that was registered at revision 30 in place of 3, or with the wrong title, can't be corrected or removed, even before it has a change. Its number can't be used again.
+5. **An idempotency key lasts a day, which README.md doesn't say.** A submission that was repeated after 23 hours got its first reply, and after 25 it made a second change. Nor does it say that a session ends after 30 days, or when its account has 20 that were used more recently.
+6. **A stranger can put someone in a project that they can't simply leave,** which item 8 above missed. Zed makes dee a manager of his project, and then leaves it. Her leaving gets 409 until she hands it to some other account.
