@@ -63,3 +63,25 @@ test "nobody checks a markup that they've worked on, even if someone else finish
     expect office.accept(office.pat, door, "B").status() == 200
   })
 }
+
+test "an accept doesn't pass work that was handed in after its checker looked" {
+  with_server(() => {
+    office = open_office()
+    office.add_sheets(["A"])
+    door = office.submit(["A"])
+    office.draft(office.drafter, "A")
+    expect office.checker.get("{office.path}/checks").text_at("markups.0.change") == door
+
+    undone = if each(false, true) {
+      office.withdraw(door)
+    } else {
+      office.send_back(office.pat, door, "A")
+    }
+
+    expect undone.status() == 200
+    office.draft(office.drafter, "A")
+    late = office.accept(office.checker, door, "A")
+    expect late.status() == 409 and late.text_at("error") == "wrong_round"
+    expect office.stages("A") == ["drafted"]
+  })
+}
