@@ -39,6 +39,8 @@ data Row {
   sheet: Drawing,
   stage: Text = "pending",
   drafters: List<Worker> = [],
+  round: Int = 0,
+  handed_in_at: List<Int> = [],  // the round of each hand-in
   back_out: Bool = false,
   is_added: Bool = false,
 }
@@ -163,28 +165,40 @@ fn Model.free_all(edit self, worker: Worker) {
 fn Model.free(edit self, sheet: Drawing, next_stage: Str) {
   _ = @holders.swap_remove(sheet)
   for edit row in @rows {
-    if row.sheet == sheet and row.stage == "drafting" { row.stage = next_stage }
+    if row.sheet != sheet or row.stage != "drafting" { continue }
+
+    row.stage = next_stage
+    if next_stage == "drafted" {
+      expect not row.handed_in_at.has(row.round)
+      row.handed_in_at.push(row.round)
+    }
   }
 }
 
+// Each verdict is first sent for every earlier round, and for the next one.
 fn Model.judge(edit self, worker: Worker, sheet: Drawing, accepts: Bool) {
   checker = @workers[Int(worker)]
   for edit row in @rows {
     if row.sheet != sheet { continue }
 
-    reply = if accepts {
-      @office.accept(checker, row.change, sheet.number())
-    } else {
-      @office.send_back(checker, row.change, sheet.number())
-    }
+    for round in List.filled_by(row.round, earlier => earlier) + [row.round + 1, row.round] {
+      reply = if accepts {
+        @office.accept(checker, row.change, sheet.number(), round)
+      } else {
+        @office.send_back(checker, row.change, sheet.number(), round)
+      }
 
-    if row.drafters.has(worker) {
-      expect reply.status() == 403
-    } else if row.stage == "drafted" or (row.stage == "accepted" and not accepts) {
-      expect reply.status() == 200
-      row.stage = if accepts { "accepted" } else { "returned" }
-    } else {
-      expect reply.status() == 409
+      if row.drafters.has(worker) {
+        expect reply.status() == 403
+      } else if row.stage != "drafted" and (row.stage != "accepted" or accepts) {
+        expect reply.status() == 409 and reply.text_at("error") != "wrong_round"
+      } else if round != row.round {
+        expect reply.status() == 409 and reply.text_at("error") == "wrong_round"
+      } else {
+        expect reply.status() == 200
+        row.stage = if accepts { "accepted" } else { "returned" }
+        if not accepts { row.round += 1 }
+      }
     }
   }
 
@@ -205,7 +219,9 @@ fn Model.withdraw(edit self, change: Str) {
   expect reply.json_at("back_out") == "{is_begun}"
   @rows.retain(row => row.change != change or not row.drafters.is_empty())
   for edit row in @rows {
-    if row.change == change { row = Row { ..row, stage: "pending", back_out: true } }
+    if row.change == change {
+      row = Row { ..row, stage: "pending", round: row.round + 1, back_out: true }
+    }
   }
 }
 
@@ -221,7 +237,8 @@ fn Model.accept_the_rest(edit self) {
   for edit row in @rows {
     if row.stage != "drafted" { continue }
 
-    expect @office.accept(@office.checker, row.change, row.sheet.number()).status() == 200
+    expect @office.accept(@office.checker, row.change, row.sheet.number(), row.round).status()
+      == 200
     row.stage = "accepted"
   }
 
@@ -386,6 +403,7 @@ fn Model.compare_sheet(self, sheet: Drawing) {
   for i, row in rows {
     names = row.drafters.map(drafter => Text(drafter.name))
     expect reply.json_at("markups.{i}.drafters") == json.encode(names)
+    expect reply.int_at("markups.{i}.round") == row.round
     expect reply.json_at("markups.{i}.back_out") == "{row.back_out}"
     expect reply.json_at("markups.{i}").contains("added_by") == row.is_added
   }

@@ -85,12 +85,29 @@ pub fn Office.draft(self, drafter: TestClient, number: Str) {
   for verb in ["claim", "hand-in"] { expect @on_sheet(drafter, verb, number).status() == 200 }
 }
 
-pub fn Office.accept(self, checker: TestClient, change: Str, sheet: Str) -> Reply {
-  checker.post("{@path}/changes/{change}/markups/{sheet}/accept", "")
+fn naming(round: Int?) -> Text {
+  if round is some(number) { "?round={number}" } else { "" }
 }
 
-pub fn Office.send_back(self, checker: TestClient, change: Str, sheet: Str) -> Reply {
-  checker.post("{@path}/changes/{change}/markups/{sheet}/return", `{"reason":"Wrong swing"}`)
+pub fn Office.accept(
+  self,
+  checker: TestClient,
+  change: Str,
+  sheet: Str,
+  round: Int? = none,
+) -> Reply {
+  checker.post("{@path}/changes/{change}/markups/{sheet}/accept{naming(round)}", "")
+}
+
+pub fn Office.send_back(
+  self,
+  checker: TestClient,
+  change: Str,
+  sheet: Str,
+  round: Int? = none,
+) -> Reply {
+  body = `{"reason":"Wrong swing"}`
+  checker.post("{@path}/changes/{change}/markups/{sheet}/return{naming(round)}", body)
 }
 
 // Drafts a sheet, and accepts every markup on it.

@@ -348,6 +348,19 @@ inline fn undone_only_by_return(before: State, after: State) -> Bool {
   })
 }
 
+// With `skips_no_stage` and `undone_only_by_return`, this gives each hand-in a round of its own.
+inline fn counts_rounds(before: State, after: State) -> Bool {
+  after.changes.all_changes(before.changes, (_, old_change, new_change) => {
+    now = new_change else return true
+    was = old_change else return now.markups.all((_, markup) => markup.round == 0)
+    now.markups.all((sheet, markup) => {
+      earlier = was.markups.get(sheet) else return markup.round == 0
+      is_returned = markup.stage is :returned and earlier.stage is not :returned
+      markup.round == earlier.round + if is_returned or begins_back_out(was, now) { 1 } else { 0 }
+    })
+  })
+}
+
 fn State.is_member(self, project: Str, member: Str) -> Bool {
   @people.get((project, member)) is some(person) and not person.roles.is_empty()
 }

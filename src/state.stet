@@ -280,6 +280,12 @@ pub State is saved_state.Stored {
     )
     proved require kept_until_returned
 
+    kept_rounds = tx.keeps_rule(
+      "a round starts at 0, and rises by one for just a return or the start of a back-out",
+      counts_rounds(before, after),
+    )
+    proved require kept_rounds
+
     kept_by_own_people = tx.keeps_rule(
       "only a project's own people change it",
       edited_by_own_people(before, after, tx.user_id),

@@ -355,7 +355,7 @@ test "only a change that nobody has begun is withdrawn at once" {
 fn started_over(drafter: Str = "dan") -> Markup {
   var markup = Markup()
   markup.begin(drafter)
-  markup.put_back()
+  markup.start_over()
   markup
 }
 
@@ -439,6 +439,36 @@ test "a drafter can't take back work that has been handed in or accepted" {
   if each(false, true) { taken_back.put_back() }
   expect broken_by("dan", state => state.set_markup("vent", "C", taken_back), before)
     == "only a return undoes a hand-in, and only what's handed in is returned"
+}
+
+test "a round rises by one for a return or a back-out, and for nothing else" {
+  var returned = drafted_markup(), put_back = Markup()
+  returned.judge("cy", :send_back)
+  put_back.begin("dan")
+  put_back.put_back()
+
+  var before = vent_handed_in(), twice = started_over()
+  twice.start_over()
+  expect broken_by("cy", state => state.set_markup("vent", "C", returned), before) == ""
+  expect broken_by("eve", state => state.force_back_out("vent", [("C", started_over())]), before)
+    == ""
+
+  rule = "a round starts at 0, and rises by one for just a return or the start of a back-out"
+  for markup in [put_back, twice] {
+    expect broken_by("eve", state => state.force_back_out("vent", [("C", markup)]), before) == rule
+  }
+
+  expect broken_by("dan", state => state.set_markup("vent", "C", started_over())) == rule
+  expect broken_by("eve", state => state.add_worded("new", change_on(["A"], twice))) == rule
+
+  // The markup is at round 1, so a return can't leave it there, nor an accept take it back to 0.
+  var redrawn = copy returned
+  redrawn.begin("dan")
+  redrawn.hand_in()
+  before.set_markup("vent", "C", redrawn)
+  for markup in [returned, accepted_markup()] {
+    expect broken_by("cy", state => state.set_markup("vent", "C", markup), before) == rule
+  }
 }
 
 test "neither a checker nor another drafter can take a markup from its sheet's holder" {

@@ -4,11 +4,12 @@ import server/store
 pub type Stage = pending | drafting | drafted | returned | accepted
 
 // `drafters` has everyone who has ever claimed the markup, since any of them may have drawn part of
-// it.
+// it. `round` tells its hand-ins apart, so that a verdict can say which one it's for.
 pub type Markup {
   pub readonly stage: Stage = :pending,
   pub readonly drafters: List<Text> = [],
   pub readonly accepted_by: Text? = none,
+  pub readonly round: Int = 0,
 }
   // An accepted markup has a checker, who isn't one of its drafters.
   claim (@stage == :accepted) == (@accepted_by is not none)
@@ -20,6 +21,13 @@ pub type Markup {
   // A drafter is never forgotten.
   claim every method {
     every drafter in old @drafters { @drafters.has(drafter) }
+  }
+
+  // No two hand-ins have the same round, since it never falls, and rises whenever one is undone.
+  claim every method {
+    @round > old @round
+      or (@round == old @round
+        and if (old @stage) is :drafted | :accepted { @stage is :drafted | :accepted })
   }
 
 pub Markup is store.Row, Equal

@@ -15,6 +15,7 @@ pub data MarkupView is Json {
   added_by: Text?,
   back_out: Bool,
   stage: Stage,
+  round: Int,
   drafters: List<Text>,
   accepted_by: Text?,
   last_return: ReturnView?,
@@ -37,6 +38,7 @@ pub fn show_markup(
     added_by: wording.added_by.map(engineer => state.name_of(viewer, engineer)),
     back_out: change.back_out,
     stage: markup.stage,
+    round: markup.round,
     drafters: markup.drafters.map(drafter => state.name_of(viewer, drafter)),
     accepted_by: markup.accepted_by.map(checker => state.name_of(viewer, checker)),
     last_return: wording.last_return.map(last => ReturnView {
