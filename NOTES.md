@@ -18,6 +18,7 @@ None.
 12. Any change left open on a sheet that's issued is deferred as the issue is made, and none of its markups has ever been claimed.
 13. A running cut-off never gains a change or a sheet, and nothing outside it holds up its groups.
 14. Adding a sheet to a change leaves every other markup, and the work done on it, as it was.
+15. A verdict only counts for the round that it names, and no markup has the same round for two hand-ins.
 
 ## Other rules
 - Whoever has claimed a markup counts as one of its drafters for good, even if they released the sheet, since they may have drawn part of it.
@@ -29,6 +30,7 @@ None.
 - A claim doesn't expire. A manager can release it, and it's released when its holder stops being one of the project's drafters.
 - While the server's memory is full, people can still leave, and a manager can still remove someone or take roles away. If that person holds thousands of markups, some of their sheets may have to be released first. Someone who has used 1,000 idempotency keys in a day may have to leave the key out.
 - A checker may return an accepted markup at any time before it's issued. Only the latest return's reason is kept.
+- A markup that was saved before there were rounds is at round 0, however often it had been returned. So rule 15 doesn't count the hand-ins that had been undone by then.
 - A checker may judge a change that they submitted or added to, or a markup on a sheet where they drafted other markups.
 - Nothing is issued by itself. A manager names one or more sheets, and their whole groups go out as one issue, or none of them does.
 - Any engineer or manager of a project may withdraw any of its changes, and that's a back-out once any of its markups has been claimed, even if it was released.

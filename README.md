@@ -61,8 +61,8 @@ call $ann POST $p/issues '{"sheets":["A-101"]}'   # A-101 goes out at revision 3
 | `POST /sheets/NUMBER/hand-in` | its holder | Sends the claimed markups for checking |
 | `POST /sheets/NUMBER/release` | its holder, manager | Puts them back in the queue |
 | `GET /checks` | checker | The markups that you may accept, in the groups' order |
-| `POST /changes/ID/markups/NUMBER/accept` | checker | Accepts a markup |
-| `POST /changes/ID/markups/NUMBER/return` `{reason}` | checker | Sends it back to be drafted again |
+| `POST /changes/ID/markups/NUMBER/accept?round=` | checker | Accepts a markup |
+| `POST /changes/ID/markups/NUMBER/return?round=` `{reason}` | checker | Sends it back to be drafted again |
 | `POST /issues` `{sheets}` | manager | Issues those sheets' whole groups, and returns the issue list |
 | `GET /issues`, `GET /issues/N` | everyone | Issue lists, newest first, or one of them |
 | `POST /cut-off` `{sheets?, changes?}` | manager | Starts a cut-off, and returns it |
@@ -70,6 +70,7 @@ call $ann POST $p/issues '{"sheets":["A-101"]}'   # A-101 goes out at revision 3
 | `DELETE /cut-off` | manager | Lifts it |
 
 - A markup's `stage` is `pending`, `drafting`, `drafted`, `returned` or `accepted`.
+- A markup's `round` starts at 0, and rises by one when it's returned or its back-out begins. An accept or a return names the round that the checker saw, which is 0 if it's left out. If that's not the markup's round, and nothing else is wrong, it gets 409 `wrong_round`, and the checker should look again. Anything but a whole number from 0 up gets 400.
 - Lists of projects, sheets, changes and issues take `limit` (up to 200), and `from`, which is the previous page's `next`. The queue and the checks take only `limit`.
 - A refusal looks like `{"error":"sheet_held","message":"…"}`. Someone outside a project gets 404, and someone without the role gets 403.
 - To retry a write safely, send an `idempotency-key` header. A repeat gets the first reply, or 409 `already_done` if that can't be sent again, as when it was over 1 MB, the server's memory was half full, or you have since left that project.
@@ -99,7 +100,7 @@ To get past either refusal, a manager lifts the cut-off, and cuts off again once
 
 A change that nobody has begun is withdrawn at once. If any of its markups has ever been claimed, part of it may be on the drawings, so withdrawing starts a *back-out*.
 
-- Each markup that was ever claimed goes back to `pending`, with its instruction, drafters and last return. It now means "make sure that this sheet shows none of this", and is drafted and checked like any other. The other markups leave the change at once.
+- Each markup that was ever claimed goes back to `pending` at its next round, with its instruction, drafters and last return. It now means "make sure that this sheet shows none of this", and is drafted and checked like any other. The other markups leave the change at once.
 - Every change and markup that's shown has `back_out`, which is true from then on.
 - The change stays `open` and holds up its group until the last of those is accepted, which makes it `withdrawn`. It's never in an issue list, and raises no revision.
 - Withdrawing gets 409 `sheet_held` while one of its markups is `drafting`, and 409 `backing_out` once the back-out has begun. There's no way back.

@@ -88,9 +88,9 @@ fn finish_backing_out(clinic: Office, door: Str) {
   expect clinic.manager.put("{clinic.path}/people/dee", both).status() == 200
   clinic.draft(dee, "A-1")
   expect refusal(clinic.accept(dee, door, "A-1")) == (403, "own_drafting")
-  expect clinic.send_back(cy, door, "A-1").status() == 200
+  expect clinic.send_back(cy, door, "A-1", round: 1).status() == 200
   clinic.draft(dee, "A-1")
-  expect clinic.accept(cy, door, "A-1").status() == 200
+  expect clinic.accept(cy, door, "A-1", round: 2).status() == 200
   expect standing(get(clinic, "changes/{door}")) == "withdrawn, back_out true"
   expect clinic.revisions() == [0, 0, 0]
 
@@ -270,7 +270,7 @@ fn back_out_of_a_cut_off(clinic: Office, edit ids: Ids) {
   expect group_list(clinic).has("Vent and Rail, cut_off false")
 
   clinic.draft(clinic.drafter, "A-3")
-  accept_on(clinic, ids["Sink"], ["A-3"])
+  expect clinic.accept(clinic.checker, ids["Sink"], "A-3", round: 1).status() == 200
   expect standing(get(clinic, "changes/{ids["Sink"]}")) == "withdrawn, back_out true"
   expect has_no_cut_off(clinic) and deferred(clinic).is_empty()
   expect get(clinic, "sheets/A-3").int_at("revision") == 1

@@ -18,22 +18,25 @@ fn set_up_customer(name: Str) -> Customer {
     expect office.on_sheet(office.drafter, verb, "A").status() == 200
   }
 
-  expect office.accept(office.checker, door, "A").status() == 200
-  expect office.send_back(office.checker, door, "A").status() == 200
-  office.draft(office.drafter, "A")
+  // A verdict only works once, and is only tried as those whom the set-up is done with. So the
+  // spare does the rest of the drafting and managing.
+  rest = Office { ..office, manager: spare, drafter: spare }
+  expect rest.accept(rest.checker, door, "A").status() == 200
+  expect rest.send_back(rest.checker, door, "A").status() == 200
+  rest.draft(rest.drafter, "A")
 
-  for round in 0..2 {
-    _ = office.submit(["C", "D"])
-    for sheet in ["C", "D"] { office.finish(sheet) }
-    if round == 0 { expect office.issue(["C", "D"]).status() == 201 }
+  for turn in 0..2 {
+    _ = rest.submit(["C", "D"])
+    for sheet in ["C", "D"] { rest.finish(sheet) }
+    if turn == 0 { expect rest.issue(["C", "D"]).status() == 201 }
   }
 
-  duct = office.submit(["A"])
-  expect office.add_markup(duct, "B").status() == 201
-  expect office.on_sheet(office.drafter, "claim", "A").status() == 200
-  expect office.withdraw(office.submit(["B"])).status() == 200
-  expect office.cut_off(["A", "B"]).status() == 201 and office.lift().status() == 204
-  expect office.cut_off(changes: [door, duct]).status() == 201
+  duct = rest.submit(["A"])
+  expect rest.add_markup(duct, "B").status() == 201
+  expect rest.on_sheet(rest.drafter, "claim", "A").status() == 200
+  expect rest.withdraw(rest.submit(["B"])).status() == 200
+  expect rest.cut_off(["A", "B"]).status() == 201 and rest.lift().status() == 204
+  expect rest.cut_off(changes: [door, duct]).status() == 201
 
   Customer {
     people: [office.manager, office.pat, office.engineer, office.drafter, office.checker],

@@ -115,7 +115,8 @@ pub fn Office.finish(self, number: Str) {
   @draft(@drafter, number)
   sheet = @checker.get("{@path}/sheets/{number}")
   for i in 0..sheet.int_at("markups.size") {
-    expect @accept(@checker, sheet.text_at("markups.{i}.change"), number).status() == 200
+    (change, round) = (sheet.text_at("markups.{i}.change"), sheet.int_at("markups.{i}.round"))
+    expect @accept(@checker, change, number, round).status() == 200
   }
 }
 

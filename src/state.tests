@@ -10,7 +10,7 @@ fn drafted_markup() -> Markup {
 
 fn accepted_markup(checker: Str = "cy") -> Markup {
   var markup = drafted_markup()
-  markup.judge(checker, :accept) catch _ { panic("only dan drafted it") }
+  markup.judge(checker, :accept, round: 0) catch _ { panic("only dan drafted it") }
   markup
 }
 
@@ -252,7 +252,7 @@ test "an added markup needs an instruction of its own" {
 
 test "an addition touches no other markup, reason or claim, even one that its sender could" {
   var before = sample_state(), returned = accepted_markup()
-  returned.judge("eve", :send_back)
+  returned.judge("eve", :send_back, round: 0)
   before.hire("eve", Role.all)
   var edited = copy before
   match each(0..4) {
@@ -318,7 +318,7 @@ test "nobody claims or hands in a markup without being recorded" {
 
 test "a drafter can't return their own work, nor a checker accept in another's name" {
   var returned = drafted_markup(), before = vent_handed_in()
-  returned.judge("cy", :send_back)
+  returned.judge("cy", :send_back, round: 0)
   before.hire("dan", [:drafter, :checker])
 
   rule = "nobody checks their own drafting"
@@ -443,7 +443,7 @@ test "a drafter can't take back work that has been handed in or accepted" {
 
 test "a round rises by one for a return or a back-out, and for nothing else" {
   var returned = drafted_markup(), put_back = Markup()
-  returned.judge("cy", :send_back)
+  returned.judge("cy", :send_back, round: 0)
   put_back.begin("dan")
   put_back.put_back()
 
@@ -473,7 +473,7 @@ test "a round rises by one for a return or a back-out, and for nothing else" {
 
 test "neither a checker nor another drafter can take a markup from its sheet's holder" {
   var returned = drafted_markup(), put_back = Markup()
-  returned.judge("cy", :send_back)
+  returned.judge("cy", :send_back, round: 0)
   expect broken_by("cy", state => state.set_markup("vent", "C", returned))
     == "only a return undoes a hand-in, and only what's handed in is returned"
 

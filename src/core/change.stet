@@ -48,6 +48,7 @@ pub spec fn Change.is_back_out_of(self, was: Change) -> Bool {
         @markups.get(sheet) is some(markup)
           and markup.stage == :pending
           and markup.drafters == earlier.drafters
+          and markup.round == earlier.round + 1
       } else {
         not @markups.has(sheet)
       }

@@ -58,10 +58,11 @@ pub fn Markup.put_back(edit self) {
 
 // For a back-out, which has to be drafted and checked like any other work.
 pub fn Markup.start_over(edit self) {
-  claim @stage == :pending and @drafters == old @drafters
+  claim @stage == :pending and @drafters == old @drafters and @round == old @round + 1
 
   @stage = :pending
   @accepted_by = none
+  @round += 1
 }
 
 // What happens to a sheet's markups as it's claimed by this drafter, handed in or released.
@@ -69,7 +70,7 @@ pub type Step = begin(Text) | hand_in | put_back
 
 // Whether this is `was` after a step, which leaves it alone unless it was due.
 pub spec fn Markup.is_after(self, was: Markup, step: Step) -> Bool {
-  match (step, was.stage) {
+  @round == was.round and match (step, was.stage) {
     (:begin(drafter), :pending | :returned) => @stage == :drafting
       and @drafters.has(drafter)
       and every earlier in was.drafters { @drafters.has(earlier) }
@@ -95,7 +96,7 @@ pub fn Markup.take_step(edit self, step: Step) -> Bool {
 }
 
 pub type Verdict = accept | send_back
-pub type Refusal = own_drafting | not_drafted | already_accepted
+pub type Refusal = own_drafting | not_drafted | already_accepted | wrong_round
 
 // An accepted markup can still be sent back, since a mistake may be noticed late.
 pub fn Markup.refusal(self, checker: Str, verdict: Verdict) -> Refusal? {
@@ -108,15 +109,18 @@ pub fn Markup.refusal(self, checker: Str, verdict: Verdict) -> Refusal? {
   }
 }
 
-pub fn Markup.judge(edit self, checker: Str, verdict: Verdict) {
+// `round` is that of the hand-in that the checker saw, or none if it's too large to be any.
+pub fn Markup.judge(edit self, checker: Str, verdict: Verdict, round: Int?) {
   claim succeeds
     == (not (old @drafters).has(checker)
+      and round == old @round
       and (old @stage == :drafted or (old @stage == :accepted and verdict == :send_back)))
-  claim if succeeds and verdict == :accept { @accepted_by == checker }
-  claim if succeeds and verdict == :send_back { @stage == :returned }
+  claim if succeeds and verdict == :accept { @accepted_by == checker and @round == old @round }
+  claim if succeeds and verdict == :send_back { @stage == :returned and @round == old @round + 1 }
   claim if fails { self == old self }
 
   if @refusal(checker, verdict) is some(refusal) { fail refusal }
+  if round != @round { fail Refusal.wrong_round }
 
   match verdict {
     :accept => {
@@ -126,6 +130,7 @@ pub fn Markup.judge(edit self, checker: Str, verdict: Verdict) {
     :send_back => {
       @stage = :returned
       @accepted_by = none
+      @round += 1
     }
   }
 }

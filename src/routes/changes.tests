@@ -203,9 +203,9 @@ test "none of a back-out's sheets is issued until all of them are accepted" {
     expect office.withdraw(door).status() == 200
 
     for sheet in ["A", "B"] { office.draft(office.drafter, sheet) }
-    expect office.accept(office.checker, door, "A").status() == 200
+    expect office.accept(office.checker, door, "A", round: 1).status() == 200
     expect office.issue(["A"]).text_at("error") == "not_ready"
-    expect office.accept(office.checker, door, "B").status() == 200
+    expect office.accept(office.checker, door, "B", round: 1).status() == 200
     expect office.send_back(office.checker, door, "B").text_at("error") == "not_open"
     expect office.withdraw(door).text_at("error") == "not_open"
 

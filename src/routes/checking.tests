@@ -1,3 +1,4 @@
+import tasks
 import server/scenarios
 import /src/office { open_office, with_server }
 
@@ -82,6 +83,48 @@ test "an accept doesn't pass work that was handed in after its checker looked" {
     office.draft(office.drafter, "A")
     late = office.accept(office.checker, door, "A")
     expect late.status() == 409 and late.text_at("error") == "wrong_round"
+    expect office.stages("A") == ["drafted"]
+  })
+}
+
+test "a round has to be a whole number from 0 up" {
+  with_server(() => {
+    office = open_office()
+    office.add_sheets(["A"])
+    door = office.submit(["A"])
+    office.draft(office.drafter, "A")
+    for (verb, body) in [("accept", ""), ("return", `{"reason":"Wrong swing"}`)] {
+      path = "{office.path}/changes/{door}/markups/A/{verb}"
+      for round in ["", "-1", "x", "0.5", "0x0", "%200", "0&round=1"] {
+        expect (round, office.checker.post("{path}?round={round}", body).status()) == (round, 400)
+      }
+
+      for round in ["1", "9223372036854775807", "18446744073709551616"] {
+        expect office.checker.post("{path}?round={round}", body).text_at("error") == "wrong_round"
+      }
+    }
+
+    expect office.stages("A") == ["drafted"]
+  })
+}
+
+test "an accept that races a return and a new hand-in never passes the new one" {
+  with_server(() => {
+    office = open_office()
+    office.add_sheets(["A"])
+    door = office.submit(["A"])
+    office.draft(office.drafter, "A")
+    _ = simulate(
+      only: [],
+      () => tasks.all(
+        () => office.accept(office.checker, door, "A", round: 0),
+        () => {
+          expect office.send_back(office.pat, door, "A", round: 0).status() == 200
+          office.draft(office.drafter, "A")
+        },
+      ),
+    )
+
     expect office.stages("A") == ["drafted"]
   })
 }

@@ -23,7 +23,7 @@ fn Sender.send(edit self, route: Str, values: [Text], body: Str = "") -> Reply {
   call = keyed.new_request(method, parts.join("/"), body)
   reply = call.send()
   expect reply.status() < 300
-  @sent.push(Sent { route, call, reply })
+  @sent.push(Sent { route: route.cut('?').0, call, reply })
   reply
 }
 
@@ -49,7 +49,7 @@ fn work_in_new_project(ann: TestClient, bo: TestClient, name: Str) -> Project {
   markup = "POST /projects/:project/changes/:id/markups/:sheet"
   _ = sender.send("{markup}/return", [project, door, "A"], `{"reason":"Wrong swing"}`)
   for verb in ["claim", "hand-in"] { expect bo.post("{path}/sheets/A/{verb}", "").status() == 200 }
-  _ = sender.send("{markup}/accept", [project, door, "A"])
+  _ = sender.send("{markup}/accept?round=1", [project, door, "A"])
   _ = sender.send("POST /projects/:project/issues", [project], `{"sheets":["A"]}`)
 
   lamp = sender.send(submit, [project], change_body(["A"])).text_at("id")

@@ -27,7 +27,14 @@ fn sheet_number(n: Int) -> Text { "A-{n.zero_pad(30)}" }
 data IssuedSheet { revision: Int }
 data IssueList is Json { sheets: List<IssuedSheet> }
 
-fn draft_and_accept(shape: Shape, ann: web.Client, cy: web.Client, project: Url, changes: [Text]) {
+fn draft_and_accept(
+  shape: Shape,
+  ann: web.Client,
+  cy: web.Client,
+  project: Url,
+  changes: [Text],
+  round: Int,
+) {
   sheets = shape.sheets()
   _ = timed("draft", () => tasks.map(sheets, 32, sheet => {
     _ = call(ann, "POST", "{project}/sheets/{sheet}/claim")
@@ -37,7 +44,8 @@ fn draft_and_accept(shape: Shape, ann: web.Client, cy: web.Client, project: Url,
   _ = timed("list the checks", () => call(cy, "GET", "{project}/checks?limit=200"))
   _ = timed("accept", () => tasks.map_index(shape.changes * shape.width, 32, n => {
     sheet = shape.sheet(n / shape.width, n % shape.width)
-    _ = call(cy, "POST", "{project}/changes/{changes[n / shape.width]}/markups/{sheet}/accept")
+    change = changes[n / shape.width]
+    _ = call(cy, "POST", "{project}/changes/{change}/markups/{sheet}/accept?round={round}")
   }))
 }
 
@@ -52,7 +60,7 @@ fn back_out(
     _ = call(ann, "POST", "{project}/changes/{change}/withdraw")
   }))
 
-  draft_and_accept(shape, ann, cy, project, changes)
+  draft_and_accept(shape, ann, cy, project, changes, round: 1)
   if json.parse(call(ann, "GET", "{project}/groups")).at("groups").json() != "[]" {
     panic("the changes weren't all backed out")
   }
@@ -146,7 +154,7 @@ fn work_through(shape: Shape, ann: web.Client, cy: web.Client) -> (Url, List<u8>
     () => call(ann, "PUT", "{project}/people/ann", `{"roles":["manager"]}`),
   )
   _ = call(ann, "PUT", "{project}/people/ann", `{"roles":["manager","drafter"]}`)
-  draft_and_accept(shape, ann, cy, project, changes)
+  draft_and_accept(shape, ann, cy, project, changes, round: 0)
 
   // Every change has been begun, so the first brings its whole group.
   _ = cut_off(ann, project, [], changes[..1])
