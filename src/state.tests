@@ -1,5 +1,6 @@
 // These tests break each rule in rules.stet on purpose. The routes never do, so nothing else would
 // notice if a rule were weakened.
+import ./routes/drafting
 
 fn drafted_markup() -> Markup {
   var markup = Markup()
@@ -765,4 +766,44 @@ test "the limit on takeovers can be filled, and doesn't stop a markup's own draf
 
 test "all of a project's people can take a turn on a sheet with 100 markups" {
   expect broken_by_claiming_e("pat", piled_up(100, 1, passed_around(999))) == ""
+}
+
+// ## Claims at the limit on takeovers
+// A scene would take minutes to get there, so these call the routes' functions on a made-up State.
+
+// Adds handed-in work on other sheets, until the project has room for this many more takeovers.
+fn State.leave_room(edit self, room: Int) {
+  var most = passed_around(201)
+  var last = passed_around(201 - room - @changes.sum_by(it => it.open_takeovers, "p"))
+  for step in [Step.begin("d0"), :hand_in] { expect most.take_step(step) and last.take_step(step) }
+
+  var markups = Map.of(List.filled_by(499, n => n), n => (Text("W{n}"), most))
+  markups["W"] = last
+  @add_worded("wide", Change { ..change_on([], last), markups })
+  expect @changes.sum_by(it => it.open_takeovers, "p") == 100_000 - room
+}
+
+// Returns why the claim is refused, by its route or by a rule, or "" if it's made.
+fn State.try_claim(edit self, drafter: Str, sheet: Str) -> Text {
+  var after = copy self
+  viewer = Viewer { id: drafter, project: "p", roles: [:drafter] }
+  _ = drafting.claim_sheet(edit after, viewer, sheet) catch refusal { return refusal.reason }
+
+  broken = broken_by(drafter, state => { state = copy after }, self)
+  if broken == "" { self = after }
+  broken
+}
+
+fn State.stage_of(self, id: Str, sheet: Str) -> markup.Stage {
+  @changes.get(("p", id))?.markups.get(sheet)?.stage else panic("there's no such markup")
+}
+
+test "at the limit, a sheet whose markups have different drafters can still be drafted" {
+  var state = sample_state()
+  state.add_worded("dan's", change_on(["E"], started_over("dan")))
+  state.add_worded("pat's", change_on(["E"], started_over("pat")))
+  state.leave_room(0)
+
+  expect state.try_claim("dan", "E") == ""
+  expect (state.stage_of("dan's", "E"), state.stage_of("pat's", "E")) == (:drafting, :pending)
 }
