@@ -77,12 +77,15 @@ fn list_queue(caller: SignedIn<Text>, request: Request, project: Str, top: Top) 
   })
 }
 
+pub fn claim_best(edit state: State, drafter: Viewer) -> Response {
+  sheets = free_sheets(state, drafter)
+  best = sheets.first() else fail error.conflict("the queue is empty", code: "nothing_to_draft")
+  drafting.claim_sheet(edit state, drafter, best.number)
+}
+
 fn claim_next(caller: SignedIn<Text>, request: Request, project: Str) -> Response {
   write_in(project, request, caller, (state, tx) => {
-    drafter = state.actor(tx, project, :draft)
-    sheets = free_sheets(state, drafter)
-    best = sheets.first() else fail error.conflict("the queue is empty", code: "nothing_to_draft")
-    drafting.claim_sheet(edit state, drafter, best.number)
+    claim_best(edit state, state.actor(tx, project, :draft))
   })
 }
 
