@@ -19,6 +19,7 @@ None.
 13. A running cut-off never gains a change or a sheet, and nothing outside it holds up its groups.
 14. Adding a sheet to a change leaves every other markup, and the work done on it, as it was.
 15. A verdict only counts for the round that it names, and no markup has the same round for two hand-ins.
+16. The limit on drafters never keeps a waiting markup from a drafter who has claimed it before.
 
 ## Other rules
 - Whoever has claimed a markup counts as one of its drafters for good, even if they released the sheet, since they may have drawn part of it.
@@ -26,7 +27,8 @@ None.
 - A manager adds any account to a project by its name, without an invitation. Anyone may leave, but a project always keeps at least one manager, so its only person can't leave it.
 - Someone who has left a project gets `already_done` if they repeat a write to it, or the one that created it. A repeat of their own leaving still gets 204. If they're brought back, repeats get their first replies again.
 - A change can only name sheets that are in the register, each once. Titles and instructions can't be edited, and sheets can't be removed.
-- A claim covers the markups that were waiting when it was made. Its holder adds later ones by claiming the sheet again.
+- A claim covers the markups that were waiting when it was made, apart from any that the limit on drafters leaves out. Its holder adds later ones by claiming the sheet again, and gets the limit's 409 if it leaves out all of those.
+- `GET /queue` is the same for everyone, so at the limit on drafters it may list sheets and count markups that its reader can't take.
 - A claim doesn't expire. A manager can release it, and it's released when its holder stops being one of the project's drafters.
 - While the server's memory is full, people can still leave, and a manager can still remove someone or take roles away. If that person holds thousands of markups, some of their sheets may have to be released first. Someone who has used 1,000 idempotency keys in a day may have to leave the key out.
 - A checker may return an accepted markup at any time before it's issued. Only the latest return's reason is kept.

@@ -269,6 +269,26 @@ pub fn State.step_markups(edit self, viewer: Viewer, step: Step, sheets: Set<Tex
   were_due
 }
 
+// How many more takeovers the project's open markups can have. It may have been saved with too
+// many.
+pub fn State.room_for_takeovers(self, viewer: Viewer) -> Size {
+  max(max_takeovers - @changes.sum_by(it => it.open_takeovers, viewer.project), 0)
+}
+
+// Whether this drafter can claim all that's waiting on a sheet, and stay within the limit.
+pub fn State.has_room_to_claim(self, drafter: Viewer, sheet: Str) -> Bool {
+  (ids, room) = (@open_ids_on(drafter, sheet), @room_for_takeovers(drafter))
+  if ids.size <= room { return true }  // So far from the limit, no change has to be read.
+
+  var takeovers = 0
+  for id in ids {
+    change = @change(drafter, id) else panic("the index has just found it")
+    if change.markups[sheet].is_takeover_by(drafter.id) { takeovers += 1 }
+  }
+
+  takeovers <= room
+}
+
 pub fn State.wording(self, viewer: Viewer, change: Str, sheet: Str) -> Wording {
   @wordings.get((viewer.project, change, sheet)) else panic("every markup has its wording")
 }

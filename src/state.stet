@@ -14,6 +14,7 @@ import ./core/issue { Issue, changes_to_issue, is_accepted, require_changes_on }
 import ./core/markup { Markup, Step }
 import ./core/roles { Action, Role, may }
 import ./core/sheet { Sheet }
+import ./core/takeovers { max_takeovers }
 import ./core/words { Remark, Title }
 
 pub data Project { name: Title, created_by: Text }

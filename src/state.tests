@@ -915,3 +915,31 @@ test "near the limit, drafters who keep asking the queue get through all of its 
     if drawn.is_waiting() { expect state.stage_of("{i}", drawn.sheet.name) == :drafted }
   }
 }
+
+test "the queue passes over a sheet with no room for its takeovers, and a deferred change is no help" {
+  dans = Drawn { sheet: :x, drafters: [:dan], is_handed_in: false, is_deferred: false }
+  deferred = Drawn { ..dans, drafters: [], is_deferred: true }
+  backlog = [dans, dans, deferred] + List.filled(3, Drawn { ..dans, sheet: :y, drafters: [] })
+  room = each(-1..3)
+  var state = near_the_limit(backlog, room)
+
+  expect state.try_claim("pat", none) == ""
+  expect state.sheets_held_by(Viewer { id: "pat", project: "p", roles: [] }, "pat")
+    == if room == 2 { ["x"] } else { ["y"] }
+  if room == 2 { return }
+
+  for sheet in [none, some(Text("x"))] {
+    expect state.try_claim("pat", sheet).contains("changed hands")
+  }
+
+  expect state.try_claim("dan", none) == "" and state.stage_of("0", "x") == :drafting
+}
+
+test "a holder who claims again gets the limit's refusal only if there's a markup that they can't take" {
+  var state = sample_state()
+  state.leave_room(0)
+  expect state.try_claim("dan", "C") == ""
+
+  state.add_worded("pat's", change_on(["C"], started_over("pat")))
+  expect state.try_claim("dan", "C").contains("changed hands")
+}

@@ -36,6 +36,11 @@ pub fn Markup.new() -> Markup { Markup {} }
 
 pub fn Markup.needs_drafter(self) -> Bool { @stage is :pending | :returned }
 
+// Whether this drafter's claim would take it over from others.
+pub fn Markup.is_takeover_by(self, drafter: Str) -> Bool {
+  @needs_drafter() and not @drafters.is_empty() and not @drafters.has(drafter)
+}
+
 pub fn Markup.begin(edit self, drafter: Str) {
   require @needs_drafter()
   claim @stage == :drafting and @drafters.has(drafter)
@@ -66,7 +71,7 @@ pub fn Markup.start_over(edit self) {
 }
 
 // What happens to a sheet's markups as it's claimed by this drafter, handed in or released.
-pub type Step = begin(Text) | hand_in | put_back
+pub type Step = begin(Text) | begin_without_takeover(Text) | hand_in | put_back
 
 // Whether this is `was` after a step, which leaves it alone unless it was due.
 pub spec fn Markup.is_after(self, was: Markup, step: Step) -> Bool {
@@ -74,6 +79,10 @@ pub spec fn Markup.is_after(self, was: Markup, step: Step) -> Bool {
     (:begin(drafter), :pending | :returned) => @stage == :drafting
       and @drafters.has(drafter)
       and every earlier in was.drafters { @drafters.has(earlier) }
+    (:begin_without_takeover(drafter), :pending | :returned) if was.drafters.is_empty() =>
+      @stage == :drafting and @drafters == [drafter]
+    (:begin_without_takeover(drafter), :pending | :returned) if was.drafters.has(drafter) =>
+      @stage == :drafting and @drafters == was.drafters
     (:hand_in, :drafting) => @stage == :drafted and @drafters == was.drafters
     (:put_back, :drafting) => @stage == :pending and @drafters == was.drafters
     else => identical(self, was)
@@ -87,6 +96,8 @@ pub fn Markup.take_step(edit self, step: Step) -> Bool {
 
   match (step, @stage) {
     (:begin(drafter), :pending | :returned) => @begin(drafter)
+    (:begin_without_takeover(drafter), :pending | :returned) if not @is_takeover_by(drafter) =>
+      @begin(drafter)
     (:hand_in, :drafting) => @hand_in()
     (:put_back, :drafting) => @put_back()
     else => return false

@@ -99,8 +99,8 @@ pub proof fn shown_groups_are_issued(open: [OpenChange], sheet: Text) {
   }
 }
 
-// `markups` is how many a claim would take, and `left_in_group` how many in the sheet's group are
-// not yet accepted.
+// `markups` is how many are waiting for a drafter, and `left_in_group` how many in the sheet's
+// group are not yet accepted.
 pub data WaitingSheet { number: Text, markups: Int, left_in_group: Int }
 
 // The sheets that have markups for a drafter, best first. Within a group they go by number.

@@ -3,6 +3,7 @@
 import error
 import server/http { Request, Response, SignedIn }
 import server/verbs { Verbs }
+import /src/core/markup { Step }
 import /src/core/sheet { Sheet }
 import /src/state { State, Viewer }
 import ./repeats { write_in }
@@ -33,6 +34,10 @@ fn set_holder(
   http.json_of(200, show_sheet(state, viewer, number, updated))
 }
 
+pub fn too_many_takeovers() -> error.Error {
+  error.conflict("This project's open markups have changed hands too many times.")
+}
+
 // A markup that arrives later isn't part of the claim, since its drafter hasn't seen it. They can
 // add it by claiming the sheet again.
 pub fn claim_sheet(edit state: State, drafter: Viewer, number: Str) -> Response {
@@ -41,7 +46,10 @@ pub fn claim_sheet(edit state: State, drafter: Viewer, number: Str) -> Response 
     fail error.conflict("another drafter holds this sheet", code: "sheet_held")
   }
 
-  has_begun = state.step_markups(drafter, :begin(drafter.id), just(number))
+  has_room = state.has_room_to_claim(drafter, number)
+  step: Step = if has_room { :begin(drafter.id) } else { :begin_without_takeover(drafter.id) }
+  has_begun = state.step_markups(drafter, step, just(number))
+  if not has_begun and not has_room { fail too_many_takeovers() }
   if not has_begun and sheet.holder is none {
     fail error.conflict("no markup on this sheet needs a drafter", code: "nothing_to_draft")
   }

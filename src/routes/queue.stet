@@ -4,7 +4,9 @@ import error
 import json { Json }
 import server/http { Request, Response, SignedIn }
 import server/verbs { Verbs }
+import /src/core/change { OpenChange }
 import /src/core/steering { Progress, Ranked, rank_groups, waiting_sheets }
+import /src/core/takeovers { blocked_sheets }
 import /src/state { State, Viewer, database }
 import ./drafting
 import ./paging { PageSize }
@@ -53,9 +55,9 @@ data QueuedSheet { number: Text, title: Text, markups: Int, left_in_group: Int }
 data Queue is Json { sheets: List<QueuedSheet>, total: Int }
 
 // The sheets that are free to claim, best first.
-fn free_sheets(state: State, viewer: Viewer) -> List<QueuedSheet> {
+fn free_sheets(state: State, viewer: Viewer, active: [OpenChange]) -> List<QueuedSheet> {
   var free = List<QueuedSheet>()
-  for waiting in waiting_sheets(state.active_changes(viewer)) {
+  for waiting in waiting_sheets(active) {
     sheet = state.known_sheet(viewer, waiting.number)
     if sheet.holder is not none { continue }
 
@@ -72,14 +74,23 @@ fn free_sheets(state: State, viewer: Viewer) -> List<QueuedSheet> {
 
 fn list_queue(caller: SignedIn<Text>, request: Request, project: Str, top: Top) -> Queue {
   database.read(request, state => {
-    sheets = free_sheets(state, state.viewer(caller, project))
+    viewer = state.viewer(caller, project)
+    sheets = free_sheets(state, viewer, state.active_changes(viewer))
     Queue { sheets: sheets.first_items(top.limit), total: sheets.size }
   })
 }
 
+// Claims the first sheet in the queue on which this drafter can take something.
 pub fn claim_best(edit state: State, drafter: Viewer) -> Response {
-  sheets = free_sheets(state, drafter)
-  best = sheets.first() else fail error.conflict("the queue is empty", code: "nothing_to_draft")
+  active = state.active_changes(drafter)
+  sheets = free_sheets(state, drafter, active)
+  if sheets.is_empty() {
+    fail error.conflict("the queue is empty", code: "nothing_to_draft")
+  }
+
+  blocked = blocked_sheets(active, drafter.id, state.room_for_takeovers(drafter))
+  best = sheets.first_where(sheet => not blocked.has(sheet.number))
+    else fail drafting.too_many_takeovers()
   drafting.claim_sheet(edit state, drafter, best.number)
 }
 
