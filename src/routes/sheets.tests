@@ -30,3 +30,17 @@ test "sheets are listed in pages, by number" {
     expect rest.body == `{"sheets":[{"number":"C","title":"Sheet C","revision":0}]}`
   })
 }
+
+test "a sheet that was registered wrongly can be removed, and registered again" {
+  with_server(() => {
+    office = open_office()
+    path = "{office.path}/sheets"
+    expect office.engineer.post(path, `{"number":"A","title":"Plan","revision":30}`).status() == 201
+    expect each(office.manager, office.engineer).delete("{path}/A").status() == 204
+    expect office.engineer.post(path, `{"number":"A","title":"Plan","revision":3}`).status() == 201
+
+    _ = office.submit(["A"])
+    office.finish("A")
+    expect office.issue(["A"]).int_at("sheets.0.revision") == 4
+  })
+}
