@@ -9,6 +9,7 @@ type Drawing = a | b | c | d
 type Worker = pat | sam
 
 type Step =
+  | correct(Drawing)  // removes the sheet, and registers it at another revision
   | submit(Drawing, Drawing)
   | add_to_newest(Drawing)
   | add_to_oldest(Drawing)
@@ -52,6 +53,7 @@ type Model {
   workers: List<TestClient>,
   rows: List<Row> = [],
   holders: Map<Drawing, Worker> = Map(),
+  ever_named: Set<Drawing> = Set(),
   revisions: List<Int> = [0, 0, 0, 0],
   issue_lists: List<Text> = [],  // as each was sent when it was made
   taken_in: List<Text> = [],     // by the latest cut-off, unless it was lifted
@@ -73,9 +75,26 @@ fn Model.active_rows(self) -> List<Row> {
 
 fn Drawing.number(self) -> Text { @name.upper_ascii() }
 
+fn Model.correct(edit self, sheet: Drawing) {
+  reply = @office.remove_sheet(sheet.number())
+  if @ever_named.has(sheet) {
+    expect reply.status() == 409 and reply.text_at("error") == "sheet_in_use"
+    return
+  }
+
+  expect reply.status() == 204 and @office.revisions().size == 3
+  @revisions[Int(sheet)] += 10
+  body = json.object()
+    .put("number", sheet.number())
+    .put("title", "Plan")
+    .put("revision", @revisions[Int(sheet)])
+  expect @office.manager.post("{@office.path}/sheets", body.finish()).status() == 201
+}
+
 fn Model.submit(edit self, sheets: [Drawing]) {
   change = @office.submit(sheets.map(sheet => sheet.number()).map(number => number[..]))
   for sheet in sheets { @rows.push(Row { change, sheet }) }
+  @ever_named.extend(sheets)
 }
 
 // Makes the addition, and takes it back if a cut-off has gained a sheet or has begun work waiting.
@@ -99,6 +118,7 @@ fn Model.add_markup(edit self, change: Str, sheet: Drawing) {
   }
 
   expect reply.status() == 201 and reply.body == @get("changes/{change}").body
+  @ever_named.add(sheet)
 }
 
 fn Model.claim(edit self, worker: Worker, sheet: Drawing) {
@@ -357,6 +377,7 @@ fn Model.lift(edit self) {
 
 fn Model.take_step(edit self, step: Step) {
   match step {
+    :correct(sheet) => @correct(sheet)
     :submit(one, other) => if one == other { @submit([one]) } else { @submit([one, other]) }
     :add_to_newest(sheet) => if @rows.last() is some(row) { @add_markup(row.change, sheet) }
     :add_to_oldest(sheet) => if @rows.first() is some(row) { @add_markup(row.change, sheet) }
@@ -517,6 +538,7 @@ fn compare_after_each(steps: [Step], check_end: fn(Model)) {
     for sheet in Drawing.all { model.issue([sheet]) }
     model.compare()
     check_end(model)
+    for sheet in Drawing.all { model.correct(sheet) }
   })
 }
 
@@ -647,5 +669,21 @@ test "it agrees as changes gain sheets, inside a cut-off and outside it" with sc
 
   compare_after_each(steps, model => {
     expect model.rows.is_empty() and model.revisions == [1, 1, 1, 1]
+  })
+}
+
+test "it agrees on which sheets can still be corrected" with scenarios {
+  set_time_limit(120s)
+
+  // A is named by a change that's withdrawn, and C is added to one and dropped by its back-out.
+  var steps: List<Step> = [:correct(:a), :submit(:a, :a), :correct(:a), :withdraw_newest]
+  steps.append([:submit(:b, :b), :correct(:c), :add_to_newest(:c), :claim(:pat, :b)])
+  steps.append([:release(:pat, :b), :withdraw_newest, :crash, :correct(:a), :correct(:c)])
+
+  // An addition that's refused doesn't name D.
+  steps.append([:add_to_newest(:d), :correct(:d), :submit(:d, :d), :work_through(:pat)])
+
+  compare_after_each(steps, model => {
+    expect model.rows.is_empty() and model.revisions == [10, 0, 10, 11]
   })
 }

@@ -48,6 +48,10 @@ pub fn Office.add_sheets(self, numbers: [Str]) {
   }
 }
 
+pub fn Office.remove_sheet(self, number: Str) -> Reply {
+  @engineer.delete("{@path}/sheets/{number}")
+}
+
 data MarkupBody is json.Json { sheet: Text, instruction: Text }
 data ChangeBody is json.Json { title: Text, markups: List<MarkupBody> }
 

@@ -127,6 +127,13 @@ inline fn adds_and_nothing_else(before: State, after: State) -> Bool {
   })
 }
 
+// Every markup is given a wording, which `keeps_wordings` keeps for good.
+inline fn keeps_named_sheets(before: State, after: State) -> Bool {
+  after.sheets.all_changes(before.sheets, (key, _, now) => {
+    now is not none or after.wordings.count_by(it => it.sheet, key) == 0
+  })
+}
+
 inline fn keeps_names(before: State, after: State) -> Bool {
   after.projects.all_changes(before.projects, (_, _, now) => now is not none)
     and after.people.all_changes(
@@ -135,7 +142,7 @@ inline fn keeps_names(before: State, after: State) -> Bool {
     )
     and after.sheets.all_changes(
       before.sheets,
-      (_, was, now) => was is none or now?.title == was?.title,
+      (_, was, now) => was is none or now is none or now?.title == was?.title,
     )
     and after.changes.all_changes(before.changes, (_, old_change, now) => {
       was = old_change else return true
@@ -327,6 +334,7 @@ inline fn raises_revisions_by_one(before: State, after: State) -> Bool {
 inline fn revises_only_by_issue(before: State, after: State) -> Bool {
   after.sheets.all_changes(before.sheets, ((project, sheet), was, now) => {
     was is none
+      or now is none
       or now?.revision == was?.revision
       or new_issue_has(before, after, project, issue => issue.revisions.has(sheet))
   })
@@ -383,7 +391,10 @@ fn State.is_manager_or_engineer(self, project: Str, member: Str) -> Bool {
 
 inline fn sheets_edited_in_role(before: State, after: State, user: Str) -> Bool {
   after.sheets.all_changes(before.sheets, ((project, _), was, now) => {
-    if was is none and not before.is_manager_or_engineer(project, user) { return false }
+    if (was is none or now is none) and not before.is_manager_or_engineer(project, user) {
+      return false
+    }
+
     if now?.holder == was?.holder { return true }
     if now?.holder is not none { return before.has_role(project, user, :drafter) }
     was?.holder == user or before.has_role(project, user, :manager)

@@ -120,6 +120,14 @@ ChangeIndexes is store.Indexes<(Text, Text), Change> {
 pub data Wording { instruction: Remark, last_return: Return? = none, added_by: Text? = none }
 pub data Return { by: Text, reason: Remark }
 
+// Wordings are never removed, so `sheet` finds every markup that a sheet has ever had, even one
+// that a back-out dropped.
+data WordingIndexes { sheet: store.Index<(Text, Text)> }
+
+WordingIndexes is store.Indexes<(Text, Text, Text), Wording> {
+  fn add_keys(edit self, key: (Text, Text, Text), _wording: Wording) { @sheet.add((key.0, key.2)) }
+}
+
 // Every key begins with a project's id. The tables are private, so a handler can only reach a row
 // through a Viewer of its project.
 pub type State {
@@ -127,7 +135,9 @@ pub type State {
   people: store.Table<(Text, Text), Person, store.InMemory, PersonIndexes> = store.Table(),
   sheets: store.Table<(Text, Text), Sheet, store.InMemory, SheetIndexes> = store.Table(),
   changes: store.Table<(Text, Text), Change, store.InMemory, ChangeIndexes> = store.Table(),
-  wordings: store.Table<(Text, Text, Text), Wording> = store.Table(),  // then by change and sheet
+  // These are keyed by project, change and sheet.
+  wordings: store.Table<(Text, Text, Text), Wording, store.InMemory, WordingIndexes> =
+    store.Table(),
   issues: store.Table<(Text, Int), Issue> = store.Table(),
 }
 
@@ -194,7 +204,13 @@ pub State is saved_state.Stored {
     )
     proved require kept_others
 
-    // An issue list is shown from the current rows, so the next two keep it from changing too.
+    // An issue list is shown from the current rows, so the next three keep it from changing too.
+    kept_registered = tx.keeps_rule(
+      "a sheet that a change has ever named stays in the register",
+      keeps_named_sheets(before, after),
+    )
+    proved require kept_registered
+
     kept_names =
       tx.keeps_rule("names and titles are never rewritten or removed", keeps_names(before, after))
     proved require kept_names
@@ -294,7 +310,7 @@ pub State is saved_state.Stored {
     proved require kept_by_own_people
 
     kept_sheet_roles = tx.keeps_rule(
-      "sheets are registered, claimed and freed by those who may",
+      "sheets are registered, removed, claimed and freed by those who may",
       sheets_edited_in_role(before, after, tx.user_id),
     )
     proved require kept_sheet_roles

@@ -172,17 +172,29 @@ test "nothing that an issue list shows can be rewritten" {
   issued.force_issue(["door", "duct"], ["A", "B"])
   expect "names and titles are never rewritten or removed" == broken_by(
     "mia",
-    state => match each(0..7) {
+    state => match each(0..6) {
       0 => expect state.sheets.update(("p", "A"), sheet => { sheet.title = "Roof" })
-      1 => state.sheets.remove(("p", "A"))
-      2 => expect state.people.update(("p", "mia"), person => { person.name = "max" })
-      3 => state.projects.remove("p")
-      4 => expect state.changes.update(("p", "sign"), change => { change.title = "Lamp" })
-      5 => expect state.changes.update(("p", "sign"), change => { change.submitted_by = "pat" })
+      1 => expect state.people.update(("p", "mia"), person => { person.name = "max" })
+      2 => state.projects.remove("p")
+      3 => expect state.changes.update(("p", "sign"), change => { change.title = "Lamp" })
+      4 => expect state.changes.update(("p", "sign"), change => { change.submitted_by = "pat" })
       else => expect state.changes.update(("p", "sign"), change => { change.submitted_at += 1s })
     },
     issued,
   )
+}
+
+test "a sheet can't be removed once a change has named it, whatever became of that" {
+  var before = sample_state()
+  before.force_issue(["door", "duct"], ["A", "B"])
+  before.force_withdrawal("sign")
+  before.wordings.put(("other", "door", "E"), Wording { instruction: "Redraw" })
+  expect broken_by("eve", state => state.sheets.remove(("p", "E")), before) == ""
+
+  before.force_addition("vent", "E")
+  before.force_back_out("vent", [("C", started_over())])
+  expect broken_by("eve", state => state.sheets.remove(("p", each("A", "C", "D", "E"))), before)
+    == "a sheet that a change has ever named stays in the register"
 }
 
 test "an instruction is never rewritten, and a return's reason only while its change is open" {
@@ -522,12 +534,13 @@ fn roles_for(
   allowed
 }
 
-test "registering, claiming and freeing a sheet each need their role" {
-  rule = "sheets are registered, claimed and freed by those who may"
+test "registering, removing, claiming and freeing a sheet each need their role" {
+  rule = "sheets are registered, removed, claimed and freed by those who may"
   (free, held) =
     (Sheet { title: "Plan", revision: 3 }, Sheet { title: "Plan", revision: 3, holder: "zed" })
   expect roles_for(rule, "zed", state => state.sheets.put(("p", "F"), free))
     == [:manager, :engineer]
+  expect roles_for(rule, "zed", state => state.sheets.remove(("p", "E"))) == [:manager, :engineer]
   expect roles_for(rule, "zed", state => state.sheets.put(("p", "D"), held)) == [:drafter]
   expect roles_for(rule, "zed", state => state.sheets.put(("p", "C"), free)) == [:manager]
 }
