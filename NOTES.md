@@ -20,13 +20,14 @@ None.
 14. Adding a sheet to a change leaves every other markup, and the work done on it, as it was.
 15. A verdict only counts for the round that it names, and no markup has the same round for two hand-ins.
 16. The limit on drafters never keeps a waiting markup from a drafter who has claimed it before.
+17. A sheet that any change has ever named stays in the register, and only an issue changes its revision.
 
 ## Other rules
 - Whoever has claimed a markup counts as one of its drafters for good, even if they released the sheet, since they may have drawn part of it.
 - An account's name can't be an email address. Accounts can't be renamed or deleted, since drawings record who worked on them.
 - A manager adds any account to a project by its name, without an invitation. Anyone may leave, but a project always keeps at least one manager, so its only person can't leave it.
 - Someone who has left a project gets `already_done` if they repeat a write to it, or the one that created it. A repeat of their own leaving still gets 204. If they're brought back, repeats get their first replies again.
-- A change can only name sheets that are in the register, each once. Titles and instructions can't be edited, and sheets can't be removed.
+- A change can only name sheets that are in the register, each once. Titles and instructions can't be edited. A submission or an addition that's refused doesn't count as naming its sheets.
 - A claim covers the markups that were waiting when it was made, apart from any that the limit on drafters leaves out. Its holder adds later ones by claiming the sheet again, and gets the limit's 409 if it leaves out all of those.
 - `GET /queue` is the same for everyone, so at the limit on drafters it may list sheets and count markups that its reader can't take.
 - A claim doesn't expire. A manager can release it, and it's released when its holder stops being one of the project's drafters.
@@ -44,6 +45,6 @@ None.
 - A request for a cut-off that has several faults gets the first of `cut_off_running`, `nothing_to_issue` and `not_open`. It may name a sheet or a change twice, and one of its lists may be empty.
 - A cut-off goes on if the manager who made it leaves, and any manager may lift it. Nothing is shown of one that has ended.
 - A cut-off's work has no allowance of its own, so the project's limit on drafters applies to its claims as to any others.
-- A project's limits on people, sheets and markups count over its whole life. That includes people who have left, closed changes, and markups that left a change when it was backed out.
+- A project's limits on people and markups count over its whole life. That includes people who have left, closed changes, and markups that left a change when it was backed out.
 - "Nearly finished" means the least work left, so the group with the fewest markups not yet accepted comes first, among a cut-off's groups and then among the rest. A tie goes to the one with fewer that need a drafter, and then to the one with the oldest change. Within a group, sheets go by number. The order is only advice, so a drafter may claim any free sheet, as they'll need to if small groups keep passing a large one.
 - If every checker has drafted a markup, it waits until a manager adds another checker. People are told apart by their accounts, so a manager mustn't give one person two.

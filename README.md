@@ -51,6 +51,7 @@ call $ann POST $p/issues '{"sheets":["A-101"]}'   # A-101 goes out at revision 3
 | `DELETE /people/NAME` | manager, or NAME | Removes them from the project, and releases their sheets |
 | `POST /sheets` `{number, title, revision?}` | manager, engineer | Registers a sheet, at revision 0 by default |
 | `GET /sheets`, `GET /sheets/NUMBER` | everyone | The register, or one sheet with its open markups that aren't deferred |
+| `DELETE /sheets/NUMBER` | manager, engineer | Removes a sheet that no change has ever named |
 | `POST /changes` `{title, markups: [{sheet, instruction}]}` | engineer | Submits a change |
 | `GET /changes?status=`, `GET /changes/ID` | everyone | Changes that are `open` (the default), `issued` or `withdrawn`, or one change |
 | `POST /changes/ID/markups` `{sheet, instruction}` | engineer | Adds a missed sheet to an open change, and returns the whole change |
@@ -75,7 +76,8 @@ call $ann POST $p/issues '{"sheets":["A-101"]}'   # A-101 goes out at revision 3
 - A refusal looks like `{"error":"sheet_held","message":"…"}`. Someone outside a project gets 404, and someone without the role gets 403.
 - To retry a write safely, send an `idempotency-key` header. A repeat gets the first reply, or 409 `already_done` if that can't be sent again, as when it was over 1 MB, the server's memory was half full, or you have since left that project.
 - A sheet's number has up to 32 capitals, digits, dots, hyphens and underscores. A title has up to 200 characters, an instruction or a reason 2,000, and a change 500 markups. A submission has to fit in 2 MB.
-- A member can create 100 projects. Over its whole life, each can have 1,000 people, 10,000 sheets and 200,000 markups, of which 10,000 may be open at once, and 500 on one sheet.
+- To correct a sheet, remove it and register it again. Once a change has named it, that gets 409 `sheet_in_use`, even after a withdrawal or a back-out.
+- A member can create 100 projects. Each can have 10,000 sheets in its register. Over its whole life, it can have 1,000 people and 200,000 markups, of which 10,000 may be open at once, and 500 on one sheet.
 - A project's open markups can have 100,000 drafters between them, not counting each one's first. A claim that would pass that takes just the waiting markups that its drafter has claimed before, or nobody has, and gets 409 if there are none. `POST /queue/claim` passes over such sheets, and gets that 409 only if the queue has no others. So at the limit, a markup waits for one of its earlier drafters, whom a manager may have to bring back.
 
 ### Adding a missed sheet

@@ -122,11 +122,22 @@ pub fn State.sheets_held_by(self, viewer: Viewer, holder: Str) -> List<Text> {
 
 // For a number that came from the stored data, and not from a request.
 pub fn State.known_sheet(self, viewer: Viewer, number: Str) -> Sheet {
-  @sheet(viewer, number) else panic("sheets are never removed")
+  @sheet(viewer, number) else panic("a sheet that a change has named is never removed")
 }
 
 pub fn State.put_sheet(edit self, viewer: Viewer, number: Str, take sheet: Sheet) {
   @sheets.put((viewer.project, number), sheet)
+}
+
+// Whether any change has ever had a markup on this sheet.
+pub fn State.was_named(self, viewer: Viewer, number: Str) -> Bool {
+  @wordings.count_by(it => it.sheet, (viewer.project, number)) > 0
+}
+
+pub fn State.remove_sheet(edit self, viewer: Viewer, number: Str) {
+  require @sheet(viewer, number)?.holder is none  // Only a sheet with markups can be claimed.
+
+  @sheets.remove((viewer.project, number))
 }
 
 // ## Changes

@@ -10,9 +10,11 @@ fn set_up_customer(name: Str) -> Customer {
   office = open_office(name)
   spare =
     hire(office.manager, office.path, "{name}sam", ["manager", "engineer", "drafter", "checker"])
-  office.add_sheets(["A", "B", "C", "D"])
+  office.add_sheets(["A", "B", "C", "D", "E"])
 
   // Each request is sent once, and the project is left where it would work again.
+  expect office.remove_sheet("E").status() == 204
+  office.add_sheets(["E"])
   door = office.submit(["A", "B"])
   for verb in ["claim", "release", "claim", "hand-in"] {
     expect office.on_sheet(office.drafter, verb, "A").status() == 200
@@ -47,7 +49,8 @@ fn set_up_customer(name: Str) -> Customer {
       (office.engineer, "POST /projects/:project/sheets/:number/*"),
       (office.engineer, "POST /projects/:project/queue/claim"),
       (office.drafter, "POST /projects/:project/changes/*"),
-      (office.checker, "POST /projects/:project/sheets/*"),
+      (office.drafter, "DELETE /projects/:project/sheets/*"),
+      (office.checker, "POST DELETE /projects/:project/sheets/*"),
       (office.manager, "POST /projects/:project/changes/:id/markups"),
       (office.manager, "POST /projects/:project/changes/:id/markups/*"),
     ],
@@ -85,6 +88,7 @@ fn try_each_step(office: Office, outsider: TestClient, change: Str) {
   _ = outsider.post("{office.path}/issues", `{"sheets":["A"]}`)
   _ = outsider.post("{office.path}/cut-off", `{"sheets":["A"]}`)
   _ = outsider.delete("{office.path}/people/ann")
+  _ = outsider.delete("{office.path}/sheets/A")
 }
 
 // Bo used to be in Ann's project, and his own has a sheet with the same number.
@@ -106,6 +110,8 @@ test "nothing that an outsider is sent depends on a project's work" with scenari
     })
 
     try_each_step(anns, bo, secret.text_at("id"))
+    bos.add_sheets(["A"])
+    expect bos.remove_sheet("A").status() == 204
     bos.add_sheets(["A"])
     change = bos.submit(["A"])
     for verb in ["claim", "release"] { expect bos.on_sheet(bo, verb, "A").status() == 200 }

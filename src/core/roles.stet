@@ -6,6 +6,7 @@ pub type Action =
   | manage_people
   | leave
   | add_sheet
+  | remove_sheet
   | submit_change
   | add_markup
   | withdraw_change
@@ -18,13 +19,13 @@ pub type Action =
 
 pub table may(role: Role, action: Action) -> Bool {
   :manager              | :manage_people or :release_for_others or :issue or :cut_off => true
-  :manager or :engineer | :add_sheet or :withdraw_change => true
-  :manager or :drafter  | :release_sheet                 => true
-  :engineer             | :submit_change or :add_markup  => true
-  :drafter              | :draft                         => true
-  :checker              | :check                         => true
-  _                     | :leave                         => true
-  _                     | _                              => false
+  :manager or :engineer | :add_sheet or :remove_sheet or :withdraw_change => true
+  :manager or :drafter  | :release_sheet                => true
+  :engineer             | :submit_change or :add_markup => true
+  :drafter              | :draft                        => true
+  :checker              | :check                        => true
+  _                     | :leave                        => true
+  _                     | _                             => false
 }
 
 // Whether someone loses a role and gains none.

@@ -42,6 +42,8 @@ fn work_in_new_project(ann: TestClient, bo: TestClient, name: Str) -> Project {
 
   _ = sender.send("DELETE /projects/:project/people/:name", [project, "cy"])
   _ = sender.send("POST /projects/:project/sheets", [project], `{"number":"A","title":"Plan"}`)
+  _ = sender.send("POST /projects/:project/sheets", [project], `{"number":"B","title":"Slip"}`)
+  _ = sender.send("DELETE /projects/:project/sheets/:number", [project, "B"])
   submit = "POST /projects/:project/changes"
   door = sender.send(submit, [project], change_body(["A"])).text_at("id")
   for verb in ["claim", "hand-in"] { expect bo.post("{path}/sheets/A/{verb}", "").status() == 200 }

@@ -15,6 +15,7 @@ pub fn add_routes(edit router: http.Router<Text>) {
   router.write("POST /projects/:project/sheets", add)
   router.read("GET /projects/:project/sheets", list)
   router.read("GET /projects/:project/sheets/:number", show)
+  router.write("DELETE /projects/:project/sheets/:number", remove)
 }
 
 // A sheet that was issued before it came here begins at the revision that it had reached.
@@ -58,5 +59,18 @@ fn show(caller: SignedIn<Text>, request: Request, project: Str, number: Str) -> 
   database.read(request, state => {
     viewer = state.viewer(caller, project)
     show_sheet(state, viewer, number, error.found(state.sheet(viewer, number)))
+  })
+}
+
+fn remove(caller: SignedIn<Text>, request: Request, project: Str, number: Str) -> Response {
+  write_in(project, request, caller, (state, tx) => {
+    viewer = state.actor(tx, project, :remove_sheet)
+    if state.sheet(viewer, number) is none { fail error.not_found() }
+    if state.was_named(viewer, number) {
+      fail error.conflict("a change has named this sheet", code: "sheet_in_use")
+    }
+
+    state.remove_sheet(viewer, number)
+    http.empty(204)
   })
 }

@@ -1,5 +1,6 @@
+import tasks
 import server/scenarios
-import /src/office { open_office, with_server }
+import /src/office { change_body, open_office, with_server }
 
 with scenarios
 
@@ -42,5 +43,26 @@ test "a sheet that was registered wrongly can be removed, and registered again" 
     _ = office.submit(["A"])
     office.finish("A")
     expect office.issue(["A"]).int_at("sheets.0.revision") == 4
+  })
+}
+
+test "of a sheet's removal and a change that names it at the same time, just one succeeds" {
+  with_server(() => {
+    office = open_office()
+    office.add_sheets(["A", "B"])
+    (door, is_added) = (office.submit(["B"]), each(false, true))
+    (removed, named) = simulate(
+      only: [],
+      () => tasks.all(
+        () => office.remove_sheet("A"),
+        () => if is_added {
+          office.add_markup(door, "A")
+        } else {
+          office.engineer.post("{office.path}/changes", change_body(["A"]))
+        },
+      ),
+    )
+
+    expect (removed.status(), named.status()) is (204, 400) | (409, 201)
   })
 }
