@@ -42,7 +42,11 @@ call $ann POST $p/issues '{"sheets":["A-101"]}'   # A-101 goes out at revision 3
 
 ## The API
 
-`POST /join` and `POST /login` take `{name, password}` and return a bearer `token`, which `POST /logout` ends. `POST /projects` takes `{name}` and makes you its manager, and `GET /projects` lists yours. The rest are under `/projects/ID`. One person may have several roles.
+`POST /join` and `POST /login` take `{name, password}` and return a bearer `token`, which `POST /logout` ends.
+
+`POST /password`, when signed in, takes `{old_password, new_password}` and returns a new `token`. The account's old password and all of its earlier tokens stop working. A wrong old password gets 403 `bad_password`, and the new one is checked as in joining. It needs no join key. **A forgotten password can't be reset, so give each project a second manager.**
+
+`POST /projects` takes `{name}` and makes you its manager, and `GET /projects` lists yours. The rest are under `/projects/ID`. One person may have several roles.
 
 | Route | Who | What it does |
 |-|-|-|

@@ -2,9 +2,11 @@
 import tasks
 import server/access_test { Customer }
 import server/request_search
-import server/scenarios { TestClient, anonymous }
+import server/scenarios { TestClient, anonymous, as_user }
 import server/two_worlds
-import ./office { Office, change_body, hire, markup_body, open_office, sign_up, with_server }
+import ./office {
+  Office, change_body, hire, markup_body, open_office, send_passwords, sign_up, with_server,
+}
 
 fn set_up_customer(name: Str) -> Customer {
   office = open_office(name)
@@ -20,9 +22,10 @@ fn set_up_customer(name: Str) -> Customer {
     expect office.on_sheet(office.drafter, verb, "A").status() == 200
   }
 
-  // A verdict only works once, and is only tried as those whom the set-up is done with. So the
-  // spare does the rest of the drafting and managing.
-  rest = Office { ..office, manager: spare, drafter: spare }
+  // A verdict only works once, and is only tried as those whom the set-up is done with. So Max does
+  // the rest of the drafting and managing.
+  deputy = hire(office.manager, office.path, "{name}max", ["manager", "drafter"])
+  rest = Office { ..office, manager: deputy, drafter: deputy }
   expect rest.accept(rest.checker, door, "A").status() == 200
   expect rest.send_back(rest.checker, door, "A").status() == 200
   rest.draft(rest.drafter, "A")
@@ -40,8 +43,20 @@ fn set_up_customer(name: Str) -> Customer {
   expect rest.cut_off(["A", "B"]).status() == 201 and rest.lift().status() == 204
   expect rest.cut_off(changes: [door, duct]).status() == 201
 
+  // Lee's password stays the same, so that the request would work again.
+  password = "{name}lee password"
+  lee = as_user("{name}lee").with_login(send_passwords(sign_up("{name}lee"), password, password))
+
   Customer {
-    people: [office.manager, office.pat, office.engineer, office.drafter, office.checker],
+    people: [
+      office.manager,
+      deputy,
+      office.pat,
+      office.engineer,
+      office.drafter,
+      office.checker,
+      lee,
+    ],
     refused: [
       (office.pat, "PUT DELETE /projects/:project/people/*"),
       (office.pat, "POST /projects/:project/issues"),
@@ -89,6 +104,7 @@ fn try_each_step(office: Office, outsider: TestClient, change: Str) {
   _ = outsider.post("{office.path}/cut-off", `{"sheets":["A"]}`)
   _ = outsider.delete("{office.path}/people/ann")
   _ = outsider.delete("{office.path}/sheets/A")
+  _ = send_passwords(outsider, "ann password", "a fresh secret")
 }
 
 // Bo used to be in Ann's project, and his own has a sheet with the same number.

@@ -9,6 +9,10 @@ pub fn sign_up(name: Str) -> TestClient {
   as_user(name).with_login(anonymous().post("/join", "name={name}&password={name}+password", :form))
 }
 
+pub fn send_passwords(person: TestClient, from: Str, to: Str) -> Reply {
+  person.post("/password", json.object().put("old_password", from).put("new_password", to).finish())
+}
+
 // A project with someone in each role. Pat has every role but manager.
 pub data Office {
   path: Text,

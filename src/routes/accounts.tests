@@ -1,15 +1,12 @@
 import json
-import server/scenarios { Reply, TestClient, anonymous, as_user }
-import /src/office { sign_up, with_server }
+import tasks
+import server/scenarios { Reply, TestClient, anonymous, as_user, checkpoint, start }
+import /src/office { send_passwords, sign_up, with_server }
 
 with scenarios
 
 fn send_login(path: Str, name: Str, password: Str) -> Reply {
   anonymous().post(path, json.object().put("name", name).put("password", password).finish())
-}
-
-fn change_password(person: TestClient, from: Str, to: Str) -> Reply {
-  person.post("/password", json.object().put("old_password", from).put("new_password", to).finish())
 }
 
 fn is_signed_in(person: TestClient) -> Bool {
@@ -22,12 +19,99 @@ test "changing a password shuts out whoever stole it, and nobody else" {
   with_server(() => {
     (ann, bo) = (sign_up("ann"), sign_up("bo"))
     thief = as_user("thief").with_login(send_login("/login", "ann", "ann password"))
-    changed = change_password(ann, "ann password", "a fresh secret")
+    changed = send_passwords(ann, "ann password", "a fresh secret")
     expect changed.status() == 200
 
     expect [ann, thief, bo, as_user("ann").with_login(changed)].map(is_signed_in)
       == [false, false, true, true]
     expect send_login("/login", "ann", "ann password").status() == 401
     expect send_login("/login", "ann", "a fresh secret").status() == 200
+  })
+}
+
+test "a new password is refused just as it would be in joining, and that changes nothing" {
+  with_server(() => {
+    ann = sign_up("ann")
+    password = each(Text(""), "seven 7", "password", "x".repeat(4_097))
+    (changed, joined) =
+      (send_passwords(ann, "ann password", password), send_login("/join", "bo", password))
+    expect changed.status() == 400 and changed.body == joined.body
+    expect is_signed_in(ann) and send_login("/login", "ann", "ann password").status() == 200
+  })
+}
+
+test "a password can't be changed without the old one" {
+  with_server(() => {
+    ann = sign_up("ann")
+    for body in [
+      `{"new_password":"a fresh secret"}`,
+      `{"old_password":null,"new_password":"a fresh secret"}`,
+    ] {
+      expect ann.post("/password", body).status() == 400
+    }
+
+    for wrong in ["", "a fresh secret"] {
+      refusal = send_passwords(ann, wrong, "a fresh secret")
+      expect refusal.status() == 403 and refusal.text_at("error") == "bad_password"
+    }
+
+    expect is_signed_in(ann) and send_login("/login", "ann", "a fresh secret").status() == 401
+  })
+}
+
+test "changing a password takes no join key, and logs neither password" {
+  with_server(() => {
+    ann = sign_up("ann")
+    start(["JOIN_KEY=a-long-office-secret"])
+    since = checkpoint()
+    expect send_passwords(ann, "ann password", "a fresh secret").status() == 200
+    expect not since.was_logged("ann password") and not since.was_logged("a fresh secret")
+  })
+}
+
+test "a login that races a change of password leaves no token that works" {
+  with_server(() => {
+    ann = sign_up("ann")
+    (changed, stolen) = simulate(
+      only: [],
+      () => tasks.all(
+        () => send_passwords(ann, "ann password", "a fresh secret"),
+        () => send_login("/login", "ann", "ann password"),
+      ),
+    )
+
+    expect changed.status() == 200
+    expect stolen.status() == 401 or not is_signed_in(as_user("thief").with_login(stolen))
+  })
+}
+
+test "of two changes of a password that race, just one is made" {
+  with_server(() => {
+    people = [
+      sign_up("ann"),
+      as_user("thief").with_login(send_login("/login", "ann", "ann password")),
+    ]
+    replies = simulate(only: [], () => {
+      tasks.map_index(2, i => send_passwords(people[i], "ann password", "fresh secret {i}"))
+    })
+
+    expect replies.count(reply => reply.status() == 200) == 1
+    for i, reply in replies {
+      expect (send_login("/login", "ann", "fresh secret {i}").status() == 200)
+        == (reply.status() == 200)
+    }
+  })
+}
+
+test "whatever fails, a password and its tokens are replaced together or not at all" {
+  with_server(() => {
+    ann = sign_up("ann")
+    changed = simulate(() => send_passwords(ann, "ann password", "a fresh secret"))
+
+    is_unchanged = is_signed_in(ann)
+    expect not (is_unchanged and changed.end is :status(200))
+    expect ["ann password", "a fresh secret"].map(
+      password => send_login("/login", "ann", password).status()
+    ) == if is_unchanged { [200, 401] } else { [401, 200] }
   })
 }
