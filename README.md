@@ -42,7 +42,7 @@ call $ann POST $p/issues '{"sheets":["A-101"]}'   # A-101 goes out at revision 3
 
 ## The API
 
-`POST /join` and `POST /login` take `{name, password}` and return a bearer `token`, which `POST /logout` ends.
+`POST /join` and `POST /login` take `{name, password}` and return a bearer `token`, which `POST /logout` ends. A session also ends 30 days after it began, however much it's used. An account can have 20, and a login past that ends the one that was least recently used.
 
 `POST /password`, when signed in, takes `{old_password, new_password}` and returns a new `token`. The account's old password and all of its earlier tokens stop working. A wrong old password gets 403 `bad_password`, and the new one is checked as in joining. It needs no join key. **A forgotten password can't be reset, so give each project a second manager.**
 
@@ -78,7 +78,7 @@ call $ann POST $p/issues '{"sheets":["A-101"]}'   # A-101 goes out at revision 3
 - A markup's `round` starts at 0, and rises by one when it's returned or its back-out begins. An accept or a return names the round that the checker saw, which is 0 if it's left out. If that's not the markup's round, and nothing else is wrong, it gets 409 `wrong_round`, and the checker should look again. Anything but a whole number from 0 up gets 400.
 - Lists of projects, sheets, changes and issues take `limit` (up to 200), and `from`, which is the previous page's `next`. The queue and the checks take only `limit`.
 - A refusal looks like `{"error":"sheet_held","message":"…"}`. Someone outside a project gets 404, and someone without the role gets 403.
-- To retry a write safely, send an `idempotency-key` header. A repeat gets the first reply, or 409 `already_done` if that can't be sent again, as when it was over 1 MB, the server's memory was half full, or you have since left that project.
+- To retry a write safely, send an `idempotency-key` header. A repeat within a day gets the first reply, or 409 `already_done` if that can't be sent again, as when it was over 1 MB, the server's memory was half full, or you have since left that project. **A key is only kept for a day.** After that a repeat is a new write, so look for the first one before you retry, or a submission could make a second change.
 - A sheet's number has up to 32 capitals, digits, dots, hyphens and underscores. A title has up to 200 characters, an instruction or a reason 2,000, and a change 500 markups. A submission has to fit in 2 MB.
 - To correct a sheet, remove it and register it again. Once a change has named it, that gets 409 `sheet_in_use`, even after a withdrawal or a back-out.
 - A member can create 100 projects. Each can have 10,000 sheets in its register. Over its whole life, it can have 1,000 people and 200,000 markups, of which 10,000 may be open at once, and 500 on one sheet.

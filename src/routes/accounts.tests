@@ -1,6 +1,6 @@
 import json
 import tasks
-import server/scenarios { Reply, TestClient, anonymous, as_user, checkpoint, start }
+import server/scenarios { Reply, TestClient, anonymous, as_user, checkpoint, start, wait }
 import /src/office { send_passwords, sign_up, with_server }
 
 with scenarios
@@ -113,5 +113,33 @@ test "whatever fails, a password and its tokens are replaced together or not at 
     expect ["ann password", "a fresh secret"].map(
       password => send_login("/login", "ann", password).status()
     ) == if is_unchanged { [200, 401] } else { [401, 200] }
+  })
+}
+
+test "a session ends 30 days after it began, however much it's used" {
+  with_server(() => {
+    ann = sign_up("ann")
+    for _ in 0..3 {
+      wait(239h)
+      expect is_signed_in(ann)
+    }
+
+    wait(2h + 59m)
+    expect is_signed_in(ann)
+    wait(2m)
+    expect not is_signed_in(ann)
+  })
+}
+
+test "an account has up to 20 sessions, and another login ends the one that was least recently used" {
+  with_server(() => {
+    var sessions: List<TestClient> = [sign_up("ann")]
+    for n in 1..=20 {
+      wait(1h)
+      if n == 20 { expect is_signed_in(sessions[0]) }
+      sessions.push(as_user("ann").with_login(send_login("/login", "ann", "ann password")))
+    }
+
+    for n, session in sessions { expect (n, is_signed_in(session)) == (n, n != 1) }
   })
 }

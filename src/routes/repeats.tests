@@ -1,7 +1,7 @@
 // What a repeat of each write gets, once its sender has left one project and is still in another.
 import json
-import server/scenarios { Call, Reply, TestClient, kill, served_routes, start }
-import /src/office { change_body, markup_body, sign_up, with_server }
+import server/scenarios { Call, Reply, TestClient, kill, served_routes, start, wait }
+import /src/office { Office, change_body, markup_body, open_office, sign_up, with_server }
 
 with scenarios
 
@@ -143,5 +143,18 @@ test "someone who is brought back gets their first replies again, and nothing is
     expect bo.delete("{project.path}/people/ann").status() == 204
     expect bo.put("{project.path}/people/ann", `{"roles":["checker"]}`).status() == 200
     project.expect_first_replies()
+  })
+}
+
+test "a key is kept for a day from its first use, and then the write is done again" {
+  with_server(() => {
+    office = open_office()
+    office.add_sheets(["A"])
+    keyed = Office { ..office, engineer: office.engineer.with_header("idempotency-key", "door") }
+    first = keyed.submit(["A"])
+    wait(23h + 59m)
+    expect keyed.submit(["A"]) == first
+    wait(2m)
+    expect keyed.submit(["A"]) != first and office.stages("A") == ["pending", "pending"]
   })
 }
