@@ -1,17 +1,17 @@
 // The owner's own cases. Each test runs one ticket's in order, on one server. join_key.tests and
 // test/short_key.stet have the keys that stop it from starting.
 import json
-import server/scenarios { Reply, anonymous, kill, start }
+import server/scenarios { Reply, TestClient, anonymous, kill, start }
 import ./office { Office, change_body, column, hire, markup_body, sign_up, with_server }
 
 // Ann is the only manager and an engineer, dee is a drafter, and cy is a checker.
-fn open_clinic() -> Office {
+fn open_clinic(sheets: [Str] = ["A-1", "A-2", "A-3"]) -> Office {
   ann = sign_up("ann")
   path: Text = "/projects/{ann.post("/projects", `{"name":"Clinic"}`).text_at("id")}"
   expect ann.put("{path}/people/ann", `{"roles":["manager","engineer"]}`).status() == 200
   (dee, cy) = (hire(ann, path, "dee", ["drafter"]), hire(ann, path, "cy", ["checker"]))
   clinic = Office { path, manager: ann, engineer: ann, drafter: dee, checker: cy, pat: ann }
-  clinic.add_sheets(["A-1", "A-2", "A-3"])
+  clinic.add_sheets(sheets)
   clinic
 }
 
@@ -448,5 +448,91 @@ test "Clinic's engineers add the sheets that they missed" with scenarios {
     issue_the_added_sheets(clinic, door, lamp)
     back_out_an_added_sheet(clinic, as_eve)
     add_up_to_the_limits(clinic)
+  })
+}
+
+// ## Rounds, and slips in the register
+// test/split_sheet.stet and test/blocked_queue.stet have the rest of this ticket's cases.
+
+fn stage_and_round(markup: Reply, at: Str = "") -> Text {
+  "{markup.text_at("{at}stage")} at {markup.int_at("{at}round")}"
+}
+
+fn accept_too_late(clinic: Office, col: TestClient) {
+  (dee, cy) = (clinic.drafter, clinic.checker)
+  door = submit_as(clinic, "Door", ["A-1"]).text_at("id")
+  clinic.draft(dee, "A-1")
+  expect stage_and_round(cy.get("{clinic.path}/checks"), "markups.0.") == "drafted at 0"
+  expect stage_and_round(clinic.send_back(col, door, "A-1")) == "returned at 1"
+  expect refusal(clinic.accept(cy, door, "A-1")) == (409, "not_drafted")
+  clinic.draft(dee, "A-1")
+  kill()
+  start([])
+
+  for round in [none, some(0), some(2)] {
+    expect refusal(clinic.accept(cy, door, "A-1", round)) == (409, "wrong_round")
+  }
+
+  for round in ["-1", "x"] {
+    expect cy.post("{clinic.path}/changes/{door}/markups/A-1/accept?round={round}", "").status()
+      == 400
+  }
+
+  expect refusal(clinic.send_back(cy, door, "A-1")) == (409, "wrong_round")
+  expect get(clinic, "changes/{door}").text_at("markups.0.last_return.by") == "col"
+  expect refusal(clinic.issue(["A-1"])) == (409, "not_ready")
+  expect clinic.accept(cy, door, "A-1", round: 1).status() == 200
+  expect issue_list(clinic, "A-1") == "Door: A-1 at 1"
+}
+
+fn check_a_back_out(clinic: Office) {
+  (dee, cy) = (clinic.drafter, clinic.checker)
+  sink = submit_as(clinic, "Sink", ["A-1", "A-2"]).text_at("id")
+  clinic.draft(dee, "A-1")
+  shown = clinic.withdraw(sink)
+  expect column(shown, "markups", "sheet") == ["A-1"]
+  expect stage_and_round(shown, "markups.0.") == "pending at 1"
+
+  clinic.draft(dee, "A-1")
+  expect refusal(clinic.accept(cy, sink, "A-1")) == (409, "wrong_round")
+  expect get(clinic, "changes/{sink}").text_at("status") == "open"
+  expect stage_and_round(clinic.send_back(cy, sink, "A-1", round: 1)) == "returned at 2"
+  clinic.draft(dee, "A-1")
+  expect clinic.accept(cy, sink, "A-1", round: 2).status() == 200
+  expect get(clinic, "changes/{sink}").text_at("status") == "withdrawn"
+}
+
+fn register_a3(clinic: Office, revision: Int) {
+  body = json.object().put("number", "A-3").put("title", "Roof").put("revision", revision).finish()
+  expect clinic.manager.post("{clinic.path}/sheets", body).status() == 201
+}
+
+fn correct_the_register(clinic: Office) {
+  register_a3(clinic, 30)
+  expect clinic.drafter.delete("{clinic.path}/sheets/A-3").status() == 403
+  for status in [204, 404] { expect clinic.remove_sheet("A-3").status() == status }
+  kill()
+  start([])
+  expect column(get(clinic, "sheets"), "sheets", "number") == ["A-1", "A-2"]
+  expect refusal(submit_as(clinic, "Lamp", ["A-3"])) == (400, "unknown_sheet")
+
+  register_a3(clinic, 3)
+  lamp = submit_as(clinic, "Lamp", ["A-3"]).text_at("id")
+  for sheet in ["A-1", "A-2", "A-3"] {
+    expect refusal(clinic.remove_sheet(sheet)) == (409, "sheet_in_use")
+  }
+
+  clinic.draft(clinic.drafter, "A-3")
+  accept_on(clinic, lamp, ["A-3"])
+  expect issue_list(clinic, "A-3") == "Lamp: A-3 at 4"
+}
+
+test "Clinic's checkers pass only what they saw, and a slip in its register is put right"
+    with scenarios {
+  with_server(() => {
+    clinic = open_clinic(["A-1", "A-2"])
+    accept_too_late(clinic, hire(clinic.manager, clinic.path, "col", ["checker"]))
+    check_a_back_out(clinic)
+    correct_the_register(clinic)
   })
 }

@@ -1,5 +1,5 @@
-// People can leave, and a manager can take their access away, while the server's memory is full.
-// Scenes have no memory limit, so this needs the built server.
+// People can leave or change their password, and a manager can take their access away, while the
+// server's memory is full. Scenes have no memory limit, so this needs the built server.
 import exec
 import settings
 import web
@@ -58,6 +58,10 @@ fn main() {
   _ = call(bo, "GET", "{project}/sheets", status: 404)
   _ = call(with_key(cy, "leave"), "DELETE", "{project}/people/cy", status: 204)
   _ = call(cy, "GET", "{project}/sheets", status: 404)
+
+  passwords = `{"old_password":"a long password","new_password":"a fresh secret"}`
+  _ = call(ann, "POST", "/password", passwords)
+  _ = call(ann, "GET", "/projects", status: 401)
 
   if exec.stop(server, :term, 10s) is not :exited(0) { panic("the server didn't stop cleanly") }
 }

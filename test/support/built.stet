@@ -51,11 +51,14 @@ pub fn call(
 
 pub fn text_in(reply: [u8], field: Str) -> Text { json.parse(reply).at(field).text() }
 
+// A client that sends the token in this reply.
+pub fn signed_in(url: Url, reply: [u8]) -> web.Client {
+  web.Client { site: web.site(url), auth: web.bearer_from_secret(text_in(reply, "token"), url) }
+}
+
 pub fn sign_up(url: Url, name: Str) -> web.Client {
-  var api = web.Client { site: web.site(url) }
   login = json.object().put("name", name).put("password", "a long password").finish()
-  api.auth = web.bearer_from_secret(text_in(call(api, "POST", "/join", login), "token"), url)
-  api
+  signed_in(url, call(web.Client { site: web.site(url) }, "POST", "/join", login))
 }
 
 // Returns the path of a new project, in which its creator does everything but the checking.
