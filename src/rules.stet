@@ -105,7 +105,7 @@ inline fn keeps_changes_whole(before: State, after: State) -> Bool {
       some(was) => was.status is :open
         and (begins_back_out(was, now) or was.markups.keys() == now.markups.keys())
       none => now.status is :open and not now.back_out and now.markups.all((sheet, markup) => {
-        markup.stage is :pending and after.sheets.has((project, sheet))
+        markup.stage is :pending and markup.round == 0 and after.sheets.has((project, sheet))
       })
     }
   })
@@ -178,6 +178,7 @@ inline fn backs_out_all_claimed(before: State, after: State) -> Bool {
           and earlier.stage is not :drafting
           and markup.stage is :pending
           and markup.drafters == earlier.drafters
+          and markup.round == earlier.round + 1
       })
   })
 }
@@ -356,16 +357,11 @@ inline fn undone_only_by_return(before: State, after: State) -> Bool {
   })
 }
 
-// With `skips_no_stage` and `undone_only_by_return`, this gives each hand-in a round of its own.
+// Only a return or a back-out undoes a hand-in, so with `backs_out_all_claimed` this gives each
+// hand-in a round of its own.
 inline fn counts_rounds(before: State, after: State) -> Bool {
-  after.changes.all_changes(before.changes, (_, old_change, new_change) => {
-    now = new_change else return true
-    was = old_change else return now.markups.all((_, markup) => markup.round == 0)
-    now.markups.all((sheet, markup) => {
-      earlier = was.markups.get(sheet) else return markup.round == 0
-      is_returned = markup.stage is :returned and earlier.stage is not :returned
-      markup.round == earlier.round + if is_returned or begins_back_out(was, now) { 1 } else { 0 }
-    })
+  all_markup_edits(before, after, (_, was, now) => {
+    if now.stage is :returned { now.round == was.round + 1 } else { now.round == was.round }
   })
 }
 

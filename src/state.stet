@@ -298,7 +298,7 @@ pub State is saved_state.Stored {
     proved require kept_until_returned
 
     kept_rounds = tx.keeps_rule(
-      "a round starts at 0, and rises by one for just a return or the start of a back-out",
+      "a return raises a round by one, and no other step of work changes it",
       counts_rounds(before, after),
     )
     proved require kept_rounds

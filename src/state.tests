@@ -468,13 +468,16 @@ test "a round rises by one for a return or a back-out, and for nothing else" {
   expect broken_by("eve", state => state.force_back_out("vent", [("C", started_over())]), before)
     == ""
 
-  rule = "a round starts at 0, and rises by one for just a return or the start of a back-out"
   for markup in [put_back, twice] {
-    expect broken_by("eve", state => state.force_back_out("vent", [("C", markup)]), before) == rule
+    expect broken_by("eve", state => state.force_back_out("vent", [("C", markup)]), before)
+      .contains("a back-out starts over")
   }
 
+  expect broken_by("eve", state => state.add_worded("new", change_on(["A"], twice)))
+    .contains("begins undrafted")
+
+  rule = "a return raises a round by one, and no other step of work changes it"
   expect broken_by("dan", state => state.set_markup("vent", "C", started_over())) == rule
-  expect broken_by("eve", state => state.add_worded("new", change_on(["A"], twice))) == rule
 
   // The markup is at round 1, so a return can't leave it there, nor an accept take it back to 0.
   var redrawn = copy returned

@@ -12,9 +12,10 @@ fn main() {
   (project, cy) = (team.project, team.hire(url, "cy", "checker"))
   [d1, d2, d3, ..] = team.drafters else panic("a team has twelve drafters")
 
+  every_sheet = team.shared_sheets + ["X"]
   var changes = List<Text>()
   for drafter in [d1, d2] {
-    changes.append(team.submit(250, team.shared_sheets + ["X"]))
+    changes.append(team.submit(250, every_sheet))
     team.claim_and(drafter, "hand-in", "X")
   }
 
