@@ -129,14 +129,13 @@ pub fn State.put_sheet(edit self, viewer: Viewer, number: Str, take sheet: Sheet
   @sheets.put((viewer.project, number), sheet)
 }
 
-// Whether any change has ever had a markup on this sheet.
+// Whether any change has ever had a markup on this sheet. Even one that a back-out dropped keeps
+// its wording.
 pub fn State.was_named(self, viewer: Viewer, number: Str) -> Bool {
-  @wordings.count_by(it => it.sheet, (viewer.project, number)) > 0
+  @has_wording_on(viewer.project, number)
 }
 
 pub fn State.remove_sheet(edit self, viewer: Viewer, number: Str) {
-  require @sheet(viewer, number)?.holder is none  // Only a sheet with markups can be claimed.
-
   @sheets.remove((viewer.project, number))
 }
 

@@ -127,10 +127,25 @@ inline fn adds_and_nothing_else(before: State, after: State) -> Bool {
   })
 }
 
+// Few sheets are removed, and an index for this would take memory for every markup.
+fn State.has_wording_on(self, project: Str, sheet: Str) -> Bool {
+  claim result == any id: Text { @wordings.row((project, id, sheet)) is not none }
+
+  for row in @wordings.all().under(project) {
+    (_, id, named) = row.key()
+    if named == sheet {
+      prove @wordings.row((project, id, sheet)) is not none
+      return true
+    }
+  }
+
+  false
+}
+
 // Every markup is given a wording, which `keeps_wordings` keeps for good.
 inline fn keeps_named_sheets(before: State, after: State) -> Bool {
-  after.sheets.all_changes(before.sheets, (key, _, now) => {
-    now is not none or after.wordings.count_by(it => it.sheet, key) == 0
+  after.sheets.all_changes(before.sheets, ((project, sheet), _, now) => {
+    now is not none or not after.has_wording_on(project, sheet)
   })
 }
 

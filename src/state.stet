@@ -120,14 +120,6 @@ ChangeIndexes is store.Indexes<(Text, Text), Change> {
 pub data Wording { instruction: Remark, last_return: Return? = none, added_by: Text? = none }
 pub data Return { by: Text, reason: Remark }
 
-// Wordings are never removed, so `sheet` finds every markup that a sheet has ever had, even one
-// that a back-out dropped.
-data WordingIndexes { sheet: store.Index<(Text, Text)> }
-
-WordingIndexes is store.Indexes<(Text, Text, Text), Wording> {
-  fn add_keys(edit self, key: (Text, Text, Text), _wording: Wording) { @sheet.add((key.0, key.2)) }
-}
-
 // Every key begins with a project's id. The tables are private, so a handler can only reach a row
 // through a Viewer of its project.
 pub type State {
@@ -135,9 +127,7 @@ pub type State {
   people: store.Table<(Text, Text), Person, store.InMemory, PersonIndexes> = store.Table(),
   sheets: store.Table<(Text, Text), Sheet, store.InMemory, SheetIndexes> = store.Table(),
   changes: store.Table<(Text, Text), Change, store.InMemory, ChangeIndexes> = store.Table(),
-  // These are keyed by project, change and sheet.
-  wordings: store.Table<(Text, Text, Text), Wording, store.InMemory, WordingIndexes> =
-    store.Table(),
+  wordings: store.Table<(Text, Text, Text), Wording> = store.Table(),  // then by change and sheet
   issues: store.Table<(Text, Int), Issue> = store.Table(),
 }
 

@@ -65,11 +65,12 @@ fn show(caller: SignedIn<Text>, request: Request, project: Str, number: Str) -> 
 fn remove(caller: SignedIn<Text>, request: Request, project: Str, number: Str) -> Response {
   write_in(project, request, caller, (state, tx) => {
     viewer = state.actor(tx, project, :remove_sheet)
-    if state.sheet(viewer, number) is none { fail error.not_found() }
+    sheet = error.found(state.sheet(viewer, number))
     if state.was_named(viewer, number) {
       fail error.conflict("a change has named this sheet", code: "sheet_in_use")
     }
 
+    if sheet.holder is not none { panic("only a sheet with markups can be claimed") }
     state.remove_sheet(viewer, number)
     http.empty(204)
   })
