@@ -25,13 +25,14 @@ None.
 ## Other rules
 - Whoever has claimed a markup counts as one of its drafters for good, even if they released the sheet, since they may have drawn part of it.
 - An account's name can't be an email address. Accounts can't be renamed or deleted, since drawings record who worked on them.
+- Whoever knows a password can change it, so a thief who does that first keeps the account, and a manager has to remove it from each project. After five wrong old passwords, further tries wait or get 429. A new password may be the same as the old, and still ends the earlier tokens.
 - A manager adds any account to a project by its name, without an invitation. Anyone may leave, but a project always keeps at least one manager, so its only person can't leave it.
 - Someone who has left a project gets `already_done` if they repeat a write to it, or the one that created it. A repeat of their own leaving still gets 204. If they're brought back, repeats get their first replies again.
 - A change can only name sheets that are in the register, each once. Titles and instructions can't be edited. A submission or an addition that's refused doesn't count as naming its sheets.
 - A claim covers the markups that were waiting when it was made, apart from any that the limit on drafters leaves out. Its holder adds later ones by claiming the sheet again, and gets the limit's 409 if it leaves out all of those.
 - `GET /queue` is the same for everyone, so at the limit on drafters it may list sheets and count markups that its reader can't take.
 - A claim doesn't expire. A manager can release it, and it's released when its holder stops being one of the project's drafters.
-- While the server's memory is full, people can still leave, and a manager can still remove someone or take roles away. If that person holds thousands of markups, some of their sheets may have to be released first. Someone who has used 1,000 idempotency keys in a day may have to leave the key out.
+- While the server's memory is full, people can still leave or change their password, and a manager can still remove someone or take roles away. If that person holds thousands of markups, some of their sheets may have to be released first. Someone who has used 1,000 idempotency keys in a day may have to leave the key out.
 - A checker may return an accepted markup at any time before it's issued. Only the latest return's reason is kept.
 - A markup that was saved before there were rounds is at round 0, however often it had been returned. So rule 15 doesn't count the hand-ins that had been undone by then.
 - A checker may judge a change that they submitted or added to, or a markup on a sheet where they drafted other markups.

@@ -34,7 +34,7 @@ door=$(call $ann POST $p/changes '{"title":"Move door 12","markups":[
 for _ in 1 2; do
   sheet=$(call $ann POST $p/queue/claim | field number)
   call $ann POST $p/sheets/$sheet/hand-in
-  call $cy POST $p/changes/$door/markups/$sheet/accept
+  call $cy POST "$p/changes/$door/markups/$sheet/accept?round=0"
 done
 
 call $ann POST $p/issues '{"sheets":["A-101"]}'   # A-101 goes out at revision 3, and E-201 at 1.
@@ -62,7 +62,7 @@ call $ann POST $p/issues '{"sheets":["A-101"]}'   # A-101 goes out at revision 3
 | `POST /changes/ID/withdraw` | manager, engineer | Withdraws a change, or starts to back it out if it has been begun |
 | `GET /groups` | everyone | The groups and their progress: a cut-off's first, and then the nearest to finished |
 | `GET /queue` | everyone | The sheets that are free to claim, in that order |
-| `POST /queue/claim`, `POST /sheets/NUMBER/claim` | drafter | Claims the first of those, or the one named |
+| `POST /queue/claim`, `POST /sheets/NUMBER/claim` | drafter | Claims the first of those that you can, or the one named |
 | `POST /sheets/NUMBER/hand-in` | its holder | Sends the claimed markups for checking |
 | `POST /sheets/NUMBER/release` | its holder, manager | Puts them back in the queue |
 | `GET /checks` | checker | The markups that you may accept, in the groups' order |
@@ -155,10 +155,14 @@ Issues:
 - A change is only left open on an issued sheet if it was deferred, and has never been claimed.
 - Issues are numbered in order. An issue's record, its changes, its sheets' titles and its manager's name are never rewritten or removed.
 
+The register:
+- A sheet that any change has ever named is never removed, even if a back-out dropped it.
+
 Drafting and checking:
 - Nobody checks their own drafting. Whoever claims or hands in a markup holds its sheet and is recorded for good as one of its drafters, and none of its drafters can accept or return it.
 - A markup is claimed before it's handed in, and handed in before it's accepted or returned.
 - Only its sheet's holder or a manager releases a claimed markup. Once it's handed in, only a return or the start of a back-out undoes that.
+- A markup's round starts at 0, and rises by one for a return or the start of a back-out, and for nothing else. So no two of its hand-ins have the same round.
 - Only a checker who didn't draft a markup can give a reason for returning it, and only in their own name. A later reason replaces it, and nothing else erases it.
 - A held sheet never passes to another drafter without first being freed, by its holder or a manager.
 
@@ -174,7 +178,7 @@ Cut-offs:
 - A deferred change is never claimed.
 
 People:
-- Only a project's own people change it. Setting roles, registering a sheet, submitting, adding a sheet, withdrawing, drafting, checking, issuing, cutting off and lifting each take the role that the API's table gives.
+- Only a project's own people change it. Setting roles, registering or removing a sheet, submitting, adding a sheet, withdrawing, drafting, checking, issuing, cutting off and lifting each take the role that the API's table gives.
 - Someone who isn't a project's manager changes its people only by leaving.
 
 ### Proved of every route, but not checked as the server runs
@@ -189,6 +193,8 @@ It's only tested that the routes give these functions the right input, and save 
 - Looking up a project's or a sheet's open changes finds all of them and no others. Groups are made from just those that aren't deferred.
 - Each of those is in a group, any two that share a sheet are in the same one, and no group could be split.
 - Issuing a sheet picks just its group's changes if that group is shown as ready, and is refused if it isn't. Issuing several picks their groups and no others, and is refused as unfinished only if one of them is.
+- A verdict on a markup succeeds just when it names that markup's round, its checker didn't draft it, and it's waiting to be checked or is an accepted one that's being returned.
+- A partial claim takes just the sheet's waiting markups that aren't deferred, and that its drafter has claimed before or nobody has. None of them gains a drafter unless it had none.
 - Withdrawing an open change is refused only while it's being backed out, or one of its markups is being drafted. Otherwise it's backed out if it has been begun, and withdrawn at once if it hasn't.
 - A cut-off takes in the named changes, the named sheets' groups, each begun change that shares a sheet with one that's in, and nothing else. Making or lifting one changes no markup, and frees no sheet.
 - A cut-off refuses an addition in just the two cases that the table of additions gives.
@@ -205,6 +211,9 @@ A project keeps a manager, and it and its changes stay within their limits.
 - That no reply shows an outsider anything of a project, and what a repeat gets once its sender has left one.
 - That only a checker can list the checks.
 - The order of the groups, the queue and the checks, and the counts in them and in a cut-off's `outstanding`.
+- That `wrong_round` comes after a verdict's other refusals.
+- When a claim is partial, and which sheets `POST /queue/claim` passes over. So it's only tested that the limit on drafters never keeps a markup from one of its earlier drafters.
+- Changing a password, and how long sessions and idempotency keys last.
 - That a drafter's sheets are freed when they lose that role or leave.
 - Reading `JOIN_KEY` and the `join-key` header.
 

@@ -69,3 +69,7 @@ These are new, and the worst is first.
 4. **A mistake in the register is permanent.** A sheet that was registered at revision 30 in place of 3, or with the wrong title, can't be corrected or removed, even before it has a change. Its number can't be used again.
 5. **An idempotency key lasts a day, which README.md doesn't say.** A submission that was repeated after 23 hours got its first reply, and after 25 it made a second change. Nor does it say that a session ends after 30 days, or when its account has 20 that were used more recently.
 6. **A stranger can put someone in a project that they can't simply leave,** which item 8 above missed. Zed makes dee a manager of his project, and then leaves it. Her leaving gets 409 until she hands it to some other account.
+
+## The owner's answer to both reviews
+
+The second review's bug, and its items 1, 3, 4 and 5, were dealt with by the ticket "Five faults, from an accept of unseen work to a retry that doubles a change". Its fix of the bug also has the queue pass on, as item 7 of the first review asked. Every other point is settled as it works today.

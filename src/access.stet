@@ -288,7 +288,7 @@ pub fn State.room_for_takeovers(self, viewer: Viewer) -> Size {
 // Whether this drafter can claim all that's waiting on a sheet, and stay within the limit.
 pub fn State.has_room_to_claim(self, drafter: Viewer, sheet: Str) -> Bool {
   (ids, room) = (@open_ids_on(drafter, sheet), @room_for_takeovers(drafter))
-  if ids.size <= room { return true }  // So far from the limit, no change has to be read.
+  if ids.size <= room { return true }  // This far from the limit, no change has to be read.
 
   var takeovers = 0
   for id in ids {
