@@ -14,7 +14,7 @@ fn main() {
   sheets = List.filled_by(10_000, n => Text("A-{n.zero_pad(30)}"))
   add_sheets(ann, project, sheets)
 
-  body = change_body(sheets[..500]).replace("i".repeat(2_000), "Redraw")
+  body = change_body(sheets[..500], instruction_size: 20)
   _ = tasks.map_index(400, 8, _ => {
     id = text_in(call(ann, "POST", "{project}/changes", body, 201), "id")
     _ = call(ann, "POST", "{project}/changes/{id}/withdraw")

@@ -9,8 +9,8 @@ import web
 data NewMarkup { sheet: Text, instruction: Text }
 data NewChange is Json { title: Text, markups: List<NewMarkup> }
 
-pub fn change_body(sheets: [Text]) -> Text {
-  markups = sheets.map(sheet => NewMarkup { sheet, instruction: "i".repeat(2_000) })
+pub fn change_body(sheets: [Text], instruction_size: Size = 2_000) -> Text {
+  markups = sheets.map(sheet => NewMarkup { sheet, instruction: "i".repeat(instruction_size) })
   json.encode(NewChange { title: "t".repeat(200), markups })
 }
 

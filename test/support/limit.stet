@@ -32,9 +32,8 @@ pub fn Team.hire(self, url: Url, name: Str, role: Text) -> web.Client {
 
 // Returns the new changes' ids.
 pub fn Team.submit(self, count: Size, sheets: [Text]) -> List<Text> {
-  List.filled_by(count, _ => {
-    text_in(call(@ann, "POST", "{@project}/changes", change_body(sheets), 201), "id")
-  })
+  body = change_body(sheets, instruction_size: 20)
+  List.filled_by(count, _ => text_in(call(@ann, "POST", "{@project}/changes", body, 201), "id"))
 }
 
 // Claims a sheet, and then sends `verb`, which is "hand-in" or "release".
