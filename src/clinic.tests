@@ -2,22 +2,21 @@
 // test/short_key.stet have the keys that stop it from starting.
 import json
 import server/scenarios { Reply, TestClient, anonymous, kill, start }
-import ./office { Office, change_body, column, hire, markup_body, sign_up, with_server }
+import ./office {
+  Office, change_body, column, markup_body, new_office, send_login, sign_up, with_server,
+}
 
 // Ann is the only manager and an engineer, dee is a drafter, and cy is a checker.
 fn open_clinic(sheets: [Str] = ["A-1", "A-2", "A-3"]) -> Office {
-  ann = sign_up("ann")
-  path: Text = "/projects/{ann.post("/projects", `{"name":"Clinic"}`).text_at("id")}"
-  expect ann.put("{path}/people/ann", `{"roles":["manager","engineer"]}`).status() == 200
-  (dee, cy) = (hire(ann, path, "dee", ["drafter"]), hire(ann, path, "cy", ["checker"]))
-  clinic = Office { path, manager: ann, engineer: ann, drafter: dee, checker: cy, pat: ann }
+  clinic = new_office(sign_up("ann"))
+  clinic.set_roles("ann", ["manager", "engineer"])
+  (dee, cy) = (clinic.hire("dee", ["drafter"]), clinic.hire("cy", ["checker"]))
   clinic.add_sheets(sheets)
-  clinic
+  Office { ..clinic, drafter: dee, checker: cy }
 }
 
 fn submit_as(clinic: Office, title: Str, sheets: [Str]) -> Reply {
-  body = change_body(sheets).replace("Move the door", title)
-  clinic.engineer.post("{clinic.path}/changes", body)
+  clinic.engineer.post("{clinic.path}/changes", change_body(sheets, title))
 }
 
 fn get(clinic: Office, route: Str) -> Reply { clinic.manager.get("{clinic.path}/{route}") }
@@ -37,7 +36,7 @@ fn meet_a_stranger(clinic: Office) -> Text {
   expect first.status() == 201 and standing(first) == "open, back_out false"
 
   mal = sign_up("mal")
-  place = "/projects/{mal.post("/projects", `{"name":"Trap"}`).text_at("id")}/people/ann"
+  place = "{new_office(mal, "Trap").path}/people/ann"
   expect mal.put(place, `{"roles":["checker"]}`).status() == 200
   expect mal.delete(place).status() == 204
   again = submit_as(keyed, "Door", ["A-1", "A-2"])
@@ -84,8 +83,7 @@ fn titles(reply: Reply, list: Str) -> List<Text> { column(reply, list, "title") 
 fn finish_backing_out(clinic: Office, door: Str) {
   (dee, cy) = (clinic.drafter, clinic.checker)
   expect refusal(clinic.issue(["A-1"])) == (409, "not_ready")
-  both = `{"roles":["drafter","checker"]}`
-  expect clinic.manager.put("{clinic.path}/people/dee", both).status() == 200
+  clinic.set_roles("dee", ["drafter", "checker"])
   clinic.draft(dee, "A-1")
   expect refusal(clinic.accept(dee, door, "A-1")) == (403, "own_drafting")
   expect clinic.send_back(cy, door, "A-1", round: 1).status() == 200
@@ -112,20 +110,15 @@ fn leave_holding_a_sheet(clinic: Office, lamp: Str) {
 
 fn join_with_a_key() {
   start(["JOIN_KEY=a-long-office-secret"])
-  (eve, ann) = (login("eve"), login("ann"))
   for stranger in [anonymous(), anonymous().with_header("join-key", "a-wrong-office-secret")] {
-    for body in [eve, ann] {
-      expect refusal(stranger.post("/join", body)) == (403, "bad_join_key")
+    for name in ["eve", "ann"] {
+      expect refusal(send_login("/join", name, client: stranger)) == (403, "bad_join_key")
     }
   }
 
   invited = anonymous().with_header("join-key", "a-long-office-secret")
-  expect invited.post("/join", eve).status() == 200
-  expect anonymous().post("/login", ann).status() == 200
-}
-
-fn login(name: Str) -> Text {
-  json.object().put("name", name).put("password", "{name} password").finish()
+  expect send_login("/join", "eve", client: invited).status() == 200
+  expect send_login("/login", "ann").status() == 200
 }
 
 test "Clinic meets a stranger, backs out a change, loses a drafter and closes its doors"
@@ -417,10 +410,8 @@ fn back_out_an_added_sheet(clinic: Office, as_eve: Office) {
 }
 
 fn add_up_to_the_limits(clinic: Office) {
-  ann = clinic.manager
-  path: Text = "/projects/{ann.post("/projects", `{"name":"School"}`).text_at("id")}"
-  expect ann.put("{path}/people/ann", `{"roles":["manager","engineer"]}`).status() == 200
-  school = Office { ..clinic, path }
+  school = new_office(clinic.manager, "School")
+  school.set_roles("ann", ["manager", "engineer"])
   numbers = List.filled_by(501, n => Text("B-{n + 1}"))
   sheets = numbers.map(number => number[..])
   school.add_sheets(sheets)
@@ -442,7 +433,7 @@ test "Clinic's engineers add the sheets that they missed" with scenarios {
   with_server(() => {
     clinic = open_clinic()
     clinic.add_sheets(["A-4"])
-    as_eve = Office { ..clinic, engineer: hire(clinic.manager, clinic.path, "eve", ["engineer"]) }
+    as_eve = Office { ..clinic, engineer: clinic.hire("eve", ["engineer"]) }
     door = miss_a_sheet(clinic, as_eve)
     lamp = add_a_held_sheet(clinic, door)
     issue_the_added_sheets(clinic, door, lamp)
@@ -531,7 +522,7 @@ test "Clinic's checkers pass only what they saw, and a slip in its register is p
     with scenarios {
   with_server(() => {
     clinic = open_clinic(["A-1", "A-2"])
-    accept_too_late(clinic, hire(clinic.manager, clinic.path, "col", ["checker"]))
+    accept_too_late(clinic, clinic.hire("col", ["checker"]))
     check_a_back_out(clinic)
     correct_the_register(clinic)
   })

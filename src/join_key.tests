@@ -1,15 +1,10 @@
-import json
-import server/scenarios { Reply, TestClient, anonymous, checkpoint, run_command, start }
+import server/scenarios { TestClient, anonymous, checkpoint, run_command, start }
 import ./main
-import ./office { sign_up, with_server }
+import ./office { send_login, sign_up, with_server }
 
 with scenarios
 
 const key = "a-long-office-secret"
-
-fn send(client: TestClient, path: Str, name: Str) -> Reply {
-  client.post(path, json.object().put("name", name).put("password", "{name} password").finish())
-}
 
 fn holding(sent: Str) -> TestClient { anonymous().with_header("join-key", sent) }
 
@@ -22,23 +17,23 @@ test "with JOIN_KEY set, only that key makes an account, and no refusal shows if
     wrong_keys: List<Text> = ["", "wrong", key[..key.size - 1], "{key}x", key.upper_ascii()]
     strangers = [anonymous(), holding("one").with_header("join-key", "two")]
     for stranger in wrong_keys.map(wrong => holding(wrong)) + strangers {
-      refusal = send(stranger, "/join", "eve")
+      refusal = send_login("/join", "eve", client: stranger)
       expect refusal.status() == 403 and refusal.text_at("error") == "bad_join_key"
-      expect send(stranger, "/join", "ann").body == refusal.body
+      expect send_login("/join", "ann", client: stranger).body == refusal.body
       expect stranger.post("/join", "not JSON").body == refusal.body
     }
 
-    expect send(anonymous(), "/login", "eve").status() == 401
-    expect send(holding(key), "/join", "eve").status() == 200
-    expect send(holding(key), "/join", "ann").status() == 409
-    for name in ["ann", "eve"] { expect send(anonymous(), "/login", name).status() == 200 }
+    expect send_login("/login", "eve").status() == 401
+    expect send_login("/join", "eve", client: holding(key)).status() == 200
+    expect send_login("/join", "ann", client: holding(key)).status() == 409
+    for name in ["ann", "eve"] { expect send_login("/login", name).status() == 200 }
     expect not since.was_logged(key)
   })
 }
 
 test "without JOIN_KEY, the header is ignored" {
   with_server(() => {
-    expect send(holding("anything"), "/join", "eve").status() == 200
+    expect send_login("/join", "eve", client: holding("anything")).status() == 200
   })
 }
 
@@ -46,7 +41,7 @@ test "a key of 16 characters is enough" {
   enough = each("k", "é").repeat(16)
   with_server(() => {
     start(["JOIN_KEY={enough}"])
-    expect send(holding(enough), "/join", "eve").status() == 200
+    expect send_login("/join", "eve", client: holding(enough)).status() == 200
   })
 }
 

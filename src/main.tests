@@ -5,13 +5,12 @@ import server/request_search
 import server/scenarios { TestClient, anonymous, as_user }
 import server/two_worlds
 import ./office {
-  Office, change_body, hire, markup_body, open_office, send_passwords, sign_up, with_server,
+  Office, change_body, markup_body, new_office, open_office, send_passwords, sign_up, with_server,
 }
 
 fn set_up_customer(name: Str) -> Customer {
   office = open_office(name)
-  spare =
-    hire(office.manager, office.path, "{name}sam", ["manager", "engineer", "drafter", "checker"])
+  spare = office.hire("{name}sam", ["manager", "engineer", "drafter", "checker"])
   office.add_sheets(["A", "B", "C", "D", "E"])
 
   // Each request is sent once, and the project is left where it would work again.
@@ -24,7 +23,7 @@ fn set_up_customer(name: Str) -> Customer {
 
   // A verdict only works once, and is only tried as those whom the set-up is done with. So Max does
   // the rest of the drafting and managing.
-  deputy = hire(office.manager, office.path, "{name}max", ["manager", "drafter"])
+  deputy = office.hire("{name}max", ["manager", "drafter"])
   rest = Office { ..office, manager: deputy, drafter: deputy }
   expect rest.accept(rest.checker, door, "A").status() == 200
   expect rest.send_back(rest.checker, door, "A").status() == 200
@@ -89,10 +88,9 @@ test "no sequence of requests breaks a rule" (seed: request_search.Seed) with sc
 // A project where one person has every role. The next two tests try every name and id in their
 // scenes on every route, so those have as few as they can.
 fn solo_office(name: Str, person: TestClient) -> Office {
-  path: Text = "/projects/{person.post("/projects", `{"name":"Clinic"}`).text_at("id")}"
-  every_role = `{"roles":["manager","engineer","drafter","checker"]}`
-  expect person.put("{path}/people/{name}", every_role).status() == 200
-  Office { path, manager: person, engineer: person, drafter: person, checker: person, pat: person }
+  office = new_office(person)
+  office.set_roles(name, ["manager", "engineer", "drafter", "checker"])
+  office
 }
 
 // Their inputs have to agree with each other, so two_worlds can't make these requests up.
@@ -113,9 +111,9 @@ test "nothing that an outsider is sent depends on a project's work" with scenari
   two_worlds.run(with_server, worlds => {
     (ann, bo) = (sign_up("ann"), sign_up("bo"))
     (anns, bos) = (solo_office("ann", ann), solo_office("bo", bo))
-    expect ann.put("{anns.path}/people/bo", `{"roles":["checker"]}`).status() == 200
+    anns.set_roles("bo", ["checker"])
     expect ann.delete("{anns.path}/people/bo").status() == 204
-    expect bo.put("{bos.path}/people/ann", `{"roles":["checker"]}`).status() == 200
+    bos.set_roles("ann", ["checker"])
 
     secret = worlds.secretly(owner: ann, outsiders: [bo], () => {
       anns.add_sheets(["A"])

@@ -1,7 +1,7 @@
 // Runs generated work on both the server and a plain list of markups, which shares no code with it.
 import json
 import server/scenarios { Reply, TestClient, kill, start }
-import ./office { Office, column, hire, open_office, with_server }
+import ./office { Office, column, open_office, with_server }
 
 type Drawing = a | b | c | d
 
@@ -162,17 +162,14 @@ fn Model.give_up(edit self, worker: Worker, sheet: Drawing, verb: Str, next_stag
 }
 
 fn Model.stand_down(edit self, worker: Worker) {
-  for roles in [`{"roles":["checker"]}`, `{"roles":["drafter","checker"]}`] {
-    expect @office.manager.put("{@office.path}/people/{worker.name}", roles).status() == 200
-  }
-
+  @office.set_roles(worker.name, ["checker"])
+  @office.set_roles(worker.name, ["drafter", "checker"])
   @free_all(worker)
 }
 
 fn Model.leave(edit self, worker: Worker) {
-  place = "{@office.path}/people/{worker.name}"
-  expect @workers[Int(worker)].delete(place).status() == 204
-  expect @office.manager.put(place, `{"roles":["drafter","checker"]}`).status() == 200
+  expect @workers[Int(worker)].delete("{@office.path}/people/{worker.name}").status() == 204
+  @office.set_roles(worker.name, ["drafter", "checker"])
   @free_all(worker)
 }
 
@@ -527,7 +524,7 @@ fn compare_after_each(steps: [Step], check_end: fn(Model)) {
   with_server(() => {
     office = open_office()
     office.add_sheets(["A", "B", "C", "D"])
-    sam = hire(office.manager, office.path, "sam", ["drafter", "checker"])
+    sam = office.hire("sam", ["drafter", "checker"])
     var model = Model { office, workers: [office.pat, sam] }
     for step in steps {
       model.take_step(step)

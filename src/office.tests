@@ -5,8 +5,21 @@ import ./main
 
 pub fn with_server(scene: fn()) { scenarios.run(main.main, scene) }
 
+// Their password is their name and then " password". It's sent as a form, and `send_login` has
+// JSON.
 pub fn sign_up(name: Str) -> TestClient {
   as_user(name).with_login(anonymous().post("/join", "name={name}&password={name}+password", :form))
+}
+
+// `path` is "/join" or "/login". With no password, it sends the one that `sign_up` gives.
+pub fn send_login(
+  path: Str,
+  name: Str,
+  password: Text? = none,
+  client: TestClient = anonymous(),
+) -> Reply {
+  body = json.object().put("name", name).put("password", password else "{name} password")
+  client.post(path, body.finish())
 }
 
 pub fn send_passwords(person: TestClient, from: Str, to: Str) -> Reply {
@@ -23,25 +36,39 @@ pub data Office {
   pat: TestClient,
 }
 
-// Everyone's name begins with `prefix`, so that several offices can share a server.
-pub fn open_office(prefix: Str = "") -> Office {
-  manager = sign_up("{prefix}mia")
-  id = manager.post("/projects", json.object().put("name", "{prefix}Clinic").finish()).text_at("id")
-  path = "/projects/{id}"
+// A new project, with its founder in every field. So far they're only a manager.
+pub fn new_office(founder: TestClient, title: Str = "Clinic") -> Office {
+  id = founder.post("/projects", json.object().put("name", title).finish()).text_at("id")
   Office {
-    path,
-    manager,
-    engineer: hire(manager, path, "{prefix}eve", ["engineer"]),
-    drafter: hire(manager, path, "{prefix}dan", ["drafter"]),
-    checker: hire(manager, path, "{prefix}cy", ["checker"]),
-    pat: hire(manager, path, "{prefix}pat", ["engineer", "drafter", "checker"]),
+    path: "/projects/{id}",
+    manager: founder,
+    engineer: founder,
+    drafter: founder,
+    checker: founder,
+    pat: founder,
   }
 }
 
-pub fn hire(manager: TestClient, path: Str, name: Str, roles: List<Text>) -> TestClient {
-  person = sign_up(name)
+// Everyone's name begins with `prefix`, so that several offices can share a server.
+pub fn open_office(prefix: Str = "") -> Office {
+  office = new_office(sign_up("{prefix}mia"), "{prefix}Clinic")
+  Office {
+    ..office,
+    engineer: office.hire("{prefix}eve", ["engineer"]),
+    drafter: office.hire("{prefix}dan", ["drafter"]),
+    checker: office.hire("{prefix}cy", ["checker"]),
+    pat: office.hire("{prefix}pat", ["engineer", "drafter", "checker"]),
+  }
+}
+
+pub fn Office.set_roles(self, name: Str, roles: List<Text>) {
   body = json.object().put("roles", roles).finish()
-  expect manager.put("{path}/people/{name}", body).status() == 200
+  expect @manager.put("{@path}/people/{name}", body).status() == 200
+}
+
+pub fn Office.hire(self, name: Str, roles: List<Text>) -> TestClient {
+  person = sign_up(name)
+  @set_roles(name, roles)
   person
 }
 
@@ -59,9 +86,9 @@ pub fn Office.remove_sheet(self, number: Str) -> Reply {
 data MarkupBody is json.Json { sheet: Text, instruction: Text }
 data ChangeBody is json.Json { title: Text, markups: List<MarkupBody> }
 
-pub fn change_body(sheets: [Str]) -> Text {
+pub fn change_body(sheets: [Str], title: Str = "Move the door") -> Text {
   markups = sheets.map(sheet => MarkupBody { sheet, instruction: "Redraw {sheet}" })
-  json.encode(ChangeBody { title: "Move the door", markups })
+  json.encode(ChangeBody { title, markups })
 }
 
 // Returns the new change's id.

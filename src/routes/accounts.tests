@@ -1,13 +1,8 @@
-import json
 import tasks
-import server/scenarios { Reply, TestClient, anonymous, as_user, checkpoint, start, wait }
-import /src/office { send_passwords, sign_up, with_server }
+import server/scenarios { TestClient, as_user, checkpoint, start, wait }
+import /src/office { send_login, send_passwords, sign_up, with_server }
 
 with scenarios
-
-fn send_login(path: Str, name: Str, password: Str) -> Reply {
-  anonymous().post(path, json.object().put("name", name).put("password", password).finish())
-}
 
 fn is_signed_in(person: TestClient) -> Bool {
   status = person.get("/projects").status()

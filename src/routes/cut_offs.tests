@@ -1,5 +1,5 @@
 import server/scenarios { kill, start, wait }
-import /src/office { Office, change_body, column, hire, open_office, with_server }
+import /src/office { Office, change_body, column, open_office, with_server }
 
 with scenarios
 
@@ -77,7 +77,7 @@ test "a refused cut-off changes nothing" {
 test "a cut-off outlasts its manager, and another can lift it without undoing any work" {
   with_server(() => {
     office = open_office()
-    max = hire(office.manager, office.path, "max", ["manager"])
+    max = office.hire("max", ["manager"])
     office.add_sheets(["A", "B"])
     _ = office.submit(["A", "B"])
     expect office.cut_off(["A"]).status() == 201

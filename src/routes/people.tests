@@ -1,6 +1,6 @@
 import tasks
 import server/scenarios { anonymous }
-import /src/office { change_body, open_office, sign_up, with_server }
+import /src/office { change_body, new_office, open_office, sign_up, with_server }
 
 with scenarios
 
@@ -56,7 +56,7 @@ test "a stranger who adds and removes someone doesn't spoil their retries" {
     first = eve.post("{office.path}/changes", change_body(["A"]))
 
     mal = sign_up("mal")
-    place = "/projects/{mal.post("/projects", `{"name":"Trap"}`).text_at("id")}/people/eve"
+    place = "{new_office(mal, "Trap").path}/people/eve"
     expect mal.put(place, `{"roles":["checker"]}`).status() == 200
     expect mal.delete(place).status() == 204
 
