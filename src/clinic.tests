@@ -3,7 +3,7 @@
 import json
 import server/scenarios { Reply, TestClient, anonymous, kill, start }
 import ./office {
-  Office, change_body, column, markup_body, new_office, send_login, sign_up, with_server,
+  Office, change_body, column, markup_body, new_office, refusal, send_login, sign_up, with_server,
 }
 
 // Ann is the only manager and an engineer, dee is a drafter, and cy is a checker.
@@ -18,10 +18,6 @@ fn open_clinic(sheets: [Str] = ["A-1", "A-2", "A-3"]) -> Office {
 fn submit_as(clinic: Office, title: Str, sheets: [Str]) -> Reply {
   clinic.engineer.post("{clinic.path}/changes", change_body(sheets, title))
 }
-
-fn get(clinic: Office, route: Str) -> Reply { clinic.manager.get("{clinic.path}/{route}") }
-
-fn refusal(reply: Reply) -> (Int, Text) { (reply.status(), reply.text_at("error")) }
 
 fn standing(change: Reply) -> Text {
   expect change.status() is 200 | 201
@@ -41,7 +37,7 @@ fn meet_a_stranger(clinic: Office) -> Text {
   expect mal.delete(place).status() == 204
   again = submit_as(keyed, "Door", ["A-1", "A-2"])
   expect again.status() == 201 and again.body == first.body
-  expect get(clinic, "changes").int_at("changes.size") == 1
+  expect clinic.get("changes").int_at("changes.size") == 1
 
   expect mal.put(place, `{"roles":["checker"]}`).status() == 200
   expect ann.delete(place).status() == 204
@@ -64,16 +60,16 @@ fn begin_backing_out(clinic: Office, door: Str) -> Text {
   expect standing(shown) == "open, back_out true" and shown.int_at("markups.size") == 1
   expect shown.text_at("markups.0.sheet") == "A-1" and shown.text_at("markups.0.stage") == "pending"
   expect shown.json_at("markups.0.drafters") == `["dee"]` and not shown.contains("accepted_by")
-  expect get(clinic, "changes/{sink}").text_at("markups.0.stage") == "accepted"
+  expect clinic.get("changes/{sink}").text_at("markups.0.stage") == "accepted"
   expect refusal(clinic.withdraw(door)) == (409, "backing_out")
 
-  groups = get(clinic, "groups")
+  groups = clinic.get("groups")
   expect groups.int_at("groups.size") == 2
   expect groups.json_at("groups.0.sheets") == `["A-1"]`
     and titles(groups, "groups.0.changes") == ["Door", "Sink"]
   expect groups.json_at("groups.1.sheets") == `["A-2"]`
     and titles(groups, "groups.1.changes") == ["Lamp"]
-  sheet = get(clinic, "sheets/A-2")
+  sheet = clinic.get("sheets/A-2")
   expect sheet.int_at("markups.size") == 1 and sheet.text_at("markups.0.change") == lamp
   lamp
 }
@@ -89,7 +85,7 @@ fn finish_backing_out(clinic: Office, door: Str) {
   expect clinic.send_back(cy, door, "A-1", round: 1).status() == 200
   clinic.draft(dee, "A-1")
   expect clinic.accept(cy, door, "A-1", round: 2).status() == 200
-  expect standing(get(clinic, "changes/{door}")) == "withdrawn, back_out true"
+  expect standing(clinic.get("changes/{door}")) == "withdrawn, back_out true"
   expect clinic.revisions() == [0, 0, 0]
 
   issued = clinic.issue(["A-1"])
@@ -101,7 +97,7 @@ fn leave_holding_a_sheet(clinic: Office, lamp: Str) {
   dee = clinic.drafter.with_header("idempotency-key", "k2")
   expect clinic.on_sheet(dee, "claim", "A-2").status() == 200
   expect clinic.drafter.delete("{clinic.path}/people/dee").status() == 204
-  expect not get(clinic, "sheets/A-2").contains("held_by") and clinic.stages("A-2") == ["pending"]
+  expect not clinic.get("sheets/A-2").contains("held_by") and clinic.stages("A-2") == ["pending"]
 
   again = clinic.on_sheet(dee, "claim", "A-2")
   expect refusal(again) == (409, "already_done") and not again.contains("A-2")
@@ -159,7 +155,7 @@ fn accept_on(clinic: Office, change: Str, sheets: [Str]) {
 
 // The titles of the open changes that say that they're deferred.
 fn deferred(clinic: Office) -> List<Text> {
-  open = get(clinic, "changes")
+  open = clinic.get("changes")
   var found = List<Text>()
   for i, title in titles(open, "changes") {
     if open.json_at("changes.{i}.deferred") == "true" { found.push(title) }
@@ -169,7 +165,7 @@ fn deferred(clinic: Office) -> List<Text> {
 }
 
 fn group_list(clinic: Office) -> List<Text> {
-  reply = get(clinic, "groups")
+  reply = clinic.get("groups")
   List.filled_by(reply.int_at("groups.size"), i => {
     "{titles(reply, "groups.{i}.changes").join(" and ")}, cut_off {reply.json_at("groups.{i}.cut_off")}"
   })
@@ -185,7 +181,7 @@ fn issue_list(clinic: Office, sheet: Str) -> Text {
   "{titles(issued, "changes").join(" and ")}: {sheets.join(", ")}"
 }
 
-fn has_no_cut_off(clinic: Office) -> Bool { refusal(get(clinic, "cut-off")) == (404, "no_cut_off") }
+fn has_no_cut_off(clinic: Office) -> Bool { refusal(clinic.get("cut-off")) == (404, "no_cut_off") }
 
 fn get_held_up(clinic: Office, edit ids: Ids) {
   _ = submit_new(clinic, edit ids, "Door", ["A-1", "A-2"])
@@ -215,7 +211,7 @@ fn cut_off_the_door(clinic: Office, ids: Ids) {
   expect refusal(clinic.cut_off(changes: [ids["Vent"]])) == (409, "cut_off_running")
 
   expect group_list(clinic) == ["Door and Lamp, cut_off true", "Vent, cut_off false"]
-  queue = get(clinic, "queue")
+  queue = clinic.get("queue")
   expect column(queue, "sheets", "number") == ["A-3", "A-5"]
   expect queue.int_at("sheets.0.markups") == 1
   expect refusal(clinic.on_sheet(clinic.drafter, "claim", "A-4")) == (409, "nothing_to_draft")
@@ -237,7 +233,7 @@ fn work_beside_it(clinic: Office, edit ids: Ids) {
   accept_on(clinic, ids["Fan"], ["A-4"])
   expect issue_list(clinic, "A-4") == "Fan: A-4 at 1"
 
-  sink = get(clinic, "changes/{ids["Sink"]}")
+  sink = clinic.get("changes/{ids["Sink"]}")
   expect sink.json_at("deferred") == "true"
   for i in 0..2 { expect sink.json_at("markups.{i}.drafters") == "[]" }
 }
@@ -259,28 +255,28 @@ fn back_out_of_a_cut_off(clinic: Office, edit ids: Ids) {
 
   clinic.draft(clinic.drafter, "A-3")
   expect standing(clinic.withdraw(ids["Sink"])) == "open, back_out true"
-  expect get(clinic, "cut-off").json_at("sheets") == `["A-3"]` and deferred(clinic) == ["Sign"]
+  expect clinic.get("cut-off").json_at("sheets") == `["A-3"]` and deferred(clinic) == ["Sign"]
   expect group_list(clinic).has("Vent and Rail, cut_off false")
 
   clinic.draft(clinic.drafter, "A-3")
   expect clinic.accept(clinic.checker, ids["Sink"], "A-3", round: 1).status() == 200
-  expect standing(get(clinic, "changes/{ids["Sink"]}")) == "withdrawn, back_out true"
+  expect standing(clinic.get("changes/{ids["Sink"]}")) == "withdrawn, back_out true"
   expect has_no_cut_off(clinic) and deferred(clinic).is_empty()
-  expect get(clinic, "sheets/A-3").int_at("revision") == 1
+  expect clinic.get("sheets/A-3").int_at("revision") == 1
 }
 
 fn lift_a_cut_off(clinic: Office, ids: Ids) {
   expect titles(clinic.cut_off(changes: [ids["Vent"]]), "deferred") == ["Rail"]
   expect refusal(clinic.issue(["A-4"])) == (409, "nothing_to_issue")
   expect clinic.on_sheet(clinic.drafter, "claim", "A-5").status() == 200
-  expect get(clinic, "cut-off").json_at("outstanding")
+  expect clinic.get("cut-off").json_at("outstanding")
     == `[{"number":"A-5","held_by":"dee","to_draft":0,"being_drafted":1,"to_check":0}]`
 
   expect clinic.drafter.delete("{clinic.path}/cut-off").status() == 403
   expect clinic.lift().status() == 204
   expect refusal(clinic.lift()) == (404, "no_cut_off")
   expect group_list(clinic).has("Vent and Rail, cut_off false")
-  sheet = get(clinic, "sheets/A-5")
+  sheet = clinic.get("sheets/A-5")
   expect sheet.text_at("held_by") == "dee"
   expect column(sheet, "markups", "change_title") == ["Vent", "Rail"]
   expect column(sheet, "markups", "stage") == ["drafting", "pending"]
@@ -295,7 +291,7 @@ fn issue_a_group_at_a_time(clinic: Office, edit ids: Ids) {
   clinic.draft(clinic.drafter, "A-1")
   accept_on(clinic, ids["Tile"], ["A-1"])
   expect issue_list(clinic, "A-1") == "Tile: A-1 at 2"
-  left = get(clinic, "cut-off")
+  left = clinic.get("cut-off")
   expect titles(left, "changes") == ["Sign"] and left.json_at("sheets") == `["A-3"]`
   expect deferred(clinic) == ["Beam"]
 
@@ -303,7 +299,7 @@ fn issue_a_group_at_a_time(clinic: Office, edit ids: Ids) {
   accept_on(clinic, ids["Sign"], ["A-3"])
   expect issue_list(clinic, "A-3") == "Sign: A-3 at 2"
   expect has_no_cut_off(clinic)
-  expect column(get(clinic, "queue"), "sheets", "number") == ["A-1", "A-3", "A-4"]
+  expect column(clinic.get("queue"), "sheets", "number") == ["A-1", "A-3", "A-4"]
 }
 
 test "Clinic gets finished work out by cut-offs, while new changes keep coming" with scenarios {
@@ -338,7 +334,7 @@ fn markups_in(reply: Reply) -> List<Text> {
 fn miss_a_sheet(clinic: Office, as_eve: Office) -> Text {
   door = submit_as(clinic, "Door", ["A-2"]).text_at("id")
   clinic.finish("A-2")
-  expect get(clinic, "groups").json_at("groups.0.ready") == "true"
+  expect clinic.get("groups").json_at("groups.0.ready") == "true"
 
   (eve, path) = (as_eve.engineer, "{clinic.path}/changes/{door}/markups")
   added = eve.post(path, markup_body("A-1", "Move the switch"))
@@ -346,14 +342,14 @@ fn miss_a_sheet(clinic: Office, as_eve: Office) -> Text {
   expect markups_in(added) == ["Door on A-2, accepted", "Door on A-1, pending, added by eve"]
   expect added.text_at("markups.1.instruction") == "Move the switch"
   expect refusal(clinic.issue(["A-2"])) == (409, "not_ready")
-  expect column(get(clinic, "queue"), "sheets", "number") == ["A-1"]
+  expect column(clinic.get("queue"), "sheets", "number") == ["A-1"]
 
   expect clinic.drafter.post(path, markup_body("A-3")).status() == 403
   expect refusal(as_eve.add_markup(door, "A-9")) == (400, "unknown_sheet")
   expect refusal(as_eve.add_markup(door, "A-2")) == (400, "repeated_sheet")
   expect eve.post(path, markup_body("A-3", " ")).status() == 400
   expect as_eve.add_markup("nothing", "A-3").status() == 404
-  expect get(clinic, "changes/{door}").body == added.body
+  expect clinic.get("changes/{door}").body == added.body
   door
 }
 
@@ -367,11 +363,11 @@ fn add_a_held_sheet(clinic: Office, door: Str) -> Text {
   start([])
   again = keyed.add_markup(door, "A-3")
   expect (first.status(), again.status()) == (201, 201) and again.body == first.body
-  expect column(get(clinic, "changes/{door}"), "markups", "sheet") == ["A-2", "A-1", "A-3"]
+  expect column(clinic.get("changes/{door}"), "markups", "sheet") == ["A-2", "A-1", "A-3"]
 
   expect group_list(clinic) == ["Door and Lamp, cut_off false"]
-  expect get(clinic, "groups").json_at("groups.0.sheets") == `["A-1","A-2","A-3"]`
-  sheet = get(clinic, "sheets/A-3")
+  expect clinic.get("groups").json_at("groups.0.sheets") == `["A-1","A-2","A-3"]`
+  sheet = clinic.get("sheets/A-3")
   expect sheet.text_at("held_by") == "dee"
   expect markups_in(sheet) == ["Door on A-3, pending, added by ann", "Lamp on A-3, drafting"]
   expect markups_in(clinic.on_sheet(clinic.drafter, "hand-in", "A-3"))
@@ -381,7 +377,7 @@ fn add_a_held_sheet(clinic: Office, door: Str) -> Text {
 
 fn issue_the_added_sheets(clinic: Office, door: Str, lamp: Str) {
   for sheet in ["A-1", "A-3"] { clinic.draft(clinic.drafter, sheet) }
-  expect markups_in(clinic.checker.get("{clinic.path}/checks")) == [
+  expect markups_in(clinic.get("checks", clinic.checker)) == [
     "Door on A-1, drafted, added by eve",
     "Door on A-3, drafted, added by ann",
     "Lamp on A-3, drafted",
@@ -390,9 +386,9 @@ fn issue_the_added_sheets(clinic: Office, door: Str, lamp: Str) {
   accept_on(clinic, door, ["A-1", "A-3"])
   accept_on(clinic, lamp, ["A-3"])
   expect issue_list(clinic, "A-2") == "Door and Lamp: A-1 at 1, A-2 at 1, A-3 at 1"
-  before = get(clinic, "issues/1").body
+  before = clinic.get("issues/1").body
   expect refusal(clinic.add_markup(door, "A-4")) == (409, "not_open")
-  expect get(clinic, "issues/1").body == before
+  expect clinic.get("issues/1").body == before
 }
 
 fn back_out_an_added_sheet(clinic: Office, as_eve: Office) {
@@ -405,7 +401,7 @@ fn back_out_an_added_sheet(clinic: Office, as_eve: Office) {
   expect refusal(as_eve.add_markup(sink, "A-4")) == (409, "backing_out")
 
   clinic.finish("A-1")
-  expect standing(get(clinic, "changes/{sink}")) == "withdrawn, back_out true"
+  expect standing(clinic.get("changes/{sink}")) == "withdrawn, back_out true"
   expect refusal(as_eve.add_markup(sink, "A-4")) == (409, "not_open")
 }
 
@@ -423,7 +419,7 @@ fn add_up_to_the_limits(clinic: Office) {
   pile = List.filled_by(500, _ => school.submit(["B-501"]))
   stair = submit_as(school, "Stair", ["B-1"]).text_at("id")
   expect school.add_markup(stair, "B-501").status() == 409
-  expect get(school, "changes/{stair}").int_at("markups.size") == 1
+  expect school.get("changes/{stair}").int_at("markups.size") == 1
   expect school.withdraw(pile[0]).status() == 200
   expect school.add_markup(stair, "B-501").status() == 201
 }
@@ -453,7 +449,7 @@ fn accept_too_late(clinic: Office, col: TestClient) {
   (dee, cy) = (clinic.drafter, clinic.checker)
   door = submit_as(clinic, "Door", ["A-1"]).text_at("id")
   clinic.draft(dee, "A-1")
-  expect stage_and_round(cy.get("{clinic.path}/checks"), "markups.0.") == "drafted at 0"
+  expect stage_and_round(clinic.get("checks", cy), "markups.0.") == "drafted at 0"
   expect stage_and_round(clinic.send_back(col, door, "A-1")) == "returned at 1"
   expect refusal(clinic.accept(cy, door, "A-1")) == (409, "not_drafted")
   clinic.draft(dee, "A-1")
@@ -470,7 +466,7 @@ fn accept_too_late(clinic: Office, col: TestClient) {
   }
 
   expect refusal(clinic.send_back(cy, door, "A-1")) == (409, "wrong_round")
-  expect get(clinic, "changes/{door}").text_at("markups.0.last_return.by") == "col"
+  expect clinic.get("changes/{door}").text_at("markups.0.last_return.by") == "col"
   expect refusal(clinic.issue(["A-1"])) == (409, "not_ready")
   expect clinic.accept(cy, door, "A-1", round: 1).status() == 200
   expect issue_list(clinic, "A-1") == "Door: A-1 at 1"
@@ -486,11 +482,11 @@ fn check_a_back_out(clinic: Office) {
 
   clinic.draft(dee, "A-1")
   expect refusal(clinic.accept(cy, sink, "A-1")) == (409, "wrong_round")
-  expect get(clinic, "changes/{sink}").text_at("status") == "open"
+  expect clinic.get("changes/{sink}").text_at("status") == "open"
   expect stage_and_round(clinic.send_back(cy, sink, "A-1", round: 1)) == "returned at 2"
   clinic.draft(dee, "A-1")
   expect clinic.accept(cy, sink, "A-1", round: 2).status() == 200
-  expect get(clinic, "changes/{sink}").text_at("status") == "withdrawn"
+  expect clinic.get("changes/{sink}").text_at("status") == "withdrawn"
 }
 
 fn register_a3(clinic: Office, revision: Int) {
@@ -504,7 +500,7 @@ fn correct_the_register(clinic: Office) {
   for status in [204, 404] { expect clinic.remove_sheet("A-3").status() == status }
   kill()
   start([])
-  expect column(get(clinic, "sheets"), "sheets", "number") == ["A-1", "A-2"]
+  expect column(clinic.get("sheets"), "sheets", "number") == ["A-1", "A-2"]
   expect refusal(submit_as(clinic, "Lamp", ["A-3"])) == (400, "unknown_sheet")
 
   register_a3(clinic, 3)

@@ -1,6 +1,6 @@
 import server/scenarios { TestClient, anonymous, checkpoint, run_command, start }
 import ./main
-import ./office { send_login, sign_up, with_server }
+import ./office { refusal, send_login, sign_up, with_server }
 
 with scenarios
 
@@ -17,10 +17,10 @@ test "with JOIN_KEY set, only that key makes an account, and no refusal shows if
     wrong_keys: List<Text> = ["", "wrong", key[..key.size - 1], "{key}x", key.upper_ascii()]
     strangers = [anonymous(), holding("one").with_header("join-key", "two")]
     for stranger in wrong_keys.map(wrong => holding(wrong)) + strangers {
-      refusal = send_login("/join", "eve", client: stranger)
-      expect refusal.status() == 403 and refusal.text_at("error") == "bad_join_key"
-      expect send_login("/join", "ann", client: stranger).body == refusal.body
-      expect stranger.post("/join", "not JSON").body == refusal.body
+      refused = send_login("/join", "eve", client: stranger)
+      expect refusal(refused) == (403, "bad_join_key")
+      expect send_login("/join", "ann", client: stranger).body == refused.body
+      expect stranger.post("/join", "not JSON").body == refused.body
     }
 
     expect send_login("/login", "eve").status() == 401

@@ -5,7 +5,8 @@ import server/request_search
 import server/scenarios { TestClient, anonymous, as_user }
 import server/two_worlds
 import ./office {
-  Office, change_body, markup_body, new_office, open_office, send_passwords, sign_up, with_server,
+  Office, change_body, markup_body, new_office, open_office, refusal, send_passwords, sign_up,
+  with_server,
 }
 
 fn set_up_customer(name: Str) -> Customer {
@@ -166,7 +167,7 @@ test "whatever fails, a group is issued whole or not at all, and a retry doesn't
     manager = office.manager.with_header("idempotency-key", "issue")
     first = simulate(() => manager.post("{office.path}/issues", `{"sheets":["A"]}`))
 
-    issues = office.manager.get("{office.path}/issues").int_at("issues.size")
+    issues = office.get("issues").int_at("issues.size")
     expect issues == 1 or (issues == 0 and first.end is not :status(201))
     expect office.revisions() == [issues, issues, issues, 0]
     expect office.stages("B").size == if issues == 1 { 0 } else { 2 }
@@ -197,7 +198,7 @@ test "a change that races an issue either holds up the whole group, or waits for
     if issued.status() == 201 {
       expect office.revisions() == [1, 1, 1, 0] and office.stages("C") == ["pending"]
     } else {
-      expect issued.text_at("error") == "not_ready"
+      expect refusal(issued) == (409, "not_ready")
       expect office.revisions() == [0, 0, 0, 0] and office.stages("C") == ["accepted", "pending"]
     }
   })
@@ -206,7 +207,7 @@ test "a change that races an issue either holds up the whole group, or waits for
 test "of a return and an issue that race, just one succeeds" with scenarios {
   with_server(() => {
     office = office_ready_to_issue()
-    change = office.checker.get("{office.path}/sheets/C").text_at("markups.0.change")
+    change = office.get("sheets/C", office.checker).text_at("markups.0.change")
     (issued, returned) = simulate(only: [], () => {
       tasks.all(() => office.issue(["A"]), () => office.send_back(office.checker, change, "C"))
     })
@@ -218,7 +219,7 @@ test "of a return and an issue that race, just one succeeds" with scenarios {
 test "a change whose withdrawal races an issue either goes out or is backed out" with scenarios {
   with_server(() => {
     office = office_ready_to_issue()
-    change = office.checker.get("{office.path}/sheets/C").text_at("markups.0.change")
+    change = office.get("sheets/C", office.checker).text_at("markups.0.change")
     (issued, withdrawn) = simulate(only: [], () => {
       tasks.all(() => office.issue(["A"]), () => office.withdraw(change))
     })
@@ -255,7 +256,7 @@ test "a change whose first claim races a cut-off is either taken in, or deferred
     })
 
     expect (claimed.status(), made.int_at("changes.size")) is (200, 2) | (409, 1)
-    shown = office.drafter.get("{office.path}/changes/{duct}")
+    shown = office.get("changes/{duct}", office.drafter)
     expect (shown.json_at("deferred"), shown.json_at("markups.1.drafters"))
       == if claimed.status() == 200 { ("false", `["dan"]`) } else { ("true", "[]") }
   })
@@ -271,7 +272,7 @@ test "of two cut-offs that race, just one is made" with scenarios {
     })
 
     expect statuses.sorted() == [201, 409]
-    expect office.drafter.get("{office.path}/cut-off").int_at("changes.size") == 1
+    expect office.get("cut-off", office.drafter).int_at("changes.size") == 1
   })
 }
 
@@ -294,7 +295,7 @@ test "whatever fails, a cut-off is made whole or not at all" with scenarios {
     keyed = Office { ..office, manager: office.manager.with_header("idempotency-key", "cut") }
     first = simulate(() => keyed.cut_off(["A"]))
 
-    shown = office.drafter.get("{office.path}/cut-off")
+    shown = office.get("cut-off", office.drafter)
     if shown.status() == 404 {
       expect first.end is not :status(201)
     } else {
@@ -309,16 +310,16 @@ test "an addition that races an issue either holds up the whole group, or is too
     with scenarios {
   with_server(() => {
     office = office_ready_to_issue()
-    change = office.checker.get("{office.path}/sheets/C").text_at("markups.0.change")
+    change = office.get("sheets/C", office.checker).text_at("markups.0.change")
     (issued, added) = simulate(only: [], () => {
       tasks.all(() => office.issue(["A"]), () => office.add_markup(change, "D"))
     })
 
     if issued.status() == 201 {
-      expect added.text_at("error") == "not_open"
+      expect refusal(added) == (409, "not_open")
       expect office.revisions() == [1, 1, 1, 0] and office.stages("D").is_empty()
     } else {
-      expect issued.text_at("error") == "not_ready" and added.status() == 201
+      expect refusal(issued) == (409, "not_ready") and added.status() == 201
       expect office.revisions() == [0, 0, 0, 0] and office.stages("D") == ["pending"]
     }
   })
@@ -371,7 +372,7 @@ test "whatever fails, a sheet is added whole or not at all, and a retry doesn't 
     keyed = Office { ..office, engineer: office.engineer.with_header("idempotency-key", "add") }
     first = simulate(() => keyed.add_markup(door, "B"))
 
-    added = office.drafter.get("{office.path}/changes/{door}").int_at("markups.size") - 1
+    added = office.get("changes/{door}", office.drafter).int_at("markups.size") - 1
     expect added == 1 or (added == 0 and first.end is not :status(201))
     expect office.stages("B").size == added
 

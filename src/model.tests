@@ -1,7 +1,7 @@
 // Runs generated work on both the server and a plain list of markups, which shares no code with it.
 import json
 import server/scenarios { Reply, TestClient, kill, start }
-import ./office { Office, column, open_office, with_server }
+import ./office { Office, column, open_office, refusal, with_server }
 
 type Drawing = a | b | c | d
 
@@ -78,7 +78,7 @@ fn Drawing.number(self) -> Text { @name.upper_ascii() }
 fn Model.correct(edit self, sheet: Drawing) {
   reply = @office.remove_sheet(sheet.number())
   if @ever_named.has(sheet) {
-    expect reply.status() == 409 and reply.text_at("error") == "sheet_in_use"
+    expect refusal(reply) == (409, "sheet_in_use")
     return
   }
 
@@ -103,7 +103,7 @@ fn Model.add_markup(edit self, change: Str, sheet: Drawing) {
   last = @rows.find_last_where(row => row.change == change) else panic("the change is open")
   is_repeated = @rows.any(row => row.change == change and row.sheet == sheet)
   if @rows[last].back_out or is_repeated {
-    expect (reply.status(), reply.text_at("error"))
+    expect refusal(reply)
       == if @rows[last].back_out { (409, "backing_out") } else { (400, "repeated_sheet") }
     return
   }
@@ -111,8 +111,7 @@ fn Model.add_markup(edit self, change: Str, sheet: Drawing) {
   was_closed = @is_closed(sheet)
   @rows.insert(last + 1, Row { change, sheet, is_added: true })
   if @is_closed(sheet) != was_closed or @deferred().any(waiting => @is_begun(waiting)) {
-    expect reply.status() == 409
-    expect reply.text_at("error") == if was_closed { "sheet_closed" } else { "in_cut_off" }
+    expect refusal(reply) == (409, if was_closed { "sheet_closed" } else { "in_cut_off" })
     _ = @rows.remove(last + 1)
     return
   }
@@ -210,7 +209,7 @@ fn Model.judge(edit self, worker: Worker, sheet: Drawing, accepts: Bool) {
       } else if row.stage != "drafted" and (row.stage != "accepted" or accepts) {
         expect reply.status() == 409 and reply.text_at("error") != "wrong_round"
       } else if round != row.round {
-        expect reply.status() == 409 and reply.text_at("error") == "wrong_round"
+        expect refusal(reply) == (409, "wrong_round")
       } else {
         expect reply.status() == 200
         row.stage = if accepts { "accepted" } else { "returned" }
@@ -226,8 +225,7 @@ fn Model.withdraw(edit self, change: Str) {
   rows = @rows.filter(row => row.change == change)
   reply = @office.withdraw(change)
   if rows.any(row => row.back_out or row.stage == "drafting") {
-    expect reply.status() == 409
-    expect reply.text_at("error") == if rows[0].back_out { "backing_out" } else { "sheet_held" }
+    expect refusal(reply) == (409, if rows[0].back_out { "backing_out" } else { "sheet_held" })
     return
   }
 
@@ -342,9 +340,8 @@ fn Model.is_begun(self, change: Str) -> Bool {
 // `named` has the changes that this request takes in, before any that are begun are added.
 fn Model.cut_off(edit self, reply: Reply, named: List<Text>) {
   if not @cut_off_rows().is_empty() or named.is_empty() {
-    expect reply.status() == 409
-    expect reply.text_at("error")
-      == if @cut_off_rows().is_empty() { "nothing_to_issue" } else { "cut_off_running" }
+    expect refusal(reply)
+      == (409, if @cut_off_rows().is_empty() { "nothing_to_issue" } else { "cut_off_running" })
     return
   }
 
@@ -406,7 +403,7 @@ fn Model.take_step(edit self, step: Step) {
   }
 }
 
-fn Model.get(self, route: Str) -> Reply { @office.drafter.get("{@office.path}/{route}") }
+fn Model.get(self, route: Str) -> Reply { @office.get(route, @office.drafter) }
 
 fn Model.compare_sheet(self, sheet: Drawing) {
   reply = @get("sheets/{sheet.number()}")
@@ -466,7 +463,7 @@ fn Model.compare_queue(self) {
 }
 
 fn Model.compare_checks(self, worker: Worker) {
-  reply = @workers[Int(worker)].get("{@office.path}/checks")
+  reply = @office.get("checks", @workers[Int(worker)])
   offered = @groups().flat_map(rows => {
     rows.filter(row => row.stage == "drafted" and not row.drafters.has(worker))
   })

@@ -5,6 +5,13 @@ import ./main
 
 pub fn with_server(scene: fn()) { scenarios.run(main.main, scene) }
 
+// One field of each item in a reply's list.
+pub fn column(reply: Reply, list: Str, field: Str) -> List<Text> {
+  List.filled_by(reply.int_at("{list}.size"), i => reply.text_at("{list}.{i}.{field}"))
+}
+
+pub fn refusal(reply: Reply) -> (Int, Text) { (reply.status(), reply.text_at("error")) }
+
 // Their password is their name and then " password". It's sent as a form, and `send_login` has
 // JSON.
 pub fn sign_up(name: Str) -> TestClient {
@@ -61,6 +68,11 @@ pub fn open_office(prefix: Str = "") -> Office {
   }
 }
 
+// Reads one of the project's routes, as its manager unless there's another `reader`.
+pub fn Office.get(self, route: Str, reader: TestClient? = none) -> Reply {
+  (reader else @manager).get("{@path}/{route}")
+}
+
 pub fn Office.set_roles(self, name: Str, roles: List<Text>) {
   body = json.object().put("roles", roles).finish()
   expect @manager.put("{@path}/people/{name}", body).status() == 200
@@ -111,8 +123,7 @@ pub fn Office.on_sheet(self, person: TestClient, verb: Str, number: Str) -> Repl
 
 // The stages of a sheet's open markups, oldest first.
 pub fn Office.stages(self, number: Str) -> List<Text> {
-  sheet = @manager.get("{@path}/sheets/{number}")
-  List.filled_by(sheet.int_at("markups.size"), i => sheet.text_at("markups.{i}.stage"))
+  column(@get("sheets/{number}"), "markups", "stage")
 }
 
 // Claims a sheet and hands it in.
@@ -148,7 +159,7 @@ pub fn Office.send_back(
 // Drafts a sheet, and accepts every markup on it.
 pub fn Office.finish(self, number: Str) {
   @draft(@drafter, number)
-  sheet = @checker.get("{@path}/sheets/{number}")
+  sheet = @get("sheets/{number}", @checker)
   for i in 0..sheet.int_at("markups.size") {
     (change, round) = (sheet.text_at("markups.{i}.change"), sheet.int_at("markups.{i}.round"))
     expect @accept(@checker, change, number, round).status() == 200
@@ -166,14 +177,9 @@ pub fn Office.cut_off(self, sheets: List<Text> = [], changes: List<Text> = []) -
 
 pub fn Office.lift(self) -> Reply { @manager.delete("{@path}/cut-off") }
 
-// One field of each item in a reply's list.
-pub fn column(reply: Reply, list: Str, field: Str) -> List<Text> {
-  List.filled_by(reply.int_at("{list}.size"), i => reply.text_at("{list}.{i}.{field}"))
-}
-
 // Each sheet's revision, in order of their numbers.
 pub fn Office.revisions(self) -> List<Int> {
-  register = @manager.get("{@path}/sheets")
+  register = @get("sheets")
   List.filled_by(register.int_at("sheets.size"), i => register.int_at("sheets.{i}.revision"))
 }
 

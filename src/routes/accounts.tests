@@ -1,6 +1,6 @@
 import tasks
 import server/scenarios { TestClient, as_user, checkpoint, start, wait }
-import /src/office { send_login, send_passwords, sign_up, with_server }
+import /src/office { refusal, send_login, send_passwords, sign_up, with_server }
 
 with scenarios
 
@@ -46,8 +46,8 @@ test "a password can't be changed without the old one" {
     }
 
     for wrong in ["", "a fresh secret"] {
-      refusal = send_passwords(ann, wrong, "a fresh secret")
-      expect refusal.status() == 403 and refusal.text_at("error") == "bad_password"
+      refused = send_passwords(ann, wrong, "a fresh secret")
+      expect refusal(refused) == (403, "bad_password")
     }
 
     expect is_signed_in(ann) and send_login("/login", "ann", "a fresh secret").status() == 401

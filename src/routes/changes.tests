@@ -1,5 +1,5 @@
 import server/scenarios
-import /src/office { Office, change_body, column, markup_body, open_office, with_server }
+import /src/office { Office, change_body, column, markup_body, open_office, refusal, with_server }
 
 with scenarios
 
@@ -8,12 +8,12 @@ test "a change has a pending markup on each of its sheets" {
     office = open_office()
     office.add_sheets(["A", "B", "C"])
     door = office.submit(["B", "A"])
-    shown = office.drafter.get("{office.path}/changes/{door}")
+    shown = office.get("changes/{door}", office.drafter)
     expect shown.text_at("status") == "open" and shown.text_at("submitted_by") == "eve"
     expect shown.int_at("markups.size") == 2
     expect shown.text_at("markups.0.instruction") == "Redraw B"
     expect shown.text_at("markups.1.stage") == "pending"
-    expect office.drafter.get("{office.path}/changes").json_at("changes.0") == shown.body
+    expect office.get("changes", office.drafter).json_at("changes.0") == shown.body
   })
 }
 
@@ -22,10 +22,10 @@ test "a sheet shows its markups from every change, oldest first" {
     office = open_office()
     office.add_sheets(["A", "B"])
     (door, _, duct) = (office.submit(["A", "B"]), office.submit(["B"]), office.submit(["A"]))
-    shown = office.drafter.get("{office.path}/sheets/A")
+    shown = office.get("sheets/A", office.drafter)
     expect shown.int_at("markups.size") == 2
     expect shown.text_at("markups.0.change") == door and shown.text_at("markups.1.change") == duct
-    expect office.drafter.get("{office.path}/sheets/Z").status() == 404
+    expect office.get("sheets/Z", office.drafter).status() == 404
   })
 }
 
@@ -35,12 +35,12 @@ test "a change that's refused leaves nothing on any sheet" {
     office.add_sheets(["A"])
     path = "{office.path}/changes"
     unknown = office.engineer.post(path, change_body(["A", "Z"]))
-    expect unknown.text_at("error") == "unknown_sheet"
+    expect refusal(unknown) == (400, "unknown_sheet")
     expect unknown.text_at("field") == "markups[1].sheet"
-    expect office.engineer.post(path, change_body(["A", "A"])).text_at("error") == "repeated_sheet"
+    expect refusal(office.engineer.post(path, change_body(["A", "A"]))) == (400, "repeated_sheet")
     expect office.engineer.post(path, change_body([])).status() == 400
     expect office.drafter.post(path, change_body(["A"])).status() == 403
-    expect office.drafter.get("{office.path}/sheets/A").int_at("markups.size") == 0
+    expect office.get("sheets/A", office.drafter).int_at("markups.size") == 0
   })
 }
 
@@ -55,7 +55,7 @@ test "an added markup comes last, and the rest of its change and its sheet's cla
       expect office.on_sheet(office.drafter, "claim", sheet).status() == 200
     }
 
-    before = office.drafter.get("{office.path}/changes/{door}")
+    before = office.get("changes/{door}", office.drafter)
 
     scenarios.wait(1h)
     added = Office { ..office, engineer: office.pat }.add_markup(door, "A")
@@ -63,7 +63,7 @@ test "an added markup comes last, and the rest of its change and its sheet's cla
     expect added.body.replace(",{added.json_at("markups.3")}", "") == before.body
     expect added.text_at("markups.3.instruction") == "Redraw this too"
     expect added.json_at("markups.3.drafters") == "[]"
-    expect office.drafter.get("{office.path}/changes/{door}").body == added.body
+    expect office.get("changes/{door}", office.drafter).body == added.body
 
     expect office.on_sheet(office.drafter, "hand-in", "A").status() == 200
     expect office.stages("A") == ["pending", "drafted"]
@@ -82,14 +82,14 @@ test "an added markup has its engineer's name wherever it's shown, even once the
       expect office.on_sheet(office.drafter, verb, "B").text_at("markups.0.added_by") == "eve"
     }
 
-    expect office.checker.get("{office.path}/checks").text_at("markups.0.added_by") == "eve"
+    expect office.get("checks", office.checker).text_at("markups.0.added_by") == "eve"
     expect office.accept(office.checker, door, "B").text_at("added_by") == "eve"
     expect office.send_back(office.checker, door, "B").text_at("added_by") == "eve"
-    expect not office.checker.get("{office.path}/sheets/A").contains("added_by")
+    expect not office.get("sheets/A", office.checker).contains("added_by")
 
     for sheet in ["A", "B"] { office.finish(sheet) }
     expect office.issue(["A"]).status() == 201
-    listed = office.checker.get("{office.path}/changes?status=issued")
+    listed = office.get("changes?status=issued", office.checker)
     expect listed.text_at("changes.0.markups.1.added_by") == "eve"
   })
 }
@@ -103,7 +103,7 @@ test "a refused addition changes nothing" {
       (office.submit(["A"]), office.submit(["A"]), office.submit(["A", "B"]))
     office.draft(office.drafter, "B")
     for id in [dropped, undone] { expect office.withdraw(id).status() == 200 }
-    before = office.drafter.get("{office.path}/changes").body
+    before = office.get("changes", office.drafter).body
 
     path = "{office.path}/changes/{door}/markups"
     for person in [office.manager, office.drafter, office.checker] {
@@ -117,7 +117,7 @@ test "a refused addition changes nothing" {
 
     for (sheet, code) in [("Z", "unknown_sheet"), ("A", "repeated_sheet")] {
       refused = office.add_markup(door, sheet)
-      expect refused.status() == 400 and refused.text_at("error") == code
+      expect refusal(refused) == (400, code)
       expect refused.text_at("field") == "sheet"
     }
 
@@ -126,11 +126,11 @@ test "a refused addition changes nothing" {
       expect office.add_markup(other.submit(["A"]), sheet).status() == 404
       for (id, code) in [(dropped, "not_open"), (undone, "backing_out")] {
         refused = office.add_markup(id, sheet)
-        expect refused.status() == 409 and refused.text_at("error") == code
+        expect refusal(refused) == (409, code)
       }
     }
 
-    expect office.drafter.get("{office.path}/changes").body == before
+    expect office.get("changes", office.drafter).body == before
     expect office.engineer.post(path, markup_body("B", "é".repeat(2_000))).status() == 201
   })
 }
@@ -142,11 +142,11 @@ test "withdrawing a change frees the sheets that it linked" {
     _ = office.submit(["A"])
     office.finish("A")
     link = office.submit(["A", "B"])
-    expect office.issue(["A"]).text_at("error") == "not_ready"
+    expect refusal(office.issue(["A"])) == (409, "not_ready")
 
     expect office.drafter.post("{office.path}/changes/{link}/withdraw", "").status() == 403
     expect office.withdraw(link).text_at("status") == "withdrawn"
-    expect office.withdraw(link).text_at("error") == "not_open"
+    expect refusal(office.withdraw(link)) == (409, "not_open")
     expect office.issue(["A"]).status() == 201
     expect office.revisions() == [1, 0]
   })
@@ -158,7 +158,7 @@ test "a change is backed out once one of its sheets has been claimed, even if it
     office.add_sheets(["A", "B"])
     door = office.submit(["A", "B"])
     expect office.on_sheet(office.drafter, "claim", "B").status() == 200
-    expect office.withdraw(door).text_at("error") == "sheet_held"
+    expect refusal(office.withdraw(door)) == (409, "sheet_held")
     expect office.on_sheet(office.drafter, "release", "B").status() == 200
 
     shown = office.withdraw(door)
@@ -168,7 +168,7 @@ test "a change is backed out once one of its sheets has been claimed, even if it
     expect office.accept(office.checker, door, "A").status() == 404
 
     expect office.on_sheet(office.drafter, "claim", "B").status() == 200
-    expect office.withdraw(door).text_at("error") == "backing_out"
+    expect refusal(office.withdraw(door)) == (409, "backing_out")
   })
 }
 
@@ -186,7 +186,7 @@ test "a back-out starts each claimed markup over, and keeps its words" {
       expect shown.text_at("markups.{i}.stage") == "pending"
       expect shown.text_at("markups.{i}.instruction") == "Redraw {sheet}"
       expect shown.json_at("markups.{i}.drafters") == `["dan"]`
-      expect office.accept(office.checker, door, sheet).text_at("error") == "not_drafted"
+      expect refusal(office.accept(office.checker, door, sheet)) == (409, "not_drafted")
     }
 
     expect shown.text_at("markups.0.last_return.reason") == "Wrong swing"
@@ -204,12 +204,12 @@ test "none of a back-out's sheets is issued until all of them are accepted" {
 
     for sheet in ["A", "B"] { office.draft(office.drafter, sheet) }
     expect office.accept(office.checker, door, "A", round: 1).status() == 200
-    expect office.issue(["A"]).text_at("error") == "not_ready"
+    expect refusal(office.issue(["A"])) == (409, "not_ready")
     expect office.accept(office.checker, door, "B", round: 1).status() == 200
-    expect office.send_back(office.checker, door, "B").text_at("error") == "not_open"
-    expect office.withdraw(door).text_at("error") == "not_open"
+    expect refusal(office.send_back(office.checker, door, "B")) == (409, "not_open")
+    expect refusal(office.withdraw(door)) == (409, "not_open")
 
-    expect office.issue(["B"]).text_at("error") == "nothing_to_issue"
+    expect refusal(office.issue(["B"])) == (409, "nothing_to_issue")
     issued = office.issue(["A"])
     expect issued.int_at("changes.size") == 1 and issued.text_at("changes.0.id") == lamp
     expect issued.json_at("changes.0.back_out") == "false"
@@ -229,9 +229,9 @@ test "changes are listed by status, in pages, oldest first" {
     for id in withdrawn { expect office.withdraw(id).status() == 200 }
 
     for (status, ids) in [("open", open), ("issued", issued), ("withdrawn", withdrawn)] {
-      path = "{office.path}/changes?status={status}&limit=1"
-      first = office.drafter.get(path)
-      last = office.drafter.get("{path}&from={first.text_at("next")}")
+      route = "changes?status={status}&limit=1"
+      first = office.get(route, office.drafter)
+      last = office.get("{route}&from={first.text_at("next")}", office.drafter)
       expect [first.text_at("changes.0.id"), last.text_at("changes.0.id")] == ids
       expect first.int_at("changes.size") == 1 and not last.contains(`"next"`)
     }

@@ -1,6 +1,6 @@
 import tasks
 import server/scenarios
-import /src/office { open_office, with_server }
+import /src/office { open_office, refusal, with_server }
 
 with scenarios
 
@@ -9,13 +9,13 @@ test "each markup on a sheet is judged by itself, and only a returned one is dra
     office = open_office()
     office.add_sheets(["A"])
     (door, duct) = (office.submit(["A"]), office.submit(["A"]))
-    expect office.accept(office.checker, door, "A").text_at("error") == "not_drafted"
+    expect refusal(office.accept(office.checker, door, "A")) == (409, "not_drafted")
 
     office.draft(office.drafter, "A")
-    expect office.accept(office.engineer, door, "A").text_at("error") == "not_allowed"
+    expect refusal(office.accept(office.engineer, door, "A")) == (403, "not_allowed")
     expect office.accept(office.checker, door, "B").status() == 404
     expect office.accept(office.checker, door, "A").text_at("accepted_by") == "cy"
-    expect office.accept(office.pat, door, "A").text_at("error") == "already_accepted"
+    expect refusal(office.accept(office.pat, door, "A")) == (409, "already_accepted")
     expect office.send_back(office.checker, duct, "A").status() == 200
     expect office.stages("A") == ["accepted", "returned"]
 
@@ -56,8 +56,8 @@ test "nobody checks a markup that they've worked on, even if someone else finish
       }
     }
 
-    expect office.accept(office.pat, door, "A").text_at("error") == "own_drafting"
-    expect office.send_back(office.pat, door, "A").text_at("error") == "own_drafting"
+    expect refusal(office.accept(office.pat, door, "A")) == (403, "own_drafting")
+    expect refusal(office.send_back(office.pat, door, "A")) == (403, "own_drafting")
 
     // The same change's other sheet is someone else's drafting.
     office.draft(office.drafter, "B")
@@ -71,7 +71,7 @@ test "an accept doesn't pass work that was handed in after its checker looked" {
     office.add_sheets(["A"])
     door = office.submit(["A"])
     office.draft(office.drafter, "A")
-    expect office.checker.get("{office.path}/checks").text_at("markups.0.change") == door
+    expect office.get("checks", office.checker).text_at("markups.0.change") == door
 
     undone = if each(false, true) {
       office.withdraw(door)
@@ -82,7 +82,7 @@ test "an accept doesn't pass work that was handed in after its checker looked" {
     expect undone.status() == 200
     office.draft(office.drafter, "A")
     late = office.accept(office.checker, door, "A")
-    expect late.status() == 409 and late.text_at("error") == "wrong_round"
+    expect refusal(late) == (409, "wrong_round")
     expect office.stages("A") == ["drafted"]
   })
 }
@@ -100,7 +100,7 @@ test "a round has to be a whole number from 0 up" {
       }
 
       for round in ["1", "9223372036854775807", "18446744073709551616"] {
-        expect office.checker.post("{path}?round={round}", body).text_at("error") == "wrong_round"
+        expect refusal(office.checker.post("{path}?round={round}", body)) == (409, "wrong_round")
       }
     }
 

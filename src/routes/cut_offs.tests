@@ -1,9 +1,9 @@
 import server/scenarios { kill, start, wait }
-import /src/office { Office, change_body, column, open_office, with_server }
+import /src/office { Office, change_body, column, open_office, refusal, with_server }
 
 with scenarios
 
-fn shown(office: Office) -> scenarios.Reply { office.checker.get("{office.path}/cut-off") }
+fn shown(office: Office) -> scenarios.Reply { office.get("cut-off", office.checker) }
 
 test "a cut-off shows its changes, its sheets and what's left on each, even after a restart" {
   with_server(() => {
@@ -36,7 +36,7 @@ test "a cut-off shows its changes, its sheets and what's left on each, even afte
 }
 
 fn shown_in_group(office: Office) -> Text {
-  office.checker.get("{office.path}/groups").json_at("groups.0.changes.0")
+  office.get("groups", office.checker).json_at("groups.0.changes.0")
 }
 
 test "a refused cut-off changes nothing" {
@@ -52,23 +52,21 @@ test "a refused cut-off changes nothing" {
 
     for sheet in ["B", "Z"] {
       refused = office.cut_off(["A", sheet], [dropped])
-      expect refused.status() == 409 and refused.text_at("error") == "nothing_to_issue"
+      expect refusal(refused) == (409, "nothing_to_issue")
       expect refused.text_at("field") == "sheets[1]"
     }
 
     for id in [dropped, theirs, "", "x".repeat(50_000)] {
       refused = office.cut_off(["A"], [door, id])
-      expect refused.status() == 409 and refused.text_at("error") == "not_open"
+      expect refusal(refused) == (409, "not_open")
       expect refused.text_at("field") == "changes[1]"
     }
 
-    for reply in [shown(office), office.lift()] {
-      expect reply.status() == 404 and reply.text_at("error") == "no_cut_off"
-    }
+    for reply in [shown(office), office.lift()] { expect refusal(reply) == (404, "no_cut_off") }
 
     // Each project has one at a time.
     made = office.cut_off(["A"])
-    expect office.cut_off(["Z"]).text_at("error") == "cut_off_running"
+    expect refusal(office.cut_off(["Z"])) == (409, "cut_off_running")
     expect other.cut_off(["A"]).status() == 201 and other.lift().status() == 204
     expect shown(office).body == made.body
   })
@@ -119,23 +117,22 @@ test "a deferred change waits on all of its sheets, and holds up none" {
     expect office.cut_off(changes: [door]).status() == 201
     late = office.submit(["C", "A"])
     expect column(shown(office), "deferred", "id") == [early, late]
-    listed = office.drafter.get("{office.path}/changes")
+    listed = office.get("changes", office.drafter)
     expect List.filled_by(4, i => listed.json_at("changes.{i}.deferred"))
       == ["false", "true", "false", "true"]
 
     expect office.stages("C").is_empty()
-    expect office.on_sheet(office.drafter, "claim", "C").text_at("error") == "nothing_to_draft"
-    expect office.accept(office.checker, late, "C").text_at("error") == "not_drafted"
+    expect refusal(office.on_sheet(office.drafter, "claim", "C")) == (409, "nothing_to_draft")
+    expect refusal(office.accept(office.checker, late, "C")) == (409, "not_drafted")
     for sheet in ["B", "A"] { office.finish(sheet) }
     refused = office.issue(["A", "C"])
-    expect refused.text_at("error") == "nothing_to_issue"
-      and refused.text_at("field") == "sheets[1]"
+    expect refusal(refused) == (409, "nothing_to_issue") and refused.text_at("field") == "sheets[1]"
     expect column(office.issue(["B"]), "changes", "id") == [fan]
     issued = office.issue(["A"])
     expect column(issued, "changes", "id") == [door] and not issued.contains("deferred")
 
     expect office.revisions() == [1, 1, 0] and office.stages("A") == ["pending", "pending"]
-    expect office.drafter.get("{office.path}/changes/{early}").json_at("markups.1.drafters") == "[]"
+    expect office.get("changes/{early}", office.drafter).json_at("markups.1.drafters") == "[]"
   })
 }
 
@@ -175,16 +172,15 @@ test "a cut-off's change can gain a sheet that's closed, and no other" {
     before = shown(office).body
     for sheet in ["C", "D"] {
       refused = office.add_markup(door, sheet)
-      expect refused.status() == 409 and refused.text_at("error") == "in_cut_off"
+      expect refusal(refused) == (409, "in_cut_off")
     }
 
-    expect office.add_markup(door, "Z").text_at("error") == "unknown_sheet"
+    expect refusal(office.add_markup(door, "Z")) == (400, "unknown_sheet")
     expect shown(office).body == before
 
     expect office.add_markup(door, "B").json_at("deferred") == "false"
     expect shown(office).json_at("sheets") == `["A","B"]`
-    expect column(office.checker.get("{office.path}/groups"), "groups.0.changes", "id")
-      == [door, duct]
+    expect column(office.get("groups", office.checker), "groups.0.changes", "id") == [door, duct]
     expect office.lift().status() == 204 and office.add_markup(door, "C").status() == 201
   })
 }
@@ -206,7 +202,7 @@ test "a closed sheet defers a change that gains it, and is refused to one that h
     expect office.stages("B").is_empty() and office.stages("D").is_empty()
 
     refused = office.add_markup(vent, "A")
-    expect refused.status() == 409 and refused.text_at("error") == "sheet_closed"
+    expect refusal(refused) == (409, "sheet_closed")
     expect office.add_markup(vent, "B").json_at("deferred") == "false"
 
     expect column(office.issue(["A"]), "changes", "id") == [door]

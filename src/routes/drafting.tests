@@ -1,6 +1,6 @@
 import tasks
 import server/scenarios
-import /src/office { open_office, with_server }
+import /src/office { open_office, refusal, with_server }
 
 with scenarios
 
@@ -10,12 +10,12 @@ test "a claim takes all of a sheet's pending markups, and keeps other drafters o
     office.add_sheets(["A", "B", "C"])
     _ = (office.submit(["A", "B"]), office.submit(["A"]))
     expect office.on_sheet(office.checker, "claim", "A").status() == 403
-    expect office.on_sheet(office.drafter, "claim", "C").text_at("error") == "nothing_to_draft"
+    expect refusal(office.on_sheet(office.drafter, "claim", "C")) == (409, "nothing_to_draft")
     expect office.on_sheet(office.drafter, "claim", "A").text_at("held_by") == "dan"
     expect office.stages("A") == ["drafting", "drafting"] and office.stages("B") == ["pending"]
 
-    expect office.on_sheet(office.pat, "claim", "A").text_at("error") == "sheet_held"
-    expect office.on_sheet(office.pat, "hand-in", "A").text_at("error") == "not_held"
+    expect refusal(office.on_sheet(office.pat, "claim", "A")) == (409, "sheet_held")
+    expect refusal(office.on_sheet(office.pat, "hand-in", "A")) == (409, "not_held")
     expect office.on_sheet(office.pat, "release", "A").status() == 403
     expect office.on_sheet(office.drafter, "hand-in", "A").status() == 200
     expect office.stages("A") == ["drafted", "drafted"]

@@ -1,5 +1,5 @@
 import server/scenarios
-import /src/office { open_office, with_server }
+import /src/office { open_office, refusal, with_server }
 
 with scenarios
 
@@ -20,10 +20,10 @@ test "a finished sheet waits for its whole group, and then each sheet rises by o
     expect issued.int_at("sheets.1.revision") == 1
     expect issued.json_at("sheets.1.changes") == json.encode([door, duct])
     expect office.revisions() == [1, 1, 1, 0]
-    expect office.drafter.get("{office.path}/changes/{duct}").int_at("issue") == 1
-    expect office.drafter.get("{office.path}/changes?status=issued").int_at("changes.size") == 2
-    expect office.issue(["A"]).text_at("error") == "nothing_to_issue"
-    expect office.send_back(office.checker, door, "A").text_at("error") == "not_open"
+    expect office.get("changes/{duct}", office.drafter).int_at("issue") == 1
+    expect office.get("changes?status=issued", office.drafter).int_at("changes.size") == 2
+    expect refusal(office.issue(["A"])) == (409, "nothing_to_issue")
+    expect refusal(office.send_back(office.checker, door, "A")) == (409, "not_open")
   })
 }
 
@@ -33,7 +33,7 @@ test "several groups go out in one issue, or none does" {
     office.add_sheets(["A", "B", "C"])
     for sheet in ["A", "B", "C"] { _ = office.submit([sheet]) }
     for sheet in ["A", "B"] { office.finish(sheet) }
-    expect office.issue(["A", "C"]).text_at("error") == "not_ready"
+    expect refusal(office.issue(["A", "C"])) == (409, "not_ready")
     expect office.issue(["A", "Z"]).text_at("field") == "sheets[1]"
     expect office.issue([]).status() == 400
     expect office.revisions() == [0, 0, 0]
@@ -56,8 +56,8 @@ test "an issue list keeps its revisions after the sheet is issued again" {
       lists.push(issued.body)
     }
 
-    expect office.drafter.get("{office.path}/issues/1").body == lists[0]
-    expect office.drafter.get("{office.path}/issues").json_at("issues.0") == lists[1]
-    expect office.drafter.get("{office.path}/issues/3").status() == 404
+    expect office.get("issues/1", office.drafter).body == lists[0]
+    expect office.get("issues", office.drafter).json_at("issues.0") == lists[1]
+    expect office.get("issues/3", office.drafter).status() == 404
   })
 }

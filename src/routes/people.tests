@@ -1,6 +1,6 @@
 import tasks
 import server/scenarios { anonymous }
-import /src/office { change_body, new_office, open_office, sign_up, with_server }
+import /src/office { change_body, new_office, open_office, refusal, sign_up, with_server }
 
 with scenarios
 
@@ -22,13 +22,13 @@ test "a manager sets someone's roles, and each role counts once" {
 test "a project is hidden from strangers and from those who have left" {
   with_server(() => {
     office = open_office()
-    expect office.drafter.get("{office.path}/people").int_at("people.size") == 5
+    expect office.get("people", office.drafter).int_at("people.size") == 5
     expect office.manager.delete("{office.path}/people/dan").status() == 204
     expect office.manager.delete("{office.path}/people/dan").status() == 404
-    expect office.manager.get("{office.path}/people").int_at("people.size") == 4
+    expect office.get("people").int_at("people.size") == 4
 
     for outsider in [office.drafter, sign_up("bo")] {
-      expect outsider.get("{office.path}/people").status() == 404
+      expect office.get("people", outsider).status() == 404
       expect outsider.get("/projects").int_at("projects.size") == 0
     }
   })
@@ -44,7 +44,7 @@ test "someone who has left can't read a sheet again by repeating an old request"
     expect first.contains("Redraw A") and office.on_sheet(dan, "claim", "A").body == first.body
 
     expect office.manager.delete("{office.path}/people/dan").status() == 204
-    expect office.on_sheet(dan, "claim", "A").text_at("error") == "already_done"
+    expect refusal(office.on_sheet(dan, "claim", "A")) == (409, "already_done")
   })
 }
 
@@ -62,7 +62,7 @@ test "a stranger who adds and removes someone doesn't spoil their retries" {
 
     again = eve.post("{office.path}/changes", change_body(["A"]))
     expect again.status() == 201 and again.body == first.body
-    expect office.engineer.get("{office.path}/changes").int_at("changes.size") == 1
+    expect office.get("changes", office.engineer).int_at("changes.size") == 1
   })
 }
 
@@ -83,7 +83,7 @@ test "anyone may leave, whatever their role, and nobody but a manager removes an
       expect person.get("/projects").int_at("projects.size") == 0
     }
 
-    expect office.manager.get("{office.path}/people").int_at("people.size") == 2
+    expect office.get("people").int_at("people.size") == 2
     expect sign_up("bo").delete("{office.path}/people/bo").status() == 404
   })
 }
@@ -98,7 +98,7 @@ test "a drafter who leaves releases their sheets, and no others" {
 
     expect office.drafter.delete("{office.path}/people/dan").status() == 204
     expect office.stages("A") == ["pending"] and office.stages("B") == ["drafting"]
-    expect not office.manager.get("{office.path}/sheets/A").contains("held_by")
+    expect not office.get("sheets/A").contains("held_by")
   })
 }
 

@@ -1,6 +1,6 @@
 import tasks
 import server/scenarios
-import /src/office { Office, column, open_office, with_server }
+import /src/office { Office, column, open_office, refusal, with_server }
 
 with scenarios
 
@@ -9,18 +9,17 @@ test "sheets are grouped by following the overlaps" {
     office = open_office()
     office.add_sheets(["A", "B", "C", "D", "E"])
     _ = (office.submit(["A", "B"]), office.submit(["C", "D"]))
-    expect office.drafter.get("{office.path}/groups").int_at("groups.size") == 2
+    expect office.get("groups", office.drafter).int_at("groups.size") == 2
 
     _ = office.submit(["B", "C"])
-    joined = office.drafter.get("{office.path}/groups")
+    joined = office.get("groups", office.drafter)
     expect joined.int_at("groups.size") == 1 and joined.int_at("groups.0.changes.size") == 3
     expect joined.json_at("groups.0.sheets") == `["A","B","C","D"]`
   })
 }
 
 fn queued(office: Office) -> List<Text> {
-  queue = office.drafter.get("{office.path}/queue")
-  List.filled_by(queue.int_at("sheets.size"), i => queue.text_at("sheets.{i}.number"))
+  column(office.get("queue", office.drafter), "sheets", "number")
 }
 
 test "drafters are steered to the group with the least left to do" {
@@ -35,12 +34,12 @@ test "drafters are steered to the group with the least left to do" {
 
     for sheet in ["A", "B"] { office.finish(sheet) }
     expect queued(office) == ["C", "E", "F", "G"]
-    top = office.drafter.get("{office.path}/queue?limit=1")
+    top = office.get("queue?limit=1", office.drafter)
     expect top.body
       == `{"sheets":[{"number":"C","title":"Sheet C","markups":1,"left_in_group":1}],"total":4}`
 
     office.finish("C")
-    groups = office.drafter.get("{office.path}/groups")
+    groups = office.get("groups", office.drafter)
     expect groups.json_at("groups.0.ready") == "true"
       and groups.json_at("groups.1.ready") == "false"
     expect groups.json_at("groups.1.markups")
@@ -56,7 +55,7 @@ test "a held sheet isn't offered, even once it has a new markup" {
     expect office.drafter.post("{office.path}/queue/claim", "").text_at("number") == "A"
     _ = office.submit(["A"])
     expect queued(office).is_empty()
-    expect office.pat.post("{office.path}/queue/claim", "").text_at("error") == "nothing_to_draft"
+    expect refusal(office.pat.post("{office.path}/queue/claim", "")) == (409, "nothing_to_draft")
   })
 }
 
@@ -82,13 +81,13 @@ test "a checker is offered others' drafting, with the nearly finished group firs
     office.draft(office.drafter, "A")
     office.draft(office.pat, "C")
 
-    for_cy = office.checker.get("{office.path}/checks?limit=1")
+    for_cy = office.get("checks?limit=1", office.checker)
     expect for_cy.int_at("total") == 2 and for_cy.int_at("markups.size") == 1
     expect for_cy.text_at("markups.0.sheet") == "C"
 
-    for_pat = office.pat.get("{office.path}/checks")
+    for_pat = office.get("checks", office.pat)
     expect for_pat.int_at("total") == 1 and for_pat.text_at("markups.0.sheet") == "A"
-    expect office.drafter.get("{office.path}/checks").status() == 403
+    expect office.get("checks", office.drafter).status() == 403
   })
 }
 
@@ -103,10 +102,10 @@ test "a cut-off's groups come first, in their usual order" {
     for sheet in ["A", "C", "G"] { office.draft(office.drafter, sheet) }
     expect office.cut_off(["C", "G"]).status() == 201
 
-    groups = office.drafter.get("{office.path}/groups")
+    groups = office.get("groups", office.drafter)
     expect List.filled_by(3, i => groups.json_at("groups.{i}.cut_off")) == ["true", "true", "false"]
     expect queued(office) == ["H", "I", "D", "E", "F", "B"]
-    expect column(office.checker.get("{office.path}/checks"), "markups", "sheet") == ["G", "C", "A"]
+    expect column(office.get("checks", office.checker), "markups", "sheet") == ["G", "C", "A"]
 
     expect office.lift().status() == 204
     expect queued(office) == ["B", "H", "I", "D", "E", "F"]

@@ -1,7 +1,7 @@
 // What a repeat of each write gets, once its sender has left one project and is still in another.
 import json
 import server/scenarios { Call, Reply, TestClient, kill, served_routes, start, wait }
-import /src/office { Office, change_body, markup_body, open_office, sign_up, with_server }
+import /src/office { Office, change_body, markup_body, open_office, refusal, sign_up, with_server }
 
 with scenarios
 
@@ -80,8 +80,8 @@ fn Project.expect_first_replies(self) {
 fn Project.expect_no_replies(self) {
   for sent in @anns_writes {
     again = sent.call.send()
-    expect (sent.route, again.status()) == (sent.route, 409)
-    expect again.text_at("error") == "already_done" and again.header("x-already-done") == "1"
+    expect (sent.route, refusal(again)) == (sent.route, (409, "already_done"))
+    expect again.header("x-already-done") == "1"
   }
 }
 

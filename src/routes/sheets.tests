@@ -1,6 +1,6 @@
 import tasks
 import server/scenarios
-import /src/office { change_body, open_office, with_server }
+import /src/office { change_body, open_office, refusal, with_server }
 
 with scenarios
 
@@ -11,7 +11,7 @@ test "a sheet is registered once, at revision 0 unless it has been issued before
     plan = `{"number":"A-101","title":"Plan"}`
     expect office.drafter.post(path, plan).status() == 403
     expect office.engineer.post(path, plan).int_at("revision") == 0
-    expect office.manager.post(path, plan).text_at("error") == "sheet_exists"
+    expect refusal(office.manager.post(path, plan)) == (409, "sheet_exists")
     expect office.manager.post(path, `{"number":"a-101","title":"Plan"}`).status() == 400
     expect office.manager.post(path, `{"number":"B","title":"Plan","revision":-1}`).status() == 400
     expect office.manager.post(path, `{"number":"B","title":"Plan","revision":4}`)
@@ -24,10 +24,10 @@ test "sheets are listed in pages, by number" {
   with_server(() => {
     office = open_office()
     office.add_sheets(["C", "A", "B"])
-    first = office.drafter.get("{office.path}/sheets?limit=2")
+    first = office.get("sheets?limit=2", office.drafter)
     expect first.int_at("sheets.size") == 2 and first.text_at("sheets.0.number") == "A"
 
-    rest = office.drafter.get("{office.path}/sheets?from={first.text_at("next")}")
+    rest = office.get("sheets?from={first.text_at("next")}", office.drafter)
     expect rest.body == `{"sheets":[{"number":"C","title":"Sheet C","revision":0}]}`
   })
 }
