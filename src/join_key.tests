@@ -31,6 +31,21 @@ test "with JOIN_KEY set, only that key makes an account, and no refusal shows if
   })
 }
 
+test "once a key is set, newcomers need it, and those who had joined still log in" {
+  with_server(() => {
+    _ = sign_up("ann")
+    start(["JOIN_KEY={key}"])
+    for stranger in [anonymous(), holding("a-wrong-office-secret")] {
+      for name in ["eve", "ann"] {
+        expect refusal(send_login("/join", name, client: stranger)) == (403, "bad_join_key")
+      }
+    }
+
+    expect send_login("/join", "eve", client: holding(key)).status() == 200
+    expect send_login("/login", "ann").status() == 200
+  })
+}
+
 test "without JOIN_KEY, the header is ignored" {
   with_server(() => {
     expect send_login("/join", "eve", client: holding("anything")).status() == 200

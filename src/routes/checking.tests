@@ -1,6 +1,7 @@
 import tasks
-import server/scenarios
-import /src/office { open_office, refusal, with_server }
+import server/scenarios { Reply, TestClient, kill, start }
+import /src/office { Office, column, open_office, refusal, with_server }
+import /src/clinic { issue_list, open_clinic, submit_as }
 
 with scenarios
 
@@ -126,5 +127,63 @@ test "an accept that races a return and a new hand-in never passes the new one" 
     )
 
     expect office.stages("A") == ["drafted"]
+  })
+}
+
+// ## The owner's worked case
+
+fn stage_and_round(markup: Reply, at: Str = "") -> Text {
+  "{markup.text_at("{at}stage")} at {markup.int_at("{at}round")}"
+}
+
+fn accept_too_late(clinic: Office, col: TestClient) {
+  (dee, cy) = (clinic.drafter, clinic.checker)
+  door = submit_as(clinic, "Door", ["A-1"]).text_at("id")
+  clinic.draft(dee, "A-1")
+  expect stage_and_round(clinic.get("checks", cy), "markups.0.") == "drafted at 0"
+  expect stage_and_round(clinic.send_back(col, door, "A-1")) == "returned at 1"
+  expect refusal(clinic.accept(cy, door, "A-1")) == (409, "not_drafted")
+  clinic.draft(dee, "A-1")
+  kill()
+  start([])
+
+  for round in [none, some(0), some(2)] {
+    expect refusal(clinic.accept(cy, door, "A-1", round)) == (409, "wrong_round")
+  }
+
+  for round in ["-1", "x"] {
+    expect cy.post("{clinic.path}/changes/{door}/markups/A-1/accept?round={round}", "").status()
+      == 400
+  }
+
+  expect refusal(clinic.send_back(cy, door, "A-1")) == (409, "wrong_round")
+  expect clinic.get("changes/{door}").text_at("markups.0.last_return.by") == "col"
+  expect refusal(clinic.issue(["A-1"])) == (409, "not_ready")
+  expect clinic.accept(cy, door, "A-1", round: 1).status() == 200
+  expect issue_list(clinic, "A-1") == "Door: A-1 at 1"
+}
+
+fn check_a_back_out(clinic: Office) {
+  (dee, cy) = (clinic.drafter, clinic.checker)
+  sink = submit_as(clinic, "Sink", ["A-1", "A-2"]).text_at("id")
+  clinic.draft(dee, "A-1")
+  shown = clinic.withdraw(sink)
+  expect column(shown, "markups", "sheet") == ["A-1"]
+  expect stage_and_round(shown, "markups.0.") == "pending at 1"
+
+  clinic.draft(dee, "A-1")
+  expect refusal(clinic.accept(cy, sink, "A-1")) == (409, "wrong_round")
+  expect clinic.get("changes/{sink}").text_at("status") == "open"
+  expect stage_and_round(clinic.send_back(cy, sink, "A-1", round: 1)) == "returned at 2"
+  clinic.draft(dee, "A-1")
+  expect clinic.accept(cy, sink, "A-1", round: 2).status() == 200
+  expect clinic.get("changes/{sink}").text_at("status") == "withdrawn"
+}
+
+test "Clinic's checkers pass only the round that they saw" {
+  with_server(() => {
+    clinic = open_clinic(["A-1", "A-2"])
+    accept_too_late(clinic, clinic.hire("col", ["checker"]))
+    check_a_back_out(clinic)
   })
 }

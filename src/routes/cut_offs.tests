@@ -1,5 +1,6 @@
 import server/scenarios { kill, start, wait }
 import /src/office { Office, change_body, column, open_office, refusal, with_server }
+import /src/clinic { accept_on, group_list, issue_list, open_clinic, standing, submit_as, titles }
 
 with scenarios
 
@@ -208,5 +209,165 @@ test "a closed sheet defers a change that gains it, and is refused to one that h
     expect column(office.issue(["A"]), "changes", "id") == [door]
     expect office.add_markup(vent, "A").status() == 201
     expect office.stages("A") == ["pending", "pending"]
+  })
+}
+
+// ## The owner's worked case
+
+// Every change so far, by its title.
+type Ids = Map<Text, Text>
+
+// Returns whether the new change is deferred.
+fn submit_new(clinic: Office, edit ids: Ids, title: Str, sheets: [Str]) -> Bool {
+  reply = submit_as(clinic, title, sheets)
+  expect reply.status() == 201
+  ids[title] = reply.text_at("id")
+  reply.json_at("deferred") == "true"
+}
+
+// The titles of the open changes that say that they're deferred.
+fn deferred(clinic: Office) -> List<Text> {
+  open = clinic.get("changes")
+  var found = List<Text>()
+  for i, title in titles(open, "changes") {
+    if open.json_at("changes.{i}.deferred") == "true" { found.push(title) }
+  }
+
+  found
+}
+
+fn has_no_cut_off(clinic: Office) -> Bool { refusal(clinic.get("cut-off")) == (404, "no_cut_off") }
+
+fn get_held_up(clinic: Office, edit ids: Ids) {
+  _ = submit_new(clinic, edit ids, "Door", ["A-1", "A-2"])
+  _ = submit_new(clinic, edit ids, "Lamp", ["A-2", "A-3"])
+  for sheet in ["A-1", "A-2"] { clinic.draft(clinic.drafter, sheet) }
+  accept_on(clinic, ids["Door"], ["A-1", "A-2"])
+  _ = submit_new(clinic, edit ids, "Sink", ["A-3", "A-4"])
+  _ = submit_new(clinic, edit ids, "Vent", ["A-5"])
+  expect refusal(clinic.issue(["A-1"])) == (409, "not_ready")
+
+  expect clinic.drafter.post("{clinic.path}/cut-off", `{"sheets":["A-1"]}`).status() == 403
+  expect clinic.manager.post("{clinic.path}/cut-off", `{}`).status() == 400
+  expect refusal(clinic.cut_off(["A-1", "A-9"])) == (409, "nothing_to_issue")
+  expect has_no_cut_off(clinic)
+}
+
+fn cut_off_the_door(clinic: Office, ids: Ids) {
+  made = clinic.cut_off(changes: [ids["Door"]])
+  expect made.status() == 201 and made.text_at("cut_by") == "ann"
+  expect titles(made, "changes") == ["Door", "Lamp"] and titles(made, "deferred") == ["Sink"]
+  expect made.json_at("sheets") == `["A-1","A-2","A-3"]`
+  expect made.int_at("outstanding.size") == 2
+  expect made.json_at("outstanding.0")
+    == `{"number":"A-2","to_draft":0,"being_drafted":0,"to_check":1}`
+  expect made.json_at("outstanding.1")
+    == `{"number":"A-3","to_draft":1,"being_drafted":0,"to_check":0}`
+  expect refusal(clinic.cut_off(changes: [ids["Vent"]])) == (409, "cut_off_running")
+
+  expect group_list(clinic) == ["Door and Lamp, cut_off true", "Vent, cut_off false"]
+  queue = clinic.get("queue")
+  expect column(queue, "sheets", "number") == ["A-3", "A-5"]
+  expect queue.int_at("sheets.0.markups") == 1
+  expect refusal(clinic.on_sheet(clinic.drafter, "claim", "A-4")) == (409, "nothing_to_draft")
+}
+
+fn work_beside_it(clinic: Office, edit ids: Ids) {
+  expect submit_new(clinic, edit ids, "Tile", ["A-1"])
+  _ = submit_new(clinic, edit ids, "Tag", ["A-2"])
+  tag = clinic.withdraw(ids["Tag"])
+  expect tag.text_at("status") == "withdrawn" and tag.json_at("deferred") == "false"
+  expect not submit_new(clinic, edit ids, "Fan", ["A-4"])
+  kill()
+  start([])
+
+  claimed = clinic.drafter.post("{clinic.path}/queue/claim", "")
+  expect claimed.text_at("number") == "A-3"
+  expect column(claimed, "markups", "change_title") == ["Lamp"]
+  clinic.draft(clinic.drafter, "A-4")
+  accept_on(clinic, ids["Fan"], ["A-4"])
+  expect issue_list(clinic, "A-4") == "Fan: A-4 at 1"
+
+  sink = clinic.get("changes/{ids["Sink"]}")
+  expect sink.json_at("deferred") == "true"
+  for i in 0..2 { expect sink.json_at("markups.{i}.drafters") == "[]" }
+}
+
+fn issue_the_door(clinic: Office, ids: Ids) {
+  expect clinic.on_sheet(clinic.drafter, "hand-in", "A-3").status() == 200
+  accept_on(clinic, ids["Lamp"], ["A-2", "A-3"])
+  expect issue_list(clinic, "A-1") == "Door and Lamp: A-1 at 1, A-2 at 1, A-3 at 1"
+  expect has_no_cut_off(clinic) and deferred(clinic).is_empty()
+  expect group_list(clinic) == ["Vent, cut_off false", "Tile, cut_off false", "Sink, cut_off false"]
+  expect refusal(clinic.cut_off(changes: [ids["Door"]])) == (409, "not_open")
+}
+
+fn back_out_of_a_cut_off(clinic: Office, edit ids: Ids) {
+  made = clinic.cut_off(["A-3"])
+  expect titles(made, "changes") == ["Sink"] and made.json_at("sheets") == `["A-3","A-4"]`
+  expect submit_new(clinic, edit ids, "Rail", ["A-4", "A-5"])
+  expect submit_new(clinic, edit ids, "Sign", ["A-3"])
+
+  clinic.draft(clinic.drafter, "A-3")
+  expect standing(clinic.withdraw(ids["Sink"])) == "open, back_out true"
+  expect clinic.get("cut-off").json_at("sheets") == `["A-3"]` and deferred(clinic) == ["Sign"]
+  expect group_list(clinic).has("Vent and Rail, cut_off false")
+
+  clinic.draft(clinic.drafter, "A-3")
+  expect clinic.accept(clinic.checker, ids["Sink"], "A-3", round: 1).status() == 200
+  expect standing(clinic.get("changes/{ids["Sink"]}")) == "withdrawn, back_out true"
+  expect has_no_cut_off(clinic) and deferred(clinic).is_empty()
+  expect clinic.get("sheets/A-3").int_at("revision") == 1
+}
+
+fn lift_a_cut_off(clinic: Office, ids: Ids) {
+  expect titles(clinic.cut_off(changes: [ids["Vent"]]), "deferred") == ["Rail"]
+  expect refusal(clinic.issue(["A-4"])) == (409, "nothing_to_issue")
+  expect clinic.on_sheet(clinic.drafter, "claim", "A-5").status() == 200
+  expect clinic.get("cut-off").json_at("outstanding")
+    == `[{"number":"A-5","held_by":"dee","to_draft":0,"being_drafted":1,"to_check":0}]`
+
+  expect clinic.drafter.delete("{clinic.path}/cut-off").status() == 403
+  expect clinic.lift().status() == 204
+  expect refusal(clinic.lift()) == (404, "no_cut_off")
+  expect group_list(clinic).has("Vent and Rail, cut_off false")
+  sheet = clinic.get("sheets/A-5")
+  expect sheet.text_at("held_by") == "dee"
+  expect column(sheet, "markups", "change_title") == ["Vent", "Rail"]
+  expect column(sheet, "markups", "stage") == ["drafting", "pending"]
+}
+
+fn issue_a_group_at_a_time(clinic: Office, edit ids: Ids) {
+  expect titles(clinic.cut_off(["A-1"], [ids["Sign"]]), "changes") == ["Tile", "Sign"]
+  expect submit_new(clinic, edit ids, "Beam", ["A-1", "A-3"])
+  expect group_list(clinic)
+    == ["Tile, cut_off true", "Sign, cut_off true", "Vent and Rail, cut_off false"]
+
+  clinic.draft(clinic.drafter, "A-1")
+  accept_on(clinic, ids["Tile"], ["A-1"])
+  expect issue_list(clinic, "A-1") == "Tile: A-1 at 2"
+  left = clinic.get("cut-off")
+  expect titles(left, "changes") == ["Sign"] and left.json_at("sheets") == `["A-3"]`
+  expect deferred(clinic) == ["Beam"]
+
+  clinic.draft(clinic.drafter, "A-3")
+  accept_on(clinic, ids["Sign"], ["A-3"])
+  expect issue_list(clinic, "A-3") == "Sign: A-3 at 2"
+  expect has_no_cut_off(clinic)
+  expect column(clinic.get("queue"), "sheets", "number") == ["A-1", "A-3", "A-4"]
+}
+
+test "Clinic gets finished work out by cut-offs, while new changes keep coming" {
+  with_server(() => {
+    clinic = open_clinic()
+    clinic.add_sheets(["A-4", "A-5"])
+    var ids = Map<Text, Text>()
+    get_held_up(clinic, edit ids)
+    cut_off_the_door(clinic, ids)
+    work_beside_it(clinic, edit ids)
+    issue_the_door(clinic, ids)
+    back_out_of_a_cut_off(clinic, edit ids)
+    lift_a_cut_off(clinic, ids)
+    issue_a_group_at_a_time(clinic, edit ids)
   })
 }

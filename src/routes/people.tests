@@ -1,6 +1,7 @@
 import tasks
 import server/scenarios { anonymous }
-import /src/office { change_body, new_office, open_office, refusal, sign_up, with_server }
+import /src/office { Office, change_body, new_office, open_office, refusal, sign_up, with_server }
+import /src/clinic { open_clinic, standing, submit_as }
 
 with scenarios
 
@@ -133,5 +134,30 @@ test "an account can't be named by an email address" {
   with_server(() => {
     login = `{"name":"ann@example.com","password":"a long password"}`
     expect anonymous().post("/join", login).status() == 400
+  })
+}
+
+test "someone leaves a stranger's project, and keeps their place and their retries in their own" {
+  with_server(() => {
+    clinic = open_clinic()
+    ann = clinic.manager
+    keyed = Office { ..clinic, engineer: ann.with_header("idempotency-key", "k1") }
+    first = submit_as(keyed, "Door", ["A-1", "A-2"])
+    expect first.status() == 201 and standing(first) == "open, back_out false"
+
+    mal = sign_up("mal")
+    place = "{new_office(mal, "Trap").path}/people/ann"
+    expect mal.put(place, `{"roles":["checker"]}`).status() == 200
+    expect mal.delete(place).status() == 204
+    again = submit_as(keyed, "Door", ["A-1", "A-2"])
+    expect again.status() == 201 and again.body == first.body
+    expect clinic.get("changes").int_at("changes.size") == 1
+
+    expect mal.put(place, `{"roles":["checker"]}`).status() == 200
+    expect ann.delete(place).status() == 204
+    projects = ann.get("/projects")
+    expect projects.int_at("projects.size") == 1 and projects.text_at("projects.0.name") == "Clinic"
+    expect ann.delete("{clinic.path}/people/ann").status() == 409
+    expect clinic.drafter.delete("{clinic.path}/people/cy").status() == 403
   })
 }

@@ -1,6 +1,8 @@
+import json
 import tasks
-import server/scenarios
-import /src/office { change_body, open_office, refusal, with_server }
+import server/scenarios { kill, start }
+import /src/office { Office, change_body, column, open_office, refusal, with_server }
+import /src/clinic { accept_on, issue_list, open_clinic, submit_as }
 
 with scenarios
 
@@ -64,5 +66,48 @@ test "of a sheet's removal and a change that names it at the same time, just one
     )
 
     expect (removed.status(), named.status()) is (204, 400) | (409, 201)
+  })
+}
+
+// ## The owner's worked case
+
+fn register_a3(clinic: Office, revision: Int) {
+  body = json.object().put("number", "A-3").put("title", "Roof").put("revision", revision).finish()
+  expect clinic.manager.post("{clinic.path}/sheets", body).status() == 201
+}
+
+fn correct_the_register(clinic: Office) {
+  register_a3(clinic, 30)
+  expect clinic.drafter.delete("{clinic.path}/sheets/A-3").status() == 403
+  for status in [204, 404] { expect clinic.remove_sheet("A-3").status() == status }
+  kill()
+  start([])
+  expect column(clinic.get("sheets"), "sheets", "number") == ["A-1", "A-2"]
+  expect refusal(submit_as(clinic, "Lamp", ["A-3"])) == (400, "unknown_sheet")
+
+  register_a3(clinic, 3)
+  lamp = submit_as(clinic, "Lamp", ["A-3"]).text_at("id")
+  for sheet in ["A-1", "A-2", "A-3"] {
+    expect refusal(clinic.remove_sheet(sheet)) == (409, "sheet_in_use")
+  }
+
+  clinic.draft(clinic.drafter, "A-3")
+  accept_on(clinic, lamp, ["A-3"])
+  expect issue_list(clinic, "A-3") == "Lamp: A-3 at 4"
+}
+
+test "Clinic puts right a slip in its register, and keeps each sheet that a change has named" {
+  with_server(() => {
+    // A-1 has been issued, and A-2 was only named by a change whose back-out dropped it.
+    clinic = open_clinic(["A-1", "A-2"])
+    _ = clinic.submit(["A-1"])
+    clinic.finish("A-1")
+    expect clinic.issue(["A-1"]).status() == 201
+    sink = clinic.submit(["A-1", "A-2"])
+    clinic.draft(clinic.drafter, "A-1")
+    expect column(clinic.withdraw(sink), "markups", "sheet") == ["A-1"]
+    clinic.finish("A-1")
+
+    correct_the_register(clinic)
   })
 }
