@@ -473,7 +473,7 @@ fn Model.compare_checks(self, worker: Worker) {
   expect column(reply, "markups", "sheet") == offered.map(row => row.sheet.number())
 }
 
-fn Model.compare_cut_off(self) {
+fn Model.compare_changes(self) {
   (open, deferred) = (@get("changes"), @deferred())
   expect column(open, "changes", "id") == changes_in(@rows)
   for i, change in changes_in(@rows) {
@@ -481,14 +481,16 @@ fn Model.compare_cut_off(self) {
     expect column(open, "changes.{i}.markups", "sheet")
       == @rows.filter(row => row.change == change).map(row => row.sheet.number())
   }
+}
 
+fn Model.compare_cut_off(self) {
   (reply, rows) = (@get("cut-off"), @cut_off_rows())
   expect reply.status() == if rows.is_empty() { 404 } else { 200 }
   if rows.is_empty() { return }
 
   closed = Drawing.all.filter(sheet => @is_closed(sheet))
   expect column(reply, "changes", "id") == changes_in(rows)
-  expect column(reply, "deferred", "id") == deferred
+  expect column(reply, "deferred", "id") == @deferred()
   expect reply.json_at("sheets") == json.encode(closed.map(sheet => sheet.number()))
 
   unfinished =
@@ -512,6 +514,7 @@ fn Model.compare(self) {
   for sheet in Drawing.all { @compare_sheet(sheet) }
   @compare_groups()
   @compare_queue()
+  @compare_changes()
   @compare_cut_off()
   for worker in Worker.all { @compare_checks(worker) }
   for i, list in @issue_lists { expect @get("issues/{i + 1}").body == list }

@@ -68,6 +68,15 @@ pub fn open_office(prefix: Str = "") -> Office {
   }
 }
 
+// Two changes have been accepted, across sheets A, B and C.
+pub fn office_ready_to_issue() -> Office {
+  office = open_office()
+  office.add_sheets(["A", "B", "C", "D"])
+  _ = (office.submit(["A", "B"]), office.submit(["B", "C"]))
+  for sheet in ["A", "B", "C"] { office.finish(sheet) }
+  office
+}
+
 // Reads one of the project's routes, as its manager unless there's another `reader`.
 pub fn Office.get(self, route: Str, reader: TestClient? = none) -> Reply {
   (reader else @manager).get("{@path}/{route}")

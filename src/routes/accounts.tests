@@ -10,6 +10,13 @@ fn is_signed_in(person: TestClient) -> Bool {
   status == 200
 }
 
+// The library doesn't find an unconfirmed address by name, so no manager could add such an account.
+test "an account can't be named by an email address" {
+  with_server(() => {
+    expect send_login("/join", "ann@example.com", "a long password").status() == 400
+  })
+}
+
 test "changing a password shuts out whoever stole it, and nobody else" {
   with_server(() => {
     (ann, bo) = (sign_up("ann"), sign_up("bo"))

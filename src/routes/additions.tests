@@ -1,7 +1,10 @@
 // Adding a missed sheet to a change. cut_offs.tests has the additions that a cut-off refuses.
 import json
+import tasks
 import server/scenarios { Reply, kill, start, wait }
-import /src/office { Office, column, markup_body, new_office, open_office, refusal, with_server }
+import /src/office {
+  Office, column, markup_body, new_office, office_ready_to_issue, open_office, refusal, with_server,
+}
 import /src/clinic { accept_on, group_list, issue_list, open_clinic, standing, submit_as }
 
 with scenarios
@@ -94,6 +97,62 @@ test "a refused addition changes nothing" {
 
     expect office.get("changes", office.drafter).body == before
     expect office.engineer.post(path, markup_body("B", "é".repeat(2_000))).status() == 201
+  })
+}
+
+// ## Races and faults
+
+test "an addition that races an issue either holds up the whole group, or is too late" {
+  with_server(() => {
+    office = office_ready_to_issue()
+    change = office.get("sheets/C", office.checker).text_at("markups.0.change")
+    (issued, added) = simulate(only: [], () => {
+      tasks.all(() => office.issue(["A"]), () => office.add_markup(change, "D"))
+    })
+
+    if issued.status() == 201 {
+      expect refusal(added) == (409, "not_open")
+      expect office.revisions() == [1, 1, 1, 0] and office.stages("D").is_empty()
+    } else {
+      expect refusal(issued) == (409, "not_ready") and added.status() == 201
+      expect office.revisions() == [0, 0, 0, 0] and office.stages("D") == ["pending"]
+    }
+  })
+}
+
+test "additions that race each other and a claim lose nothing, and add a sheet once" {
+  with_server(() => {
+    office = open_office()
+    office.add_sheets(["A", "B", "C"])
+    door = office.submit(["A"])
+    sheets: List<Text> = ["B", "B", "C"]
+    (statuses, _) = simulate(
+      only: [],
+      () => tasks.all(
+        () => tasks.map(sheets, 3, sheet => office.add_markup(door, sheet).status()),
+        () => office.on_sheet(office.drafter, "claim", "A"),
+      ),
+    )
+
+    expect statuses.sorted() == [201, 201, 400]
+    expect ["A", "B", "C"].map(sheet => office.stages(sheet).join(" "))
+      == ["drafting", "pending", "pending"]
+  })
+}
+
+test "whatever fails, a sheet is added whole or not at all, and a retry doesn't add it twice" {
+  with_server(() => {
+    office = open_office()
+    office.add_sheets(["A", "B"])
+    door = office.submit(["A"])
+    keyed = Office { ..office, engineer: office.engineer.with_header("idempotency-key", "add") }
+    first = simulate(() => keyed.add_markup(door, "B"))
+
+    added = office.get("changes/{door}", office.drafter).int_at("markups.size") - 1
+    expect added == 1 or (added == 0 and first.end is not :status(201))
+    expect office.stages("B").size == added
+
+    expect keyed.add_markup(door, "B").status() == 201 and office.stages("B") == ["pending"]
   })
 }
 

@@ -1,6 +1,7 @@
 // Withdrawing a change, at once or by backing it out.
+import tasks
 import server/scenarios { kill, start }
-import /src/office { Office, open_office, refusal, with_server }
+import /src/office { Office, office_ready_to_issue, open_office, refusal, with_server }
 import /src/clinic { open_clinic, standing, submit_as, titles }
 
 with scenarios
@@ -84,6 +85,34 @@ test "none of a back-out's sheets is issued until all of them are accepted" {
     expect issued.int_at("changes.size") == 1 and issued.text_at("changes.0.id") == lamp
     expect issued.json_at("changes.0.back_out") == "false"
     expect office.revisions() == [1, 0]
+  })
+}
+
+// ## Races and faults
+
+test "a change whose withdrawal races an issue either goes out or is backed out" {
+  with_server(() => {
+    office = office_ready_to_issue()
+    change = office.get("sheets/C", office.checker).text_at("markups.0.change")
+    (issued, withdrawn) = simulate(only: [], () => {
+      tasks.all(() => office.issue(["A"]), () => office.withdraw(change))
+    })
+
+    expect (issued.status(), withdrawn.status()) is (201, 409) | (409, 200)
+    expect office.revisions() == if issued.status() == 201 { [1, 1, 1, 0] } else { [0, 0, 0, 0] }
+  })
+}
+
+test "of a first claim and a withdrawal that race, just one succeeds" {
+  with_server(() => {
+    office = open_office()
+    office.add_sheets(["A"])
+    change = office.submit(["A"])
+    (claimed, withdrawn) = simulate(only: [], () => {
+      tasks.all(() => office.on_sheet(office.drafter, "claim", "A"), () => office.withdraw(change))
+    })
+
+    expect (claimed.status(), withdrawn.status()) is (200, 409) | (409, 200)
   })
 }
 

@@ -1,5 +1,8 @@
+import tasks
 import server/scenarios { kill, start, wait }
-import /src/office { Office, change_body, column, open_office, refusal, with_server }
+import /src/office {
+  Office, change_body, column, office_ready_to_issue, open_office, refusal, with_server,
+}
 import /src/clinic { accept_on, group_list, issue_list, open_clinic, standing, submit_as, titles }
 
 with scenarios
@@ -209,6 +212,88 @@ test "a closed sheet defers a change that gains it, and is refused to one that h
     expect column(office.issue(["A"]), "changes", "id") == [door]
     expect office.add_markup(vent, "A").status() == 201
     expect office.stages("A") == ["pending", "pending"]
+  })
+}
+
+// ## Races and faults
+
+test "a change whose first claim races a cut-off is either taken in, or deferred and unclaimed" {
+  with_server(() => {
+    office = open_office()
+    office.add_sheets(["A", "B"])
+    (door, duct) = (office.submit(["A"]), office.submit(["A", "B"]))
+    (claimed, made) = simulate(only: [], () => {
+      tasks.all(
+        () => office.on_sheet(office.drafter, "claim", "B"),
+        () => office.cut_off(changes: [door]),
+      )
+    })
+
+    expect (claimed.status(), made.int_at("changes.size")) is (200, 2) | (409, 1)
+    shown = office.get("changes/{duct}", office.drafter)
+    expect (shown.json_at("deferred"), shown.json_at("markups.1.drafters"))
+      == if claimed.status() == 200 { ("false", `["dan"]`) } else { ("true", "[]") }
+  })
+}
+
+test "of two cut-offs that race, just one is made" {
+  with_server(() => {
+    office = open_office()
+    office.add_sheets(["A", "B"])
+    changes = [office.submit(["A"]), office.submit(["B"])]
+    statuses = simulate(only: [], () => {
+      tasks.map_index(2, i => office.cut_off(changes: [changes[i]]).status())
+    })
+
+    expect statuses.sorted() == [201, 409]
+    expect office.get("cut-off", office.drafter).int_at("changes.size") == 1
+  })
+}
+
+test "an issue that races the lifting of its cut-off either goes out or is held up" {
+  with_server(() => {
+    office = office_ready_to_issue()
+    expect office.cut_off(["A"]).status() == 201
+    _ = office.submit(["C", "D"])
+    (issued, lifted) =
+      simulate(only: [], () => { tasks.all(() => office.issue(["A"]), () => office.lift()) })
+
+    expect (issued.status(), lifted.status()) is (201, 404) | (409, 204)
+    expect office.revisions() == if issued.status() == 201 { [1, 1, 1, 0] } else { [0, 0, 0, 0] }
+  })
+}
+
+test "a change can't both gain a closed sheet and get its first claim" {
+  with_server(() => {
+    office = open_office()
+    office.add_sheets(["A", "B"])
+    expect office.cut_off(changes: [office.submit(["A"])]).status() == 201
+    lamp = office.submit(["B"])
+    (claimed, added) = simulate(only: [], () => {
+      tasks.all(
+        () => office.on_sheet(office.drafter, "claim", "B"),
+        () => office.add_markup(lamp, "A"),
+      )
+    })
+
+    expect (claimed.status(), added.status()) is (200, 409) | (409, 201)
+  })
+}
+
+test "whatever fails, a cut-off is made whole or not at all" {
+  with_server(() => {
+    office = office_ready_to_issue()
+    keyed = Office { ..office, manager: office.manager.with_header("idempotency-key", "cut") }
+    first = simulate(() => keyed.cut_off(["A"]))
+
+    shown = office.get("cut-off", office.drafter)
+    if shown.status() == 404 {
+      expect first.end is not :status(201)
+    } else {
+      expect shown.int_at("changes.size") == 2
+    }
+
+    expect keyed.cut_off(["A"]).status() == 201
   })
 }
 

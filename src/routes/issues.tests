@@ -1,5 +1,6 @@
+import tasks
 import server/scenarios
-import /src/office { open_office, refusal, with_server }
+import /src/office { office_ready_to_issue, open_office, refusal, with_server }
 
 with scenarios
 
@@ -59,5 +60,61 @@ test "an issue list keeps its revisions after the sheet is issued again" {
     expect office.get("issues/1", office.drafter).body == lists[0]
     expect office.get("issues", office.drafter).json_at("issues.0") == lists[1]
     expect office.get("issues/3", office.drafter).status() == 404
+  })
+}
+
+// ## Races and faults
+
+test "whatever fails, a group is issued whole or not at all, and a retry doesn't issue it twice" {
+  with_server(() => {
+    office = office_ready_to_issue()
+    manager = office.manager.with_header("idempotency-key", "issue")
+    first = simulate(() => manager.post("{office.path}/issues", `{"sheets":["A"]}`))
+
+    issues = office.get("issues").int_at("issues.size")
+    expect issues == 1 or (issues == 0 and first.end is not :status(201))
+    expect office.revisions() == [issues, issues, issues, 0]
+    expect office.stages("B").size == if issues == 1 { 0 } else { 2 }
+
+    expect manager.post("{office.path}/issues", `{"sheets":["A"]}`).int_at("number") == 1
+    expect office.revisions() == [1, 1, 1, 0]
+  })
+}
+
+test "when two requests issue the same group at once, it goes out once" {
+  with_server(() => {
+    office = office_ready_to_issue()
+    sheets: List<Text> = ["A", "C"]
+    statuses = simulate(only: [], () => tasks.map_index(2, i => office.issue([sheets[i]]).status()))
+    expect statuses.sorted() == [201, 409]
+    expect office.revisions() == [1, 1, 1, 0]
+  })
+}
+
+test "a change that races an issue either holds up the whole group, or waits for the next one" {
+  with_server(() => {
+    office = office_ready_to_issue()
+    (issued, _) = simulate(only: [], () => {
+      tasks.all(() => office.issue(["A"]), () => office.submit(["C", "D"]))
+    })
+
+    if issued.status() == 201 {
+      expect office.revisions() == [1, 1, 1, 0] and office.stages("C") == ["pending"]
+    } else {
+      expect refusal(issued) == (409, "not_ready")
+      expect office.revisions() == [0, 0, 0, 0] and office.stages("C") == ["accepted", "pending"]
+    }
+  })
+}
+
+test "of a return and an issue that race, just one succeeds" {
+  with_server(() => {
+    office = office_ready_to_issue()
+    change = office.get("sheets/C", office.checker).text_at("markups.0.change")
+    (issued, returned) = simulate(only: [], () => {
+      tasks.all(() => office.issue(["A"]), () => office.send_back(office.checker, change, "C"))
+    })
+
+    expect (issued.status(), returned.status()) is (201, 409) | (409, 200)
   })
 }

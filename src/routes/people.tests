@@ -1,6 +1,6 @@
 import tasks
-import server/scenarios { anonymous }
-import /src/office { Office, change_body, new_office, open_office, refusal, sign_up, with_server }
+import server/scenarios
+import /src/office { Office, new_office, open_office, sign_up, with_server }
 import /src/clinic { open_clinic, standing, submit_as }
 
 with scenarios
@@ -32,38 +32,6 @@ test "a project is hidden from strangers and from those who have left" {
       expect office.get("people", outsider).status() == 404
       expect outsider.get("/projects").int_at("projects.size") == 0
     }
-  })
-}
-
-test "someone who has left can't read a sheet again by repeating an old request" {
-  with_server(() => {
-    office = open_office()
-    office.add_sheets(["A"])
-    _ = office.submit(["A"])
-    dan = office.drafter.with_header("idempotency-key", "claim")
-    first = office.on_sheet(dan, "claim", "A")
-    expect first.contains("Redraw A") and office.on_sheet(dan, "claim", "A").body == first.body
-
-    expect office.manager.delete("{office.path}/people/dan").status() == 204
-    expect refusal(office.on_sheet(dan, "claim", "A")) == (409, "already_done")
-  })
-}
-
-test "a stranger who adds and removes someone doesn't spoil their retries" {
-  with_server(() => {
-    office = open_office()
-    office.add_sheets(["A"])
-    eve = office.engineer.with_header("idempotency-key", "k1")
-    first = eve.post("{office.path}/changes", change_body(["A"]))
-
-    mal = sign_up("mal")
-    place = "{new_office(mal, "Trap").path}/people/eve"
-    expect mal.put(place, `{"roles":["checker"]}`).status() == 200
-    expect mal.delete(place).status() == 204
-
-    again = eve.post("{office.path}/changes", change_body(["A"]))
-    expect again.status() == 201 and again.body == first.body
-    expect office.get("changes", office.engineer).int_at("changes.size") == 1
   })
 }
 
@@ -126,14 +94,6 @@ test "the last manager can't leave or step down" {
     expect office.manager.put("{office.path}/people/mia", `{"roles":["drafter"]}`).status() == 409
     expect office.manager.put("{office.path}/people/pat", `{"roles":["manager"]}`).status() == 200
     expect office.manager.delete("{office.path}/people/mia").status() == 204
-  })
-}
-
-// The library doesn't find an unconfirmed address by name, so no manager could add such an account.
-test "an account can't be named by an email address" {
-  with_server(() => {
-    login = `{"name":"ann@example.com","password":"a long password"}`
-    expect anonymous().post("/join", login).status() == 400
   })
 }
 

@@ -1,7 +1,9 @@
-// What a repeat of each write gets, once its sender has left one project and is still in another.
+// What a repeat of a write gets, above all once its sender has left one project and is in another.
 import json
 import server/scenarios { Call, Reply, TestClient, kill, served_routes, start, wait }
-import /src/office { Office, change_body, markup_body, open_office, refusal, sign_up, with_server }
+import /src/office {
+  Office, change_body, markup_body, new_office, open_office, refusal, sign_up, with_server,
+}
 
 with scenarios
 
@@ -143,6 +145,38 @@ test "someone who is brought back gets their first replies again, and nothing is
     expect bo.delete("{project.path}/people/ann").status() == 204
     expect bo.put("{project.path}/people/ann", `{"roles":["checker"]}`).status() == 200
     project.expect_first_replies()
+  })
+}
+
+test "someone who has left can't read a sheet again by repeating an old request" {
+  with_server(() => {
+    office = open_office()
+    office.add_sheets(["A"])
+    _ = office.submit(["A"])
+    dan = office.drafter.with_header("idempotency-key", "claim")
+    first = office.on_sheet(dan, "claim", "A")
+    expect first.contains("Redraw A") and office.on_sheet(dan, "claim", "A").body == first.body
+
+    expect office.manager.delete("{office.path}/people/dan").status() == 204
+    expect refusal(office.on_sheet(dan, "claim", "A")) == (409, "already_done")
+  })
+}
+
+test "a stranger who adds and removes someone doesn't spoil their retries" {
+  with_server(() => {
+    office = open_office()
+    office.add_sheets(["A"])
+    eve = office.engineer.with_header("idempotency-key", "k1")
+    first = eve.post("{office.path}/changes", change_body(["A"]))
+
+    mal = sign_up("mal")
+    place = "{new_office(mal, "Trap").path}/people/eve"
+    expect mal.put(place, `{"roles":["checker"]}`).status() == 200
+    expect mal.delete(place).status() == 204
+
+    again = eve.post("{office.path}/changes", change_body(["A"]))
+    expect again.status() == 201 and again.body == first.body
+    expect office.get("changes", office.engineer).int_at("changes.size") == 1
   })
 }
 
