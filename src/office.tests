@@ -160,8 +160,9 @@ pub fn Office.send_back(
   change: Str,
   sheet: Str,
   round: Int? = none,
+  reason: Str = "Wrong swing",
 ) -> Reply {
-  body = `{"reason":"Wrong swing"}`
+  body = json.object().put("reason", reason).finish()
   checker.post("{@path}/changes/{change}/markups/{sheet}/return{naming(round)}", body)
 }
 

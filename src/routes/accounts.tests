@@ -1,5 +1,5 @@
 import tasks
-import server/scenarios { TestClient, as_user, checkpoint, start, wait }
+import server/scenarios { TestClient, anonymous, as_user, checkpoint, kill, start, wait }
 import /src/office { refusal, send_login, send_passwords, sign_up, with_server }
 
 with scenarios
@@ -14,6 +14,24 @@ fn is_signed_in(person: TestClient) -> Bool {
 test "an account can't be named by an email address" {
   with_server(() => {
     expect send_login("/join", "ann@example.com", "a long password").status() == 400
+  })
+}
+
+test "the health check needs no token" {
+  with_server(() => { expect anonymous().get("/healthz").status() == 200 })
+}
+
+test "logging out ends just that session for good, and setting the same password ends the rest" {
+  with_server(() => {
+    first = sign_up("dee")
+    second = as_user("dee").with_login(send_login("/login", "dee"))
+    expect first.post("/logout", "").status() == 204
+    kill()
+    start([])
+    expect not is_signed_in(first) and is_signed_in(second)
+
+    renewed = as_user("dee").with_login(send_passwords(second, "dee password", "dee password"))
+    expect not is_signed_in(second) and is_signed_in(renewed)
   })
 }
 

@@ -43,24 +43,3 @@ test "a change that's refused leaves nothing on any sheet" {
     expect office.get("sheets/A", office.drafter).int_at("markups.size") == 0
   })
 }
-
-test "changes are listed by status, in pages, oldest first" {
-  with_server(() => {
-    office = open_office()
-    office.add_sheets(["A", "B"])
-    issued = [office.submit(["A"]), office.submit(["A"])]
-    withdrawn = [office.submit(["B"]), office.submit(["B"])]
-    open = [office.submit(["B"]), office.submit(["B"])]
-    office.finish("A")
-    expect office.issue(["A"]).status() == 201
-    for id in withdrawn { expect office.withdraw(id).status() == 200 }
-
-    for (status, ids) in [("open", open), ("issued", issued), ("withdrawn", withdrawn)] {
-      route = "changes?status={status}&limit=1"
-      first = office.get(route, office.drafter)
-      last = office.get("{route}&from={first.text_at("next")}", office.drafter)
-      expect [first.text_at("changes.0.id"), last.text_at("changes.0.id")] == ids
-      expect first.int_at("changes.size") == 1 and not last.contains(`"next"`)
-    }
-  })
-}

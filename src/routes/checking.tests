@@ -38,6 +38,29 @@ test "an accepted markup can still be returned" {
   })
 }
 
+test "a return's reason and round outlast a release, and the next return replaces them" {
+  with_server(() => {
+    clinic = open_clinic()
+    (dee, cy, col) = (clinic.drafter, clinic.checker, clinic.hire("col", ["checker"]))
+    sink = submit_as(clinic, "Sink", ["A-1"]).text_at("id")
+    clinic.draft(dee, "A-1")
+    expect clinic.send_back(cy, sink, "A-1", reason: "Too low").status() == 200
+    for verb in ["claim", "release"] { expect clinic.on_sheet(dee, verb, "A-1").status() == 200 }
+
+    released = clinic.get("changes/{sink}")
+    expect stage_and_round(released, "markups.0.") == "pending at 1"
+    expect released.json_at("markups.0.drafters") == `["dee"]`
+    expect released.json_at("markups.0.last_return") == `{"by":"cy","reason":"Too low"}`
+
+    clinic.draft(dee, "A-1")
+    expect clinic.send_back(col, sink, "A-1", round: 1, reason: "Too high").status() == 200
+    returned = clinic.get("changes/{sink}")
+    expect stage_and_round(returned, "markups.0.") == "returned at 2"
+    expect returned.json_at("markups.0.last_return") == `{"by":"col","reason":"Too high"}`
+    expect not returned.contains("Too low")
+  })
+}
+
 test "nobody checks a markup that they've worked on, even if someone else finished it" {
   with_server(() => {
     office = open_office()

@@ -1,6 +1,7 @@
 import tasks
 import server/scenarios
 import /src/office { Office, column, open_office, refusal, with_server }
+import /src/clinic { accept_on, issue_list, open_clinic, submit_as }
 
 with scenarios
 
@@ -109,5 +110,28 @@ test "a cut-off's groups come first, in their usual order" {
 
     expect office.lift().status() == 204
     expect queued(office) == ["B", "H", "I", "D", "E", "F"]
+  })
+}
+
+test "sheets go in the order of their text, and the checks in the order of their change" {
+  with_server(() => {
+    clinic = open_clinic(["A-2", "A-10", "A-1"])
+    clinic.set_roles("cy", ["engineer", "checker"])
+    cy = clinic.checker
+    door = submit_as(Office { ..clinic, engineer: cy }, "Door", ["A-2", "A-10", "A-1"])
+    for list in ["sheets", "queue"] {
+      expect column(clinic.get(list), "sheets", "number") == ["A-1", "A-10", "A-2"]
+    }
+
+    expect clinic.get("groups").json_at("groups.0.sheets") == `["A-1","A-10","A-2"]`
+
+    for sheet in ["A-1", "A-10", "A-2"] { clinic.draft(clinic.drafter, sheet) }
+    for reply in [door, clinic.get("checks", cy)] {
+      expect column(reply, "markups", "sheet") == ["A-2", "A-10", "A-1"]
+    }
+
+    // Cy may accept them, though she submitted the change.
+    accept_on(clinic, door.text_at("id"), ["A-2", "A-10", "A-1"])
+    expect issue_list(clinic, "A-2") == "Door: A-1 at 1, A-10 at 1, A-2 at 1"
   })
 }

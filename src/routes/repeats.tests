@@ -4,6 +4,7 @@ import server/scenarios { Call, Reply, TestClient, kill, served_routes, start, w
 import /src/office {
   Office, change_body, markup_body, new_office, open_office, refusal, sign_up, with_server,
 }
+import /src/clinic { open_clinic, submit_as }
 
 with scenarios
 
@@ -177,6 +178,27 @@ test "a stranger who adds and removes someone doesn't spoil their retries" {
     again = eve.post("{office.path}/changes", change_body(["A"]))
     expect again.status() == 201 and again.body == first.body
     expect office.get("changes", office.engineer).int_at("changes.size") == 1
+  })
+}
+
+test "a refusal doesn't use up a key, and a key that has been used fits no other round" {
+  with_server(() => {
+    clinic = open_clinic()
+    sink = submit_as(clinic, "Sink", ["A-1"]).text_at("id")
+    for round in 0..2 {
+      clinic.draft(clinic.drafter, "A-1")
+      expect clinic.send_back(clinic.checker, sink, "A-1", round).status() == 200
+    }
+
+    clinic.draft(clinic.drafter, "A-1")
+    cy = clinic.checker.with_header("idempotency-key", "k1")
+    expect refusal(clinic.accept(cy, sink, "A-1", round: 1)) == (409, "wrong_round")
+    first = clinic.accept(cy, sink, "A-1", round: 2)
+    again = clinic.accept(cy, sink, "A-1", round: 2)
+    expect (first.status(), again.status()) == (200, 200) and again.body == first.body
+    expect refusal(clinic.accept(cy, sink, "A-1", round: 3)) == (409, "key_reused")
+    expect refusal(clinic.accept(clinic.checker, sink, "A-1", round: 2))
+      == (409, "already_accepted")
   })
 }
 

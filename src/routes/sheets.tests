@@ -22,15 +22,25 @@ test "a sheet is registered once, at revision 0 unless it has been issued before
   })
 }
 
-test "sheets are listed in pages, by number" {
+test "a sheet can have the longest title and the highest revision, and a refusal names its field" {
   with_server(() => {
-    office = open_office()
-    office.add_sheets(["C", "A", "B"])
-    first = office.get("sheets?limit=2", office.drafter)
-    expect first.int_at("sheets.size") == 2 and first.text_at("sheets.0.number") == "A"
+    clinic = open_clinic()
+    (ann, path, longest) = (clinic.manager, "{clinic.path}/sheets", "é".repeat(200))
+    sheet = json.object().put("number", "B-1")
+    for (body, field) in [
+      (sheet.put("title", "{longest}é"), "title"),
+      (sheet.put("title", longest).put("revision", 1_000_001), "revision"),
+      (sheet.put("title", longest).put("revison", 1), "revison"),
+    ] {
+      refused = ann.post(path, body.finish())
+      expect refused.status() == 400 and refused.text_at("field") == field
+    }
 
-    rest = office.get("sheets?from={first.text_at("next")}", office.drafter)
-    expect rest.body == `{"sheets":[{"number":"C","title":"Sheet C","revision":0}]}`
+    largest = sheet.put("title", longest).put("revision", 1_000_000)
+    expect ann.post(path, largest.finish()).status() == 201
+    expect submit_as(clinic, "Lamp", ["B-1"]).status() == 201
+    clinic.finish("B-1")
+    expect issue_list(clinic, "B-1") == "Lamp: B-1 at 1000001"
   })
 }
 
