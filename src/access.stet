@@ -130,9 +130,19 @@ pub fn State.put_sheet(edit self, viewer: Viewer, number: Str, take sheet: Sheet
 }
 
 // Whether any change has ever had a markup on this sheet. Even one that a back-out dropped keeps
-// its wording.
+// its wording. Few sheets are removed, and an index for this would take memory for every markup.
 pub fn State.was_named(self, viewer: Viewer, number: Str) -> Bool {
-  @has_wording_on(viewer.project, number)
+  claim result == any id: Text { @wordings.row((viewer.project, id, number)) is not none }
+
+  for row in @wordings.all().under(viewer.project) {
+    (_, id, sheet) = row.key()
+    if sheet == number {
+      prove @wordings.row((viewer.project, id, number)) is not none
+      return true
+    }
+  }
+
+  false
 }
 
 pub fn State.remove_sheet(edit self, viewer: Viewer, number: Str) {

@@ -1,7 +1,9 @@
 // The stored data. Rows are kept in memory, and each change is synced to a log on disk before its
-// response is sent. access.stet, cutting.stet and issuing.stet read and edit the tables, and
-// rules.stet checks every edit.
-part access, cutting, issuing, rules
+// response is sent. access.stet, cutting.stet and issuing.stet read and edit the tables, and the
+// files in rules/ check every edit.
+part access, cutting, issuing
+part rules/terms, rules/people, rules/register, rules/changes, rules/drafting, rules/checking
+part rules/back_outs, rules/issues, rules/cut_offs, rules/roles, rules/limits
 
 import error
 import server/http { SignedIn }
@@ -141,233 +143,22 @@ pub State is saved_state.Stored {
   // This runs after every change, whichever route made it. If a rule is broken, nothing is saved.
   // Routes refuse a bad request themselves, so a rule with no message is only broken by a bug, and
   // then the request gets 500. A rule with a message gets 409 and that text.
+  //
+  // Each subject has a file in rules/, which names its rules and then defines them in that order.
+  // They call none of the helpers that the routes decide by, so that one slip can't get into both.
   fn rules(before: State, after: State, edit tx: Tx) {
     // A new table won't compile until it's listed here, as a reminder to give it rules.
     State { projects: _, people: _, sheets: _, changes: _, wordings: _, issues: _ } = after
 
-    kept_set_by_manager = tx.keeps_rule(
-      "only a project's manager changes its people, though anyone may leave",
-      people_set_by_manager(before, after, tx.user_id),
-    )
-    proved require kept_set_by_manager
-
-    tx.guard_rule(
-      "a project has a manager",
-      keeps_a_manager(before, after),
-      message: "A project needs a manager.",
-    )
-
-    kept_one_holder = tx.keeps_rule(
-      "only a free sheet can be claimed",
-      claims_only_free_sheets(before, after, tx.user_id),
-    )
-    proved require kept_one_holder
-
-    // Whoever hands a markup in was recorded by an earlier write, so this proof needs a fact about
-    // what was stored before.
-    is_by_holder = drafted_by_holder(before, after, tx.user_id)
-    tx.guard_rule("only a sheet's holder drafts on it, and they're recorded", is_by_holder)
-    if not tx.skips_proof {
-      proved require if before.drafts_are_held() { after.drafts_are_held() }
-      proved require if before.drafts_are_held() { is_by_holder }
-    }
-
-    kept_remembered =
-      tx.keeps_rule("a markup's drafters are never forgotten", remembers_drafters(before, after))
-    proved require kept_remembered
-
-    kept_by_another = tx.keeps_rule(
-      "nobody checks their own drafting",
-      checked_by_another(before, after, tx.user_id),
-    )
-    proved require kept_by_another
-
-    kept_whole = tx.keeps_rule(
-      "a change begins undrafted, keeps its sheets, and is final once closed",
-      keeps_changes_whole(before, after),
-    )
-    proved require kept_whole
-
-    kept_others = tx.keeps_rule(
-      "adding a sheet leaves every other markup, and the work on it, as it was",
-      adds_and_nothing_else(before, after),
-    )
-    proved require kept_others
-
-    // An issue list is shown from the current rows, so the next three keep it from changing too.
-    kept_registered = tx.keeps_rule(
-      "a sheet that a change has ever named stays in the register",
-      keeps_named_sheets(before, after),
-    )
-    proved require kept_registered
-
-    kept_names =
-      tx.keeps_rule("names and titles are never rewritten or removed", keeps_names(before, after))
-    proved require kept_names
-
-    kept_wordings = tx.keeps_rule(
-      "each markup has an instruction, which is never rewritten",
-      keeps_wordings(before, after),
-    )
-    proved require kept_wordings
-
-    kept_started_over = tx.keeps_rule(
-      "a back-out starts over on just the markups that were ever claimed",
-      backs_out_all_claimed(before, after),
-    )
-    proved require kept_started_over
-
-    kept_backing_out = tx.keeps_rule(
-      "a back-out is never issued or called off",
-      never_issues_back_out(before, after),
-    )
-    proved require kept_backing_out
-
-    kept_undrawn = tx.keeps_rule(
-      "a change that has been begun can't be withdrawn until its back-out is accepted",
-      withdraws_only_undrawn(before, after),
-    )
-    proved require kept_undrawn
-
-    kept_only_added = tx.keeps_rule(
-      "an issue takes the next number, and never changes",
-      only_adds_issues(before, after),
-    )
-    proved require kept_only_added
-
-    kept_on_all_sheets = tx.keeps_rule(
-      "a change is issued on all of its sheets at once",
-      issued_on_all_sheets(before, after),
-    )
-    proved require kept_on_all_sheets
-
-    kept_listed = tx.keeps_rule(
-      "an issue lists just the changes that go out in it",
-      lists_its_changes(before, after),
-    )
-    proved require kept_listed
-
-    kept_carried = tx.keeps_rule(
-      "each of an issue's sheets carries one of its changes",
-      issues_only_changed_sheets(before, after),
-    )
-    proved require kept_carried
-
-    kept_only_deferred = tx.keeps_rule(
-      "a change that's left on an issued sheet is deferred, and has never been claimed",
-      leaves_only_deferred_behind(before, after),
-    )
-    proved require kept_only_deferred
-
-    kept_all_accepted =
-      tx.keeps_rule("only accepted markups are issued", issues_only_accepted(before, after))
-    proved require kept_all_accepted
-
-    kept_rises_by_one = tx.keeps_rule(
-      "an issue raises each of its sheets' revisions by one",
-      raises_revisions_by_one(before, after),
-    )
-    proved require kept_rises_by_one
-
-    kept_only_by_issue = tx.keeps_rule(
-      "only an issue changes a sheet's revision",
-      revises_only_by_issue(before, after),
-    )
-    proved require kept_only_by_issue
-
-    kept_in_order = tx.keeps_rule(
-      "a markup is claimed before it's handed in, and handed in before it's accepted",
-      skips_no_stage(before, after),
-    )
-    proved require kept_in_order
-
-    kept_until_returned = tx.keeps_rule(
-      "only a return undoes a hand-in, and only what's handed in is returned",
-      undone_only_by_return(before, after),
-    )
-    proved require kept_until_returned
-
-    kept_rounds = tx.keeps_rule(
-      "a return raises a round by one, and no other step of work changes it",
-      counts_rounds(before, after),
-    )
-    proved require kept_rounds
-
-    kept_by_own_people = tx.keeps_rule(
-      "only a project's own people change it",
-      edited_by_own_people(before, after, tx.user_id),
-    )
-    proved require kept_by_own_people
-
-    kept_sheet_roles = tx.keeps_rule(
-      "sheets are registered, removed, claimed and freed by those who may",
-      sheets_edited_in_role(before, after, tx.user_id),
-    )
-    proved require kept_sheet_roles
-
-    kept_change_roles = tx.keeps_rule(
-      "changes are submitted and withdrawn by those who may",
-      changes_edited_in_role(before, after, tx.user_id),
-    )
-    proved require kept_change_roles
-
-    kept_adder_roles = tx.keeps_rule(
-      "only an engineer adds a sheet, and just that markup is in their name",
-      additions_signed_by_engineer(before, after, tx.user_id),
-    )
-    proved require kept_adder_roles
-
-    kept_markup_roles = tx.keeps_rule(
-      "drafters draft, and checkers check",
-      markups_edited_in_role(before, after, tx.user_id),
-    )
-    proved require kept_markup_roles
-
-    kept_until_released = tx.keeps_rule(
-      "only a sheet's holder or a manager puts its markups back",
-      put_back_by_holder(before, after, tx.user_id),
-    )
-    proved require kept_until_released
-
-    kept_issue_roles = tx.keeps_rule(
-      "only a manager makes an issue, in their own name",
-      issues_edited_in_role(before, after, tx.user_id),
-    )
-    proved require kept_issue_roles
-
-    kept_reasons = tx.keeps_rule(
-      "a return's reason is signed by its checker, who didn't draft the markup",
-      reasons_given_by_checker(before, after, tx.user_id),
-    )
-    proved require kept_reasons
-
-    kept_from_growing = tx.keeps_rule(
-      "a running cut-off never gains a change or a sheet",
-      never_adds_to_cut_off(before, after),
-    )
-    proved require kept_from_growing
-
-    kept_waiting =
-      tx.keeps_rule("a deferred change is never claimed", never_claims_deferred(before, after))
-    proved require kept_waiting
-
-    // So nothing outside a cut-off holds up its groups, as `active_changes` claims.
-    if not tx.skips_proof {
-      proved require if before.cut_offs_have_all_begun() { after.cut_offs_have_all_begun() }
-    }
-
-    kept_until_lifted = tx.keeps_rule(
-      "an open change stays in its cut-off until all of that is lifted",
-      lifts_whole_cut_off(before, after),
-    )
-    proved require kept_until_lifted
-
-    kept_cut_off_roles = tx.keeps_rule(
-      "only a manager lifts a cut-off, or makes one in their own name",
-      cut_off_edited_in_role(before, after, tx.user_id),
-    )
-    proved require kept_cut_off_roles
-
-    guard_quotas(before, after, edit tx)
+    guard_people(before, after, edit tx)
+    guard_register(before, after, edit tx)
+    guard_changes(before, after, edit tx)
+    guard_drafting(before, after, edit tx)
+    guard_checking(before, after, edit tx)
+    guard_back_outs(before, after, edit tx)
+    guard_issues(before, after, edit tx)
+    guard_cut_offs(before, after, edit tx)
+    guard_roles(before, after, edit tx)
+    guard_limits(before, after, edit tx)
   }
 }

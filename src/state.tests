@@ -1,4 +1,4 @@
-// These tests break each rule in rules.stet on purpose. The routes never do, so nothing else would
+// These tests break each rule in rules/ on purpose. The routes never do, so nothing else would
 // notice if a rule were weakened.
 import ./core/steering { waiting_sheets }
 import ./routes/drafting
@@ -90,6 +90,12 @@ fn State.force_issue(edit self, ids: List<Text>, sheets: [Str], revision: Int = 
   })
 }
 
+fn door_and_duct_issued() -> State {
+  var state = sample_state()
+  state.force_issue(["door", "duct"], ["A", "B"])
+  state
+}
+
 test "a group is issued whole, and only once it's accepted" {
   expect broken_by("mia", state => state.force_issue(["door", "duct"], ["A", "B"])) == ""
   expect broken_by("mia", state => state.force_issue(["door"], ["A"]))
@@ -134,8 +140,7 @@ test "a revision rises by one for an issue, and for nothing else" {
 }
 
 test "what has been issued is final" {
-  var issued = sample_state()
-  issued.force_issue(["door", "duct"], ["A", "B"])
+  issued = door_and_duct_issued()
   expect broken_by("mia", state => state.issues.remove(("p", 1)), issued)
     == "an issue takes the next number, and never changes"
   expect broken_by(
@@ -146,8 +151,7 @@ test "what has been issued is final" {
 }
 
 test "an issue can't be rewritten, or skip a number" {
-  var issued = sample_state()
-  issued.force_issue(["door", "duct"], ["A", "B"])
+  issued = door_and_duct_issued()
   first = issued.issues.get(("p", 1)) else panic("it has just been made")
 
   rule = "an issue takes the next number, and never changes"
@@ -156,10 +160,8 @@ test "an issue can't be rewritten, or skip a number" {
 }
 
 test "a change can't be removed, or edited once it's issued" {
-  var issued = sample_state()
-  issued.force_issue(["door", "duct"], ["A", "B"])
-
-  rule = "a change begins undrafted, keeps its sheets, and is final once closed"
+  issued = door_and_duct_issued()
+  rule = "a change keeps its title and its submission, and is final once closed"
   expect broken_by("mia", state => state.changes.remove(("p", each("door", "sign"))), issued)
     == rule
   expect rule == broken_by("mia", state => {
@@ -167,20 +169,34 @@ test "a change can't be removed, or edited once it's issued" {
   }, issued)
 }
 
-test "nothing that an issue list shows can be rewritten" {
-  var issued = sample_state()
-  issued.force_issue(["door", "duct"], ["A", "B"])
-  expect "names and titles are never rewritten or removed" == broken_by(
+test "an issue's project can't be removed, nor its manager renamed" {
+  issued = door_and_duct_issued()
+  rule = "projects and people are never removed, and people keep their names"
+  expect broken_by("mia", state => state.projects.remove("p"), issued) == rule
+  expect rule == broken_by("mia", state => {
+    expect state.people.update(("p", "mia"), person => { person.name = "max" })
+  }, issued)
+}
+
+test "a sheet's title can't be rewritten" {
+  expect "a sheet keeps its title for as long as it's in the register" == broken_by(
     "mia",
-    state => match each(0..6) {
-      0 => expect state.sheets.update(("p", "A"), sheet => { sheet.title = "Roof" })
-      1 => expect state.people.update(("p", "mia"), person => { person.name = "max" })
-      2 => state.projects.remove("p")
-      3 => expect state.changes.update(("p", "sign"), change => { change.title = "Lamp" })
-      4 => expect state.changes.update(("p", "sign"), change => { change.submitted_by = "pat" })
+    state => {
+      expect state.sheets.update(("p", "A"), sheet => { sheet.title = "Roof" })
+    },
+    door_and_duct_issued(),
+  )
+}
+
+test "an open change's title and submission can't be rewritten" {
+  expect "a change keeps its title and its submission, and is final once closed" == broken_by(
+    "mia",
+    state => match each(0..3) {
+      0 => expect state.changes.update(("p", "sign"), change => { change.title = "Lamp" })
+      1 => expect state.changes.update(("p", "sign"), change => { change.submitted_by = "pat" })
       else => expect state.changes.update(("p", "sign"), change => { change.submitted_at += 1s })
     },
-    issued,
+    door_and_duct_issued(),
   )
 }
 
@@ -198,26 +214,27 @@ test "a sheet can't be removed once a change has named it, whatever became of th
 }
 
 test "an instruction is never rewritten, and a return's reason only while its change is open" {
-  rule = "each markup has an instruction, which is never rewritten"
+  rule = "an instruction is never rewritten, nor any wording once its change is closed"
   key: (Text, Text, Text) = ("p", "door", "A")
   expect broken_by("eve", state => state.wordings.put(key, Wording { instruction: "Erase" }))
     == rule
   expect broken_by("eve", state => state.wordings.remove(key)) == rule
-  expect broken_by("eve", state => state.changes.put(("p", "new"), change_on(["A"], Markup())))
-    == rule
 
-  var issued = sample_state()
-  issued.force_issue(["door", "duct"], ["A", "B"])
+  issued = door_and_duct_issued()
   returned = Wording { instruction: "Redraw", last_return: Return { by: "cy", reason: "Too wide" } }
   expect broken_by("cy", state => state.wordings.put(key, returned)) == ""
   expect broken_by("cy", state => state.wordings.put(key, returned), issued) == rule
 }
 
-test "a change can't arrive already accepted, or on a sheet that isn't registered" {
+test "a change can't arrive already accepted, on a sheet that isn't registered, or with no instruction" {
+  rule = "a change begins with each markup pending, on a registered sheet and with an instruction"
   expect broken_by("eve", state => state.add_worded("new", change_on(["A"], Markup()))) == ""
   for change in [change_on(["A"], accepted_markup()), change_on(["Z"], Markup())] {
-    expect broken_by("eve", state => state.add_worded("new", change)).contains("begins undrafted")
+    expect broken_by("eve", state => state.add_worded("new", change)) == rule
   }
+
+  expect broken_by("eve", state => state.changes.put(("p", "new"), change_on(["A"], Markup())))
+    == rule
 }
 
 fn State.force_addition(edit self, id: Str, sheet: Str, engineer: Text? = "eve") {
@@ -244,15 +261,17 @@ test "a change gains one registered sheet at a time, last and undrafted, and los
       6 => state.set_sheets("sign", ["A"])
       else => state.force_withdrawal("sign")
     }
-  }).contains("keeps its sheets")
+  }).contains("only gains a sheet by an addition")
 }
 
 test "a change gains no sheet once it's closed, or being backed out" {
   var before = door_nearly_backed_out()
   before.force_withdrawal("sign")
   before.force_issue(["duct"], ["B"])
-  expect broken_by("eve", state => state.force_addition(each("door", "duct", "sign"), "E"), before)
-    .contains("keeps its sheets")
+  expect broken_by("eve", state => state.force_addition(each("duct", "sign"), "E"), before)
+    .contains("is final once closed")
+  expect broken_by("eve", state => state.force_addition("door", "E"), before)
+    .contains("only gains a sheet by an addition")
 }
 
 test "an added markup needs an instruction of its own" {
@@ -262,7 +281,7 @@ test "an added markup needs an instruction of its own" {
   }
 
   expect broken_by("eve", state => state.set_markup("sign", "A", Markup()), before)
-    == "a change begins undrafted, keeps its sheets, and is final once closed"
+    == "a change only gains a sheet by an addition, and only loses one as a back-out begins"
 }
 
 test "an addition touches no other markup, reason or claim, even one that its sender could" {
@@ -419,7 +438,7 @@ test "a back-out ends when all of it is accepted, and in no other way" {
   expect broken_by("eve", state => state.force_withdrawal("door"), before)
     .contains("until its back-out is accepted")
   expect broken_by("cy", state => state.force_back_out("door", done[..1], :withdrawn), before)
-    .contains("keeps its sheets")
+    .contains("only loses one as a back-out begins")
 
   rule = "a back-out is never issued or called off"
   expect broken_by("mia", state => state.force_issue(["door", "duct"], ["A", "B"]), before) == rule
@@ -434,7 +453,8 @@ test "a back-out's work can't be undone by starting it again, and no change arri
     .contains("only a return undoes a hand-in")
 
   backed_out = Change { ..change_on(["A"], Markup()), back_out: true }
-  expect broken_by("eve", state => state.add_worded("new", backed_out)).contains("begins undrafted")
+  expect broken_by("eve", state => state.add_worded("new", backed_out))
+    .contains("begins with each markup pending")
 }
 
 test "a markup can't skip a stage" {
@@ -474,7 +494,7 @@ test "a round rises by one for a return or a back-out, and for nothing else" {
   }
 
   expect broken_by("eve", state => state.add_worded("new", change_on(["A"], twice)))
-    .contains("begins undrafted")
+    .contains("begins with each markup pending")
 
   rule = "a return raises a round by one, and no other step of work changes it"
   expect broken_by("dan", state => state.set_markup("vent", "C", started_over())) == rule
