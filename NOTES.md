@@ -11,7 +11,7 @@ None.
 5. An issue list names just the changes that went out in it, and never changes once it's made. Nor do the titles, names and instructions behind it.
 6. A sheet that any change has ever named stays in the register.
 7. Two drafters never hold the same sheet.
-8. The limit on drafters never keeps a waiting markup from a drafter who has claimed it before.
+8. The limit on takeovers never keeps a waiting markup from a drafter who has claimed it before.
 9. A verdict only counts for the round that it names, and no markup has the same round for two hand-ins.
 10. Adding a sheet to a change leaves every other markup, and the work done on it, as it was.
 11. A begun change is withdrawn only after every markup of it that was ever claimed has been handed in again since the back-out began, and accepted by someone who never drafted it. Until then, none of those sheets is issued, and the change itself never is.
@@ -31,9 +31,9 @@ These are the ones that neither SPEC.md nor README.md gives.
 
 ### The queue and drafting
 - "Nearly finished" means the least work left, so the group with the fewest markups not yet accepted comes first, among a cut-off's groups and then among the rest. A tie goes to the one with fewer that need a drafter, and then to the one with the oldest change. Within a group, the queue goes by sheet number. The order is only advice, so a drafter may claim any free sheet, as they'll need to if small groups keep passing a large one.
-- A claim covers the markups that were waiting when it was made, apart from any that the limit on drafters leaves out. Its holder adds later ones by claiming the sheet again, and gets the limit's 409 if it leaves out all of those.
+- A claim covers the markups that were waiting when it was made, apart from any that the limit on takeovers leaves out. Its holder adds later ones by claiming the sheet again, and gets the limit's 409 if it leaves out all of those.
 - A claim doesn't expire.
-- `GET /queue` is the same for everyone, so at the limit on drafters it may list sheets and count markups that its reader can't take.
+- `GET /queue` is the same for everyone, so at the limit on takeovers it may list sheets and count markups that its reader can't take.
 
 ### Checking and issuing
 - A checker may judge a change that they submitted or added to, or a markup on a sheet where they drafted other markups. If every checker has drafted a markup, it waits until a manager adds another checker.

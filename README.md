@@ -82,7 +82,7 @@ call $ann POST $p/issues '{"sheets":["A-101"]}'   # A-101 goes out at revision 3
 - A sheet's number has up to 32 capitals, digits, dots, hyphens and underscores. A title has up to 200 characters, an instruction or a reason 2,000, and a change 500 markups. A submission has to fit in 2 MB.
 - To correct a sheet, remove it and register it again. Once a change has named it, that gets 409 `sheet_in_use`, even after a withdrawal or a back-out.
 - A member can create 100 projects. Each can have 10,000 sheets in its register. Over its whole life, it can have 1,000 people and 200,000 markups, of which 10,000 may be open at once, and 500 on one sheet.
-- A project's open markups can have 100,000 drafters between them, not counting each one's first. A claim that would pass that takes just the waiting markups that its drafter has claimed before, or nobody has, and gets 409 if there are none. `POST /queue/claim` passes over such sheets, and gets that 409 only if the queue has no others. So at the limit, a markup waits for one of its earlier drafters, whom a manager may have to bring back.
+- A *takeover* is a claim of a markup by someone new to it, after its first drafter. A project's open markups can have 100,000 between them. A claim that would pass that takes just the waiting markups that its drafter has claimed before, or nobody has, and gets 409 if there are none. `POST /queue/claim` passes over such sheets, and gets that 409 only if the queue has no others. So at the limit, a markup waits for one of its earlier drafters, whom a manager may have to bring back.
 
 ### Adding a missed sheet
 
@@ -212,7 +212,7 @@ A project keeps a manager, and it and its changes stay within their limits.
 - That only a checker can list the checks.
 - The order of the groups, the queue and the checks, and the counts in them and in a cut-off's `outstanding`.
 - That `wrong_round` comes after a verdict's other refusals.
-- When a claim is partial, and which sheets `POST /queue/claim` passes over. So it's only tested that the limit on drafters never keeps a markup from one of its earlier drafters.
+- When a claim is partial, and which sheets `POST /queue/claim` passes over. So it's only tested that the limit on takeovers never keeps a markup from one of its earlier drafters.
 - Changing a password, and how long sessions and idempotency keys last.
 - That a drafter's sheets are freed when they lose that role or leave.
 - Reading `JOIN_KEY` and the `join-key` header.

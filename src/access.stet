@@ -1,4 +1,5 @@
-// With cutting.stet and issuing.stet, the only ways for a handler to read or edit the tables.
+// With claiming.stet, cutting.stet and issuing.stet, the only ways for a handler to read or edit
+// the tables.
 part of state
 
 // One of a project's people. Only this module can make one.
@@ -222,91 +223,6 @@ pub fn State.add_change(edit self, viewer: Viewer, id: Str, take change: Change)
 
 pub fn State.put_change(edit self, viewer: Viewer, id: Str, take change: Change) {
   @changes.put((viewer.project, id), change)
-}
-
-// The same for several sheets, with each id once.
-fn State.open_ids_on_any(self, viewer: Viewer, sheets: [Text]) -> Set<Text> {
-  claim every id: Text {
-    result.has(id) == any sheet in sheets { @is_open_on(viewer.project, id, sheet) }
-  }
-
-  Set.of(sheets.flat_map(sheet => @open_ids_on(viewer, sheet)))
-}
-
-// Those of them that aren't deferred.
-fn State.active_ids_on_any(self, viewer: Viewer, sheets: [Text]) -> Set<Text> {
-  claim every id: Text {
-    result.has(id)
-      == (@changes.row((viewer.project, id)) is some(change)
-        and not @defers(viewer.project, change)
-        and any sheet in sheets { @is_open_on(viewer.project, id, sheet) })
-  }
-
-  var ids = @open_ids_on_any(viewer, sheets)
-  if @has_cut_off(viewer) {
-    ids.retain(id => @change(viewer, id) is some(change) and not @is_deferred(viewer, change))
-  }
-
-  ids
-}
-
-// Takes a step on each open markup of these sheets that's due for it and isn't deferred, and
-// returns whether there were any. There may be thousands of sheets, so it saves each change just
-// once.
-pub fn State.step_markups(edit self, viewer: Viewer, step: Step, sheets: Set<Text>) -> Bool {
-  claim identical(self, State { ..old self, changes: @changes })
-  claim every key: (Text, Text) {
-    if key.0 == viewer.project
-        and (old @changes).row(key) is some(was)
-        and was.status == :open
-        and not (old self).defers(viewer.project, was) {
-      @changes.row(key) is some(now) and now.is_after(was, step, sheets)
-    } else {
-      identical(@changes.row(key), (old @changes).row(key))
-    }
-  }
-
-  ids = @active_ids_on_any(viewer, sheets.keys())
-  var were_due = false
-  for id in ids {
-    invariant every key: (Text, Text) {
-      if key.0 == viewer.project and ids.has(key.1) and not _rest.has(key.1) {
-        (old @changes).row(key) is some(was)
-          and @changes.row(key) is some(now)
-          and now.is_after(was, step, sheets)
-      } else {
-        identical(@changes.row(key), (old @changes).row(key))
-      }
-    }
-
-    var change = @change(viewer, id) else panic("the index has just found it")
-    if not change.take_step(step, sheets) { continue }
-
-    @put_change(viewer, id, change)
-    were_due = true
-  }
-
-  were_due
-}
-
-// How many more takeovers the project's open markups can have. It may have been saved with too
-// many.
-pub fn State.room_for_takeovers(self, viewer: Viewer) -> Size {
-  max(max_takeovers - @changes.sum_by(it => it.open_takeovers, viewer.project), 0)
-}
-
-// Whether this drafter can claim all that's waiting on a sheet, and stay within the limit.
-pub fn State.has_room_to_claim(self, drafter: Viewer, sheet: Str) -> Bool {
-  (ids, room) = (@open_ids_on(drafter, sheet), @room_for_takeovers(drafter))
-  if ids.size <= room { return true }  // This far from the limit, no change has to be read.
-
-  var takeovers = 0
-  for id in ids {
-    change = @change(drafter, id) else panic("the index has just found it")
-    if change.markups[sheet].is_takeover_by(drafter.id) { takeovers += 1 }
-  }
-
-  takeovers <= room
 }
 
 pub fn State.wording(self, viewer: Viewer, change: Str, sheet: Str) -> Wording {

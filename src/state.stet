@@ -1,7 +1,7 @@
 // The stored data. Rows are kept in memory, and each change is synced to a log on disk before its
-// response is sent. access.stet, cutting.stet and issuing.stet read and edit the tables, and the
-// files in rules/ check every edit.
-part access, cutting, issuing
+// response is sent. access.stet, claiming.stet, cutting.stet and issuing.stet read and edit the
+// tables, and the files in rules/ check every edit.
+part access, claiming, cutting, issuing
 part rules/terms, rules/people, rules/register, rules/changes, rules/drafting, rules/checking
 part rules/back_outs, rules/issues, rules/cut_offs, rules/roles, rules/limits
 
@@ -16,7 +16,7 @@ import ./core/issue { Issue, changes_to_issue, is_accepted, require_changes_on }
 import ./core/markup { Markup, Step }
 import ./core/roles { Action, Role, may }
 import ./core/sheet { Sheet }
-import ./core/takeovers { max_takeovers }
+import ./core/takeovers { Share, Waiting, max_takeovers }
 import ./core/words { Remark, Title }
 
 pub data Project { name: Title, created_by: Text }

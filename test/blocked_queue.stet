@@ -1,4 +1,4 @@
-// The owner's cases of claiming from the queue at the limit on drafters, and then of changing a
+// The owner's cases of claiming from the queue at the limit on takeovers, and then of changing a
 // password while holding a sheet.
 import exec
 import json

@@ -1,4 +1,4 @@
-// The owner's case of a sheet whose markups have different drafters, at the limit on drafters.
+// The owner's case of a sheet whose markups have different drafters, at the limit on takeovers.
 import exec
 import settings
 import tasks

@@ -46,10 +46,13 @@ pub fn claim_sheet(edit state: State, drafter: Viewer, number: Str) -> Response 
     fail error.conflict("another drafter holds this sheet", code: "sheet_held")
   }
 
-  has_room = state.has_room_to_claim(drafter, number)
-  step: Step = if has_room { :begin(drafter.id) } else { :begin_without_takeover(drafter.id) }
+  step: Step = match state.share_of(drafter, number) {
+    :all => :begin(drafter.id)
+    :all_but_takeovers => :begin_without_takeover(drafter.id)
+    :nothing => fail too_many_takeovers()
+  }
+
   has_begun = state.step_markups(drafter, step, just(number))
-  if not has_begun and not has_room { fail too_many_takeovers() }
   if not has_begun and sheet.holder is none {
     fail error.conflict("no markup on this sheet needs a drafter", code: "nothing_to_draft")
   }

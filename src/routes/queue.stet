@@ -6,7 +6,7 @@ import server/http { Request, Response, SignedIn }
 import server/verbs { Verbs }
 import /src/core/change { OpenChange }
 import /src/core/steering { Progress, Ranked, rank_groups, waiting_sheets }
-import /src/core/takeovers { blocked_sheets }
+import /src/core/takeovers { waiting_by_sheet }
 import /src/state { State, Viewer, database }
 import ./drafting
 import ./paging { PageSize }
@@ -88,8 +88,9 @@ pub fn claim_best(edit state: State, drafter: Viewer) -> Response {
     fail error.conflict("the queue is empty", code: "nothing_to_draft")
   }
 
-  blocked = blocked_sheets(active, drafter.id, state.room_for_takeovers(drafter))
-  best = sheets.first_where(sheet => not blocked.has(sheet.number))
+  // This gives each sheet's `share_of` in one pass, where asking for each would reread its changes.
+  (waiting, room) = (waiting_by_sheet(active, drafter.id), state.room_for_takeovers(drafter))
+  best = sheets.first_where(sheet => waiting[sheet.number].share(room) is not :nothing)
     else fail drafting.too_many_takeovers()
   drafting.claim_sheet(edit state, drafter, best.number)
 }

@@ -51,8 +51,10 @@ fn guard_limits(before: State, after: State, edit tx: Tx) {
     message: "This change has too many markups.",
   )
 
-  // Each takeover adds a name that later steps of work have to rewrite. A project that was saved
-  // with more than this can still finish its work.
+  // The routes keep to this limit by themselves, so that a claim can be partial. The figure is
+  // written again here so that a slip in `max_takeovers` can't change both, and the message is the
+  // routes' own so that a client would see no difference. A project that was saved with more than
+  // this can still finish its work.
   tx.guard_rule(
     "a project's open markups have at most 100,000 takeovers",
     after.changes.all_changes(before.changes, ((project, _), _, _) => {

@@ -52,15 +52,6 @@ fn piled_up(changes: Int, width: Int, markup: Markup) -> State {
   state
 }
 
-fn broken_by_claiming_e(drafter: Str, take before: State) -> Text {
-  before.hire(drafter, [:drafter])
-  broken_by(drafter, state => {
-    viewer = Viewer { id: drafter, project: "p", roles: [:drafter] }
-    expect state.step_markups(viewer, :begin(drafter), Set.of([Text("E")]))
-    expect state.sheets.update(("p", "E"), sheet => { sheet.holder = drafter })
-  }, before)
-}
-
 // A step of work may read and rewrite every name that's recorded on a project's open changes.
 test "whatever a backlog's shape, claims can't grow it past what one write can handle" {
   (changes, width) = each((500, 1), (499, 20), (99, 100), (19, 500), (1, 500))

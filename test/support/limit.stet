@@ -1,4 +1,4 @@
-// Brings a project on the built server to its limit of 100,000 drafters.
+// Brings a project on the built server to its limit of 100,000 takeovers.
 import json
 import tasks
 import web
