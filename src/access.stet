@@ -151,7 +151,6 @@ pub fn State.remove_sheet(edit self, viewer: Viewer, number: Str) {
 }
 
 // ## Changes
-// Ids are in the order of submission, so each of these lists has the oldest change first.
 
 pub fn State.change(self, viewer: Viewer, id: Str) -> Change? { @changes.get((viewer.project, id)) }
 
@@ -168,6 +167,34 @@ pub fn State.open_change(self, viewer: Viewer, id: Str) -> Change {
 
   change
 }
+
+pub fn State.add_change(edit self, viewer: Viewer, id: Str, take change: Change) {
+  @changes.insert((viewer.project, id), change)
+}
+
+pub fn State.put_change(edit self, viewer: Viewer, id: Str, take change: Change) {
+  @changes.put((viewer.project, id), change)
+}
+
+// Adds a sheet to an open change that isn't being backed out, and returns the change as it now is.
+pub fn State.add_markup(
+  edit self,
+  engineer: Viewer,
+  id: Str,
+  sheet: Str,
+  instruction: Remark,
+) -> Change {
+  var change = @change(engineer, id) else panic("the caller has just found it")
+
+  // allow(slow-guard): the check only loops over a back-out, and this isn't one.
+  change.markups[sheet] = Markup()
+  @put_change(engineer, id, change)
+  @wordings.insert((engineer.project, id, sheet), Wording { instruction, added_by: engineer.id })
+  change
+}
+
+// ## Finding changes
+// Ids are in the order of submission, so each of these lists has the oldest change first.
 
 pub fn State.changes_with(
   self,
@@ -217,13 +244,7 @@ pub fn State.has_open_changes_on(self, viewer: Viewer, sheet: Str) -> Bool {
   @changes.count_by(it => it.open_on_sheet, (viewer.project, sheet)) > 0
 }
 
-pub fn State.add_change(edit self, viewer: Viewer, id: Str, take change: Change) {
-  @changes.insert((viewer.project, id), change)
-}
-
-pub fn State.put_change(edit self, viewer: Viewer, id: Str, take change: Change) {
-  @changes.put((viewer.project, id), change)
-}
+// ## Wordings
 
 pub fn State.wording(self, viewer: Viewer, change: Str, sheet: Str) -> Wording {
   @wordings.get((viewer.project, change, sheet)) else panic("every markup has its wording")
@@ -231,23 +252,6 @@ pub fn State.wording(self, viewer: Viewer, change: Str, sheet: Str) -> Wording {
 
 pub fn State.add_wording(edit self, viewer: Viewer, change: Str, sheet: Str, instruction: Remark) {
   @wordings.insert((viewer.project, change, sheet), Wording { instruction })
-}
-
-// Adds a sheet to an open change that isn't being backed out, and returns the change as it now is.
-pub fn State.add_markup(
-  edit self,
-  engineer: Viewer,
-  id: Str,
-  sheet: Str,
-  instruction: Remark,
-) -> Change {
-  var change = @change(engineer, id) else panic("the caller has just found it")
-
-  // allow(slow-guard): the check only loops over a back-out, and this isn't one.
-  change.markups[sheet] = Markup()
-  @put_change(engineer, id, change)
-  @wordings.insert((engineer.project, id, sheet), Wording { instruction, added_by: engineer.id })
-  change
 }
 
 pub fn State.record_return(edit self, checker: Viewer, change: Str, sheet: Str, reason: Remark) {

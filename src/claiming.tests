@@ -1,6 +1,6 @@
 // Claims at the limit on takeovers, by number and from the queue. A scene would take minutes to get
 // there, so these call the routes' functions on a made-up State.
-import ./core/steering { waiting_sheets }
+import ./core/steering { rank_groups }
 import ./routes/drafting
 import ./routes/queue
 
@@ -110,8 +110,9 @@ test "near the limit, a claim takes all that fits, or else all that adds nothing
 ) {
   before = near_the_limit(backlog, room)
   viewer = Viewer { id: drafter.name, project: "p", roles: [:drafter] }
-  asked_for = waiting_sheets(before.active_changes(viewer))
-    .map(waiting => waiting.number)
+  asked_for = rank_groups(before.active_changes(viewer))
+    .flat_map(ranked => ranked.waiting_sheets())
+    .map(((sheet, _)) => sheet)
     .filter(sheet => named is none or named?.name == sheet)
   due = asked_for
       .map(sheet => due_to(drafter, sheet, backlog, room))

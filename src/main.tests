@@ -5,8 +5,7 @@ import server/request_search
 import server/scenarios { TestClient, anonymous, as_user }
 import server/two_worlds
 import ./office {
-  Office, change_body, markup_body, new_office, open_office, refusal, send_passwords, sign_up,
-  with_server,
+  Office, change_body, markup_body, new_office, open_office, send_passwords, sign_up, with_server,
 }
 
 fn set_up_customer(name: Str) -> Customer {

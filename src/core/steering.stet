@@ -99,29 +99,15 @@ pub proof fn shown_groups_are_issued(open: [OpenChange], sheet: Text) {
   }
 }
 
-// `markups` is how many are waiting for a drafter, and `left_in_group` how many in the sheet's
-// group are not yet accepted.
-pub data WaitingSheet { number: Text, markups: Int, left_in_group: Int }
+// Each of the group's sheets that has markups for a drafter, and how many. They go by number.
+pub fn Ranked.waiting_sheets(self) -> List<(Text, Int)> {
+  var waiting = List<(Text, Int)>()
+  if @progress.to_draft == 0 { return waiting }
 
-// The sheets that have markups for a drafter, best first. Within a group they go by number.
-pub fn waiting_sheets(open: [OpenChange]) -> List<WaitingSheet> {
-  var waiting = List<WaitingSheet>()
-  for Ranked { group, progress, .. } in rank_groups(open) {
-    var counts = Map<Text, Int>()
-    for entry in group.changes {
-      for sheet, markup in entry.change.markups {
-        if markup.needs_drafter() { counts.increment(sheet) }
-      }
-    }
-
-    for number in counts.keys().sorted() {
-      waiting.push(WaitingSheet {
-        number,
-        markups: counts[number],
-        left_in_group: progress.unaccepted(),
-      })
-    }
+  for number, progress in progress_by_sheet(@group.changes) {
+    if progress.to_draft > 0 { waiting.push((number, progress.to_draft)) }
   }
 
+  waiting.sort()
   waiting
 }

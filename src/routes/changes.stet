@@ -7,7 +7,7 @@ import /src/core/change { Change, Status }
 import /src/core/markup { Markup }
 import /src/core/sheet { SheetNumber }
 import /src/core/words { Remark, Title }
-import /src/state { Wording, database }
+import /src/state { database }
 import ./paging { PageSize }
 import ./repeats { write_in }
 import ./views { ChangeView, show_change }

@@ -6,7 +6,7 @@ import server/verbs { Verbs }
 import /src/core/change { Change }
 import /src/core/markup { Verdict }
 import /src/core/words { Remark }
-import /src/state { Return, State, Viewer, Wording }
+import /src/state { State, Viewer }
 import ./repeats { write_in }
 import ./views { show_markup }
 

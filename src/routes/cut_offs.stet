@@ -7,7 +7,7 @@ import /src/core/sheet { SheetNumber }
 import /src/core/steering { Progress, progress_by_sheet }
 import /src/state { State, Viewer, database }
 import ./repeats { write_in }
-import ./views { ChangeName, name_change }
+import ./views { ChangeName, holder_name, name_change }
 
 pub fn add_routes(edit router: http.Router<Text>) {
   // These are enough to name every sheet and every open change of a project at once.
@@ -85,7 +85,7 @@ fn show_cut_off(state: State, viewer: Viewer) -> CutOffView {
     if progress[number].is_ready() { continue }
 
     Progress { to_draft, being_drafted, to_check, .. } = progress[number]
-    held_by = state.known_sheet(viewer, number).holder.map(holder => state.name_of(viewer, holder))
+    held_by = holder_name(state, viewer, state.known_sheet(viewer, number))
     outstanding.push(Outstanding { number, held_by, to_draft, being_drafted, to_check })
   }
 

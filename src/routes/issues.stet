@@ -4,7 +4,7 @@ import json { Json }
 import server/http { Created, Reply, Request, Response, SignedIn }
 import server/verbs { Verbs }
 import /src/core/issue { Issue, NotAccepted, NothingToIssue }
-import /src/core/sheet { Sheet, SheetNumber }
+import /src/core/sheet { SheetNumber }
 import /src/state { State, Viewer, database }
 import ./paging { Paging }
 import ./repeats { write_in }

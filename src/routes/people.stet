@@ -4,7 +4,7 @@ import json { Json }
 import server/http { Request, Response, SignedIn }
 import server/verbs { Verbs }
 import /src/core/roles { Role, is_demotion }
-import /src/state { Person, State, Viewer, database }
+import /src/state { database }
 import ./drafting
 import ./repeats { withhold_if_left, write_in }
 

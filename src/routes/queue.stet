@@ -5,7 +5,7 @@ import json { Json }
 import server/http { Request, Response, SignedIn }
 import server/verbs { Verbs }
 import /src/core/change { OpenChange }
-import /src/core/steering { Progress, Ranked, rank_groups, waiting_sheets }
+import /src/core/steering { Progress, Ranked, rank_groups }
 import /src/core/takeovers { waiting_by_sheet }
 import /src/state { State, Viewer, database }
 import ./drafting
@@ -51,22 +51,22 @@ fn list_groups(caller: SignedIn<Text>, request: Request, project: Str) -> GroupL
 // The next two lists are reordered by each step of work, so they have a top and no later pages.
 data Top is http.Query { limit: PageSize = 50 }
 
+// `markups` is how many are waiting for a drafter, and `left_in_group` how many in the sheet's
+// group are not yet accepted.
 data QueuedSheet { number: Text, title: Text, markups: Int, left_in_group: Int }
 data Queue is Json { sheets: List<QueuedSheet>, total: Int }
 
 // The sheets that are free to claim, best first.
 fn free_sheets(state: State, viewer: Viewer, active: [OpenChange]) -> List<QueuedSheet> {
   var free = List<QueuedSheet>()
-  for waiting in waiting_sheets(active) {
-    sheet = state.known_sheet(viewer, waiting.number)
-    if sheet.holder is not none { continue }
+  for ranked in rank_groups(active) {
+    left_in_group = ranked.progress.unaccepted()
+    for (number, markups) in ranked.waiting_sheets() {
+      sheet = state.known_sheet(viewer, number)
+      if sheet.holder is not none { continue }
 
-    free.push(QueuedSheet {
-      number: waiting.number,
-      title: sheet.title,
-      markups: waiting.markups,
-      left_in_group: waiting.left_in_group,
-    })
+      free.push(QueuedSheet { number, title: sheet.title, markups, left_in_group })
+    }
   }
 
   free

@@ -9,7 +9,7 @@ import /src/core/words { Title }
 import /src/state { State, Viewer, database }
 import ./paging { Paging }
 import ./repeats { write_in }
-import ./views { SheetView, show_sheet }
+import ./views { SheetView, holder_name, show_sheet }
 
 pub fn add_routes(edit router: http.Router<Text>) {
   router.write("POST /projects/:project/sheets", add)
@@ -26,7 +26,7 @@ data SheetSummary is Json { number: Text, title: Text, revision: Int, held_by: T
 data SheetList is Json { sheets: List<SheetSummary>, next: Text? }
 
 fn summarize(state: State, viewer: Viewer, number: Str, sheet: Sheet) -> SheetSummary {
-  held_by = sheet.holder.map(holder => state.name_of(viewer, holder))
+  held_by = holder_name(state, viewer, sheet)
   SheetSummary { number, title: sheet.title, revision: sheet.revision, held_by }
 }
 

@@ -80,6 +80,10 @@ pub fn show_change(state: State, viewer: Viewer, id: Str, change: Change) -> Cha
   }
 }
 
+pub fn holder_name(state: State, viewer: Viewer, sheet: Sheet) -> Text? {
+  sheet.holder.map(holder => state.name_of(viewer, holder))
+}
+
 // A sheet, with the markups of every open change that affects it and isn't deferred.
 pub data SheetView is Json {
   number: Text,
@@ -102,7 +106,7 @@ pub fn show_sheet(state: State, viewer: Viewer, number: Str, sheet: Sheet) -> Sh
     number,
     title: sheet.title,
     revision: sheet.revision,
-    held_by: sheet.holder.map(holder => state.name_of(viewer, holder)),
+    held_by: holder_name(state, viewer, sheet),
     markups,
   }
 }
