@@ -160,5 +160,12 @@ pub State is saved_state.Stored {
     guard_cut_offs(before, after, edit tx)
     guard_roles(before, after, edit tx)
     guard_limits(before, after, edit tx)
+
+    // These are about all of the stored rows, so they're proved and never run. Keep them here: the
+    // subjects' `proved require` lines only reach the routes if this function has one of its own.
+    if not tx.skips_proof {
+      proved require if before.drafts_are_held() { after.drafts_are_held() }
+      proved require if before.cut_offs_have_all_begun() { after.cut_offs_have_all_begun() }
+    }
   }
 }

@@ -12,11 +12,6 @@ inline fn guard_cut_offs(before: State, after: State, edit tx: Tx) {
     tx.keeps_rule("a deferred change is never claimed", never_claims_deferred(before, after))
   proved require kept_waiting
 
-  // So nothing outside a cut-off holds up its groups, as `active_changes` claims.
-  if not tx.skips_proof {
-    proved require if before.cut_offs_have_all_begun() { after.cut_offs_have_all_begun() }
-  }
-
   kept_until_lifted = tx.keeps_rule(
     "an open change stays in its cut-off until all of that is lifted",
     lifts_whole_cut_off(before, after),
@@ -46,7 +41,16 @@ inline fn never_claims_deferred(before: State, after: State) -> Bool {
   })
 }
 
-// Every begun change on a closed sheet is in the cut-off.
+inline fn lifts_whole_cut_off(before: State, after: State) -> Bool {
+  after.changes.all_changes(before.changes, ((project, _), was, now) => {
+    was?.cut_off is none
+      or now?.cut_off is not none
+      or after.changes.count_by(it => it.cut_off, project) == 0
+  })
+}
+
+// Every begun change on a closed sheet is in the cut-off. So nothing outside a cut-off holds up its
+// groups, as `active_changes` claims. `State.rules` has every write keep this true.
 spec fn State.cut_offs_have_all_begun(self) -> Bool {
   every project: Text, id: Text, sheet: Text {
     if @changes.row((project, id)) is some(change)
@@ -64,12 +68,4 @@ pub proof fn holds_with_no_cut_off(state: State) {
   claim if every project: Text, id: Text { not state.is_cut_off(project, id) } {
     state.cut_offs_have_all_begun()
   }
-}
-
-inline fn lifts_whole_cut_off(before: State, after: State) -> Bool {
-  after.changes.all_changes(before.changes, ((project, _), was, now) => {
-    was?.cut_off is none
-      or now?.cut_off is not none
-      or after.changes.count_by(it => it.cut_off, project) == 0
-  })
 }

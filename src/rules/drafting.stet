@@ -13,7 +13,6 @@ inline fn guard_drafting(before: State, after: State, edit tx: Tx) {
   is_by_holder = drafted_by_holder(before, after, tx.user_id)
   tx.guard_rule("only a sheet's holder drafts on it, and they're recorded", is_by_holder)
   if not tx.skips_proof {
-    proved require if before.drafts_are_held() { after.drafts_are_held() }
     proved require if before.drafts_are_held() { is_by_holder }
   }
 
@@ -44,7 +43,8 @@ inline fn drafted_by_holder(before: State, after: State, user: Str) -> Bool {
   })
 }
 
-// While a markup is being drafted, its sheet is held by one of its recorded drafters.
+// While a markup is being drafted, its sheet is held by one of its recorded drafters. `State.rules`
+// has every write keep this true.
 spec fn State.drafts_are_held(self) -> Bool {
   every project: Text, id: Text, sheet: Text {
     if @changes.row((project, id)) is some(change)
