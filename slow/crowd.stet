@@ -1,13 +1,11 @@
 // Passes sheets from drafter to drafter until the server refuses, or a whole project's people have
 // had a turn. Each is recorded on every markup that they claim, and the work still has to go out.
 // It takes about four minutes.
-import exec
 import json
-import settings
 import tasks
 import web
 import /test/support/built {
-  add_sheets, call, change_body, new_project, send, sign_up, start, text_in, timed,
+  add_sheets, call, change_body, new_project, send, sign_up, text_in, timed, with_server,
 }
 
 // Every change is on every sheet. `turns` is how many drafters get to claim them all.
@@ -74,22 +72,17 @@ fn work_through(pile: Pile, crowd: Crowd) {
 }
 
 fn main() {
-  url = settings.url("URL") else panic("URL isn't set")
-  var server = start(), drafters = List<web.Client>()
-  for n in 0..998 {
-    // One address can sign up 600 accounts at a time, and a restart begins that count again.
-    if n == 500 {
-      _ = exec.stop(server, :term, 10s)
-      server = start()
+  with_server(server => {
+    var drafters = List<web.Client>()
+    for n in 0..998 {
+      // One address can sign up 600 accounts at a time, and a restart begins that count again.
+      if n == 500 { server.restart() }
+      drafters.push(sign_up("d{n}"))
     }
 
-    drafters.push(sign_up(url, "d{n}"))
-  }
-
-  crowd = Crowd { manager: sign_up(url, "ann"), checker: sign_up(url, "cy"), drafters }
-  work_through(Pile { changes: 500, sheets: 1, turns: 201 }, crowd)
-  work_through(Pile { changes: 500, sheets: 20, turns: 11 }, crowd)
-  work_through(Pile { changes: 100, sheets: 1, turns: 998 }, crowd)
-
-  if exec.stop(server, :term, 10s) is not :exited(0) { panic("the server didn't stop cleanly") }
+    crowd = Crowd { manager: sign_up("ann"), checker: sign_up("cy"), drafters }
+    work_through(Pile { changes: 500, sheets: 1, turns: 201 }, crowd)
+    work_through(Pile { changes: 500, sheets: 20, turns: 11 }, crowd)
+    work_through(Pile { changes: 100, sheets: 1, turns: 998 }, crowd)
+  })
 }

@@ -1,9 +1,11 @@
 // People can leave or change their password, and a manager can take their access away, while the
 // server's memory is full. Scenes have no memory limit, so this needs the built server.
 import exec
-import settings
 import web
-import ./support/built { add_sheets, call, change_body, new_project, send, sign_up, start }
+import ./support/built {
+  add_sheets, call, change_body, change_password, first_password, new_project, send, sign_up,
+  with_server,
+}
 
 // Submits changes on these sheets until one is refused, and returns whether that was for memory.
 fn submit_until_refused(engineer: web.Client, project: Url, sheets: [Text]) -> Bool {
@@ -41,27 +43,24 @@ fn with_key(api: web.Client, key: Str) -> web.Client {
 }
 
 fn main() {
-  url = settings.url("URL") else panic("URL isn't set")
-  server = start([exec.EnvVar { name: "STET_MEMORY", value: "200M" }])
-  (ann, bo, cy) = (sign_up(url, "ann"), sign_up(url, "bo"), sign_up(url, "cy"))
-  project = new_project(ann, "ann")
-  _ = call(ann, "PUT", "{project}/people/bo", `{"roles":["drafter","checker"]}`)
-  _ = call(ann, "PUT", "{project}/people/cy", `{"roles":["checker"]}`)
-  add_sheets(ann, project, ["A"])
-  _ = call(ann, "POST", "{project}/changes", change_body(["A"]), 201)
-  _ = call(bo, "POST", "{project}/sheets/A/claim")
+  with_server([exec.EnvVar { name: "STET_MEMORY", value: "200M" }], _ => {
+    (ann, bo, cy) = (sign_up("ann"), sign_up("bo"), sign_up("cy"))
+    project = new_project(ann, "ann")
+    _ = call(ann, "PUT", "{project}/people/bo", `{"roles":["drafter","checker"]}`)
+    _ = call(ann, "PUT", "{project}/people/cy", `{"roles":["checker"]}`)
+    add_sheets(ann, project, ["A"])
+    _ = call(ann, "POST", "{project}/changes", change_body(["A"]), 201)
+    _ = call(bo, "POST", "{project}/sheets/A/claim")
 
-  fill_memory(sign_up(url, "zed"), "zed")
-  _ = call(with_key(ann, "demote"), "PUT", "{project}/people/bo", `{"roles":["drafter"]}`)
-  _ = call(bo, "GET", "{project}/checks", status: 403)
-  _ = call(with_key(ann, "remove"), "DELETE", "{project}/people/bo", status: 204)
-  _ = call(bo, "GET", "{project}/sheets", status: 404)
-  _ = call(with_key(cy, "leave"), "DELETE", "{project}/people/cy", status: 204)
-  _ = call(cy, "GET", "{project}/sheets", status: 404)
+    fill_memory(sign_up("zed"), "zed")
+    _ = call(with_key(ann, "demote"), "PUT", "{project}/people/bo", `{"roles":["drafter"]}`)
+    _ = call(bo, "GET", "{project}/checks", status: 403)
+    _ = call(with_key(ann, "remove"), "DELETE", "{project}/people/bo", status: 204)
+    _ = call(bo, "GET", "{project}/sheets", status: 404)
+    _ = call(with_key(cy, "leave"), "DELETE", "{project}/people/cy", status: 204)
+    _ = call(cy, "GET", "{project}/sheets", status: 404)
 
-  passwords = `{"old_password":"a long password","new_password":"a fresh secret"}`
-  _ = call(ann, "POST", "/password", passwords)
-  _ = call(ann, "GET", "/projects", status: 401)
-
-  if exec.stop(server, :term, 10s) is not :exited(0) { panic("the server didn't stop cleanly") }
+    _ = change_password(ann, first_password, "a fresh secret")
+    _ = call(ann, "GET", "/projects", status: 401)
+  })
 }

@@ -1,11 +1,9 @@
 // Takes a backlog of 10,000 markups, the most that a project may have, through the built server
 // from submission to issue or back-out, and prints how long each step took.
-import exec
 import json { Json }
-import settings
 import tasks
 import web
-import ./built { add_sheets, call, change_body, new_project, sign_up, start, text_in, timed }
+import ./built { add_sheets, call, change_body, new_project, sign_up, text_in, timed, with_server }
 
 // Change number n is on `width` sheets in a row, beginning with number `n * stride`. If the
 // backlog `is_dropped`, every change is backed out once it has been accepted. If it `is_cut_off`,
@@ -173,17 +171,13 @@ fn work_through(shape: Shape, ann: web.Client, cy: web.Client) -> (Url, List<u8>
 }
 
 pub fn run(shapes: [Shape]) {
-  url = settings.url("URL") else panic("URL isn't set")
-  var server = start()
-  (ann, cy) = (sign_up(url, "ann"), sign_up(url, "cy"))
-  results = shapes.map(shape => work_through(shape, ann, cy))
+  with_server(server => {
+    (ann, cy) = (sign_up("ann"), sign_up("cy"))
+    results = shapes.map(shape => work_through(shape, ann, cy))
 
-  // The results are really on the disk.
-  _ = exec.stop(server, :kill, 0s)
-  server = timed("restart", start)
-  for (path, text) in results {
-    if call(cy, "GET", path) != text { panic("{path} has changed") }
-  }
-
-  if exec.stop(server, :term, 10s) is not :exited(0) { panic("the server didn't stop cleanly") }
+    server.kill_and_restart()
+    for (path, text) in results {
+      if call(cy, "GET", path) != text { panic("{path} has changed") }
+    }
+  })
 }

@@ -1,5 +1,6 @@
 // Helpers for the scripts that call the built server. A script is run in an empty folder, with the
 // program's path in PROGRAM, a free port in PORT, and its address in URL.
+import error
 import exec
 import json { Json }
 import settings
@@ -14,14 +15,43 @@ pub fn change_body(sheets: [Text], instruction_size: Size = 2_000) -> Text {
   json.encode(NewChange { title: "t".repeat(200), markups })
 }
 
-// Starts the server, and waits until it says that it's ready.
-pub fn start(variables: List<exec.EnvVar> = []) -> exec.Child {
+pub type Server { child: exec.Child, variables: List<exec.EnvVar> }
+
+// Starts the server, runs the script, and then requires the server to stop cleanly.
+pub fn with_server<E>(variables: List<exec.EnvVar> = [], script: fn(edit Server) fails E)
+    fails E | error.Error {
+  var server = Server { child: start(variables), variables }
+  script(edit server)
+  server.stop()
+}
+
+// Waits until the server says that it's ready.
+fn start(variables: List<exec.EnvVar>) -> exec.Child {
   program = settings.program("PROGRAM") else panic("PROGRAM isn't set")
   options = exec.Start { output: :pipe, settings: variables, overrides: exec.any_environment() }
-  :started(server) = exec.start(program, options) else panic("the server didn't start")
-  if Exec.stream(server, :output)?.next() is none { panic("the server didn't start") }
-  server
+  :started(child) = exec.start(program, options) else panic("the server didn't start")
+  if Exec.stream(child, :output)?.next() is none { panic("the server didn't start") }
+  child
 }
+
+fn Server.stop(self) {
+  if exec.stop(@child, :term, 10s) is not :exited(0) { panic("the server didn't stop cleanly") }
+}
+
+pub fn Server.restart(edit self) {
+  @stop()
+  @child = start(@variables)
+}
+
+// What's read after this was really on the disk.
+pub fn Server.kill_and_restart(edit self) {
+  _ = exec.stop(@child, :kill, 0s)
+  @child = timed("restart", () => start(@variables))
+}
+
+fn server_url() -> Url { settings.url("URL") else panic("URL isn't set") }
+
+pub fn stranger() -> web.Client { web.Client { site: web.site(server_url()) } }
 
 pub fn send(api: web.Client, method: Str, path: Url, body: Str = "") -> web.Response {
   request = web.Request {
@@ -52,13 +82,23 @@ pub fn call(
 pub fn text_in(reply: [u8], field: Str) -> Text { json.parse(reply).at(field).text() }
 
 // A client that sends the token in this reply.
-pub fn signed_in(url: Url, reply: [u8]) -> web.Client {
-  web.Client { site: web.site(url), auth: web.bearer_from_secret(text_in(reply, "token"), url) }
+pub fn signed_in(reply: [u8]) -> web.Client {
+  web.Client { ..stranger(), auth: web.bearer_from_secret(text_in(reply, "token"), server_url()) }
 }
 
-pub fn sign_up(url: Url, name: Str) -> web.Client {
-  login = json.object().put("name", name).put("password", "a long password").finish()
-  signed_in(url, call(web.Client { site: web.site(url) }, "POST", "/join", login))
+pub const first_password = "a long password"
+
+// `path` is "/join" or "/login".
+pub fn send_login(path: Url, name: Str, password: Str, status: u16 = 200) -> List<u8> {
+  body = json.object().put("name", name).put("password", password).finish()
+  call(stranger(), "POST", path, body, status)
+}
+
+pub fn sign_up(name: Str) -> web.Client { signed_in(send_login("/join", name, first_password)) }
+
+pub fn change_password(person: web.Client, from: Str, to: Str, status: u16 = 200) -> List<u8> {
+  body = json.object().put("old_password", from).put("new_password", to).finish()
+  call(person, "POST", "/password", body, status)
 }
 
 // Returns the path of a new project, in which its creator does everything but the checking.

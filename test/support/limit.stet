@@ -12,19 +12,19 @@ pub data Team {
   shared_sheets: List<Text>,
 }
 
-pub fn new_team(url: Url, other_sheets: List<Text>) -> Team {
-  ann = sign_up(url, "ann")
+pub fn new_team(other_sheets: List<Text>) -> Team {
+  ann = sign_up("ann")
   project = new_project(ann, "ann")
   shared_sheets = List.filled_by(19, n => Text("S{n + 1}"))
   add_sheets(ann, project, shared_sheets + other_sheets)
 
   var team = Team { ann, drafters: [], project, shared_sheets }
-  for n in 1..=12 { team.drafters.push(team.hire(url, "d{n}", "drafter")) }
+  for n in 1..=12 { team.drafters.push(team.hire("d{n}", "drafter")) }
   team
 }
 
-pub fn Team.hire(self, url: Url, name: Str, role: Text) -> web.Client {
-  person = sign_up(url, name)
+pub fn Team.hire(self, name: Str, role: Text) -> web.Client {
+  person = sign_up(name)
   roles: List<Text> = [role]
   _ = call(@ann, "PUT", "{@project}/people/{name}", json.object().put("roles", roles).finish())
   person
