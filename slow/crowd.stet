@@ -1,12 +1,10 @@
 // Passes sheets from drafter to drafter until the server refuses, or a whole project's people have
 // had a turn. Each is recorded on every markup that they claim, and the work still has to go out.
 // It takes about four minutes.
-import json
 import tasks
 import web
-import /test/support/built {
-  add_sheets, call, change_body, new_project, send, sign_up, text_in, timed, with_server,
-}
+import /test/support/built { send, sign_up, timed, with_server }
+import /test/support/project { Project, new_project }
 
 // Every change is on every sheet. `turns` is how many drafters get to claim them all.
 data Pile { changes: Int, sheets: Int, turns: Int }
@@ -14,17 +12,17 @@ data Pile { changes: Int, sheets: Int, turns: Int }
 data Crowd { manager: web.Client, checker: web.Client, drafters: List<web.Client> }
 
 // Returns how many drafters claimed every sheet.
-fn pass_around(crowd: Crowd, project: Url, sheets: [Text]) -> Int {
+fn pass_around(crowd: Crowd, project: Project, sheets: [Text]) -> Int {
   for turn, drafter in crowd.drafters {
-    _ = call(crowd.manager, "PUT", "{project}/people/d{turn}", `{"roles":["drafter"]}`)
+    project.set_roles("d{turn}", ["drafter"])
     for sheet in sheets {
-      reply = send(drafter, "POST", "{project}/sheets/{sheet}/claim")
+      reply = send(drafter, "POST", "{project.path}/sheets/{sheet}/claim")
       if reply.status == 409 { return turn }
       if reply.status != 200 {
         panic("turn {turn} got {reply.status}: {reply.body.utf8_lossy()}")
       }
 
-      _ = call(drafter, "POST", "{project}/sheets/{sheet}/release")
+      _ = project.on_sheet(drafter, "release", sheet)
     }
   }
 
@@ -34,41 +32,22 @@ fn pass_around(crowd: Crowd, project: Url, sheets: [Text]) -> Int {
 fn work_through(pile: Pile, crowd: Crowd) {
   Console.print("{pile.changes} changes on {pile.sheets.with_noun("sheet", "sheets")}")
   project = new_project(crowd.manager, "ann")
-  _ = call(crowd.manager, "PUT", "{project}/people/cy", `{"roles":["checker"]}`)
+  project.set_roles("cy", ["checker"])
   sheets = List.filled_by(pile.sheets, n => Text("A-{n}"))
-  add_sheets(crowd.manager, project, sheets)
-  changes = List.filled_by(pile.changes, _ => {
-    text_in(call(crowd.manager, "POST", "{project}/changes", change_body(sheets), 201), "id")
-  })
+  project.add_sheets(sheets)
+  changes = List.filled_by(pile.changes, _ => project.submit(sheets))
 
   turns = timed("pass them around", () => pass_around(crowd, project, sheets))
   if turns != pile.turns { panic("{turns} drafters had a turn, and not {pile.turns}") }
 
-  first = json.object().put("changes", changes[..1]).finish()
-  _ = timed("cut off", () => call(crowd.manager, "POST", "{project}/cut-off", first, 201))
-  _ = timed("lift", () => call(crowd.manager, "DELETE", "{project}/cut-off", status: 204))
+  _ = timed("cut off", () => project.cut_off(changes: changes[..1]))
+  timed("lift", () => project.lift())
+  timed("draft", () => for sheet in sheets { project.draft(crowd.drafters[0], sheet) })
+  _ = timed("accept", () => tasks.map(changes, 8, change => {
+    for sheet in sheets { project.accept(crowd.checker, change, sheet) }
+  }))
 
-  timed(
-    "draft",
-    () => for sheet in sheets {
-      _ = call(crowd.drafters[0], "POST", "{project}/sheets/{sheet}/claim")
-      _ = call(crowd.drafters[0], "POST", "{project}/sheets/{sheet}/hand-in")
-    },
-  )
-
-  _ = timed(
-    "accept",
-    () => tasks.map(
-      changes,
-      8,
-      change => for sheet in sheets {
-        _ = call(crowd.checker, "POST", "{project}/changes/{change}/markups/{sheet}/accept")
-      },
-    ),
-  )
-
-  everything = json.object().put("sheets", sheets).finish()
-  _ = timed("issue", () => call(crowd.manager, "POST", "{project}/issues", everything, 201))
+  _ = timed("issue", () => project.issue(sheets))
 }
 
 fn main() {

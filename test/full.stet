@@ -3,14 +3,14 @@
 import exec
 import web
 import ./support/built {
-  add_sheets, call, change_body, change_password, first_password, new_project, send, sign_up,
-  with_server,
+  call, change_body, change_password, first_password, send, sign_up, with_server,
 }
+import ./support/project { Project, new_project }
 
 // Submits changes on these sheets until one is refused, and returns whether that was for memory.
-fn submit_until_refused(engineer: web.Client, project: Url, sheets: [Text]) -> Bool {
+fn submit_until_refused(project: Project, sheets: [Text]) -> Bool {
   loop {
-    reply = send(engineer, "POST", "{project}/changes", change_body(sheets))
+    reply = send(project.owner, "POST", "{project.path}/changes", change_body(sheets))
     match reply.status {
       201 => {}
       409 => return false
@@ -24,12 +24,12 @@ fn submit_until_refused(engineer: web.Client, project: Url, sheets: [Text]) -> B
 fn fill_memory(stranger: web.Client, name: Str) {
   sheets = List.filled_by(100, n => Text("A-{n}"))
   projects = List.filled_by(10, _ => new_project(stranger, name))
-  for project in projects { add_sheets(stranger, project, sheets) }
+  for project in projects { project.add_sheets(sheets) }
   for width in [100, 10, 1] {
     var is_full = false
     for project in projects {
       for some_sheets in sheets.chunks(width) {
-        is_full = is_full or submit_until_refused(stranger, project, some_sheets)
+        is_full = is_full or submit_until_refused(project, some_sheets)
       }
     }
 
@@ -44,21 +44,20 @@ fn with_key(api: web.Client, key: Str) -> web.Client {
 
 fn main() {
   with_server([exec.EnvVar { name: "STET_MEMORY", value: "200M" }], _ => {
-    (ann, bo, cy) = (sign_up("ann"), sign_up("bo"), sign_up("cy"))
+    ann = sign_up("ann")
     project = new_project(ann, "ann")
-    _ = call(ann, "PUT", "{project}/people/bo", `{"roles":["drafter","checker"]}`)
-    _ = call(ann, "PUT", "{project}/people/cy", `{"roles":["checker"]}`)
-    add_sheets(ann, project, ["A"])
-    _ = call(ann, "POST", "{project}/changes", change_body(["A"]), 201)
-    _ = call(bo, "POST", "{project}/sheets/A/claim")
+    (bo, cy) = (project.hire("bo", ["drafter", "checker"]), project.hire("cy", ["checker"]))
+    project.add_sheets(["A"])
+    _ = project.submit(["A"])
+    _ = project.on_sheet(bo, "claim", "A")
 
     fill_memory(sign_up("zed"), "zed")
-    _ = call(with_key(ann, "demote"), "PUT", "{project}/people/bo", `{"roles":["drafter"]}`)
-    _ = call(bo, "GET", "{project}/checks", status: 403)
-    _ = call(with_key(ann, "remove"), "DELETE", "{project}/people/bo", status: 204)
-    _ = call(bo, "GET", "{project}/sheets", status: 404)
-    _ = call(with_key(cy, "leave"), "DELETE", "{project}/people/cy", status: 204)
-    _ = call(cy, "GET", "{project}/sheets", status: 404)
+    _ = call(with_key(ann, "demote"), "PUT", "{project.path}/people/bo", `{"roles":["drafter"]}`)
+    _ = call(bo, "GET", "{project.path}/checks", status: 403)
+    _ = call(with_key(ann, "remove"), "DELETE", "{project.path}/people/bo", status: 204)
+    _ = call(bo, "GET", "{project.path}/sheets", status: 404)
+    _ = call(with_key(cy, "leave"), "DELETE", "{project.path}/people/cy", status: 204)
+    _ = call(cy, "GET", "{project.path}/sheets", status: 404)
 
     _ = change_password(ann, first_password, "a fresh secret")
     _ = call(ann, "GET", "/projects", status: 401)

@@ -81,6 +81,11 @@ pub fn call(
 
 pub fn text_in(reply: [u8], field: Str) -> Text { json.parse(reply).at(field).text() }
 
+// One field of each item in a reply's list, as JSON.
+pub fn column(reply: [u8], list: Str, field: Str) -> List<Text> {
+  json.parse(reply).at(list).items().map(item => item.at(field).json())
+}
+
 // A client that sends the token in this reply.
 pub fn signed_in(reply: [u8]) -> web.Client {
   web.Client { ..stranger(), auth: web.bearer_from_secret(text_in(reply, "token"), server_url()) }

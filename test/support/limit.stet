@@ -1,45 +1,27 @@
 // Brings a project on the built server to its limit of 100,000 takeovers.
-import json
 import tasks
 import web
-import ./built { add_sheets, call, change_body, new_project, sign_up, text_in, timed }
+import ./built { call, sign_up, timed }
+import ./project { Project, new_project }
 
 // The `drafters` are d1 to d12, and the `shared_sheets` are S1 to S19.
-pub data Team {
-  ann: web.Client,
-  drafters: List<web.Client>,
-  project: Url,
-  shared_sheets: List<Text>,
-}
+pub data Team { project: Project, drafters: List<web.Client>, shared_sheets: List<Text> }
 
 pub fn new_team(other_sheets: List<Text>) -> Team {
-  ann = sign_up("ann")
-  project = new_project(ann, "ann")
+  project = new_project(sign_up("ann"), "ann")
   shared_sheets = List.filled_by(19, n => Text("S{n + 1}"))
-  add_sheets(ann, project, shared_sheets + other_sheets)
-
-  var team = Team { ann, drafters: [], project, shared_sheets }
-  for n in 1..=12 { team.drafters.push(team.hire("d{n}", "drafter")) }
-  team
+  project.add_sheets(shared_sheets + other_sheets)
+  drafters = List.filled_by(12, n => project.hire("d{n + 1}", ["drafter"]))
+  Team { project, drafters, shared_sheets }
 }
 
-pub fn Team.hire(self, name: Str, role: Text) -> web.Client {
-  person = sign_up(name)
-  roles: List<Text> = [role]
-  _ = call(@ann, "PUT", "{@project}/people/{name}", json.object().put("roles", roles).finish())
-  person
-}
-
-// Returns the new changes' ids.
+// Submits the same short change this many times, and returns the ids.
 pub fn Team.submit(self, count: Size, sheets: [Text]) -> List<Text> {
-  body = change_body(sheets, instruction_size: 20)
-  List.filled_by(count, _ => text_in(call(@ann, "POST", "{@project}/changes", body, 201), "id"))
+  List.filled_by(count, _ => @project.submit(sheets, instruction_size: 20))
 }
 
-// Claims a sheet, and then sends `verb`, which is "hand-in" or "release".
-pub fn Team.claim_and(self, drafter: web.Client, verb: Str, sheet: Str) {
-  _ = call(drafter, "POST", "{@project}/sheets/{sheet}/claim")
-  _ = call(drafter, "POST", "{@project}/sheets/{sheet}/{verb}")
+pub fn Team.claim_and_release(self, drafter: web.Client, sheet: Str) {
+  for verb in ["claim", "release"] { _ = @project.on_sheet(drafter, verb, sheet) }
 }
 
 // Each of the shared sheets has to have 500 markups that nobody has claimed.
@@ -48,7 +30,7 @@ pub fn Team.reach_limit(self) {
     "reach the limit",
     () => for n, drafter in @drafters {
       sheets = @shared_sheets.first_items(if n < 11 { 19 } else { 10 })
-      _ = tasks.map(sheets, 4, sheet => @claim_and(drafter, "release", sheet))
+      _ = tasks.map(sheets, 4, sheet => @claim_and_release(drafter, sheet))
     },
   )
 }
@@ -59,9 +41,4 @@ pub fn expect_limit(drafter: web.Client, path: Url) {
       != `{"error":"conflict","message":"This project's open markups have changed hands too many times."}` {
     panic("the claim was refused with {refusal.utf8_lossy()}")
   }
-}
-
-// One field of each item in a reply's list, as JSON.
-pub fn column(reply: [u8], list: Str, field: Str) -> List<Text> {
-  json.parse(reply).at(list).items().map(item => item.at(field).json())
 }
