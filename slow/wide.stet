@@ -1,6 +1,10 @@
-// The largest backlog of wide changes, which are all one group. It takes about two minutes.
-import /test/support/backlog { Shape }
+// Issues the largest backlog of wide changes, which are all one group. It takes about two minutes.
+import /test/support/backlog { Shape, with_each }
 
 fn main() {
-  backlog.run([Shape { name: "a chain of wide changes", changes: 20, width: 500, stride: 499 }])
+  chain = Shape { name: "a chain of wide changes", changes: 20, width: 500, stride: 499 }
+  with_each([chain], work => {
+    work.get_ready()
+    work.issue_everything()
+  })
 }

@@ -1,10 +1,8 @@
 // Helpers for the scripts that call the built server. A script is run in an empty folder, with the
 // program's path in PROGRAM, a free port in PORT, and its address in URL.
-import error
 import exec
 import json { Json }
 import settings
-import tasks
 import web
 
 data NewMarkup { sheet: Text, instruction: Text }
@@ -18,8 +16,7 @@ pub fn change_body(sheets: [Text], instruction_size: Size = 2_000) -> Text {
 pub type Server { child: exec.Child, variables: List<exec.EnvVar> }
 
 // Starts the server, runs the script, and then requires the server to stop cleanly.
-pub fn with_server<E>(variables: List<exec.EnvVar> = [], script: fn(edit Server) fails E)
-    fails E | error.Error {
+pub fn with_server<E>(variables: List<exec.EnvVar> = [], script: fn(edit Server) fails E) {
   var server = Server { child: start(variables), variables }
   script(edit server)
   server.stop()
@@ -104,21 +101,6 @@ pub fn sign_up(name: Str) -> web.Client { signed_in(send_login("/join", name, fi
 pub fn change_password(person: web.Client, from: Str, to: Str, status: u16 = 200) -> List<u8> {
   body = json.object().put("old_password", from).put("new_password", to).finish()
   call(person, "POST", "/password", body, status)
-}
-
-// Returns the path of a new project, in which its creator does everything but the checking.
-pub fn new_project(creator: web.Client, name: Str) -> Url {
-  id = text_in(call(creator, "POST", "/projects", `{"name":"Clinic"}`, 201), "id")
-  project: Url = "/projects/{id}"
-  _ = call(creator, "PUT", "{project}/people/{name}", `{"roles":["manager","engineer","drafter"]}`)
-  project
-}
-
-pub fn add_sheets(manager: web.Client, project: Url, sheets: [Text]) {
-  _ = tasks.map(sheets, 32, sheet => {
-    body = json.object().put("number", sheet).put("title", "t".repeat(200)).finish()
-    _ = call(manager, "POST", "{project}/sheets", body, 201)
-  })
 }
 
 pub fn timed<T, E>(step: Str, work: fn() -> T fails E) -> T fails E {
