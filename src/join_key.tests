@@ -60,7 +60,7 @@ test "a key of 16 characters is enough" {
   })
 }
 
-// test/short_key.stet has the empty one.
+// test/join_key.stet has the empty one.
 test "with a shorter key, the server says so and doesn't start" {
   short = each("k", "é").repeat(each(1, 15))
   scenarios.run(main.main, autostart: false, settings: ["JOIN_KEY={short}"], () => {

@@ -2,9 +2,9 @@ fn State.add_markups(edit self, sheet: Str, count: Int) {
   for n in 0..count { @add_worded("{n}", change_on([sheet], Markup())) }
 }
 
-// The counts allow for what the sample already has. test/run.stet reaches the limit on a project's
-// open markups.
-test "a project can fill each quota, and no more" {
+// The counts allow for what the sample already has. test/issue.stet reaches the limit on a
+// project's open markups.
+test "a project can fill each limit, and no more" {
   over = each(0, 1)
   (person, sheet) =
     (Person { name: "dan", roles: [:drafter] }, Sheet { title: "Plan", revision: 0 })

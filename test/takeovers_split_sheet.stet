@@ -1,7 +1,7 @@
 // The owner's case of a sheet whose markups have different drafters, at the limit on takeovers.
 import tasks
 import ./support/built { call, column, timed, with_server }
-import ./support/limit { expect_limit, new_team }
+import ./support/takeovers { expect_limit, new_team }
 
 fn main() {
   with_server(_ => {

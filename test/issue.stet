@@ -1,4 +1,4 @@
-// Issues the largest backlogs of narrow changes. slow/wide.stet has the one of wide changes.
+// Issues the largest backlogs of narrow changes. slow/issue_wide.stet has the one of wide changes.
 import ./support/backlog { Shape, with_each }
 
 fn main() {
