@@ -30,7 +30,7 @@ These are the ones that neither SPEC.md nor README.md gives.
 - Any engineer or manager of a project may withdraw any of its changes. One that's being backed out gets `backing_out`, even while one of its markups is being drafted, and `not_open` once that's complete.
 
 ### The queue and drafting
-- "Nearly finished" means the least work left, so the group with the fewest markups not yet accepted comes first, among a cut-off's groups and then among the rest. A tie goes to the one with fewer that need a drafter, and then to the one with the oldest change. Within a group, the queue goes by sheet number. The order is only advice, so a drafter may claim any free sheet, as they'll need to if small groups keep passing a large one.
+- "Nearly finished" means the least work left, so the group with the fewest markups not yet accepted comes first, among a cut-off's groups and then among the rest. A tie goes to the one with fewer that need a drafter, and then to the one with the oldest change. The order is only advice, so a drafter may claim any free sheet, as they'll need to if small groups keep passing a large one.
 - A claim covers the markups that were waiting when it was made, apart from any that the limit on takeovers leaves out. Its holder adds later ones by claiming the sheet again, and gets the limit's 409 if it leaves out all of those.
 - A claim doesn't expire.
 - `GET /queue` is the same for everyone, so at the limit on takeovers it may list sheets and count markups that its reader can't take.
@@ -38,10 +38,12 @@ These are the ones that neither SPEC.md nor README.md gives.
 ### Checking and issuing
 - A checker may judge a change that they submitted or added to, or a markup on a sheet where they drafted other markups. If every checker has drafted a markup, it waits until a manager adds another checker.
 - A markup that was saved before there were rounds is at round 0, however often it had been returned. So rule 9 doesn't count the hand-ins that had been undone by then.
-- Nothing is issued by itself. The groups that a manager asks for go out as one issue, or none of them does.
+- Nothing is issued by itself. The groups that a manager asks for go out as one issue, or none of them does. A project's issues are numbered in order, from 1.
 
 ### Cut-offs
 - A request for a cut-off that has several faults gets the first of `cut_off_running`, `nothing_to_issue` and `not_open`. It may name a sheet or a change twice, and one of its lists may be empty.
+- A deferred change keeps its age, counts toward the limits, and can be withdrawn at once. Issuing a sheet that has only deferred changes gets `nothing_to_issue`.
+- A cut-off's changes can be returned, withdrawn and backed out. A back-out stays in it until that's complete, but stops closing the sheets that it drops.
 - A cut-off goes on if the manager who made it leaves, and any manager may lift it. Nothing is shown of one that has ended.
 
 ### People and accounts
