@@ -183,3 +183,10 @@ test "a route and the stored rule refuse a claim in the same words" {
   by_rule = broken_by_claiming_e("pat", copy state)
   expect by_rule != "" and state.try_claim("pat", "E") == by_rule
 }
+
+// The scripts in slow/ see this refusal as the built server sends it.
+test "the limit's refusal is a 409 that says why" {
+  refused = drafting.too_many_takeovers()
+  expect refused.status == 409 and refused.code == error.conflict("any other").code
+  expect refused.reason == "This project's open markups have changed hands too many times."
+}

@@ -1,8 +1,9 @@
-// The owner's case of claiming from the queue, at the limit on takeovers.
+// The owner's case of claiming from the queue, at the limit on takeovers. It takes about a minute
+// and a half.
 import web
-import ./support/built { call, column, text_in, timed, with_server }
-import ./support/project { Project }
-import ./support/takeovers { expect_limit, new_team }
+import /test/support/built { call, column, text_in, timed, with_server }
+import /test/support/project { Project }
+import /test/support/takeovers { expect_limit, new_team }
 
 fn expect_next(project: Project, drafter: web.Client, sheet: Str) {
   claimed = timed("claim the next sheet", () => project.claim_next(drafter))

@@ -1,7 +1,8 @@
-// The owner's case of a sheet whose markups have different drafters, at the limit on takeovers.
+// The owner's case of a sheet whose markups have different drafters, at the limit on takeovers. It
+// takes about a minute and a half.
 import tasks
-import ./support/built { call, column, timed, with_server }
-import ./support/takeovers { expect_limit, new_team }
+import /test/support/built { call, column, timed, with_server }
+import /test/support/takeovers { expect_limit, new_team }
 
 fn main() {
   with_server(_ => {
